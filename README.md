@@ -1,0 +1,3 @@
+# branchmap
+
+Maps the parallel paths to a list of destinations in a simulated network.

@@ -1,0 +1,11 @@
+// What is sent into the network, and what comes back.
+import addr { Addr }
+
+// A flow label. Routers send probes that have the same label and destination along the same path.
+pub type Flow = Size
+
+// A hop limit, which is one byte in an IP header.
+pub type Hop = Int where 1 <= it <= 255
+
+pub data Probe { destination: Addr, flow: Flow, hop: Hop }
+pub type Answer = reply(Addr) | silence
