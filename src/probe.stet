@@ -9,3 +9,8 @@ pub type Hop = Int where 1 <= it <= 255
 
 pub data Probe { destination: Addr, flow: Flow, hop: Hop }
 pub type Answer = reply(Addr) | silence
+
+pub port Network {
+  // Sends the probe once. It returns `:silence` if no reply has come when the timeout ends.
+  exchange(probe: Probe, timeout: Duration) within forever -> answered(Answer)
+}

@@ -1,0 +1,57 @@
+import ./helpers { ip, letter_of, network }
+
+// Returns the node at each of the first five hops, or a dash where the probe is dropped.
+fn path(topology: Topology, destination: u8, flow: Flow) -> Text {
+  var letters = ""
+  for hop in 1..=5 {
+    arrival = topology.deliver(Probe { destination: ip(destination), flow, hop })
+    letters.push_char(if arrival is some(found) { letter_of(found.node.address) } else { '-' })
+  }
+
+  letters
+}
+
+test "a probe stops at its destination, is dropped without a route, and goes around a loop" {
+  expect path(network("a>b b>z z>a"), 'z', 0) == "abzzz"
+  expect path(network("a>b z"), 'z', 0) == "ab---"
+  expect path(network("a>b b>a z"), 'z', 0) == "ababa"
+}
+
+test "a route for the destination comes before the default" {
+  topology = network("a>b a:y>c b>z c>y")
+  expect path(topology, 'z', 0) == "abzzz" and path(topology, 'y', 0) == "acyyy"
+}
+
+test "two forks in a row spread flows evenly and independently" {
+  topology = network("a>bc b>de c>de d>z e>z")
+  var counts = Map<Text, Int>()
+  for flow in 0..20_000 { counts.increment(path(topology, 'z', flow)) }
+  expect counts.size == 4 and counts.all((_, count) => 4800 <= count <= 5200)
+}
+
+test "the same flow label takes other paths to another destination" {
+  topology = network("a>bc b>d c>d d:y>y d:z>z")
+  differing = List
+    .filled_by(100, flow => flow)
+    .count(flow => path(topology, 'y', flow)[1] != path(topology, 'z', flow)[1])
+  expect 30 <= differing <= 70
+}
+
+fn parse_nodes(nodes: Str) -> Topology {
+  parse_topology("\{\"gateway\":\"::1\",\"nodes\":[{nodes}]}")
+}
+
+test "a network with a mistake is refused" {
+  route = `{"to":"10.0.0.0/8","next":[]}`
+  expect parse_nodes("") fails TopologyError.unknown_node(_)
+  expect parse_nodes(`{"address":"::1","next":["::2"]}`) fails TopologyError.unknown_node(_)
+  expect parse_nodes(
+    `{"address":"::1","routes":[{"to":"::/0","next":["::2"]}]}`
+  ) fails TopologyError.unknown_node(_)
+  expect parse_nodes(`{"address":"::1"},{"address":"0::1"}`) fails TopologyError.repeated_node(_)
+  expect parse_nodes(
+    "\{\"address\":\"::1\",\"routes\":[{route},{route}]}"
+  ) fails TopologyError.repeated_route(_, _)
+  expect parse_nodes(`{"address":"::1","slient":true}`) fails json.Error { .. }
+  expect parse_nodes(`{"address":"::1","ration":{"burst":0,"every_ms":1}}`) fails json.Error { .. }
+}
