@@ -2,6 +2,7 @@
 import addr { Addr }
 import ./probe { Answer }
 import ./topology { Topology, parse_topology }
+import ./trace { Trace }
 
 pub fn ip(letter: u8) -> Addr { :v4(0x0a00_0000 + u32(letter)) }
 
@@ -46,4 +47,19 @@ pub fn network_json(sketch: Str, seed: Int = 0, rationed: Str = "", every_ms: In
 
 pub fn network(sketch: Str, seed: Int = 0, rationed: Str = "", every_ms: Int = 100) -> Topology {
   parse_topology(network_json(sketch, seed, rationed, every_ms))
+}
+
+// Each word is one flow's answers on the way to z, from hop 1 on. A dot is a hop that wasn't
+// probed.
+pub fn trace_of(flows: Str) -> Trace {
+  var trace = Trace(ip('z'))
+  for flow, letters in flows.words().list() {
+    for index, letter in letters.bytes {
+      if letter != '.' {
+        trace.record(trace.probe(flow, index + 1), answer_of(letter))
+      }
+    }
+  }
+
+  trace
 }

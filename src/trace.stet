@@ -1,0 +1,197 @@
+// Every answer that one destination's probes got, and what follows from those answers.
+import addr { Addr }
+import ./probe { Answer, Flow, Hop, Probe }
+import ./stopping { Tally }
+
+pub type Trace { pub readonly destination: Addr, pub readonly answers: Map<Probe, Answer> }
+  claim every probe, _ in @answers { probe.destination == @destination }
+
+pub fn Trace.new(destination: Addr) -> Trace { Trace { destination, answers: Map() } }
+
+pub fn Trace.record(edit self, probe: Probe, answer: Answer) {
+  require probe.destination == @destination and not @answers.has(probe)
+  claim @answers.get(probe) == answer
+  claim every other: Probe {
+    other == probe or @answers.get(other) == (old @answers).get(other)
+  }
+
+  @answers[probe] = answer
+}
+
+pub fn Trace.probe(self, flow: Flow, hop: Hop) -> Probe {
+  claim result.destination == @destination and result.flow == flow and result.hop == hop
+
+  Probe { destination: @destination, flow, hop }
+}
+
+// Returns none if the flow wasn't probed at that hop.
+pub fn Trace.answer_at(self, flow: Flow, hop: Int) -> Answer? {
+  @answers.get(@probe(flow, try Hop.of(hop)))
+}
+
+// Says that the flow's probe at that hop, to this destination, got that answer.
+pub spec fn Trace.saw(self, flow: Flow, hop: Int, answer: Answer) -> Bool {
+  1 <= hop <= 255 and @answers.get(Probe { destination: @destination, flow, hop }) == answer
+}
+
+// One flow's evidence that `to` follows `from`, which replied at `hop`.
+pub data Link { from: Addr, to: Addr, flow: Flow, hop: Hop }
+
+pub spec fn Trace.shows_link(self, link: Link) -> Bool {
+  @saw(link.flow, link.hop, :reply(link.from)) and @saw(link.flow, link.hop + 1, :reply(link.to))
+}
+
+pub fn Trace.links(self) -> List<Link> {
+  claim every link in result { @shows_link(link) }
+  claim every link: Link {
+    if @shows_link(link) { result.has(link) }
+  }
+
+  var links = List<Link>()
+  for probe, answer in @answers {
+    invariant every link in links { @shows_link(link) }
+    invariant every link: Link {
+      if @shows_link(link) and not _rest.has(@probe(link.flow, link.hop)) { links.has(link) }
+    }
+
+    if answer is :reply(from) and @answer_at(probe.flow, probe.hop + 1) is some(:reply(to)) {
+      links.push(Link { from, to, flow: probe.flow, hop: probe.hop })
+    }
+  }
+
+  links
+}
+
+// A run of silent hops on one flow. Nothing says whether another flow's silent hops are the same
+// routers, so no stretch covers two flows. `before` and `after` are the replies at its ends.
+pub data Stretch { flow: Flow, first_hop: Hop, last_hop: Hop, before: Addr?, after: Addr? }
+
+pub spec fn Trace.shows_stretch(self, stretch: Stretch) -> Bool {
+  stretch.first_hop <= stretch.last_hop
+    and (every hop in stretch.first_hop..=stretch.last_hop { @saw(stretch.flow, hop, :silence) })
+    and (stretch.before is not some(before)
+      or @saw(stretch.flow, stretch.first_hop - 1, :reply(before)))
+    and (stretch.after is not some(after)
+      or @saw(stretch.flow, stretch.last_hop + 1, :reply(after)))
+}
+
+fn Trace.router_at(self, flow: Flow, hop: Int) -> Addr? {
+  if @answer_at(flow, hop) is some(:reply(router)) { router } else { none }
+}
+
+// Returns how many hops in a row were silent on this flow, just before the probe's own.
+fn Trace.silent_hops_before(self, probe: Probe) -> Size {
+  claim result < probe.hop
+  claim every hop in probe.hop - result..probe.hop { @saw(probe.flow, hop, :silence) }
+  claim not @saw(probe.flow, probe.hop - result - 1, :silence)
+
+  var count = 0
+  while @answer_at(probe.flow, probe.hop - count - 1) is some(:silence) {
+    invariant 0 <= count < probe.hop
+    invariant every hop in probe.hop - count..probe.hop { @saw(probe.flow, hop, :silence) }
+
+    count += 1
+  }
+
+  count
+}
+
+pub fn Trace.stretches(self) -> List<Stretch> {
+  claim every stretch in result { @shows_stretch(stretch) }
+
+  var stretches = List<Stretch>()
+  for probe, answer in @answers {
+    if answer is not :silence or @answer_at(probe.flow, probe.hop + 1) is some(:silence) {
+      continue
+    }
+
+    first_hop = probe.hop - @silent_hops_before(probe)
+    stretches.push(Stretch {
+      flow: probe.flow,
+      first_hop,
+      last_hop: probe.hop,
+      before: @router_at(probe.flow, first_hop - 1),
+      after: @router_at(probe.flow, probe.hop + 1),
+    })
+  }
+
+  stretches
+}
+
+// A point to probe on from: a router, or some silent hops past one. With no router, the silence
+// began at the first hop. A point in the silence only groups flows for probing, and isn't a router.
+pub data Point { router: Addr?, silent_hops: Size = 0 }
+
+// Returns where the probe's flow was one hop earlier, or none if that hasn't been found out.
+pub fn Trace.point_before(self, probe: Probe) -> Point? {
+  silent_hops = @silent_hops_before(probe)
+  hop = probe.hop - silent_hops - 1
+  if hop == 0 { return Point { router: none, silent_hops } }
+  Point { router: try @router_at(probe.flow, hop), silent_hops }
+}
+
+// Returns where the probe's answer puts its flow, or none for silence that began at an unknown
+// point.
+pub fn Trace.point_at(self, probe: Probe, answer: Answer) -> Point? {
+  if answer is :reply(router) { return Point { router } }
+  before = try @point_before(probe)
+  Point { ..before, silent_hops: before.silent_hops + 1 }
+}
+
+pub spec fn Trace.backs_up(self, point: Point, tally: Tally) -> Bool {
+  router = point.router else return true
+  point.silent_hops > 0 or every flow, hop in tally.flows {
+    @saw(flow, hop - 1, :reply(router))
+      and @answers.has(Probe { destination: @destination, flow, hop })
+  }
+}
+
+pub spec fn Trace.has_links_for(self, point: Point, tally: Tally) -> Bool {
+  router = point.router else return true
+  point.silent_hops > 0 or every next in tally.branches {
+    any probe, answer in @answers {
+      answer == :reply(next) and @saw(probe.flow, probe.hop - 1, :reply(router))
+    }
+  }
+}
+
+pub spec fn Trace.is_counted(
+  self,
+  probe: Probe,
+  answer: Answer,
+  tallies: Map<Point, Tally>,
+) -> Bool {
+  if probe.hop == 1 { return true }
+  some(:reply(router)) = @answers.get(Probe { ..probe, hop: probe.hop - 1 }) else return true
+  tally = tallies.get(Point { router }) else return false
+  tally.flows.has(probe.flow) and match answer {
+    :reply(next) => tally.branches.has(next)
+    :silence => tally.has_silence
+  }
+}
+
+// Returns what was found one hop past each point.
+pub fn Trace.tallies(self) -> Map<Point, Tally> {
+  // A router is only credited with flows that it replied to, and that were probed one hop on.
+  claim every point, tally in result { @backs_up(point, tally) }
+
+  // And only with branches that one of its links leads to.
+  claim every point, tally in result { @has_links_for(point, tally) }
+
+  // Nothing that was found one hop past a router is left out of its tally.
+  claim every probe, answer in @answers { @is_counted(probe, answer, result) }
+
+  var tallies = Map<Point, Tally>()
+  for probe, answer in @answers {
+    invariant every point, tally in tallies { @backs_up(point, tally) }
+    invariant every point, tally in tallies { @has_links_for(point, tally) }
+    invariant every done, its_answer in @answers {
+      _rest.has(done) or @is_counted(done, its_answer, tallies)
+    }
+
+    point = @point_before(probe) else continue
+    tallies.get_or_insert(point, Tally {}).add(probe.flow, probe.hop, answer)
+  }
+
+  tallies
+}
