@@ -1,6 +1,9 @@
 // A short way for tests to write networks. Each node is one letter.
 import addr { Addr }
-import ./probe { Answer }
+import random
+import ./planner { Limits, next_round, next_scout_probe }
+import ./probe { Answer, Probe }
+import ./stopping { StoppingTable, parse_table }
 import ./topology { Topology, parse_topology }
 import ./trace { Trace }
 
@@ -62,4 +65,58 @@ pub fn trace_of(flows: Str) -> Trace {
   }
 
   trace
+}
+
+pub const usual_limits = Limits { max_hops: 30, max_silent: 4, max_flows: 4096 }
+
+// The table for 95% confidence.
+pub const usual_table_text = "1 6\n2 11\n3 16\n4 21\n5 27\n6 33\n7 38\n8 44\n"
+
+pub fn usual_table() -> StoppingTable { parse_table(usual_table_text) }
+
+// Returns the answer that a probe gets when nobody rations.
+pub fn true_answer(topology: Topology, probe: Probe) -> Answer {
+  arrival = topology.deliver(probe) else return :silence
+  if arrival.node.is_silent { :silence } else { :reply(arrival.node.address) }
+}
+
+// Follows the planner to z, with no clock and no tasks.
+pub fn explored(
+  topology: Topology,
+  stopping: StoppingTable = usual_table(),
+  limits: Limits = usual_limits,
+) -> Trace {
+  var trace = Trace(ip('z'))
+  while next_scout_probe(trace, limits) is some(probe) {
+    trace.record(probe, true_answer(topology, probe))
+  }
+
+  while next_round(trace, stopping, limits, 1) is some(round) {
+    expect not round.probes.is_empty()
+    for probe in round.probes { trace.record(probe, true_answer(topology, probe)) }
+  }
+
+  trace
+}
+
+// Sketches a tangled network, with uneven forks, paths of different lengths, loops, silent routers
+// and dead ends. Its destinations are x, y and z.
+pub fn random_sketch(seed: Int) -> Text {
+  var rng = random.new(seed)
+  routers = "abcdefghij".bytes.map(letter => if rng.below(7) == 0 { letter - 32 } else { letter })
+  var words = List<Text>()
+  for at, router in routers {
+    for route in ["", ":y"] {
+      if route != "" and rng.below(4) > 0 { continue }
+      var word = "{Char(router)}{route}>"
+      for _ in 0..(if rng.below(25) == 0 { 0 } else { 1 + rng.below(2) * rng.below(3) }) {
+        next = if rng.below(12) == 0 { rng.below(at + 1) } else { at + 1 + rng.below(3) }
+        word.push_char(Char(routers.get(next) else 'k'))
+      }
+
+      words.push(word)
+    }
+  }
+
+  words.join(" ") + " k:x>x k:y>y k:z>z"
 }

@@ -1,0 +1,171 @@
+// Decides which probes to send next, from the answers so far.
+//
+// A flow is only ever extended at an end of the hops that it was probed at, and steering always
+// takes new flows. So no flow is probed past a router by accident, and each fork gets exactly the
+// probes that the table asks for.
+import addr { Addr }
+import graph
+import ./probe { Flow, Hop, Probe }
+import ./stopping { StoppingTable, Tally }
+import ./trace { Point, Trace }
+
+pub data Limits {
+  max_hops: Hop,
+  max_silent: Hop,  // A flow is given up after this many silent hops in a row.
+  max_flows: Size,  // Steering stops at a hop once this many flows have been probed there.
+}
+
+pub const scout_flow: Flow = 0
+
+// The scout is one flow that's followed from the first hop to its end, before any fork is
+// explored. Returns none once it has ended.
+pub fn next_scout_probe(trace: Trace, limits: Limits) -> Probe? {
+  var routers = Set<Addr>(), silent_hops = 0
+  for hop in 1..=limits.max_hops {
+    answer = trace.answer_at(scout_flow, hop) else return trace.probe(scout_flow, hop)
+    match answer {
+      :reply(router) => {
+        if router == trace.destination or not routers.add(router) { return none }
+        silent_hops = 0
+      }
+      :silence => silent_hops += 1
+    }
+
+    if silent_hops >= limits.max_silent { return none }
+  }
+
+  none
+}
+
+// Returns probes at `hop` for flows that haven't been used yet.
+pub fn new_flows(trace: Trace, hop: Hop, count: Size) -> List<Probe> {
+  first = (trace.answers.map((probe, _) => probe.flow).max() else scout_flow) + 1
+  List.filled_by(count, index => trace.probe(first + index, hop))
+}
+
+fn points_past(point: Point, tallies: Map<Point, Tally>) -> List<Point> {
+  tally = tallies.get(point) else return []
+  var points = tally.branches.map(router => Point { router })
+  if tally.has_silence {
+    points.push(Point { ..point, silent_hops: point.silent_hops + 1 })
+  }
+
+  points
+}
+
+// Steering can run into silence, or into a router that its fork's probes missed. Such a flow is
+// followed backward until it joins the map.
+fn backward_probes(trace: Trace, tallies: Map<Point, Tally>) -> List<Probe> {
+  connected = graph.reachable([Point { router: none }], point => points_past(point, tallies))
+  var before_silence = List<Probe>(), before_stray: Probe? = none
+  for probe, answer in trace.answers {
+    if probe.hop == 1 or trace.answer_at(probe.flow, probe.hop - 1) is not none { continue }
+    earlier = trace.probe(probe.flow, probe.hop - 1)
+    match answer {
+      :silence => before_silence.push(earlier)
+      :reply(router) => if not connected.has(Point { router }) { before_stray = earlier }
+    }
+  }
+
+  // Only the latest stray is followed. A second one could add a probe to a finished fork without
+  // adding a branch.
+  if before_silence.is_empty() and before_stray is some(probe) { [probe] } else { before_silence }
+}
+
+// What can be done for a point that needs more probes.
+data Need {
+  nearest_hop: Hop,
+  onward: List<Probe>,  // These take flows that were seen at the point one hop further.
+  steering: Steering?,
+}
+
+// New flows to try at a hop, in the hope that `missing` of them reach the point.
+data Steering { hop: Hop, missing: Size, likely_cost: Size }
+
+// Steers at the hop where the point was seen most often.
+fn plan_steering(
+  sightings: [Probe],
+  missing: Size,
+  flows_at: Map<Hop, Int>,
+  limits: Limits,
+) -> Steering? {
+  var counts = Map<Hop, Int>()
+  for seen in sightings {
+    if seen.hop < limits.max_hops and flows_at[seen.hop] < limits.max_flows {
+      counts.increment(seen.hop)
+    }
+  }
+
+  best = try counts.entry_list().min_by(entry => (-entry.value, entry.key))
+  wanted = min(missing, limits.max_flows)
+  Steering { hop: best.key, missing: wanted, likely_cost: wanted * flows_at[best.key] / best.value }
+}
+
+fn plan_need(
+  trace: Trace,
+  sightings: [Probe],
+  tally: Tally,
+  wanted: Size,
+  flows_at: Map<Hop, Int>,
+  limits: Limits,
+) -> Need? {
+  var onward = List<Probe>()
+  for seen in sightings {
+    if onward.size == wanted { break }
+    if seen.hop >= limits.max_hops or tally.flows.has(seen.flow) { continue }
+    onward.push(trace.probe(seen.flow, seen.hop + 1))
+  }
+
+  missing = wanted - onward.size
+  steering = if missing > 0 { plan_steering(sightings, missing, flows_at, limits) } else { none }
+  if onward.is_empty() and steering is none { return none }
+  Need { nearest_hop: try sightings.map(seen => seen.hop).min(), onward, steering }
+}
+
+// The points at one hop share their new flows. Asking for half of what a rare point is likely to
+// cost finds it in a few rounds, and seldom overshoots.
+fn steering_probes(
+  trace: Trace,
+  needs: [Need],
+  flows_at: Map<Hop, Int>,
+  limits: Limits,
+) -> List<Probe> {
+  plans = needs.filter_map(need => need.steering)
+  hop = plans.map(plan => plan.hop).min() else return []
+  here = plans.filter(plan => plan.hop == hop)
+  count = here.map(plan => plan.likely_cost / 2) + [here.sum(plan => plan.missing)]
+  new_flows(trace, hop, min(count.max() else 0, limits.max_flows - flows_at[hop]))
+}
+
+// Probes that can be sent together. Nothing is left to do for the points before `frontier`, unless
+// a later answer reopens one.
+pub data Round { frontier: Hop, probes: List<Probe> }
+
+// Works on the nearest points that need probes, and leaves out those before `first_hop`. A router
+// is one fork, at however many hops it's seen, so a loop is only explored once around. Returns none
+// when the map is finished.
+pub fn next_round(trace: Trace, stopping: StoppingTable, limits: Limits, first_hop: Hop) -> Round? {
+  tallies = trace.tallies()
+  backward = backward_probes(trace, tallies)
+  if not backward.is_empty() { return Round { frontier: first_hop, probes: backward } }
+
+  var sightings = Map<Point, List<Probe>>(), flows_at = Map<Hop, Int>()
+  for probe, answer in trace.answers {
+    if probe.hop < first_hop { continue }
+    point = trace.point_at(probe, answer) else panic("all silence has been followed backward")
+    sightings.get_or_insert(point, []).push(probe)
+    flows_at.increment(probe.hop)
+  }
+
+  unprobed = Tally {}
+  var needs = sightings.filter_map((point, probes) => {
+    if point.router == trace.destination or point.silent_hops >= limits.max_silent { return none }
+    tally = tallies.get(point) else unprobed
+    plan_need(trace, probes, tally, stopping.probes_wanted(tally), flows_at, limits)
+  })
+
+  frontier = try needs.map(need => need.nearest_hop).min()
+  needs.retain(need => need.nearest_hop == frontier)
+  onward = needs.flat_map(need => need.onward)
+  Round { frontier, probes: onward + steering_probes(trace, needs, flows_at, limits) }
+}

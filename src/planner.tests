@@ -1,0 +1,71 @@
+import ./helpers { explored, ip, network, random_sketch, usual_limits, usual_table }
+import ./stopping { parse_table }
+
+// Counts the flows that the router replied to and that were probed one hop on.
+fn flows_past(trace: Trace, router: u8) -> Int {
+  flows = trace.answers.filter_map((probe, _) => {
+    before = trace.answers.get(Probe { ..probe, hop: Hop.of(probe.hop - 1) else return none })
+    if before == :reply(ip(router)) { probe.flow } else { none }
+  })
+
+  Set.of(flows).size
+}
+
+fn deepest_hop(trace: Trace) -> Int? { trace.answers.map((probe, _) => probe.hop).max() }
+
+test "a path with no fork takes six probes at each hop" {
+  expect explored(network("a>b b>c c>z")).answers.size == 24
+}
+
+test "each router of a diamond gets its own row of the table" {
+  trace = explored(network("a>bcd b>e c>ef d>f e>z f>z"))
+  expect "abcdefz".bytes.map(router => flows_past(trace, router)) == [16, 6, 11, 6, 6, 6, 0]
+}
+
+test "a router is explored once, though paths of two lengths lead to it" {
+  trace = explored(network("a>bc b>c c>d d>z"))
+  expect "abcd".bytes.map(router => flows_past(trace, router)) == [11, 6, 6, 6]
+}
+
+test "a loop is followed once around" {
+  expect deepest_hop(explored(network("a>b b>c c>b z"))) == 4
+}
+
+test "a fork is found behind silence, and endless silence is given up" {
+  trace = explored(network("a>B B>C C>de d>z e>z"))
+  expect flows_past(trace, 'd') == 6 and flows_past(trace, 'e') == 6
+  expect deepest_hop(explored(network("a>b z"))) == 6
+}
+
+test "a branch that steering stumbles on reopens its fork" {
+  // Two probes often miss one of a's branches, and steering for the other then finds it.
+  var reopened = 0
+  for seed in 0..50 {
+    trace = explored(network("a>bc b>de c>f d>z e>z f>z", seed), parse_table("1 2\n2 9"))
+    at_a = trace.tallies()[Point { router: ip('a') }]
+    expect at_a.flows.size == if at_a.branches.size == 2 { 9 } else { 2 }
+    if at_a.branches.size == 2 and trace.answer_at(0, 2) == trace.answer_at(1, 2) { reopened += 1 }
+  }
+
+  expect reopened > 0
+}
+
+test "the limits on hops and flows are kept" {
+  topology = network("a>bcd b>e c>e d>e e>z")
+  expect deepest_hop(explored(topology, limits: Limits { ..usual_limits, max_hops: 2 })) == 2
+  trace = explored(topology, limits: Limits { ..usual_limits, max_flows: 4 })
+  expect trace.answers.count((probe, _) => probe.hop == 1) == 4
+}
+
+test "every fork that has no silence gets exactly the table's probes" (seed: u32) {
+  stopping = each(usual_table(), parse_table("1 1\n2 2\n3 3"), parse_table("1 2\n2 3\n3 9"))
+  trace = explored(network(random_sketch(seed), seed), stopping)
+  tallies = trace.tallies()
+  for router in "abcdefghijk".bytes {
+    if not trace.answers.any((_, answer) => answer == :reply(ip(router))) { continue }
+    tally = tallies[Point { router: ip(router) }]
+    if not tally.has_silence {
+      expect flows_past(trace, router) == stopping.rows[tally.branches.size - 1]
+    }
+  }
+}
