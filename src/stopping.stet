@@ -66,6 +66,11 @@ pub fn Tally.add(edit self, flow: Flow, hop: Hop, answer: Answer) {
   }
 }
 
+// Silence is at least one more branch, and may be many.
+pub fn Tally.least_branches(self) -> Int {
+  @branches.size + (if @has_silence { 1 } else { 0 })
+}
+
 pub type Verdict = fully_explored | has_silence | wider_than_table | unfinished
 
 pub fn StoppingTable.verdict(self, tally: Tally) -> Verdict {
@@ -84,8 +89,8 @@ pub fn StoppingTable.verdict(self, tally: Tally) -> Verdict {
   }
 }
 
-// Returns how many more flows to probe. Silence is at least one more branch, so it moves the fork
-// one row down the table. Past the last row, nothing says how many are enough, so probing stops.
+// Returns how many more flows to probe. Past the table's last row, nothing says how many are
+// enough, so probing stops.
 pub fn StoppingTable.probes_wanted(self, tally: Tally) -> Size {
   claim if @verdict(tally) is :fully_explored | :wider_than_table { result == 0 }
   claim if not tally.has_silence and 1 <= tally.branches.size <= @rows.size {
@@ -97,7 +102,6 @@ pub fn StoppingTable.probes_wanted(self, tally: Tally) -> Size {
     if result > 0 and not tally.has_silence { tally.flows.size + result <= @rows[found - 1] }
   }
 
-  branches = tally.branches.size + (if tally.has_silence { 1 } else { 0 })
-  required = @rows.get(max(branches, 1) - 1) else return 0
+  required = @rows.get(max(tally.least_branches(), 1) - 1) else return 0
   max(required - tally.flows.size, 0)
 }

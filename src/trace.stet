@@ -66,6 +66,8 @@ pub fn Trace.links(self) -> List<Link> {
 // routers, so no stretch covers two flows. `before` and `after` are the replies at its ends.
 pub data Stretch { flow: Flow, first_hop: Hop, last_hop: Hop, before: Addr?, after: Addr? }
 
+pub fn Stretch.length(self) -> Int { @last_hop - @first_hop + 1 }
+
 pub spec fn Trace.shows_stretch(self, stretch: Stretch) -> Bool {
   stretch.first_hop <= stretch.last_hop
     and (every hop in stretch.first_hop..=stretch.last_hop { @saw(stretch.flow, hop, :silence) })

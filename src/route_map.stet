@@ -1,0 +1,165 @@
+// Turns a finished trace into a map of its forks, rejoins, loops and silent stretches.
+import addr { Addr }
+import graph
+import ./planner { Limits }
+import ./probe { Hop }
+import ./stopping { StoppingTable, Tally }
+import ./trace { Link, Point, Stretch, Trace }
+
+// How well a router's next hops are known.
+pub type Status =
+  | fully_explored
+  | has_silence
+  | wider_than_table
+  | hop_limit
+  | flow_limit
+  | destination
+
+pub type Feature =
+  | fork
+  | fork_in_silence  // Flows that fell silent past the router came out in different places.
+  | rejoin
+  | in_loop
+
+pub data Router {
+  address: Addr,
+  hops: List<Hop>,  // Paths of different lengths meet a router at different hops.
+  features: List<Feature>,
+  status: Status,
+  probes: Size,  // the flows that were seen here and probed one hop on
+}
+
+pub type SilenceEnd = reply | given_up | not_followed
+pub data Silence { stretch: Stretch, end: SilenceEnd }
+
+pub data RouteMap {
+  destination: Addr,
+  reached_at_hop: Hop?,
+  probes: Size,
+  routers: List<Router>,
+  links: List<Link>,
+  silences: List<Silence>,
+  loops: List<List<Addr>>,
+}
+
+// One router's reply led to another's, directly or across silent hops.
+data Way { from: Addr, to: Addr, silent_hops: Int }
+
+fn ways_of(links: [Link], stretches: [Stretch]) -> List<Way> {
+  direct = links.map(link => Way { from: link.from, to: link.to, silent_hops: 0 })
+  across = stretches.filter_map(stretch => Way {
+    from: try stretch.before,
+    to: try stretch.after,
+    silent_hops: stretch.length(),
+  })
+
+  Set.of(direct + across).into_list()
+}
+
+// A loop is a group of routers that all lead to each other.
+fn loops_of(addresses: [Addr], ways: [Way]) -> List<List<Addr>> {
+  edges = ways.map(way => (way.from, way.to))
+  groups = graph.strongly_connected_components(addresses, edges)
+  groups.filter(group => group.size > 1 or edges.has((group[0], group[0])))
+}
+
+fn features_of(address: Addr, tally: Tally, ways: [Way], loops: [List<Addr>]) -> List<Feature> {
+  own_loop = loops.first_where(group => group.has(address))
+  Feature.all.filter(feature => match feature {
+    :fork => tally.least_branches() > 1
+    :fork_in_silence => ways.count(way => way.from == address and way.silent_hops > 0) > 1
+
+    // The way back from a loop isn't a second path.
+    :rejoin => ways.count(way => way.to == address and own_loop?.has(way.from) != true) > 1
+    :in_loop => own_loop is not none
+  })
+}
+
+fn status_of(tally: Tally, hops: [Hop], stopping: StoppingTable, limits: Limits) -> Status {
+  match stopping.verdict(tally) {
+    :fully_explored => :fully_explored
+    :has_silence => :has_silence
+    :wider_than_table => :wider_than_table
+    :unfinished => if hops.has(limits.max_hops) { :hop_limit } else { :flow_limit }
+  }
+}
+
+fn silence_end(stretch: Stretch, limits: Limits) -> SilenceEnd {
+  if stretch.after is not none { return :reply }
+  is_at_limit = stretch.length() >= limits.max_silent or stretch.last_hop == limits.max_hops
+  if is_at_limit { :given_up } else { :not_followed }
+}
+
+// Returns the hops at which each router replied, with the nearest routers first.
+fn hops_by_router(trace: Trace) -> Map<Addr, List<Hop>> {
+  var replies = trace.answers.filter_map((probe, answer) => {
+    if answer is :reply(router) { (probe.hop, router) } else { none }
+  })
+
+  replies.sort_with((a, b) => a.0 < b.0 or (a.0 == b.0 and a.1.is_before(b.1)))
+
+  var hops = Map<Addr, List<Hop>>()
+  for (hop, router) in replies { hops.get_or_insert(router, []).push_unique(hop) }
+  hops
+}
+
+spec fn meets_table(router: Router, tallies: Map<Point, Tally>, stopping: StoppingTable) -> Bool {
+  tally = tallies.get(Point { router: router.address }) else return false
+  not tally.has_silence
+    and 1 <= tally.branches.size <= stopping.rows.size
+    and tally.flows.size == stopping.rows[tally.branches.size - 1]
+    and router.probes == tally.flows.size
+}
+
+pub fn draw(trace: Trace, stopping: StoppingTable, limits: Limits) -> RouteMap {
+  claim result.destination == trace.destination
+  claim every link in result.links { trace.shows_link(link) }
+  claim every link: Link {
+    if trace.shows_link(link) and link.from != trace.destination { result.links.has(link) }
+  }
+
+  claim every silence in result.silences { trace.shows_stretch(silence.stretch) }
+  claim every router in result.routers {
+    if router.status is :fully_explored { meets_table(router, trace.tallies(), stopping) }
+  }
+
+  // The destination also answers hop limits that are more than enough, which isn't a loop.
+  links = trace.links().filter(link => link.from != trace.destination)
+  stretches = trace.stretches()
+  tallies = trace.tallies()
+  hops = hops_by_router(trace)
+  ways = ways_of(links, stretches)
+  loops = loops_of(hops.keys(), ways)
+
+  unprobed = Tally {}
+  routers = hops.map((address, its_hops) => {
+    is_destination = address == trace.destination
+    tally = if is_destination {
+      unprobed
+    } else {
+      tallies.get(Point { router: address }) else unprobed
+    }
+
+    Router {
+      address,
+      hops: its_hops,
+      features: features_of(address, tally, ways, loops),
+      status: if is_destination {
+        :destination
+      } else {
+        status_of(tally, its_hops, stopping, limits)
+      },
+      probes: tally.flows.size,
+    }
+  })
+
+  RouteMap {
+    destination: trace.destination,
+    reached_at_hop: hops.get(trace.destination)?.min(),
+    probes: trace.answers.size,
+    routers,
+    links,
+    silences: stretches.map(stretch => Silence { stretch, end: silence_end(stretch, limits) }),
+    loops,
+  }
+}
