@@ -1,0 +1,99 @@
+// Writes a route map for a person to read.
+import addr { Addr }
+import ./probe { Flow }
+import ./route_map { Feature, RouteMap, Router, Silence }
+
+const flows_shown = 3
+
+fn flows_text(flows: [Flow]) -> Text {
+  labels = Set.of(flows).into_list().sorted()
+  shown = labels.first_items(flows_shown).map(flow => "{flow}").join(", ")
+  more = if labels.size > flows_shown { " and {labels.size - flows_shown} more" } else { "" }
+  "{if labels.size == 1 { "flow" } else { "flows" }} {shown}{more}"
+}
+
+table feature_text(feature: Feature) -> Str {
+  :fork            => "FORK"
+  :fork_in_silence => "FORK IN SILENCE"
+  :rejoin          => "REJOIN"
+  :in_loop         => "LOOP"
+}
+
+fn status_text(router: Router) -> Text {
+  probes = router.probes.with_noun("probe", "probes")
+  match router.status {
+    :fully_explored => "fully explored with {probes}"
+    :has_silence => "unsure after {probes}: silence may hide more"
+    :wider_than_table => "unfinished after {probes}: more branches than the table covers"
+    :hop_limit => "unfinished after {probes}: at the hop limit"
+    :flow_limit => "unfinished after {probes}: too few flows reached it"
+    :destination => "destination"
+  }
+}
+
+fn silence_text(silence: Silence) -> Text {
+  stars = "* ".repeat(silence.stretch.length())
+  if silence.stretch.after is some(router) { return "{stars}{router}" }
+  "{stars}({if silence.end is :given_up { "given up" } else { "not followed" }})"
+}
+
+// Stretches that look alike share a line, which says that they are still separate.
+fn silence_lines(map: RouteMap, before: Addr?) -> List<Text> {
+  var flows = Map<Text, List<Flow>>()
+  for silence in map.silences {
+    if silence.stretch.before != before { continue }
+    flows.get_or_insert(silence_text(silence), []).push(silence.stretch.flow)
+  }
+
+  flows.map((text, its_flows) => {
+    stretches = its_flows.size.with_noun("silent stretch", "separate silent stretches")
+    "┄ {text}  {stretches}, {flows_text(its_flows)}"
+  })
+}
+
+fn link_lines(map: RouteMap, from: Addr) -> List<Text> {
+  var links = map.links.filter(link => link.from == from)
+  links.sort_with((a, b) => a.to.is_before(b.to))
+  links
+    .group_by(link => link.to)
+    .map((to, same) => { "> {to}  {flows_text(same.map(link => link.flow))}" })
+}
+
+fn add_entry(edit text: Text, hop: Int, title: Str, branches: [Text]) {
+  text.add("{"{hop}".pad_start(4)}  {title}\n")
+  for at, branch in branches {
+    text.add("      {if at == branches.size - 1 { "└" } else { "├" }}─{branch}\n")
+  }
+}
+
+fn router_title(router: Router) -> Text {
+  var parts: List<Text> = ["{router.address}"]
+  if not router.features.is_empty() {
+    parts.push(router.features.map(feature => feature_text(feature)).join(", "))
+  }
+
+  parts.push(status_text(router))
+  if router.hops.size > 1 {
+    parts.push("(at hops {router.hops.map(hop => "{hop}").join(", ")})")
+  }
+
+  parts.join("  ")
+}
+
+pub fn map_text(map: RouteMap) -> Text {
+  outcome = if map.reached_at_hop is some(hop) { "reached at hop {hop}" } else { "not reached" }
+  var text = "{map.destination}: {outcome}, {map.probes.with_noun("probe", "probes")}\n"
+  from_source = silence_lines(map, none)
+  if not from_source.is_empty() { add_entry(edit text, 0, "source", from_source) }
+
+  for router in map.routers {
+    branches = link_lines(map, router.address) + silence_lines(map, router.address)
+    add_entry(edit text, router.hops[0], router_title(router), branches)
+  }
+
+  for group in map.loops {
+    text.add("  loop through {group.map(address => "{address}").join(", ")}\n")
+  }
+
+  text
+}
