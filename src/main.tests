@@ -1,0 +1,60 @@
+// These tests run the real main on a simulated machine.
+import server/scenarios { CommandResult, run_command, write_file }
+import ./helpers { network_json }
+
+fn with_tool(scene: fn()) {
+  scenarios.run(main, autostart: false, () => {
+    write_file("net", network_json("a>bc b>d c>d d:y>y d:z>z"))
+    write_file("table", "1 6\n2 11\n")
+    write_file("list", "10.0.0.122\n")
+    scene()
+  })
+}
+
+const diamond_map = """
+  10.0.0.122: reached at hop 4, 51 probes
+     1  10.0.0.97  FORK  fully explored with 11 probes
+        ├─> 10.0.0.98  flows 0, 3
+        └─> 10.0.0.99  flows 1, 2, 4 and 6 more
+     2  10.0.0.98  fully explored with 6 probes
+        └─> 10.0.0.100  flows 0, 3, 13 and 3 more
+     2  10.0.0.99  fully explored with 6 probes
+        └─> 10.0.0.100  flows 1, 2, 4 and 3 more
+     3  10.0.0.100  REJOIN  fully explored with 6 probes
+        └─> 10.0.0.122  flows 0, 1, 2 and 3 more
+     4  10.0.0.122  destination
+
+  """
+
+test "a diamond is mapped" with scenarios {
+  with_tool(() => {
+    expect run_command("-n net -t table list") == CommandResult { stdout: diamond_map }
+  })
+}
+
+fn refusal(message: Str) -> CommandResult {
+  CommandResult { exit_code: 2, stderr: "branchmap: {message}\n" }
+}
+
+test "a bad input is named, and nothing is mapped" with scenarios {
+  with_tool(() => {
+    write_file("lost", `{"gateway":"::1","nodes":[]}`)
+    write_file("empty", "\{}")
+    expect run_command("-n x -t table list") == refusal("x: no such file or folder")
+    expect run_command("-n empty -t table list") == refusal(`empty: "gateway": is needed`)
+    expect run_command("-n lost -t table list")
+      == refusal("lost: ::1 is a gateway or a next hop, but isn't in the nodes")
+    expect run_command("-n net -t table table")
+      == refusal("table: line 1: expected one IPv4 or IPv6 address")
+    expect run_command("-n net -t list list")
+      == refusal("list: line 1: expected a number of branches and a number of probes, such as 2 11")
+  })
+}
+
+test "an option that's out of range is refused" with scenarios {
+  option = each("--parallel 0", "--max-hops 256", "--max-silent 0", "--max-flows 0", "--timeout 0s")
+  with_tool(() => {
+    refused = run_command("-n net -t table list {option}")
+    expect refused.exit_code == 2 and refused.stderr.contains(option.cut(' ').0)
+  })
+}
