@@ -5,7 +5,6 @@ import system
 import ./destinations { parse_destinations }
 import ./planner { Limits }
 import ./probe { Hop, Network }
-import ./prober { Timing }
 import ./report
 import ./route_map { RouteMap }
 import ./simulator { Budgets, ReplyBudgets, Simulator }
@@ -25,6 +24,7 @@ data Options {
   max_silent: Hop = 4,      // give a flow up after this many silent hops in a row
   max_flows: Count = 4096,  // stop trying new flows at a hop after this many
   timeout: Wait = 250ms,    // how long to wait for a reply
+  patience: Wait = 1s,      // the longest that a rationing router needs between replies
 }
 
 Options is cli.Cli {
@@ -50,7 +50,8 @@ fn map_routes(options: Options) -> List<RouteMap> {
       max_silent: options.max_silent,
       max_flows: options.max_flows,
     },
-    timing: Timing { timeout: options.timeout },
+    timeout: options.timeout,
+    patience: options.patience,
     parallel: options.parallel,
   }
 

@@ -1,6 +1,6 @@
 import sim
 import ./helpers { ip, network, random_sketch, usual_limits, usual_table }
-import ./probe { Answer, Flow, Network }
+import ./probe { Answer, Flow, Network, Probe }
 import ./simulator { Budgets, ReplyBudgets, Simulator }
 import ./topology { Topology }
 
@@ -8,7 +8,8 @@ fn usual_settings() -> Settings {
   Settings {
     stopping: usual_table(),
     limits: usual_limits,
-    timing: Timing { timeout: 250ms },
+    timeout: 250ms,
+    patience: 1s,
     parallel: 8,
   }
 }
@@ -88,3 +89,41 @@ test "destinations are mapped at the same time, and listed in their order" {
 }
 
 test "no destinations make no maps" { expect run(network("a"), "").maps.is_empty() }
+
+type RefillTime = Int where 1 <= it <= 1000
+
+test "rationing never changes a map, though destinations compete for the replies" (
+  seed: u32,
+  every_ms: RefillTime,
+) {
+  sketch = random_sketch(seed)
+  rationed = run(network(sketch, seed, each("a", "bdfhk", "abcdefghijkxyz"), every_ms), "xyz")
+  expect rationed.maps == run(network(sketch, seed), "xyz").maps
+  audit(rationed)
+}
+
+test "a rationing router is slowed down for, so that few probes are wasted on it" {
+  sim.set_max_delay(0ms)
+  sketch = "a>b " + "cdefghijklmnopqrstuvwxyz".chars.map(host => "b:{host}>{host}").join(" ")
+  done =
+    run(network(sketch, rationed: "b", every_ms: each(20, 200, 1000)), "cdefghijklmnopqrstuvwxyz")
+  audit(done)
+  needed = done.wire.count(((_, answer)) => answer == :reply(ip('b')))
+  wasted = done.wire.count(((_, answer)) => answer is :silence)
+  expect needed == 24 * 6 and wasted < needed
+}
+
+test "a silent hop costs three tries, and a hop that answers costs one" {
+  done = run(network("a>B B>z"), "z")
+  expect done.maps[0].probes == 18 and done.wire.size == 12 + 6 * 3
+}
+
+test "a router that's slower than the patience looks silent, and isn't called explored" {
+  done = run(network("a>b b>z", rationed: "b", every_ms: 100_000_000), "z", Settings {
+    ..usual_settings(),
+    limits: Limits { ..usual_limits, max_flows: 40 },
+  })
+
+  expect done.maps[0].routers.map(router => router.status)
+    == [:has_silence, :flow_limit, :destination]
+}

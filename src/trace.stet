@@ -29,6 +29,15 @@ pub fn Trace.answer_at(self, flow: Flow, hop: Int) -> Answer? {
   @answers.get(@probe(flow, try Hop.of(hop)))
 }
 
+pub fn Trace.routers_by_hop(self) -> Map<Hop, Set<Addr>> {
+  var routers = Map<Hop, Set<Addr>>()
+  for probe, answer in @answers {
+    if answer is :reply(router) { routers.get_or_insert(probe.hop, Set()).add(router) }
+  }
+
+  routers
+}
+
 // Says that the flow's probe at that hop, to this destination, got that answer.
 pub spec fn Trace.saw(self, flow: Flow, hop: Int, answer: Answer) -> Bool {
   1 <= hop <= 255 and @answers.get(Probe { destination: @destination, flow, hop }) == answer

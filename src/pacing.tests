@@ -1,0 +1,43 @@
+import ./helpers { ip }
+
+fn at(time: Duration) -> MonotonicTime { MonotonicTime.distant_past() + time }
+
+// The router a has just answered a second try.
+fn slowed_pacer() -> Pacer {
+  var pacer = Pacer(800ms)
+  pacer.note_reply(1, ip('a'), at(0s), at(1s))
+  pacer
+}
+
+test "only probes that may reach a rationing router wait, and they go one at a time" {
+  var pacer = slowed_pacer()
+  expect pacer.take_turn([ip('b')], at(1s)) is none
+  expect pacer.take_turn([ip('b'), ip('a')], at(1040ms)) == 60ms
+  expect pacer.take_turn([ip('a')], at(1100ms)) is none
+  expect pacer.take_turn([ip('a')], at(1100ms)) == 100ms
+}
+
+test "misses from one burst slow a router once, and later ones double its gap, up to a limit" {
+  var pacer = slowed_pacer()
+  pacer.note_reply(1, ip('a'), at(0s), at(1100ms))
+  expect pacer.paces[ip('a')].gap == 100ms
+  for step, gap in [200ms, 400ms, 800ms, 1600ms, 1600ms] {
+    pacer.note_reply(1, ip('a'), at(2s * (step + 1)), at(2s * (step + 1) + 1s))
+    expect pacer.paces[ip('a')].gap == gap
+  }
+
+  pacer.note_reply(1, ip('a'), none, at(1m))
+  expect pacer.paces[ip('a')].gap == 1550ms
+}
+
+test "a hop that's new to a destination is paced as the router that last replied there" {
+  expect slowed_pacer().likely_routers(1, []) == [ip('a')]
+  expect slowed_pacer().likely_routers(1, [ip('b')]).is_empty()
+}
+
+test "any reply puts off the calm" {
+  expect Pacer(1s).time_until_calm(at(0s)) is none
+  expect slowed_pacer().time_until_calm(at(900ms)) == 900ms
+  expect slowed_pacer().time_until_calm(at(1799ms)) == 1ms
+  expect slowed_pacer().time_until_calm(at(1800ms)) is none
+}
