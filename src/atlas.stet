@@ -1,0 +1,125 @@
+// What destinations learn from each other: the early hops that have been mapped already.
+import addr { Addr }
+import tasks
+import ./probe { Answer, Hop }
+import ./trace { Point, Trace }
+
+// Says that `owner`'s map has the hops before `hop`, and that all its flows met at `router` there.
+pub data Gate { owner: Addr, hop: Hop, router: Addr }
+
+data Step { from: Point, answer: Answer }
+
+// A gate, and every step that's known to lead up to it.
+pub type Approach { pub readonly gate: Gate, steps: Frozen<Set<Step>> }
+
+// Returns the steps that the trace's flows took, as far as `last_hop`.
+fn steps_through(trace: Trace, last_hop: Hop) -> Set<Step> {
+  Set.of(trace.answers.filter_map((probe, answer) => {
+    if probe.hop > last_hop { none } else { Step { from: try trace.point_before(probe), answer } }
+  }))
+}
+
+// A trace can be cut in two at a gate if all its flows were at the gate's router there, none had
+// arrived before, and none went back to an earlier router.
+pub fn Gate.divides(self, trace: Trace) -> Bool {
+  claim if result {
+    every probe, answer in trace.answers { probe.hop != @hop or answer == :reply(@router) }
+  }
+
+  early = Set.of(trace.answers.filter_map((probe, answer) => {
+    if probe.hop < @hop and answer is :reply(router) { router } else { none }
+  }))
+
+  if early.has(trace.destination) or early.has(@router) { return false }
+  trace.answers.all((probe, answer) => {
+    if probe.hop == @hop { return answer == :reply(@router) }
+    probe.hop < @hop or answer is not :reply(router) or not early.has(router)
+  })
+}
+
+// Returns the trace's gates at the hops after `after`, as far as `through`.
+pub fn find_approaches(
+  trace: Trace,
+  reused: Approach?,
+  after: Hop,
+  through: Hop,
+) -> List<Approach> {
+  trace.routers_by_hop().filter_map((hop, routers) => {
+    if hop <= after or hop > through { return none }
+    gate = Gate { owner: trace.destination, hop, router: routers.key_at(0) }
+    if not gate.divides(trace) { return none }
+    var steps = steps_through(trace, hop)
+    if reused is some(earlier) { steps.add_all(earlier.steps) }
+    Approach { gate, steps: Frozen.of(steps) }
+  })
+}
+
+// An earlier destination whose scout met the same router at `hop`.
+pub data Guide { destination: Addr, hop: Hop }
+
+pub type Atlas {
+  first_scouts: Map<(Hop, Addr), Addr> = Map(),
+  frontiers: Map<Addr, Hop> = Map(),
+  approaches: Map<(Hop, Addr), List<Approach>> = Map(),
+}
+
+pub shared port Sharing = Atlas { enroll, publish, is_ready, matching_approaches }
+
+const published = tasks.Notify.new()
+
+pub fn Atlas.new() -> Atlas { Atlas {} }
+
+// Returns where the scout got replies, with the farthest first.
+fn waypoints(scout: Trace) -> List<(Hop, Addr)> {
+  replies = scout.answers.filter_map((probe, answer) => {
+    if answer is :reply(router) { (probe.hop, router) } else { none }
+  })
+
+  replies.sorted_by(((hop, _)) => -hop)
+}
+
+// Returns the earlier destination that goes farthest with this scout. A guide always enrolled
+// before those who wait for it, so the waits can't form a circle.
+fn Atlas.enroll(edit self, scout: Trace) -> Guide? {
+  var guide: Guide? = none
+  for waypoint in waypoints(scout) {
+    first = @first_scouts.get_or_insert(waypoint, scout.destination)
+    if guide is none and first != scout.destination {
+      guide = Guide { destination: first, hop: waypoint.0 }
+    }
+  }
+
+  guide
+}
+
+// Announces that a destination has mapped the hops before `frontier`, and found these gates.
+fn Atlas.publish(edit self, destination: Addr, frontier: Hop, approaches: [Approach]) {
+  @frontiers[destination] = frontier
+  for approach in approaches {
+    @approaches.get_or_insert((approach.gate.hop, approach.gate.router), []).push(approach)
+  }
+
+  published.wake_all()
+}
+
+fn Atlas.is_ready(self, guide: Guide) -> Bool {
+  @frontiers.get(guide.destination) is some(frontier) and frontier >= guide.hop
+}
+
+// Returns the gates that the scout reached by known steps alone, with the farthest first.
+fn Atlas.matching_approaches(self, scout: Trace) -> List<Approach> {
+  waypoints(scout).filter_map(waypoint => {
+    steps = steps_through(scout, waypoint.0)
+    (try @approaches.get(waypoint)).first_where(approach => approach.steps.has_all(steps))
+  })
+}
+
+// Waits for whoever is mapping the scout's early hops, so that they aren't mapped twice. Returns
+// none if the task is canceled.
+pub fn wait_for_approaches(scout: Trace) -> List<Approach>? {
+  if Sharing.enroll(scout) is some(guide) {
+    if not published.wait_until(forever, () => Sharing.is_ready(guide)) { return none }
+  }
+
+  Sharing.matching_approaches(scout)
+}
