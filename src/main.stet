@@ -25,6 +25,7 @@ data Options {
   max_flows: Count = 4096,  // stop trying new flows at a hop after this many
   timeout: Wait = 250ms,    // how long to wait for a reply
   patience: Wait = 1s,      // the longest that a rationing router needs between replies
+  no_reuse: Bool,           // map every destination's early hops in full
 }
 
 Options is cli.Cli {
@@ -53,6 +54,7 @@ fn map_routes(options: Options) -> List<RouteMap> {
     timeout: options.timeout,
     patience: options.patience,
     parallel: options.parallel,
+    reuses_hops: not options.no_reuse,
   }
 
   with Budgets = ReplyBudgets() {

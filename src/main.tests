@@ -58,3 +58,19 @@ test "an option that's out of range is refused" with scenarios {
     expect refused.exit_code == 2 and refused.stderr.contains(option.cut(' ').0)
   })
 }
+
+test "reused hops are named as such, unless reuse is turned off" with scenarios {
+  with_tool(() => {
+    write_file("list", "10.0.0.122\n10.0.0.121\n")
+    expect run_command("-n net -t table list --parallel 1").stdout == diamond_map + """
+
+      10.0.0.121: reached at hop 4, 14 probes
+            hops before 3 are reused from 10.0.0.122, and only spot-checked
+         3  10.0.0.100  fully explored with 6 probes
+            └─> 10.0.0.121  flows 0, 1, 2 and 3 more
+         4  10.0.0.121  destination
+
+      """
+    expect run_command("-n net -t table list --no-reuse").stdout.count("FORK") == 2
+  })
+}

@@ -83,6 +83,10 @@ fn router_title(router: Router) -> Text {
 pub fn map_text(map: RouteMap) -> Text {
   outcome = if map.reached_at_hop is some(hop) { "reached at hop {hop}" } else { "not reached" }
   var text = "{map.destination}: {outcome}, {map.probes.with_noun("probe", "probes")}\n"
+  if map.reused is some(gate) {
+    text.add("      hops before {gate.hop} are reused from {gate.owner}, and only spot-checked\n")
+  }
+
   from_source = silence_lines(map, none)
   if not from_source.is_empty() { add_entry(edit text, 0, "source", from_source) }
 

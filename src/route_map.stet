@@ -1,6 +1,7 @@
 // Turns a finished trace into a map of its forks, rejoins, loops and silent stretches.
 import addr { Addr }
 import graph
+import ./atlas { Gate }
 import ./planner { Limits }
 import ./probe { Hop }
 import ./stopping { StoppingTable, Tally }
@@ -36,6 +37,7 @@ pub data RouteMap {
   destination: Addr,
   reached_at_hop: Hop?,
   probes: Size,
+  reused: Gate?,  // The hops before this gate aren't in the map.
   routers: List<Router>,
   links: List<Link>,
   silences: List<Silence>,
@@ -91,9 +93,9 @@ fn silence_end(stretch: Stretch, limits: Limits) -> SilenceEnd {
 }
 
 // Returns the hops at which each router replied, with the nearest routers first.
-fn hops_by_router(trace: Trace) -> Map<Addr, List<Hop>> {
+fn hops_by_router(trace: Trace, first_hop: Hop) -> Map<Addr, List<Hop>> {
   var replies = trace.answers.filter_map((probe, answer) => {
-    if answer is :reply(router) { (probe.hop, router) } else { none }
+    if probe.hop >= first_hop and answer is :reply(router) { (probe.hop, router) } else { none }
   })
 
   replies.sort_with((a, b) => a.0 < b.0 or (a.0 == b.0 and a.1.is_before(b.1)))
@@ -111,11 +113,20 @@ spec fn meets_table(router: Router, tallies: Map<Point, Tally>, stopping: Stoppi
     and router.probes == tally.flows.size
 }
 
-pub fn draw(trace: Trace, stopping: StoppingTable, limits: Limits) -> RouteMap {
-  claim result.destination == trace.destination
+pub fn draw(
+  trace: Trace,
+  stopping: StoppingTable,
+  limits: Limits,
+  reused: Gate? = none,
+) -> RouteMap {
+  claim result.destination == trace.destination and result.reused == reused
   claim every link in result.links { trace.shows_link(link) }
   claim every link: Link {
-    if trace.shows_link(link) and link.from != trace.destination { result.links.has(link) }
+    if trace.shows_link(link)
+        and link.from != trace.destination
+        and link.hop >= (reused?.hop else 1) {
+      result.links.has(link)
+    }
   }
 
   claim every silence in result.silences { trace.shows_stretch(silence.stretch) }
@@ -123,11 +134,13 @@ pub fn draw(trace: Trace, stopping: StoppingTable, limits: Limits) -> RouteMap {
     if router.status is :fully_explored { meets_table(router, trace.tallies(), stopping) }
   }
 
+  first_hop = reused?.hop else 1
+
   // The destination also answers hop limits that are more than enough, which isn't a loop.
-  links = trace.links().filter(link => link.from != trace.destination)
-  stretches = trace.stretches()
+  links = trace.links().filter(link => link.hop >= first_hop and link.from != trace.destination)
+  stretches = trace.stretches().filter(stretch => stretch.first_hop >= first_hop)
   tallies = trace.tallies()
-  hops = hops_by_router(trace)
+  hops = hops_by_router(trace, first_hop)
   ways = ways_of(links, stretches)
   loops = loops_of(hops.keys(), ways)
 
@@ -157,6 +170,7 @@ pub fn draw(trace: Trace, stopping: StoppingTable, limits: Limits) -> RouteMap {
     destination: trace.destination,
     reached_at_hop: hops.get(trace.destination)?.min(),
     probes: trace.answers.size,
+    reused,
     routers,
     links,
     silences: stretches.map(stretch => Silence { stretch, end: silence_end(stretch, limits) }),

@@ -1,4 +1,5 @@
 import sim
+import ./atlas { Gate }
 import ./helpers { ip, network, random_sketch, usual_limits, usual_table }
 import ./probe { Answer, Flow, Network, Probe }
 import ./simulator { Budgets, ReplyBudgets, Simulator }
@@ -11,8 +12,11 @@ fn usual_settings() -> Settings {
     timeout: 250ms,
     patience: 1s,
     parallel: 8,
+    reuses_hops: false,
   }
 }
+
+fn with_reuse() -> Settings { Settings { ..usual_settings(), reuses_hops: true } }
 
 // The maps, and what a tap on the wire saw while they were made.
 data Run { maps: List<RouteMap>, wire: List<(Probe, Answer)>, time: Duration }
@@ -55,7 +59,17 @@ fn audit(done: Run) {
       for hop in stretch.first_hop..=stretch.last_hop { silent.push((stretch.flow, hop)) }
     }
 
-    expect silent.sorted() == seen.filter((_, answer) => answer is :silence).keys().sorted()
+    first_hop = map.reused?.hop else 1
+    expect silent.sorted()
+      == seen.filter(((_, hop), answer) => hop >= first_hop and answer is :silence).keys().sorted()
+
+    if map.reused is some(gate) {
+      at_gate = seen.filter(((_, hop), _) => hop == gate.hop).values()
+      expect at_gate.size >= 6 and at_gate.all(answer => answer == :reply(gate.router))
+      expect gate.owner != map.destination and last_answers.any((probe, answer) => {
+        probe.destination == gate.owner and probe.hop == gate.hop and answer == :reply(gate.router)
+      })
+    }
 
     for router in map.routers {
       var flows = Set<Flow>(), next = Set<Answer>()
@@ -76,7 +90,7 @@ fn audit(done: Run) {
 }
 
 test "the maps of a tangled network agree with the wire" (seed: u32) {
-  audit(run(network(random_sketch(seed), seed), "xyz"))
+  audit(run(network(random_sketch(seed), seed), "xyz", each(usual_settings(), with_reuse())))
 }
 
 test "destinations are mapped at the same time, and listed in their order" {
@@ -126,4 +140,57 @@ test "a router that's slower than the patience looks silent, and isn't called ex
 
   expect done.maps[0].routers.map(router => router.status)
     == [:has_silence, :flow_limit, :destination]
+}
+
+const shared_diamond = "a>bc b>d c>d d>e e:x>x e:y>y e:z>z"
+
+test "early hops are mapped once, even by destinations that start together" {
+  sim.set_max_delay(0ms)
+  done = run(network(shared_diamond), "xyz", Settings { ..with_reuse(), parallel: each(1, 3) })
+  audit(done)
+  first = done.maps.first_where(map => map.reused is none) else panic("somebody maps them")
+  for map in done.maps {
+    if map.destination == first.destination { continue }
+    expect map.reused == Gate { owner: first.destination, hop: 4, router: ip('e') }
+
+    // That's the scout at the first three hops, and six flows at each of the last two.
+    expect map.probes == 3 + 6 + 6 and map.routers.size == 2
+  }
+}
+
+// Maps y and then z, and returns the router at which z's own map begins.
+fn reused_gate(sketch: Str, seed: Int) -> Addr? {
+  done = run(network(sketch, seed), "yz", Settings { ..with_reuse(), parallel: 1 })
+  audit(done)
+  done.maps[1].reused?.router
+}
+
+test "hops aren't reused past a router that sends the destination another way" {
+  expect reused_gate("a>b b:y>c b:z>d c>e d>e e:y>y e:z>z", 0) == ip('b')
+  expect reused_gate("a:y>b a:z>c b>d c>d d:y>y d:z>z", 0) is none
+}
+
+test "a router that only some of the destination's flows pass isn't taken as a gate" {
+  expect reused_gate("a>b b:y>c b:z>cd c:y>y c:z>z d>z", each(0..6)) == ip('b')
+}
+
+test "reused hops are mapped after all if a flow loops back into them" {
+  var late_discoveries = 0
+  for seed in 0..12 {
+    done =
+      run(network("a>b b>c c:y>y c:z>zza", seed), "yz", Settings { ..with_reuse(), parallel: 1 })
+    audit(done)
+
+    // Six flows can all miss the way back, and then nothing contradicts the reuse.
+    looped = done.wire.filter(((probe, answer)) => probe.hop == 4 and answer == :reply(ip('a')))
+    expect (done.maps[1].reused is none) == not looped.is_empty()
+    expect done.maps[1].loops.is_empty() == looped.is_empty()
+    if looped.first() is some((probe, _)) and probe.flow != 0 { late_discoveries += 1 }
+  }
+
+  expect late_discoveries > 0
+}
+
+test "whatever order the tasks run in, the maps agree with the wire" {
+  simulate(only: [], () => audit(run(network(shared_diamond, rationed: "ad"), "xyz", with_reuse())))
 }
