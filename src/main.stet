@@ -1,6 +1,7 @@
 // Reads the command line and the three input files, runs the survey, and prints its maps.
 import cli
 import io
+import json
 import system
 import ./destinations { parse_destinations }
 import ./planner { Limits }
@@ -26,6 +27,7 @@ data Options {
   timeout: Wait = 250ms,    // how long to wait for a reply
   patience: Wait = 1s,      // the longest that a rationing router needs between replies
   no_reuse: Bool,           // map every destination's early hops in full
+  json: Bool,               // print one line of JSON for each destination
 }
 
 Options is cli.Cli {
@@ -68,6 +70,16 @@ fn main() -> u8 {
     return io.report(2, "branchmap: {system.unquoted_line(bad.message)}")
   }
 
-  io.with_stdout(add => add(maps.map(map => report.map_text(map)).join("\n")))
+  io.with_stdout(
+    add => for at, map in maps {
+      if options.json {
+        add("{json.encode(map)}\n")
+      } else {
+        if at > 0 { add("\n") }
+        add(report.map_text(map))
+      }
+    }
+  )
+
   0
 }

@@ -74,3 +74,21 @@ test "reused hops are named as such, unless reuse is turned off" with scenarios 
     expect run_command("-n net -t table list --no-reuse").stdout.count("FORK") == 2
   })
 }
+
+test "JSON has the evidence for each link, and each silent stretch by itself" with scenarios {
+  with_tool(() => {
+    write_file("net", network_json("a>b b>C C>z"))
+    write_file("table", "1 1")
+    expect run_command("-n net -t table list --json").stdout
+      == [
+        `{"destination":"10.0.0.122","reached_at_hop":4,"probes":4,"reused":null,"routers":[`,
+        `{"address":"10.0.0.97","hops":[1],"features":[],"status":"fully_explored","probes":1},`,
+        `{"address":"10.0.0.98","hops":[2],"features":[],"status":"has_silence","probes":1},`,
+        `{"address":"10.0.0.122","hops":[4],"features":[],"status":"destination","probes":0}],`,
+        `"links":[{"from":"10.0.0.97","to":"10.0.0.98","flow":0,"hop":1}],`,
+        `"silences":[{"stretch":{"flow":0,"first_hop":3,"last_hop":3,`,
+        `"before":"10.0.0.98","after":"10.0.0.122"},"end":"reply"}],"loops":[]}`,
+        "\n",
+      ].join("")
+  })
+}

@@ -1,6 +1,7 @@
 // Turns a finished trace into a map of its forks, rejoins, loops and silent stretches.
 import addr { Addr }
 import graph
+import json { Json }
 import ./atlas { Gate }
 import ./planner { Limits }
 import ./probe { Hop }
@@ -43,6 +44,8 @@ pub data RouteMap {
   silences: List<Silence>,
   loops: List<List<Addr>>,
 }
+
+RouteMap is Json { writes_null = true }
 
 // One router's reply led to another's, directly or across silent hops.
 data Way { from: Addr, to: Addr, silent_hops: Int }
