@@ -1,5 +1,7 @@
-import ./helpers { explored, ip, network, random_sketch, usual_limits, usual_table }
+import ./helpers { explored, ip, network, random_sketch, true_answer, usual_limits, usual_table }
+import ./probe { Answer }
 import ./stopping { parse_table }
+import ./topology { Topology }
 
 // Counts the flows that the router replied to and that were probed one hop on.
 fn flows_past(trace: Trace, router: u8) -> Int {
@@ -68,4 +70,36 @@ test "every fork that has no silence gets exactly the table's probes" (seed: u32
       expect flows_past(trace, router) == stopping.rows[tally.branches.size - 1]
     }
   }
+}
+
+// The links that any of 3,000 flows takes, found by following each flow through the network.
+fn true_links(topology: Topology) -> Set<(Addr, Addr)> {
+  var links = Set<(Addr, Addr)>()
+  for flow in 0..3000 {
+    var previous = Answer.silence
+    for hop in 1..=14 {
+      answer = true_answer(topology, Probe { destination: ip('z'), flow, hop })
+      if previous is :reply(from) and answer is :reply(to) { links.add((from, to)) }
+      if answer == :reply(ip('z')) { break }
+      previous = answer
+    }
+  }
+
+  links
+}
+
+test "with a demanding table, the links that are found are the network's own" {
+  for seed in 0..40 {
+    topology = network(random_sketch(seed), seed)
+    stopping = parse_table("1 40\n2 50\n3 60")
+    trace = explored(topology, stopping, Limits { ..usual_limits, max_silent: 10 })
+    expect Set.of(trace.links().map(link => (link.from, link.to))) == true_links(topology)
+  }
+}
+
+test "the 95% table finds both branches of a fork at least 95% of the time" {
+  found = List
+    .filled_by(500, seed => explored(network("a>bc b>z c>z", seed)))
+    .count(trace => { trace.routers_by_hop()[2].size == 2 })
+  expect found >= 475
 }
