@@ -12,7 +12,7 @@ import ./trace { Point, Trace }
 pub data Limits {
   max_hops: Hop,
   max_silent: Hop,  // A flow is given up after this many silent hops in a row.
-  max_flows: Size,  // Steering stops at a hop once this many flows have been probed there.
+  max_flows: Int,   // Steering stops at a hop once this many flows have been probed there.
 }
 
 pub const scout_flow: Flow = 0

@@ -9,7 +9,7 @@ import ./route_map { RouteMap }
 import ./stopping { StoppingTable }
 import ./trace { Trace }
 
-pub type Count = Size where it >= 1, "has to be at least 1"
+pub type Count = Int where it >= 1
 
 pub data Settings {
   stopping: StoppingTable,
