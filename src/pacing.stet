@@ -3,7 +3,22 @@
 import addr { Addr }
 import ./probe { Hop }
 
-data Pace { gap: Duration, last_turn: MonotonicTime, slowed_at: MonotonicTime }
+data Pace {
+  gap: Duration,
+  failed_gap: Duration = 0s,  // the gap that last proved too short
+  last_turn: MonotonicTime,
+  slowed_at: MonotonicTime,
+}
+
+// The gap may pass the patience, to leave the slowest routers some room too.
+fn Pace.slow_down(edit self, patience: Duration, now: MonotonicTime) {
+  @failed_gap = min(@gap, patience)
+  @gap = min(max(@gap * 2, 1ms), patience * 2)
+  @slowed_at = now
+}
+
+// The gap shrinks quickly while it's far above the one that failed, and then only creeps.
+fn Pace.speed_up(edit self) { @gap -= max((@gap - @failed_gap) / 32, @gap / 256) }
 
 pub type Pacer {
   patience: Duration,  // the longest that a rationing router is expected to need between replies
@@ -55,19 +70,15 @@ fn Pacer.note_reply(
 
   @last_reply = now
   @latest_at_hop[hop] = router
-  missed = missed_at else {
-    if edit @paces.get(router) is some(pace) { pace.gap -= pace.gap / 32 }
-    return
-  }
-
-  edit pace =
-    @paces.get_or_insert(router, Pace { gap: @patience / 16, last_turn: now, slowed_at: missed })
-
-  // Tries that were sent before the last slowdown say nothing about the new pace. The gap may pass
-  // the patience, or the next reply would already shrink it too far for the slowest routers.
-  if missed >= pace.slowed_at {
-    pace.gap = min(max(pace.gap * 2, 1ms), @patience * 2)
-    pace.slowed_at = now
+  if edit @paces.get(router) is some(pace) {
+    // A miss from before the last slowdown says nothing about the new pace.
+    if missed_at is some(missed) and missed >= pace.slowed_at {
+      pace.slow_down(@patience, now)
+    } else {
+      pace.speed_up()
+    }
+  } else if missed_at is not none {
+    @paces[router] = Pace { gap: @patience / 8, last_turn: now, slowed_at: now }
   }
 }
 

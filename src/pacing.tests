@@ -17,17 +17,21 @@ test "only probes that may reach a rationing router wait, and they go one at a t
   expect pacer.take_turn([ip('a')], at(1100ms)) == 100ms
 }
 
-test "misses from one burst slow a router once, and later ones double its gap, up to a limit" {
+test "each new miss doubles a router's gap, up to a limit, and a reply shrinks it" {
   var pacer = slowed_pacer()
-  pacer.note_reply(1, ip('a'), at(0s), at(1100ms))
-  expect pacer.paces[ip('a')].gap == 100ms
   for step, gap in [200ms, 400ms, 800ms, 1600ms, 1600ms] {
     pacer.note_reply(1, ip('a'), at(2s * (step + 1)), at(2s * (step + 1) + 1s))
     expect pacer.paces[ip('a')].gap == gap
   }
 
   pacer.note_reply(1, ip('a'), none, at(1m))
-  expect pacer.paces[ip('a')].gap == 1550ms
+  expect pacer.paces[ip('a')].gap == 1575ms
+}
+
+test "misses from one burst slow a router once, and their replies win the speed back" {
+  var pacer = slowed_pacer()
+  pacer.note_reply(1, ip('a'), at(0s), at(1100ms))
+  expect pacer.paces[ip('a')].gap == 96_875us
 }
 
 test "a hop that's new to a destination is paced as the router that last replied there" {
