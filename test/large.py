@@ -1,0 +1,76 @@
+#!/usr/bin/env python3
+"""Runs the built program, $PROGRAM, in real time on the example and on large networks."""
+import json
+import os
+import subprocess
+from pathlib import Path
+
+EXAMPLES = Path(__file__).resolve().parent.parent / "examples"
+
+
+def run(network, destinations, *options):
+    command = [os.environ["PROGRAM"], "-n", network, "-t", EXAMPLES / "table-95.txt", "--json"]
+    output = subprocess.check_output([*command, destinations, *options], timeout=120)
+    return [json.loads(line) for line in output.splitlines()]
+
+
+def run_generated(nodes, destinations, *options):
+    network = {"gateway": nodes[0]["address"], "hop_delay_ms": 0, "nodes": nodes}
+    Path("network.json").write_text(json.dumps(network))
+    Path("destinations.txt").write_text("\n".join(destinations))
+    return run("network.json", "destinations.txt", *options)
+
+
+def layered(widths):
+    """Returns nodes in layers, where each spreads its flows over the whole of the next layer."""
+    layers = [[f"10.0.{hop}.{n}" for n in range(width)] for hop, width in enumerate(widths)]
+    return [
+        {"address": address, "next": following}
+        for layer, following in zip(layers, layers[1:] + [[]])
+        for address in layer
+    ]
+
+
+def check_explored(route):
+    statuses = [router["status"] for router in route["routers"]]
+    assert statuses == ["fully_explored"] * (len(statuses) - 1) + ["destination"], route
+
+
+def the_example():
+    rationed, silent, looping = run(EXAMPLES / "network.json", EXAMPLES / "destinations.txt")
+    check_explored(rationed)
+    assert [silence["end"] for silence in silent["silences"]] == ["reply"] * 6
+    assert looping["loops"] == [["10.0.6.2", "10.0.7.1"]]
+
+
+def the_longest_path():
+    nodes = layered([1, 2] * 127 + [1])
+    [route] = run_generated(nodes, [nodes[-1]["address"]], "--max-hops", "255")
+    assert route["reached_at_hop"] == 255
+    check_explored(route)
+
+
+def the_widest_mesh_that_the_table_covers():
+    nodes = layered([1] + [16] * 25 + [1])
+    [route] = run_generated(nodes, [nodes[-1]["address"]])
+    assert len(route["routers"]) == len(nodes)
+    check_explored(route)
+
+
+def many_destinations():
+    hosts = [f"100.64.{n // 250}.{n % 250}" for n in range(10_000)]
+    nodes = layered([1, 4, 4, 1, 1])
+    nodes[-1]["routes"] = [{"to": f"{host}/32", "next": [host]} for host in hosts]
+    routes = run_generated(nodes + [{"address": host} for host in hosts], hosts)
+    assert [route["destination"] for route in routes] == hosts
+    for route in routes:
+        check_explored(route)
+
+    # Mapping the early hops takes over 150 probes, and reusing them takes 16.
+    assert sum(route["probes"] for route in routes) < 17 * len(hosts)
+
+
+the_example()
+the_longest_path()
+the_widest_mesh_that_the_table_covers()
+many_destinations()
