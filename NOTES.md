@@ -12,3 +12,14 @@
 4. A router that rations its replies is probed more slowly, and isn't mistaken for a silent one.
 5. What was learned for one destination is never passed off as measured for another.
 6. Every run ends, whatever loops or silences the network has.
+
+## Other rules
+- A router is one fork, at however many hops it's seen. A loop is a group of routers whose links or silent stretches lead to each other for one destination, on any flows.
+- Silence counts as one more branch when choosing the table's row. Flows in silence are probed on by the table too, to find what lies behind it.
+- A fork with more branches than the table has rows gets no more probes, and is reported as unfinished.
+- A probe meets silence only after at least three unanswered tries. For the last, nobody in the whole network may have replied for `--patience`, so silent hops wait until the other destinations are done or waiting too.
+- A router is taken to ration once it answers a repeated probe. One that needs longer than `--patience` between replies looks partly silent, and a reply that comes after `--timeout` is lost.
+- A map's total counts each flow at each hop once, however often the probe was repeated.
+- Reuse ends at a hop where all flows meet one router, so it stops short of a fork whose paths differ in length. If a later answer shows another router at that hop, or a way back into the reused hops, they are mapped after all.
+- Which destination maps the shared hops depends on timing, and so can the flows that are used. `--parallel 1` or `--no-reuse` gives the same maps each time, if no router is slower than `--patience`.
+- Maps are printed at the end, in the list's order. A destination that's listed twice is mapped once, and an empty list prints nothing.

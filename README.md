@@ -1,3 +1,75 @@
 # branchmap
 
-Maps the parallel paths to a list of destinations in a simulated network.
+Maps the parallel paths to a list of destinations in a simulated network. It sends probes with
+chosen flow labels and hop limits, and probes each fork until a stopping table is satisfied. It
+works on many destinations at once, slows down for routers that ration their replies, and maps
+shared early hops only once.
+
+    stet build
+    tmp/main --network examples/network.json --table examples/table-95.txt examples/destinations.txt
+
+The network runs in real time, so this takes a few seconds. The last of its three maps is:
+
+    198.51.100.7: reached at hop 5, 78 probes
+          hops before 3 are reused from 203.0.113.10, and only spot-checked
+       3  10.0.2.1  FORK  fully explored with 16 probes
+          ├─> 10.0.6.1  flows 0, 8, 9 and 3 more
+          ├─> 10.0.6.2  flows 1, 5, 6 and 2 more
+          └─> 10.0.6.3  flows 2, 3, 4 and 2 more
+       4  10.0.6.1  fully explored with 6 probes
+          └─> 198.51.100.7  flows 0, 8, 9 and 3 more
+       4  10.0.6.2  LOOP  fully explored with 6 probes  (at hops 4, 6)
+          └─> 10.0.7.1  flows 1, 5, 6 and 3 more
+       4  10.0.6.3  unsure after 6 probes: silence may hide more
+          └─┄ * * * * (given up)  6 separate silent stretches, flows 2, 3, 4 and 3 more
+       5  10.0.7.1  LOOP  fully explored with 6 probes
+          └─> 10.0.6.2  flows 1, 5, 6 and 3 more
+       5  198.51.100.7  destination
+      loop through 10.0.6.2, 10.0.7.1
+
+Each router is listed at the nearest hop where it replied. An arrow is a link, with flow labels
+that take it, and each `*` is a silent hop. `REJOIN` marks where paths have come together again,
+and `FORK IN SILENCE` a router whose flows part somewhere in the silence after it.
+
+`--json` prints a line for each destination, with every flow's links and silent stretches.
+`--no-reuse` maps every destination in full: use it if routers may give one destination early
+branches of its own. `--help` lists the limits and the timing. The exit code is 0 if the maps were
+printed, and 2 for a bad option or input.
+
+## The input files
+- **Destinations:** one IPv4 or IPv6 address on each line. A `#` starts a comment, here and in the table.
+- **Stopping table:** lines of `BRANCHES PROBES`, for 1, 2, 3, ... branches, with rising numbers of
+  probes. `2 11` says that a fork where two branches have been seen is done after 11 probes.
+- **Network:** JSON, with the `gateway` (the first hop), the `nodes`, and optionally a `seed` for the
+  routers' choices and a `hop_delay_ms` (1 by default). Routers and hosts are both nodes:
+
+| Field | Meaning |
+|-|-|
+| `address` | The node's address. This is the only field that's required. |
+| `routes` | A list of `{"to": PREFIX, "next": [ADDRESS, ...]}`. The longest prefix wins. |
+| `next` | The next hops when no route matches. With no next hop, the probe is dropped. |
+| `silent` | If `true`, the node forwards but never replies. |
+| `ration` | `{"burst": 2, "every_ms": 200}` allows two replies at once, and earns one more every 200 ms. |
+
+A router picks a next hop by the flow label and the destination. One that's listed twice gets twice
+the flows.
+
+## What's proved and what's tested
+These are proved of each map, from the answers that were recorded for its destination:
+- Every link joins replies at consecutive hops, for one flow and that destination. Every such pair
+  is drawn, apart from those in reused hops or that start at the destination itself.
+- Every silent stretch belongs to one flow, which was silent at each of its hops, and any routers
+  at its ends are that flow's own replies. That no silent hop is left out is only tested.
+- A router is called fully explored only if no silence followed it, and the flows that were probed
+  one hop past it number exactly the table's row for the branches that they found. Only the
+  destination's own probes count, so reuse can't earn that name.
+
+The rest is only tested, mostly on generated networks with a tap on the wire:
+- Answers are recorded as they came, and the text and the JSON show what's in the map.
+- Forks do get their probes, the links found are the network's own, and runs end.
+- Forks, rejoins and loops are marked where they are.
+- Rationing wastes few probes, and doesn't change a map if the router can reply once in each `--patience`.
+- Early hops are reused only after they've been checked.
+
+A stopping table gives confidence, and not certainty. With the example's, a fully explored fork can
+still hide an equally loaded branch up to one time in twenty, and a lightly loaded one more often.
