@@ -3,6 +3,7 @@ import ./atlas { Gate }
 import ./helpers { ip, network, random_sketch, usual_limits, usual_table }
 import ./probe { Answer, Flow, Network, Probe }
 import ./simulator { Budgets, ReplyBudgets, Simulator }
+import ./stopping { parse_table }
 import ./topology { Topology }
 
 fn usual_settings() -> Settings {
@@ -193,4 +194,22 @@ test "reused hops are mapped after all if a flow loops back into them" {
 
 test "whatever order the tasks run in, the maps agree with the wire" {
   simulate(only: [], () => audit(run(network(shared_diamond, rationed: "ad"), "xyz", with_reuse())))
+}
+
+type Small = Int where 1 <= it <= 9
+
+test "a run ends under any tight limits, and stays within them" (
+  seed: u32,
+  max_hops: Small,
+  max_silent: Small,
+  max_flows: Small,
+) {
+  settings = Settings {
+    ..with_reuse(),
+    stopping: parse_table(each("1 1", "1 2\n2 3", "1 6\n2 11\n3 16")),
+    limits: Limits { max_hops, max_silent, max_flows },
+  }
+
+  done = run(network(random_sketch(seed), seed), "xyzde", settings)
+  expect done.maps.size == 5 and done.wire.all(((probe, _)) => probe.hop <= max_hops)
 }
