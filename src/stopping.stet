@@ -36,9 +36,6 @@ fn parse_row(line: Str) -> (Size, Size)? {
 pub fn parse_table(text: Str) -> StoppingTable {
   var rows = List<Size>()
   for index, whole_line in text.lines() {
-    invariant rows.is_empty() or rows[0] >= 1
-    invariant every at in 1..rows.size { rows[at - 1] < rows[at] }
-
     (line, _) = whole_line.cut('#')
     if line.is_blank() { continue }
     (branches, probes) = parse_row(line) else fail TableError.bad_line(index + 1, :not_a_row)

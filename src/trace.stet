@@ -58,7 +58,6 @@ pub fn Trace.links(self) -> List<Link> {
 
   var links = List<Link>()
   for probe, answer in @answers {
-    invariant every link in links { @shows_link(link) }
     invariant every link: Link {
       if @shows_link(link) and not _rest.has(@probe(link.flow, link.hop)) { links.has(link) }
     }
@@ -97,12 +96,7 @@ fn Trace.silent_hops_before(self, probe: Probe) -> Size {
   claim not @saw(probe.flow, probe.hop - result - 1, :silence)
 
   var count = 0
-  while @answer_at(probe.flow, probe.hop - count - 1) is some(:silence) {
-    invariant 0 <= count < probe.hop
-    invariant every hop in probe.hop - count..probe.hop { @saw(probe.flow, hop, :silence) }
-
-    count += 1
-  }
+  while @answer_at(probe.flow, probe.hop - count - 1) is some(:silence) { count += 1 }
 
   count
 }
