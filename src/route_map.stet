@@ -47,15 +47,15 @@ pub data RouteMap {
 
 RouteMap is Json { writes_null = true }
 
-// One router's reply led to another's, directly or across silent hops.
-data Way { from: Addr, to: Addr, silent_hops: Int }
+// One router's reply led to another's, directly or across silent hops. With no `from`, the silence
+// began at the source.
+data Way { from: Addr?, to: Addr, silent_hops: Int }
 
 fn ways_of(links: [Link], stretches: [Stretch]) -> List<Way> {
   direct = links.map(link => Way { from: link.from, to: link.to, silent_hops: 0 })
-  across = stretches.filter_map(stretch => Way {
-    from: try stretch.before,
-    to: try stretch.after,
-    silent_hops: stretch.length(),
+  across = stretches.filter_map(stretch => {
+    if stretch.before is none and stretch.first_hop > 1 { return none }
+    Way { from: stretch.before, to: try stretch.after, silent_hops: stretch.length() }
   })
 
   Set.of(direct + across).into_list()
@@ -63,20 +63,22 @@ fn ways_of(links: [Link], stretches: [Stretch]) -> List<Way> {
 
 // A loop is a group of routers that all lead to each other.
 fn loops_of(addresses: [Addr], ways: [Way]) -> List<List<Addr>> {
-  edges = ways.map(way => (way.from, way.to))
+  edges = ways.filter_map(way => (try way.from, way.to))
   groups = graph.strongly_connected_components(addresses, edges)
   groups.filter(group => group.size > 1 or edges.has((group[0], group[0])))
 }
 
+// The way back from a loop isn't a second path.
+fn Way.leads_back(self, loops: [List<Addr>]) -> Bool {
+  @from is some(from) and loops.any(group => group.has(from) and group.has(@to))
+}
+
 fn features_of(address: Addr, tally: Tally, ways: [Way], loops: [List<Addr>]) -> List<Feature> {
-  own_loop = loops.first_where(group => group.has(address))
   Feature.all.filter(feature => match feature {
     :fork => tally.least_branches() > 1
     :fork_in_silence => ways.count(way => way.from == address and way.silent_hops > 0) > 1
-
-    // The way back from a loop isn't a second path.
-    :rejoin => ways.count(way => way.to == address and own_loop?.has(way.from) != true) > 1
-    :in_loop => own_loop is not none
+    :rejoin => ways.count(way => way.to == address and not way.leads_back(loops)) > 1
+    :in_loop => loops.any(group => group.has(address))
   })
 }
 

@@ -22,6 +22,16 @@ test features_in {
   "ab*b"      => "b:in_loop"
   "abcb abz"  => "b:fork b:in_loop c:in_loop"
   "azz"       => ""
+  "*bcz *cz"  => "c:rejoin"
+  "*bz *bz"   => ""
+  "*bcb"      => "b:in_loop c:in_loop"
+  "abz .*z"   => ""  // Nothing says that the second flow's silence isn't b.
+}
+
+test "paths that part in a silent gateway rejoin" {
+  map = draw(explored(network("A>bc b>c c>z")), usual_table(), usual_limits)
+  expect map.routers.map(router => (router.address, router.features))
+    == [(ip('b'), []), (ip('c'), [:rejoin]), (ip('z'), [])]
 }
 
 fn statuses(sketch: Str, stopping: StoppingTable, limits: Limits) -> List<Status> {
