@@ -47,18 +47,23 @@ pub data RouteMap {
 
 RouteMap is Json { writes_null = true }
 
-// One router's reply led to another's, directly or across silent hops. With no `from`, the silence
-// began at the source.
+// One router's reply led to another's, directly or across silent hops. With no `from`, the way
+// comes from where the map begins.
 data Way { from: Addr?, to: Addr, silent_hops: Int }
 
-fn ways_of(links: [Link], stretches: [Stretch]) -> List<Way> {
+// `entrances` are the routers at the map's first hop.
+fn ways_of(entrances: [Addr], links: [Link], stretches: [Stretch], destination: Addr) -> List<Way> {
+  first = entrances.map(router => Way { from: none, to: router, silent_hops: 0 })
   direct = links.map(link => Way { from: link.from, to: link.to, silent_hops: 0 })
   across = stretches.filter_map(stretch => {
     if stretch.before is none and stretch.first_hop > 1 { return none }
+
+    // Silence after the destination is a reply that it missed, and leads nowhere.
+    if stretch.before == destination { return none }
     Way { from: stretch.before, to: try stretch.after, silent_hops: stretch.length() }
   })
 
-  Set.of(direct + across).into_list()
+  Set.of(first + direct + across).into_list()
 }
 
 // A loop is a group of routers that all lead to each other.
@@ -68,16 +73,37 @@ fn loops_of(addresses: [Addr], ways: [Way]) -> List<List<Addr>> {
   groups.filter(group => group.size > 1 or edges.has((group[0], group[0])))
 }
 
-// The way back from a loop isn't a second path.
-fn Way.leads_back(self, loops: [List<Addr>]) -> Bool {
-  @from is some(from) and loops.any(group => group.has(from) and group.has(@to))
+// Returns the routers that several paths lead to. The way back around a loop isn't a second path,
+// so a way doesn't count if it can only be taken after passing the router that it leads to.
+fn rejoins_of(addresses: Set<Addr>, ways: [Way]) -> Set<Addr> {
+  start = addresses.size
+  edges = ways.map(way => (node_of(way.from, addresses), node_of(way.to, addresses)))
+  map = graph.Graph.from_edges(start + 1, edges) else panic("every end of a way has a node")
+  dominators = map.dominators(start)
+  var paths_to = List.filled(start + 1, 0)
+  for (from, to) in edges {
+    if not dominators.dominates(to, from) { paths_to[to] += 1 }
+  }
+
+  addresses.filter(address => paths_to[node_of(address, addresses)] > 1)
 }
 
-fn features_of(address: Addr, tally: Tally, ways: [Way], loops: [List<Addr>]) -> List<Feature> {
+// Numbers the routers, and then the place where the map begins.
+fn node_of(router: Addr?, addresses: Set<Addr>) -> Int {
+  addresses.position(router else return addresses.size) else panic("a way's ends are in the map")
+}
+
+fn features_of(
+  address: Addr,
+  tally: Tally,
+  ways: [Way],
+  rejoins: Set<Addr>,
+  loops: [List<Addr>],
+) -> List<Feature> {
   Feature.all.filter(feature => match feature {
     :fork => tally.least_branches() > 1
     :fork_in_silence => ways.count(way => way.from == address and way.silent_hops > 0) > 1
-    :rejoin => ways.count(way => way.to == address and not way.leads_back(loops)) > 1
+    :rejoin => rejoins.has(address)
     :in_loop => loops.any(group => group.has(address))
   })
 }
@@ -146,7 +172,10 @@ pub fn draw(
   stretches = trace.stretches().filter(stretch => stretch.first_hop >= first_hop)
   tallies = trace.tallies()
   hops = hops_by_router(trace, first_hop)
-  ways = ways_of(links, stretches)
+  entrances =
+    hops.filter_map((address, its_hops) => if its_hops.has(first_hop) { address } else { none })
+  ways = ways_of(entrances, links, stretches, trace.destination)
+  rejoins = rejoins_of(Set.of(hops.keys()), ways)
   loops = loops_of(hops.keys(), ways)
 
   unprobed = Tally {}
@@ -161,7 +190,7 @@ pub fn draw(
     Router {
       address,
       hops: its_hops,
-      features: features_of(address, tally, ways, loops),
+      features: features_of(address, tally, ways, rejoins, loops),
       status: if is_destination {
         :destination
       } else {

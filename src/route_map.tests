@@ -1,4 +1,6 @@
-import ./helpers { explored, ip, letter_of, network, trace_of, usual_limits, usual_table }
+import ./helpers {
+  explored, ip, letter_of, network, random_sketch, trace_of, usual_limits, usual_table,
+}
 import ./stopping { parse_table }
 
 fn features_in(flows: Str) -> Text {
@@ -11,27 +13,116 @@ fn features_in(flows: Str) -> Text {
 }
 
 test features_in {
-  "abz abz"   => ""
-  "abz acz"   => "a:fork z:rejoin"
-  "abcz acz"  => "a:fork c:rejoin"
-  "abz a*z"   => "a:fork z:rejoin"
-  "a*z a*z"   => ""
-  "a*bz a*cz" => "a:fork_in_silence z:rejoin"
-  "abcb"      => "b:in_loop c:in_loop"
-  "abb"       => "b:in_loop"
-  "ab*b"      => "b:in_loop"
-  "abcb abz"  => "b:fork b:in_loop c:in_loop"
-  "azz"       => ""
-  "*bcz *cz"  => "c:rejoin"
-  "*bz *bz"   => ""
-  "*bcb"      => "b:in_loop c:in_loop"
-  "abz .*z"   => ""  // Nothing says that the second flow's silence isn't b.
+  "abz abz"        => ""
+  "abz acz"        => "a:fork z:rejoin"
+  "abcz acz"       => "a:fork c:rejoin"
+  "abz a*z"        => "a:fork z:rejoin"
+  "a*z a*z"        => ""
+  "a*bz a*cz"      => "a:fork_in_silence z:rejoin"
+  "abcb"           => "b:in_loop c:in_loop"
+  "abb"            => "b:in_loop"
+  "ab*b"           => "b:in_loop"
+  "abcb abz"       => "b:fork b:in_loop c:in_loop"
+  "azz"            => ""
+  "*bcz *cz"       => "c:rejoin"
+  "*bz *bz"        => ""
+  "*bcb"           => "b:in_loop c:in_loop"
+  "abz .*z"        => ""  // Nothing says that the second flow's silence isn't b.
+  "az*z"           => ""  // The destination missed a reply, which is no loop and no second path.
+  "abdz acdz abda" => "a:fork a:in_loop b:in_loop c:in_loop d:fork d:rejoin d:in_loop"
+  "abcz acz abcb"  => "a:fork b:rejoin b:in_loop c:fork c:rejoin c:in_loop"
 }
 
 test "paths that part in a silent gateway rejoin" {
   map = draw(explored(network("A>bc b>c c>z")), usual_table(), usual_limits)
   expect map.routers.map(router => (router.address, router.features))
     == [(ip('b'), []), (ip('c'), [:rejoin]), (ip('z'), [])]
+}
+
+// A flow went from a router, or from the source, through some silent hops to another router.
+data Move { from: Addr?, silent_hops: Int, to: Addr }
+
+// Walks back from each reply. This model shares nothing with the map's links and stretches.
+fn moves_in(trace: Trace) -> Set<Move> {
+  Set.of(trace.answers.filter_map((probe, answer) => {
+    :reply(to) = answer else return none
+    for hop in reverse 1..probe.hop {
+      :reply(from) = try trace.answer_at(probe.flow, hop) else continue
+      if from == trace.destination { return none }
+      return Move { from, silent_hops: probe.hop - hop - 1, to }
+    }
+
+    Move { from: none, silent_hops: probe.hop - 1, to }
+  }))
+}
+
+// Returns the routers that one or more moves lead to from `start`, without entering `avoided`.
+fn routers_past(start: Addr?, moves: Set<Move>, avoided: Addr? = none) -> Set<Addr> {
+  var found = Set<Addr>()
+  loop {
+    known = found.size
+    for move in moves {
+      is_open = move.from == start or (move.from is some(from) and found.has(from))
+      if is_open and move.to != avoided { found.add(move.to) }
+    }
+
+    if found.size == known { return found }
+  }
+}
+
+fn model_features(router: Addr, trace: Trace, moves: Set<Move>) -> List<Feature> {
+  next_answers = Set.of(trace.answers.filter_map((probe, answer) => {
+    if answer == :reply(router) { trace.answer_at(probe.flow, probe.hop + 1) } else { none }
+  }))
+
+  earlier = routers_past(none, moves, avoided: router)
+  paths_in =
+    moves.count(move => move.to == router and (move.from is not some(from) or earlier.has(from)))
+  var features = List<Feature>()
+  if router != trace.destination and next_answers.size > 1 { features.push(:fork) }
+  if moves.count(move => move.from == router and move.silent_hops > 0) > 1 {
+    features.push(:fork_in_silence)
+  }
+
+  if paths_in > 1 { features.push(:rejoin) }
+  if routers_past(router, moves).has(router) { features.push(:in_loop) }
+  features
+}
+
+// One seed's worth of tangled networks. A single one seldom has the rarer shapes.
+fn drawn_traces(seed: u32) -> List<Trace> {
+  List.filled_by(5, index => explored(network(random_sketch(Int(seed) * 5 + index), seed)))
+}
+
+test "the marks and loops of a tangled network agree with a plain model" (seed: u32) {
+  for trace in drawn_traces(seed) {
+    map = draw(trace, usual_table(), usual_limits)
+    moves = moves_in(trace)
+    expect Set.of(map.routers.map(router => router.address)) == routers_past(none, moves)
+    for router in map.routers {
+      address = router.address
+      expect router.features == model_features(address, trace, moves)
+
+      partners =
+        routers_past(address, moves).filter(other => routers_past(other, moves).has(address))
+      its_loops = map.loops.filter(group => group.has(address)).map(group => Set.of(group))
+      expect its_loops == if partners.is_empty() { [] } else { [partners] }
+    }
+  }
+}
+
+test "a router in front of the gateway changes no other router's marks" (seed: u32) {
+  for trace in drawn_traces(seed) {
+    var longer = Trace(trace.destination)
+    for probe, answer in trace.answers {
+      if probe.hop == 1 { longer.record(probe, :reply(ip('w'))) }
+      longer.record(longer.probe(probe.flow, probe.hop + 1), answer)
+    }
+
+    marks = draw(trace, usual_table(), usual_limits).routers.map(router => router.features)
+    expect draw(longer, usual_table(), usual_limits).routers[1..].map(router => router.features)
+      == marks
+  }
 }
 
 fn statuses(sketch: Str, stopping: StoppingTable, limits: Limits) -> List<Status> {
