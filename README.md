@@ -58,8 +58,9 @@ the flows.
 These are proved of each map, from the answers that were recorded for its destination:
 - Every link joins replies at consecutive hops, for one flow and that destination. Every such pair
   is drawn, apart from those in reused hops or that start at the destination itself.
-- Every silent stretch belongs to one flow, which was silent at each of its hops, and any routers
-  at its ends are that flow's own replies. That no silent hop is left out is only tested.
+- Every silent hop, apart from those in reused hops, is in exactly one silent stretch. A stretch is
+  the whole of one flow's run of silent hops, and names that flow's replies at both its ends. An end
+  has no router only if the flow wasn't probed there.
 - A router is called fully explored only if no silence followed it, and the flows that were probed
   one hop past it number exactly the table's row for the branches that they found. Only the
   destination's own probes count, so reuse can't earn that name.

@@ -150,6 +150,11 @@ pub fn draw(
   limits: Limits,
   reused: Gate? = none,
 ) -> RouteMap {
+  // Hops are only left out if all of the destination's own flows met the gate's router.
+  proved require if reused is some(gate) {
+    every probe, answer in trace.answers { probe.hop != gate.hop or answer == :reply(gate.router) }
+  }
+
   claim result.destination == trace.destination and result.reused == reused
   claim every link in result.links { trace.shows_link(link) }
   claim every link: Link {
@@ -161,6 +166,18 @@ pub fn draw(
   }
 
   claim every silence in result.silences { trace.shows_stretch(silence.stretch) }
+  claim every probe, answer in trace.answers {
+    if answer is :silence and probe.hop >= (reused?.hop else 1) {
+      any silence in result.silences { silence.stretch.covers(probe.flow, probe.hop) }
+    }
+  }
+
+  claim every j in 0..result.silences.size {
+    every i in 0..j {
+      not result.silences[i].stretch.overlaps(result.silences[j].stretch)
+    }
+  }
+
   claim every router in result.routers {
     if router.status is :fully_explored { meets_table(router, trace.tallies(), stopping) }
   }
@@ -170,6 +187,20 @@ pub fn draw(
   // The destination also answers hop limits that are more than enough, which isn't a loop.
   links = trace.links().filter(link => link.hop >= first_hop and link.from != trace.destination)
   stretches = trace.stretches().filter(stretch => stretch.first_hop >= first_hop)
+
+  // Nothing was silent at the gate, so no stretch is cut in two there.
+  prove every stretch in trace.stretches() {
+    stretch.first_hop >= first_hop or stretch.last_hop < first_hop
+  } by {
+    prove not trace.saw(stretch.flow, first_hop, :silence) or first_hop == 1
+  }
+
+  prove every probe, answer in trace.answers {
+    if answer is :silence and probe.hop >= first_hop {
+      any stretch in stretches { stretch.covers(probe.flow, probe.hop) }
+    }
+  }
+
   tallies = trace.tallies()
   hops = hops_by_router(trace, first_hop)
   entrances =

@@ -76,13 +76,27 @@ pub data Stretch { flow: Flow, first_hop: Hop, last_hop: Hop, before: Addr?, aft
 
 pub fn Stretch.length(self) -> Int { @last_hop - @first_hop + 1 }
 
+pub spec fn Stretch.covers(self, flow: Flow, hop: Int) -> Bool {
+  @flow == flow and @first_hop <= hop <= @last_hop
+}
+
+pub spec fn Stretch.overlaps(self, other: Stretch) -> Bool {
+  @flow == other.flow and @first_hop <= other.last_hop and other.first_hop <= @last_hop
+}
+
+// Says that `end` replied to the flow at that hop, or if it's none, that the hop wasn't probed.
+pub spec fn Trace.shows_end(self, flow: Flow, hop: Int, end: Addr?) -> Bool {
+  if end is some(router) { return @saw(flow, hop, :reply(router)) }
+  not (1 <= hop <= 255 and @answers.has(Probe { destination: @destination, flow, hop }))
+}
+
+// Says that the stretch is a whole run of one flow's silent hops, with the right routers at its
+// ends.
 pub spec fn Trace.shows_stretch(self, stretch: Stretch) -> Bool {
   stretch.first_hop <= stretch.last_hop
     and (every hop in stretch.first_hop..=stretch.last_hop { @saw(stretch.flow, hop, :silence) })
-    and (stretch.before is not some(before)
-      or @saw(stretch.flow, stretch.first_hop - 1, :reply(before)))
-    and (stretch.after is not some(after)
-      or @saw(stretch.flow, stretch.last_hop + 1, :reply(after)))
+    and @shows_end(stretch.flow, stretch.first_hop - 1, stretch.before)
+    and @shows_end(stretch.flow, stretch.last_hop + 1, stretch.after)
 }
 
 fn Trace.router_at(self, flow: Flow, hop: Int) -> Addr? {
@@ -101,11 +115,46 @@ fn Trace.silent_hops_before(self, probe: Probe) -> Size {
   count
 }
 
+// Returns the hop at which the flow's silence from `hop` on ends.
+spec fn Trace.last_silent_hop(self, flow: Flow, hop: Int) -> Int {
+  decreases 255 - hop
+  claim result >= hop and not @saw(flow, result + 1, :silence)
+  claim every later in hop + 1..=result { @saw(flow, later, :silence) }
+
+  if @saw(flow, hop + 1, :silence) { @last_silent_hop(flow, hop + 1) } else { hop }
+}
+
 pub fn Trace.stretches(self) -> List<Stretch> {
   claim every stretch in result { @shows_stretch(stretch) }
 
+  // No silent hop is left out, and none is in two stretches.
+  claim every probe, answer in @answers {
+    if answer is :silence {
+      any stretch in result { stretch.covers(probe.flow, probe.hop) }
+    }
+  }
+
+  claim every j in 0..result.size {
+    every i in 0..j { not result[i].overlaps(result[j]) }
+  }
+
   var stretches = List<Stretch>()
   for probe, answer in @answers {
+    invariant every stretch in stretches {
+      @shows_stretch(stretch) and not _rest.has(@probe(stretch.flow, stretch.last_hop))
+    }
+
+    invariant every j in 0..stretches.size {
+      every i in 0..j { not stretches[i].overlaps(stretches[j]) }
+    }
+
+    invariant every silent, its_answer in @answers {
+      if its_answer is :silence
+          and not _rest.has(Probe { ..silent, hop: @last_silent_hop(silent.flow, silent.hop) }) {
+        any stretch in stretches { stretch.covers(silent.flow, silent.hop) }
+      }
+    }
+
     if answer is not :silence or @answer_at(probe.flow, probe.hop + 1) is some(:silence) {
       continue
     }
