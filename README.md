@@ -61,9 +61,11 @@ These are proved of each map, from the answers that were recorded for its destin
 - Every silent hop, apart from those in reused hops, is in exactly one silent stretch. A stretch is
   the whole of one flow's run of silent hops, and names that flow's replies at both its ends. An end
   has no router only if the flow wasn't probed there.
-- A router is called fully explored only if no silence followed it, and the flows that were probed
-  one hop past it number exactly the table's row for the branches that they found. Only the
-  destination's own probes count, so reuse can't earn that name.
+- The routers are exactly those that replied outside the reused hops, at the hops where they did. So
+  silence never becomes a router.
+- A router other than the destination is called fully explored if, and only if, no silence followed
+  it, and the flows that were probed one hop past it number exactly the table's row for the branches
+  that they found. Only the destination's own probes count, so reuse can't earn that name.
 
 The rest is only tested, mostly on generated networks with a tap on the wire:
 - Answers are recorded as they came, and the text and the JSON show what's in the map.

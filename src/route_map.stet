@@ -125,6 +125,16 @@ fn silence_end(stretch: Stretch, limits: Limits) -> SilenceEnd {
 
 // Returns the hops at which each router replied, with the nearest routers first.
 fn hops_by_router(trace: Trace, first_hop: Hop) -> Map<Addr, List<Hop>> {
+  claim every router, its_hops in result {
+    its_hops.size > 0 and every hop in its_hops { hop >= first_hop and trace.heard(router, hop) }
+  }
+
+  claim every probe, answer in trace.answers {
+    if probe.hop >= first_hop and answer is :reply(router) {
+      result.get(router) is some(its_hops) and its_hops.has(probe.hop)
+    }
+  }
+
   var replies = trace.answers.filter_map((probe, answer) => {
     if probe.hop >= first_hop and answer is :reply(router) { (probe.hop, router) } else { none }
   })
@@ -178,8 +188,22 @@ pub fn draw(
     }
   }
 
+  // Silence never becomes a router: the routers are those that replied, at the hops where they did.
   claim every router in result.routers {
-    if router.status is :fully_explored { meets_table(router, trace.tallies(), stopping) }
+    router.hops.size > 0 and every hop in router.hops {
+      hop >= (reused?.hop else 1) and trace.heard(router.address, hop)
+    }
+  }
+
+  claim every probe, answer in trace.answers {
+    if probe.hop >= (reused?.hop else 1) and answer is :reply(address) {
+      any router in result.routers { router.address == address and router.hops.has(probe.hop) }
+    }
+  }
+
+  claim every router in result.routers {
+    (router.status is :fully_explored)
+      == (router.address != trace.destination and meets_table(router, trace.tallies(), stopping))
   }
 
   first_hop = reused?.hop else 1

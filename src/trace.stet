@@ -43,6 +43,11 @@ pub spec fn Trace.saw(self, flow: Flow, hop: Int, answer: Answer) -> Bool {
   1 <= hop <= 255 and @answers.get(Probe { destination: @destination, flow, hop }) == answer
 }
 
+// Says that the router replied to some flow at that hop.
+pub spec fn Trace.heard(self, router: Addr, hop: Int) -> Bool {
+  any probe, answer in @answers { probe.hop == hop and answer == :reply(router) }
+}
+
 // One flow's evidence that `to` follows `from`, which replied at `hop`.
 pub data Link { from: Addr, to: Addr, flow: Flow, hop: Hop }
 
@@ -209,6 +214,13 @@ pub spec fn Trace.has_links_for(self, point: Point, tally: Tally) -> Bool {
   }
 }
 
+pub spec fn Trace.has_silence_for(self, point: Point, tally: Tally) -> Bool {
+  router = point.router else return true
+  point.silent_hops > 0 or not tally.has_silence or any probe, answer in @answers {
+    answer is :silence and @saw(probe.flow, probe.hop - 1, :reply(router))
+  }
+}
+
 pub spec fn Trace.is_counted(
   self,
   probe: Probe,
@@ -232,6 +244,9 @@ pub fn Trace.tallies(self) -> Map<Point, Tally> {
   // And only with branches that one of its links leads to.
   claim every point, tally in result { @has_links_for(point, tally) }
 
+  // And only with silence that one of its flows met.
+  claim every point, tally in result { @has_silence_for(point, tally) }
+
   // Nothing that was found one hop past a router is left out of its tally.
   claim every probe, answer in @answers { @is_counted(probe, answer, result) }
 
@@ -239,6 +254,7 @@ pub fn Trace.tallies(self) -> Map<Point, Tally> {
   for probe, answer in @answers {
     invariant every point, tally in tallies { @backs_up(point, tally) }
     invariant every point, tally in tallies { @has_links_for(point, tally) }
+    invariant every point, tally in tallies { @has_silence_for(point, tally) }
     invariant every done, its_answer in @answers {
       _rest.has(done) or @is_counted(done, its_answer, tallies)
     }
