@@ -66,6 +66,8 @@ These are proved of each map, from the answers that were recorded for its destin
 - A router other than the destination is called fully explored if, and only if, no silence followed
   it, and the flows that were probed one hop past it number exactly the table's row for the branches
   that they found. Only the destination's own probes count, so reuse can't earn that name.
+- A router other than the destination is marked `FORK` if, and only if, its flows got different
+  answers one hop past it. Silence counts as one answer.
 
 The rest is only tested, mostly on generated networks with a tap on the wire:
 - Answers are recorded as they came, and the text and the JSON show what's in the map.

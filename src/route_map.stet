@@ -206,6 +206,11 @@ pub fn draw(
       == (router.address != trace.destination and meets_table(router, trace.tallies(), stopping))
   }
 
+  claim every router in result.routers {
+    router.features.has(:fork)
+      == (router.address != trace.destination and trace.forks_at(router.address))
+  }
+
   first_hop = reused?.hop else 1
 
   // The destination also answers hop limits that are more than enough, which isn't a loop.
@@ -242,6 +247,7 @@ pub fn draw(
       tallies.get(Point { router: address }) else unprobed
     }
 
+    proof trace.branches_show_fork(address)
     Router {
       address,
       hops: its_hops,

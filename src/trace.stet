@@ -48,6 +48,22 @@ pub spec fn Trace.heard(self, router: Addr, hop: Int) -> Bool {
   any probe, answer in @answers { probe.hop == hop and answer == :reply(router) }
 }
 
+// Says that a flow that the router replied to got that answer one hop on.
+pub spec fn Trace.leads_to(self, router: Addr, next: Answer) -> Bool {
+  any probe, answer in @answers {
+    answer == next and @saw(probe.flow, probe.hop - 1, :reply(router))
+  }
+}
+
+// Says that flows got different answers one hop past the router.
+pub spec fn Trace.forks_at(self, router: Addr) -> Bool {
+  any one: Answer {
+    any other: Answer {
+      one != other and @leads_to(router, one) and @leads_to(router, other)
+    }
+  }
+}
+
 // One flow's evidence that `to` follows `from`, which replied at `hop`.
 pub data Link { from: Addr, to: Addr, flow: Flow, hop: Hop }
 
@@ -264,4 +280,17 @@ pub fn Trace.tallies(self) -> Map<Point, Tally> {
   }
 
   tallies
+}
+
+// A router's tally has several branches exactly if its flows got different answers.
+pub proof fn Trace.branches_show_fork(self, router: Addr) {
+  claim @forks_at(router)
+    == (@tallies().get(Point { router }) is some(tally) and tally.least_branches() > 1)
+
+  if @tallies().get(Point { router }) is some(tally) {
+    prove every next: Addr { @leads_to(router, :reply(next)) == tally.branches.has(next) }
+    prove @leads_to(router, :silence) == tally.has_silence
+    if tally.branches.size >= 1 { prove @leads_to(router, :reply(tally.branches.key_at(0))) }
+    if tally.branches.size >= 2 { prove @leads_to(router, :reply(tally.branches.key_at(1))) }
+  }
 }
