@@ -19,6 +19,8 @@
 - The source gets no marks. If flows part in a silent gateway, each way is listed under `source`, and only their rejoin is marked.
 - Silence counts as one more branch when choosing the table's row. Flows in silence are probed on by the table too, to find what lies behind it.
 - A fork with more branches than the table has rows gets no more probes, and is reported as unfinished.
+- `--max-silent` stops a flow from being probed further on. A new flow that's steered into silence is followed backward to where the silence began, so its stretch can be longer.
+- `--max-flows` stops new flows from being started at a hop. Flows that are already in use may still be probed there.
 - A probe meets silence only after at least three unanswered tries. For the last, nobody in the whole network may have replied for `--patience`, so silent hops wait until the other destinations are done or waiting too.
 - A router is taken to ration once it answers a repeated probe. One that needs longer than `--patience` between replies looks partly silent, and a reply that comes after `--timeout` is lost.
 - A map's total counts each flow at each hop once, however often the probe was repeated.

@@ -134,7 +134,8 @@ fn steering_probes(
   hop = plans.map(plan => plan.hop).min() else return []
   here = plans.filter(plan => plan.hop == hop)
   count = here.map(plan => plan.likely_cost / 2) + [here.sum(plan => plan.missing)]
-  new_flows(trace, hop, min(count.max() else 0, limits.max_flows - flows_at[hop]))
+  room = max(limits.max_flows - flows_at[hop], 0)  // The round's other probes may have filled it.
+  new_flows(trace, hop, min(count.max() else 0, room))
 }
 
 // Probes that can be sent together. Nothing is left to do for the points before `frontier`, unless
@@ -167,5 +168,6 @@ pub fn next_round(trace: Trace, stopping: StoppingTable, limits: Limits, first_h
   frontier = try needs.map(need => need.nearest_hop).min()
   needs.retain(need => need.nearest_hop == frontier)
   onward = needs.flat_map(need => need.onward)
+  for probe in onward { flows_at.increment(probe.hop) }
   Round { frontier, probes: onward + steering_probes(trace, needs, flows_at, limits) }
 }

@@ -1,4 +1,6 @@
-import ./helpers { explored, ip, network, random_sketch, true_answer, usual_limits, usual_table }
+import ./helpers {
+  explored, ip, network, random_sketch, trace_of, true_answer, usual_limits, usual_table,
+}
 import ./probe { Answer }
 import ./stopping { parse_table }
 import ./topology { Topology }
@@ -57,6 +59,14 @@ test "the limits on hops and flows are kept" {
   expect deepest_hop(explored(topology, limits: Limits { ..usual_limits, max_hops: 2 })) == 2
   trace = explored(topology, limits: Limits { ..usual_limits, max_flows: 4 })
   expect trace.answers.count((probe, _) => probe.hop == 1) == 4
+}
+
+test "steering leaves room for the flows that its own round takes to that hop" {
+  // c needs three more flows, and is steered for at hop 3. b's two next probes fill that hop.
+  trace = trace_of("abcz abcz acz ab ab")
+  stopping = parse_table("1 6\n2 7")
+  round = next_round(trace, stopping, Limits { ..usual_limits, max_flows: 5 }, 2)
+  expect round?.probes == [trace.probe(3, 3), trace.probe(4, 3)]
 }
 
 test "every fork that has no silence gets exactly the table's probes" (seed: u32) {

@@ -1,94 +1,8 @@
 import sim
 import ./atlas { Gate }
-import ./helpers { ip, network, random_sketch, usual_limits, usual_table }
-import ./probe { Answer, Flow, Network, Probe }
-import ./simulator { Budgets, ReplyBudgets, Simulator }
+import ./helpers { ip, network, random_sketch, usual_limits }
 import ./stopping { parse_table }
-import ./topology { Topology }
-
-fn usual_settings() -> Settings {
-  Settings {
-    stopping: usual_table(),
-    limits: usual_limits,
-    timeout: 250ms,
-    patience: 1s,
-    parallel: 8,
-    reuses_hops: false,
-  }
-}
-
-fn with_reuse() -> Settings { Settings { ..usual_settings(), reuses_hops: true } }
-
-// The maps, and what a tap on the wire saw while they were made.
-data Run { maps: List<RouteMap>, wire: List<(Probe, Answer)>, time: Duration }
-
-fn run(topology: Topology, destinations: Str, settings: Settings = usual_settings()) -> Run {
-  start = Clock.monotonic()
-  with Budgets = ReplyBudgets() {
-    with Network = Simulator { topology } {
-      earlier = Network.exchange.calls.size
-      maps = map_routes(Set.of(destinations.bytes.map(letter => ip(letter))), settings)
-      wire = Network.exchange.calls[earlier..].map(call => {
-        some(:answered(answer)) = call.result else panic("nothing cancels these tests")
-        (call.args.probe, answer)
-      })
-
-      Run { maps, wire, time: Clock.monotonic() - start }
-    }
-  }
-}
-
-// Checks the spec's three rules against the wire, without the program's own bookkeeping.
-fn audit(done: Run) {
-  last_answers = Map.of_pairs(done.wire)
-  for map in done.maps {
-    var seen = Map<(Flow, Int), Answer>()
-    for probe, answer in last_answers {
-      if probe.destination == map.destination { seen[(probe.flow, probe.hop)] = answer }
-    }
-
-    expect map.probes == seen.size
-    for link in map.links {
-      expect seen[(link.flow, link.hop)] == :reply(link.from)
-      expect seen[(link.flow, link.hop + 1)] == :reply(link.to)
-    }
-
-    // Each silent probe is one hop of one stretch, and so is each hop of each stretch.
-    var silent = List<(Flow, Int)>()
-    for silence in map.silences {
-      stretch = silence.stretch
-      for hop in stretch.first_hop..=stretch.last_hop { silent.push((stretch.flow, hop)) }
-    }
-
-    first_hop = map.reused?.hop else 1
-    expect silent.sorted()
-      == seen.filter(((_, hop), answer) => hop >= first_hop and answer is :silence).keys().sorted()
-
-    if map.reused is some(gate) {
-      at_gate = seen.filter(((_, hop), _) => hop == gate.hop).values()
-      expect at_gate.size >= 6 and at_gate.all(answer => answer == :reply(gate.router))
-      expect gate.owner != map.destination and last_answers.any((probe, answer) => {
-        probe.destination == gate.owner and probe.hop == gate.hop and answer == :reply(gate.router)
-      })
-    }
-
-    for router in map.routers {
-      var flows = Set<Flow>(), next = Set<Answer>()
-      for (flow, hop), answer in seen {
-        if seen.get((flow, hop - 1)) != :reply(router.address) { continue }
-        flows.add(flow)
-        next.add(answer)
-      }
-
-      if router.address == map.destination or next.has(:silence) {
-        expect router.status is not :fully_explored
-      } else {
-        expect router.status is :fully_explored
-        expect flows.size == [6, 11, 16, 21][next.size - 1] and router.probes == flows.size
-      }
-    }
-  }
-}
+import ./wire { audit, run, usual_settings, with_reuse }
 
 test "the maps of a tangled network agree with the wire" (seed: u32) {
   audit(run(network(random_sketch(seed), seed), "xyz", each(usual_settings(), with_reuse())))
@@ -205,11 +119,12 @@ test "a run ends under any tight limits, and stays within them" (
   max_flows: Small,
 ) {
   settings = Settings {
-    ..with_reuse(),
+    ..each(usual_settings(), with_reuse()),
     stopping: parse_table(each("1 1", "1 2\n2 3", "1 6\n2 11\n3 16")),
     limits: Limits { max_hops, max_silent, max_flows },
   }
 
   done = run(network(random_sketch(seed), seed), "xyzde", settings)
-  expect done.maps.size == 5 and done.wire.all(((probe, _)) => probe.hop <= max_hops)
+  expect done.maps.size == 5
+  audit(done)
 }

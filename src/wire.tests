@@ -1,0 +1,170 @@
+// Runs a survey with a tap on the wire, and checks its maps and probes against what the tap saw.
+// Nothing here uses the program's own bookkeeping.
+import addr { Addr }
+import ./helpers { ip, usual_limits, usual_table }
+import ./planner { Limits }
+import ./probe { Answer, Flow, Network, Probe }
+import ./route_map { RouteMap, Router }
+import ./simulator { Budgets, ReplyBudgets, Simulator }
+import ./survey { Settings, map_routes }
+import ./topology { Topology }
+import ./trace { Link }
+
+pub fn usual_settings() -> Settings {
+  Settings {
+    stopping: usual_table(),
+    limits: usual_limits,
+    timeout: 250ms,
+    patience: 1s,
+    parallel: 8,
+    reuses_hops: false,
+  }
+}
+
+pub fn with_reuse() -> Settings { Settings { ..usual_settings(), reuses_hops: true } }
+
+// The maps, and what a tap on the wire saw while they were made.
+pub data Run {
+  settings: Settings,
+  maps: List<RouteMap>,
+  wire: List<(Probe, Answer)>,
+  time: Duration,
+}
+
+pub fn run(topology: Topology, destinations: Str, settings: Settings = usual_settings()) -> Run {
+  start = Clock.monotonic()
+  with Budgets = ReplyBudgets() {
+    with Network = Simulator { topology } {
+      earlier = Network.exchange.calls.size
+      maps = map_routes(Set.of(destinations.bytes.map(letter => ip(letter))), settings)
+      wire = Network.exchange.calls[earlier..].map(call => {
+        some(:answered(answer)) = call.result else panic("nothing cancels these tests")
+        (call.args.probe, answer)
+      })
+
+      Run { settings, maps, wire, time: Clock.monotonic() - start }
+    }
+  }
+}
+
+// One destination's last answer for each flow and hop, in the order of their first tries.
+type Seen = Map<(Flow, Int), Answer>
+
+fn seen_by(done: Run, destination: Addr) -> Seen {
+  var seen = Map<(Flow, Int), Answer>()
+  for (probe, answer) in done.wire {
+    if probe.destination == destination { seen[(probe.flow, probe.hop)] = answer }
+  }
+
+  seen
+}
+
+fn check_links(map: RouteMap, seen: Seen) {
+  links = seen.filter_map(((flow, hop), answer) => {
+    :reply(from) = answer else return none
+    :reply(to) = try seen.get((flow, hop + 1)) else return none
+    if from == map.destination or hop < (map.reused?.hop else 1) { return none }
+    Link { from, to, flow, hop }
+  })
+
+  expect map.links.size == links.size and Set.of(map.links) == Set.of(links)
+}
+
+fn check_silences(map: RouteMap, seen: Seen, limits: Limits) {
+  // Each silent probe is one hop of one stretch, and so is each hop of each stretch.
+  var silent = List<(Flow, Int)>()
+  for silence in map.silences {
+    stretch = silence.stretch
+    for hop in stretch.first_hop..=stretch.last_hop { silent.push((stretch.flow, hop)) }
+    expect seen.get((stretch.flow, stretch.first_hop - 1))
+      == stretch.before.map(router => Answer.reply(router))
+    expect seen.get((stretch.flow, stretch.last_hop + 1))
+      == stretch.after.map(router => Answer.reply(router))
+
+    // The text lists a stretch that has no router before it under the source.
+    expect stretch.before is not none or stretch.first_hop == 1
+
+    is_at_limit = stretch.last_hop == limits.max_hops
+      or stretch.last_hop >= stretch.first_hop + limits.max_silent - 1
+    expect (silence.end is :reply) == (stretch.after is not none)
+    expect (silence.end is :given_up) == (stretch.after is none and is_at_limit)
+  }
+
+  first_hop = map.reused?.hop else 1
+  expect silent.sorted()
+    == seen.filter(((_, hop), answer) => hop >= first_hop and answer is :silence).keys().sorted()
+}
+
+fn check_status(router: Router, seen: Seen, settings: Settings) {
+  var flows = Set<Flow>(), next = Set<Answer>()
+  for (flow, hop), answer in seen {
+    if seen.get((flow, hop - 1)) != :reply(router.address) { continue }
+    flows.add(flow)
+    next.add(answer)
+  }
+
+  expect router.probes == flows.size
+  rows = settings.stopping.rows
+  limits = settings.limits
+  if next.count(answer => answer is :reply(..)) > rows.size {
+    expect router.status is :wider_than_table
+  } else if next.has(:silence) {
+    expect router.status is :has_silence
+  } else if flows.size >= rows[max(next.size, 1) - 1] {
+    expect router.status is :fully_explored and flows.size == rows[next.size - 1]
+  } else {
+    // Only a limit leaves a fork short of probes, and the usual ones leave room for any test's
+    // forks.
+    expect limits != usual_limits
+    expect router.status == if router.hops.has(limits.max_hops) { :hop_limit } else { :flow_limit }
+    expect router.hops.all(hop => {
+      hop == limits.max_hops or seen.count(((_, other), _) => other == hop) >= limits.max_flows
+    })
+  }
+}
+
+fn check_reuse(map: RouteMap, seen: Seen, done: Run) {
+  gate = map.reused else return
+  expect done.settings.reuses_hops
+  at_gate = seen.filter(((_, hop), _) => hop == gate.hop).values()
+  expect at_gate.size >= done.settings.stopping.rows[0]
+  expect at_gate.all(answer => answer == :reply(gate.router))
+  expect gate.owner != map.destination and seen_by(done, gate.owner)
+    .any(((_, hop), answer) => { hop == gate.hop and answer == :reply(gate.router) })
+}
+
+fn check_limits(seen: Seen, limits: Limits) {
+  var sent = Set<(Flow, Int)>(), flows = Set<Flow>(), flows_at = Map<Int, Int>()
+  for (flow, hop), _ in seen {
+    expect hop <= limits.max_hops
+
+    // A flow that's followed backward may turn out to have been silent for longer.
+    if sent.has((flow, hop - 1)) {
+      before = List.filled_by(limits.max_silent, back => seen.get((flow, hop - 1 - back)))
+      expect before.any(answer => answer != :silence)
+    }
+
+    if flows.add(flow) { expect (flows_at.get(hop) else 0) < limits.max_flows }
+    sent.add((flow, hop))
+    flows_at.increment(hop)
+  }
+}
+
+// Checks the spec's three rules, the reused hops and the limits.
+pub fn audit(done: Run) {
+  for map in done.maps {
+    seen = seen_by(done, map.destination)
+    expect map.probes == seen.size
+    check_links(map, seen)
+    check_silences(map, seen, done.settings.limits)
+    check_reuse(map, seen, done)
+    check_limits(seen, done.settings.limits)
+    for router in map.routers {
+      if router.address == map.destination {
+        expect router.status is :destination
+      } else {
+        check_status(router, seen, done.settings)
+      }
+    }
+  }
+}
