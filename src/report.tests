@@ -1,6 +1,11 @@
-import ./helpers { trace_of, usual_limits }
-import ./route_map { draw }
+import json
+import ./helpers { network, random_sketch, trace_of, usual_limits }
+import ./planner { Limits }
+import ./probe { Hop }
+import ./route_map { Status, draw }
 import ./stopping { parse_table }
+import ./survey { Settings }
+import ./wire { run, with_reuse }
 
 fn text_of(flows: Str) -> Text {
   map_text(draw(trace_of(flows), parse_table("1 1\n2 5"), usual_limits))
@@ -35,4 +40,161 @@ test "silence is shown without a link or a router, and a loop is named" {
       loop through 10.0.0.98
 
     """
+}
+
+// The rest of this file reads the text as an engineer would, and holds what it says to the map.
+
+// A line of the text, and the branches that are drawn below it.
+data Entry { line: Text, branches: List<Text> = [] }
+
+fn entries_in(text: Str) -> List<Entry> {
+  var entries = List<Entry>()
+  lines = text.lines()
+  for at, line in lines {
+    if (line.strip_prefix("      ├─") else line.strip_prefix("      └─")) is some(branch) {
+      entries[entries.size - 1].branches.push(branch)
+      expect line.contains("├") == (lines.get(at + 1)?.contains("─") else false)
+    } else {
+      entries.push(Entry { line })
+    }
+  }
+
+  entries
+}
+
+fn address_in(word: Str) -> Addr { addr.parse(word) else panic("expected an address") }
+
+fn numbers_in(text: Str) -> List<Int> {
+  text.words().filter_map(word => word.trim_chars(ascii_set(",()")).to_int())
+}
+
+// "flows 0, 8, 9 and 3 more" has to name the lowest labels, and count the rest.
+fn check_flows(text: Str, flows: [Flow]) {
+  (named, more) = text.cut_text(" and ")
+  labels = Set.of(flows).keys().sorted()
+  expect not labels.is_empty() and numbers_in(named) == labels.first_items(3)
+  expect numbers_in(more else "") == if labels.size > 3 { [labels.size - 3] } else { [] }
+}
+
+// Each of the links and stretches from this router has to be on exactly one line.
+fn check_branches(branches: [Text], from: Addr?, map: RouteMap) {
+  var links = map.links.filter(link => link.from == from)
+  var silences = map.silences.filter(silence => silence.stretch.before == from)
+  for branch in branches {
+    (way, some(evidence)) = branch.cut_text("  ") else panic("a branch names its flows")
+    if way.strip_prefix("> ") is some(to) {
+      check_flows(evidence, links.filter(link => link.to == address_in(to)).map(link => link.flow))
+      links.retain(link => link.to != address_in(to))
+      continue
+    }
+
+    end = (way.strip_prefix("┄ ") else panic("a branch is a link or silence")).trim_chars(
+      ascii_set("* ")
+    )
+    meant = silences.filter(silence => {
+      stretch = silence.stretch
+      stretch.last_hop - stretch.first_hop + 1 == way.count("*") and match end {
+        "(given up)" => silence.end is :given_up
+        "(not followed)" => silence.end is :not_followed
+        else => stretch.after == address_in(end)
+      }
+    })
+
+    (stretches, some(flows)) = evidence.cut_text(", ") else panic("stretches are counted")
+    expect numbers_in(stretches) == [meant.size]
+    expect stretches.contains("separate") == (meant.size > 1)
+    check_flows(flows, meant.map(silence => silence.stretch.flow))
+    silences.retain(silence => not meant.has(silence))
+  }
+
+  expect links.is_empty() and silences.is_empty()
+}
+
+table mark_meaning(mark: Str) -> Feature? {
+  "FORK"            => :fork
+  "FORK IN SILENCE" => :fork_in_silence
+  "REJOIN"          => :rejoin
+  "LOOP"            => :in_loop
+  else              => none
+}
+
+// The words of each status, without its number of probes.
+table status_meaning(words: Str) -> Status? {
+  "fully explored with"                        => :fully_explored
+  "unsure after: silence may hide more"        => :has_silence
+  "unfinished after: more branches than the table covers" => :wider_than_table
+  "unfinished after: at the hop limit"         => :hop_limit
+  "unfinished after: too few flows reached it" => :flow_limit
+  "destination"                                => :destination
+  else                                         => none
+}
+
+fn read_router(line: Str) -> Router? {
+  var parts = line.trim().split_text("  ").list()
+  nearest_hop = Hop.of(try parts.remove(0).to_int())
+  address = address_in(parts.remove(0))
+  var features = List<Feature>()
+  if parts[0][0] is 'A'..='Z' {
+    for mark in parts.remove(0).split_text(", ") { features.push(try mark_meaning(mark)) }
+  }
+
+  words = parts.remove(0)
+  probes = Size.of(numbers_in(words).first() else 0) else return none
+  status = try status_meaning(words.replace(" {probes} probes", "").replace(" 1 probe", ""))
+  hops: List<Hop> = match parts[..] {
+    [] => [try nearest_hop]
+    [all] => numbers_in(try all.strip_prefix("(at hops")).filter_map(hop => Hop.of(hop))
+    else => return none
+  }
+
+  if hops.min() != nearest_hop { return none }
+  Router { address, hops, features, status, probes }
+}
+
+fn check_text(map: RouteMap) {
+  var entries = entries_in(map_text(map))
+  (destination, some(summary)) = entries.remove(0).line.cut_text(": ") else panic("no heading")
+  expect address_in(destination) == map.destination
+  expect summary.starts_with("not reached") == (map.reached_at_hop is none)
+  expect numbers_in(summary)
+    == if map.reached_at_hop is some(hop) { [hop, map.probes] } else { [map.probes] }
+  if map.reused is some(gate) {
+    expect entries.remove(0).line.trim()
+      == "hops before {gate.hop} are reused from {gate.owner}, and only spot-checked"
+  }
+
+  has_source = entries.first()?.line == "   0  source"
+  check_branches(if has_source { entries.remove(0).branches } else { [] }, none, map)
+  for router in map.routers {
+    entry = entries.remove(0)
+    expect read_router(entry.line) == router
+    check_branches(entry.branches, router.address, map)
+  }
+
+  loops = entries.map(entry => {
+    addresses = entry.line.strip_prefix("  loop through ") else panic("only loops are left")
+    addresses.split_text(", ").map(word => address_in(word))
+  })
+
+  expect loops == map.loops
+}
+
+// Between them, these bring about every status, and every way for silence to end.
+fn drawn_maps(seed: u32) -> List<RouteMap> {
+  tight = Settings {
+    ..with_reuse(),
+    stopping: parse_table("1 5\n2 7"),
+    limits: Limits { max_hops: 6, max_silent: 2, max_flows: 12 },
+  }
+
+  topology = network(random_sketch(seed), seed)
+  run(topology, "xyzd", with_reuse()).maps + run(topology, "xyzd", tight).maps
+}
+
+test "the text of a tangled network says all that its map says, and no more" (seed: u32) {
+  for map in drawn_maps(seed) { check_text(map) }
+}
+
+test "the JSON of a tangled network reads back as its map" (seed: u32) {
+  for map in drawn_maps(seed) { expect json.decode_strict<RouteMap>(json.encode(map)) == map }
 }
