@@ -21,8 +21,14 @@ fn address_list(letters: Str) -> Text {
 
 // In a sketch such as "a>bc b>z c>z", a is the gateway and spreads its flows over b and c. A word
 // such as "a:y>d" gives a a route for the destination y alone. A capital letter is a silent node.
-// The nodes in `rationed` send one reply every `every_ms`.
-pub fn network_json(sketch: Str, seed: Int = 0, rationed: Str = "", every_ms: Int = 100) -> Text {
+// The nodes in `rationed` send `burst` replies at once, and earn another every `every_ms`.
+pub fn network_json(
+  sketch: Str,
+  seed: Int = 0,
+  rationed: Str = "",
+  every_ms: Int = 100,
+  burst: Int = 1,
+) -> Text {
   letters = Set.of(sketch.bytes.filter(byte => byte.is_letter()))
   nodes = letters.map(letter => {
     var fields: List<Text> = ["\"address\":\"{ip(letter)}\""], routes = List<Text>()
@@ -39,7 +45,7 @@ pub fn network_json(sketch: Str, seed: Int = 0, rationed: Str = "", every_ms: In
     fields.push("\"routes\":[{routes.join(",")}]")
     if letter is 'A'..='Z' { fields.push("\"silent\":true") }
     if rationed.bytes.has(letter) {
-      fields.push("\"ration\":\{\"burst\":1,\"every_ms\":{every_ms}}")
+      fields.push("\"ration\":\{\"burst\":{burst},\"every_ms\":{every_ms}}")
     }
 
     "\{{fields.join(",")}}"
@@ -48,8 +54,14 @@ pub fn network_json(sketch: Str, seed: Int = 0, rationed: Str = "", every_ms: In
   "\{\"seed\":{seed},\"gateway\":\"{ip(sketch[0])}\",\"nodes\":[{nodes.join(",")}]}"
 }
 
-pub fn network(sketch: Str, seed: Int = 0, rationed: Str = "", every_ms: Int = 100) -> Topology {
-  parse_topology(network_json(sketch, seed, rationed, every_ms))
+pub fn network(
+  sketch: Str,
+  seed: Int = 0,
+  rationed: Str = "",
+  every_ms: Int = 100,
+  burst: Int = 1,
+) -> Topology {
+  parse_topology(network_json(sketch, seed, rationed, every_ms, burst))
 }
 
 // Each word is one flow's answers on the way to z, from hop 1 on. A dot is a hop that wasn't

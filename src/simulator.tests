@@ -29,3 +29,13 @@ test "a router that has used its ration says nothing until it earns more, but st
   _ = tasks.sleep(400ms)
   expect timed(3).0 == answer_of('c')
 }
+
+test "a router answers its whole burst at once, and saves up no more than that" {
+  sim.set_max_delay(0ms)
+  with Network = Simulator { topology: network("a>z", rationed: "a", every_ms: 500, burst: 3) } {
+    for (pause, replies) in [(0s, 3), (1s, 2), (1h, 3)] {
+      _ = tasks.sleep(pause)
+      expect List.filled_by(5, _ => timed(1).0).count(answer => answer is :reply(..)) == replies
+    }
+  }
+}

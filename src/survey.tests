@@ -2,7 +2,7 @@ import sim
 import ./atlas { Gate }
 import ./helpers { ip, network, random_sketch, usual_limits }
 import ./stopping { parse_table }
-import ./wire { audit, run, usual_settings, with_reuse }
+import ./wire { audit, check_answers, run, usual_settings, with_reuse }
 
 test "the maps of a tangled network agree with the wire" (seed: u32) {
   audit(run(network(random_sketch(seed), seed), "xyz", each(usual_settings(), with_reuse())))
@@ -20,22 +20,62 @@ test "destinations are mapped at the same time, and listed in their order" {
 test "no destinations make no maps" { expect run(network("a"), "").maps.is_empty() }
 
 type RefillTime = Int where 1 <= it <= 1000
+type Burst = Int where 1 <= it <= 12
+
+fn rationing_routers() -> Str { each("a", "bdfhk", "abcdefghijkxyz") }
 
 test "rationing never changes a map, though destinations compete for the replies" (
   seed: u32,
   every_ms: RefillTime,
+  burst: Burst,
 ) {
   sketch = random_sketch(seed)
-  rationed = run(network(sketch, seed, each("a", "bdfhk", "abcdefghijkxyz"), every_ms), "xyz")
+  topology = network(sketch, seed, rationing_routers(), every_ms, each(1, burst))
+  rationed = run(topology, "xyz")
   expect rationed.maps == run(network(sketch, seed), "xyz").maps
   audit(rationed)
+  check_answers(rationed, topology)
+}
+
+test "rationing doesn't change what's reused, or pass for silence while hops are shared" (
+  seed: u32,
+  every_ms: RefillTime,
+  burst: Burst,
+) {
+  sketch = random_sketch(seed)
+  topology = network(sketch, seed, rationing_routers(), every_ms, burst)
+
+  // Only a fixed order fixes which destination maps the shared hops.
+  in_turn = Settings { ..with_reuse(), parallel: 1 }
+  expect run(topology, "xyz", in_turn).maps == run(network(sketch, seed), "xyz", in_turn).maps
+
+  together = run(topology, "xyz", with_reuse())
+  audit(together)
+  check_answers(together, topology)
+}
+
+type SlowRefillTime = Int where 1000 < it <= 20_000
+
+test "the rules hold even if routers are slower than the patience" (
+  seed: u32,
+  every_ms: SlowRefillTime,
+  burst: Burst,
+) {
+  settings = Settings {
+    ..each(usual_settings(), with_reuse()),
+    limits: Limits { max_hops: 12, max_silent: 3, max_flows: 30 },
+  }
+
+  audit(
+    run(network(random_sketch(seed), seed, rationing_routers(), every_ms, burst), "xyz", settings)
+  )
 }
 
 test "a rationing router is slowed down for, so that few probes are wasted on it" {
   sim.set_max_delay(0ms)
   sketch = "a>b " + "cdefghijklmnopqrstuvwxyz".chars.map(host => "b:{host}>{host}").join(" ")
-  done =
-    run(network(sketch, rationed: "b", every_ms: each(20, 200, 1000)), "cdefghijklmnopqrstuvwxyz")
+  topology = network(sketch, rationed: "b", every_ms: each(20, 200, 1000), burst: each(1, 5, 40))
+  done = run(topology, "cdefghijklmnopqrstuvwxyz")
   audit(done)
   needed = done.wire.count(((_, answer)) => answer == :reply(ip('b')))
   wasted = done.wire.count(((_, answer)) => answer is :silence)
@@ -107,7 +147,12 @@ test "reused hops are mapped after all if a flow loops back into them" {
 }
 
 test "whatever order the tasks run in, the maps agree with the wire" {
-  simulate(only: [], () => audit(run(network(shared_diamond, rationed: "ad"), "xyz", with_reuse())))
+  topology = network(shared_diamond, rationed: "ad", burst: each(1, 3))
+  simulate(only: [], () => {
+    done = run(topology, "xyz", with_reuse())
+    audit(done)
+    check_answers(done, topology)
+  })
 }
 
 type Small = Int where 1 <= it <= 9

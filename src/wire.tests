@@ -1,7 +1,7 @@
 // Runs a survey with a tap on the wire, and checks its maps and probes against what the tap saw.
 // Nothing here uses the program's own bookkeeping.
 import addr { Addr }
-import ./helpers { ip, usual_limits, usual_table }
+import ./helpers { ip, true_answer, usual_limits, usual_table }
 import ./planner { Limits }
 import ./probe { Answer, Flow, Network, Probe }
 import ./route_map { RouteMap, Router }
@@ -166,5 +166,16 @@ pub fn audit(done: Run) {
         check_status(router, seen, done.settings)
       }
     }
+  }
+}
+
+// Checks that no router was mistaken for a silent one, and that only unanswered probes were
+// repeated.
+pub fn check_answers(done: Run, topology: Topology) {
+  for probe, tries in done.wire.group_by(((probe, _)) => probe) {
+    answer = tries[tries.size - 1].1
+    expect answer == true_answer(topology, probe)
+    expect tries[..tries.size - 1].all(((_, earlier)) => earlier is :silence)
+    expect answer is :reply(..) or tries.size >= 3
   }
 }
