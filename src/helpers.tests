@@ -9,14 +9,24 @@ import ./trace { Trace }
 
 pub fn ip(letter: u8) -> Addr { :v4(0x0a00_0000 + u32(letter)) }
 
+pub type Family = v4 | v6
+
+// Some letters' IPv6 addresses differ only in their first half, and some only in their second.
+pub fn address_of(letter: u8, family: Family) -> Addr {
+  match family {
+    :v4 => ip(letter)
+    :v6 => :v6(0x2001_0db8_0000_0000 + u64(letter / 4), u64(letter % 4))
+  }
+}
+
 pub fn letter_of(address: Addr) -> Char { Char(address.bytes()[3]) }
 
 pub fn answer_of(letter: u8) -> Answer {
   if letter == '*' { :silence } else { :reply(ip(letter)) }
 }
 
-fn address_list(letters: Str) -> Text {
-  "[" + letters.bytes.map(letter => "\"{ip(letter)}\"").join(",") + "]"
+fn address_list(letters: Str, family: Family) -> Text {
+  "[" + letters.bytes.map(letter => "\"{address_of(letter, family)}\"").join(",") + "]"
 }
 
 // In a sketch such as "a>bc b>z c>z", a is the gateway and spreads its flows over b and c. A word
@@ -28,17 +38,19 @@ pub fn network_json(
   rationed: Str = "",
   every_ms: Int = 100,
   burst: Int = 1,
+  family: Family = :v4,
 ) -> Text {
   letters = Set.of(sketch.bytes.filter(byte => byte.is_letter()))
   nodes = letters.map(letter => {
-    var fields: List<Text> = ["\"address\":\"{ip(letter)}\""], routes = List<Text>()
+    var fields: List<Text> = ["\"address\":\"{address_of(letter, family)}\""], routes = List<Text>()
     for word in sketch.words() {
       (from, some(next)) = word.cut('>') else continue
       if from[0] != letter { continue }
       if from.size == 1 {
-        fields.push("\"next\":{address_list(next)}")
+        fields.push("\"next\":{address_list(next, family)}")
       } else {
-        routes.push("\{\"to\":\"{ip(from[2])}/32\",\"next\":{address_list(next)}}")
+        prefix = "{address_of(from[2], family)}/{if family is :v4 { 32 } else { 128 }}"
+        routes.push("\{\"to\":\"{prefix}\",\"next\":{address_list(next, family)}}")
       }
     }
 
@@ -51,7 +63,8 @@ pub fn network_json(
     "\{{fields.join(",")}}"
   })
 
-  "\{\"seed\":{seed},\"gateway\":\"{ip(sketch[0])}\",\"nodes\":[{nodes.join(",")}]}"
+  gateway = address_of(sketch[0], family)
+  "\{\"seed\":{seed},\"gateway\":\"{gateway}\",\"nodes\":[{nodes.join(",")}]}"
 }
 
 pub fn network(
@@ -60,8 +73,9 @@ pub fn network(
   rationed: Str = "",
   every_ms: Int = 100,
   burst: Int = 1,
+  family: Family = :v4,
 ) -> Topology {
-  parse_topology(network_json(sketch, seed, rationed, every_ms, burst))
+  parse_topology(network_json(sketch, seed, rationed, every_ms, burst, family))
 }
 
 // Each word is one flow's answers on the way to z, from hop 1 on. A dot is a hop that wasn't

@@ -92,3 +92,34 @@ test "JSON has the evidence for each link, and each silent stretch by itself" wi
       ].join("")
   })
 }
+
+const ipv6_network = """
+  \{"gateway": "2001:db8::1", "nodes": [
+    \{"address": "2001:DB8:0::1", "silent": true, "next": ["2001:db8::2", "2001:db8:1::2"]},
+    \{"address": "2001:db8::2", "next": ["2001:db8:1::2"]},
+    \{"address": "2001:db8:1::2", "routes": [
+      \{"to": "2001:db8::/32", "next": []},
+      \{"to": "2001:db8:f::/48", "next": ["2001:db8:f::9"]}
+    ]},
+    \{"address": "2001:db8:f::9"}
+  ]}
+  """
+
+test "an IPv6 network is mapped, however its addresses are spelled" with scenarios {
+  with_tool(() => {
+    write_file("net", ipv6_network)
+    write_file("list", "2001:0DB8:000F:0:0:0:0:9\n2001:db8:f::9\n")
+    expect run_command("-n net -t table list").stdout == """
+      2001:db8:f::9: reached at hop 3, 34 probes
+         0  source
+            ├─┄ * 2001:db8::2  6 separate silent stretches, flows 0, 2, 4 and 3 more
+            └─┄ * 2001:db8:1::2  5 separate silent stretches, flows 1, 3, 6 and 2 more
+         2  2001:db8::2  fully explored with 6 probes
+            └─> 2001:db8:1::2  flows 0, 2, 4 and 3 more
+         2  2001:db8:1::2  REJOIN  fully explored with 6 probes  (at hops 2, 3)
+            └─> 2001:db8:f::9  flows 0, 1, 3 and 3 more
+         3  2001:db8:f::9  destination  (at hops 3, 4)
+
+      """
+  })
+}

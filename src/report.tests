@@ -1,5 +1,5 @@
 import json
-import ./helpers { network, random_sketch, trace_of, usual_limits }
+import ./helpers { Family, network, random_sketch, trace_of, usual_limits }
 import ./planner { Limits }
 import ./probe { Hop }
 import ./route_map { Status, draw }
@@ -187,8 +187,9 @@ fn drawn_maps(seed: u32) -> List<RouteMap> {
     limits: Limits { max_hops: 6, max_silent: 2, max_flows: 12 },
   }
 
-  topology = network(random_sketch(seed), seed)
-  run(topology, "xyzd", with_reuse()).maps + run(topology, "xyzd", tight).maps
+  family = each(Family.all)
+  topology = network(random_sketch(seed), seed, family: family)
+  run(topology, "xyzd", with_reuse(), family).maps + run(topology, "xyzd", tight, family).maps
 }
 
 test "the text of a tangled network says all that its map says, and no more" (seed: u32) {

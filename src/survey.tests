@@ -1,11 +1,15 @@
 import sim
 import ./atlas { Gate }
-import ./helpers { ip, network, random_sketch, usual_limits }
+import ./helpers { Family, ip, network, random_sketch, usual_limits }
 import ./stopping { parse_table }
 import ./wire { audit, check_answers, run, usual_settings, with_reuse }
 
 test "the maps of a tangled network agree with the wire" (seed: u32) {
-  audit(run(network(random_sketch(seed), seed), "xyz", each(usual_settings(), with_reuse())))
+  family = each(Family.all)
+  topology = network(random_sketch(seed), seed, family: family)
+  done = run(topology, "xyz", each(usual_settings(), with_reuse()), family)
+  audit(done)
+  check_answers(done, topology)
 }
 
 test "destinations are mapped at the same time, and listed in their order" {

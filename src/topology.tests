@@ -1,4 +1,5 @@
-import ./helpers { ip, letter_of, network }
+import ./helpers { address_of, ip, letter_of, network, true_answer }
+import ./probe { Answer }
 
 // Returns the node at each of the first five hops, or a dash where the probe is dropped.
 fn path(topology: Topology, destination: u8, flow: Flow) -> Text {
@@ -26,6 +27,20 @@ test "two forks in a row spread flows evenly and independently" {
   topology = network("a>bc b>de c>de d>z e>z")
   var counts = Map<Text, Int>()
   for flow in 0..20_000 { counts.increment(path(topology, 'z', flow)) }
+  expect counts.size == 4 and counts.all((_, count) => 4800 <= count <= 5200)
+}
+
+test "IPv6 forks are independent too, whichever half of their addresses differs" {
+  // The gateway's address shares its first half with b's, and its second half with e's.
+  topology = network("a>be b>ij e>ij", family: :v6)
+  var counts = Map<(Answer, Answer), Int>()
+  for flow in 0..20_000 {
+    probe = Probe { destination: address_of('z', :v6), flow, hop: 2 }
+    counts.increment(
+      (true_answer(topology, probe), true_answer(topology, Probe { ..probe, hop: 3 }))
+    )
+  }
+
   expect counts.size == 4 and counts.all((_, count) => 4800 <= count <= 5200)
 }
 

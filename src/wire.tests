@@ -1,7 +1,7 @@
 // Runs a survey with a tap on the wire, and checks its maps and probes against what the tap saw.
 // Nothing here uses the program's own bookkeeping.
 import addr { Addr }
-import ./helpers { ip, true_answer, usual_limits, usual_table }
+import ./helpers { Family, address_of, true_answer, usual_limits, usual_table }
 import ./planner { Limits }
 import ./probe { Answer, Flow, Network, Probe }
 import ./route_map { RouteMap, Router }
@@ -31,12 +31,18 @@ pub data Run {
   time: Duration,
 }
 
-pub fn run(topology: Topology, destinations: Str, settings: Settings = usual_settings()) -> Run {
+pub fn run(
+  topology: Topology,
+  destinations: Str,
+  settings: Settings = usual_settings(),
+  family: Family = :v4,
+) -> Run {
   start = Clock.monotonic()
   with Budgets = ReplyBudgets() {
     with Network = Simulator { topology } {
       earlier = Network.exchange.calls.size
-      maps = map_routes(Set.of(destinations.bytes.map(letter => ip(letter))), settings)
+      maps =
+        map_routes(Set.of(destinations.bytes.map(letter => address_of(letter, family))), settings)
       wire = Network.exchange.calls[earlier..].map(call => {
         some(:answered(answer)) = call.result else panic("nothing cancels these tests")
         (call.args.probe, answer)
