@@ -39,6 +39,7 @@ pub fn network_json(
   every_ms: Int = 100,
   burst: Int = 1,
   family: Family = :v4,
+  hop_delay_ms: Int = 1,
 ) -> Text {
   letters = Set.of(sketch.bytes.filter(byte => byte.is_letter()))
   nodes = letters.map(letter => {
@@ -64,7 +65,8 @@ pub fn network_json(
   })
 
   gateway = address_of(sketch[0], family)
-  "\{\"seed\":{seed},\"gateway\":\"{gateway}\",\"nodes\":[{nodes.join(",")}]}"
+  timing = "\"hop_delay_ms\":{hop_delay_ms}"
+  "\{\"seed\":{seed},{timing},\"gateway\":\"{gateway}\",\"nodes\":[{nodes.join(",")}]}"
 }
 
 pub fn network(
@@ -74,8 +76,9 @@ pub fn network(
   every_ms: Int = 100,
   burst: Int = 1,
   family: Family = :v4,
+  hop_delay_ms: Int = 1,
 ) -> Topology {
-  parse_topology(network_json(sketch, seed, rationed, every_ms, burst, family))
+  parse_topology(network_json(sketch, seed, rationed, every_ms, burst, family, hop_delay_ms))
 }
 
 // Each word is one flow's answers on the way to z, from hop 1 on. A dot is a hop that wasn't
@@ -101,9 +104,13 @@ pub const usual_table_text = "1 6\n2 11\n3 16\n4 21\n5 27\n6 33\n7 38\n8 44\n"
 pub fn usual_table() -> StoppingTable { parse_table(usual_table_text) }
 
 // Returns the answer that a probe gets when nobody rations.
-pub fn true_answer(topology: Topology, probe: Probe) -> Answer {
+pub fn true_answer(topology: Topology, probe: Probe, timeout: Duration = 250ms) -> Answer {
   arrival = topology.deliver(probe) else return :silence
-  if arrival.node.is_silent { :silence } else { :reply(arrival.node.address) }
+  if arrival.node.is_silent or arrival.round_trip > timeout {
+    :silence
+  } else {
+    :reply(arrival.node.address)
+  }
 }
 
 // Follows the planner to z, with no clock and no tasks.

@@ -93,6 +93,23 @@ test "JSON has the evidence for each link, and each silent stretch by itself" wi
   })
 }
 
+test "routers whose replies are late look silent, until the timeout is raised" with scenarios {
+  with_tool(() => {
+    write_file("net", network_json("a>b b>c c>z", hop_delay_ms: 50))
+    write_file("table", "1 2")
+    expect run_command("-n net -t table list").stdout == """
+      10.0.0.122: not reached, 12 probes
+         1  10.0.0.97  fully explored with 2 probes
+            └─> 10.0.0.98  flows 0, 1
+         2  10.0.0.98  unsure after 2 probes: silence may hide more
+            └─┄ * * * * (given up)  2 separate silent stretches, flows 0, 1
+
+      """
+    expect run_command("-n net -t table list --timeout 399ms").stdout.contains("not reached")
+    expect run_command("-n net -t table list --timeout 400ms").stdout.contains("reached at hop 4")
+  })
+}
+
 const ipv6_network = """
   \{"gateway": "2001:db8::1", "nodes": [
     \{"address": "2001:DB8:0::1", "silent": true, "next": ["2001:db8::2", "2001:db8:1::2"]},

@@ -101,6 +101,24 @@ test "a router that's slower than the patience looks silent, and isn't called ex
     == [:has_silence, :flow_limit, :destination]
 }
 
+// With the usual timeout, these let replies in from the first 12 hops, and down to none at all.
+type HopDelay = Int where 10 <= it <= 130
+
+test "a reply that comes after the timeout is silence, and is never taken for another probe's" (
+  seed: u32,
+  hop_delay_ms: HopDelay,
+) {
+  topology = network(random_sketch(seed), seed, hop_delay_ms: hop_delay_ms)
+  done = run(topology, "xyz", each(usual_settings(), with_reuse()))
+  audit(done)
+  check_answers(done, topology)
+  for map in done.maps {
+    // The destination answers as soon as it's reached, however large the hop limit is.
+    on_the_way = map.routers.filter(router => router.address != map.destination)
+    expect on_the_way.all(router => router.hops.all(hop => 2 * hop * hop_delay_ms <= 250))
+  }
+}
+
 const shared_diamond = "a>bc b>d c>d d>e e:x>x e:y>y e:z>z"
 
 test "early hops are mapped once, even by destinations that start together" {

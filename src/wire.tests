@@ -180,7 +180,7 @@ pub fn audit(done: Run) {
 pub fn check_answers(done: Run, topology: Topology) {
   for probe, tries in done.wire.group_by(((probe, _)) => probe) {
     answer = tries[tries.size - 1].1
-    expect answer == true_answer(topology, probe)
+    expect answer == true_answer(topology, probe, done.settings.timeout)
     expect tries[..tries.size - 1].all(((_, earlier)) => earlier is :silence)
     expect answer is :reply(..) or tries.size >= 3
   }
