@@ -25,9 +25,20 @@ pub type Pacer {
   paces: Map<Addr, Pace> = Map(),
   latest_at_hop: Map<Hop, Addr> = Map(),
   last_reply: MonotonicTime? = none,
+  time_per_hop: Duration? = none,  // the least that a router's reply has taken for each of its hops
+  // when a probe was last sent too far for its reply to be heard
+  last_too_far: MonotonicTime? = none,
 }
 
-pub shared port Pacing = Pacer { likely_routers, take_turn, note_reply, time_until_calm }
+pub shared port Pacing = Pacer {
+  likely_routers,
+  take_turn,
+  note_reply,
+  note_round_trip,
+  is_too_far,
+  note_too_far,
+  time_until_calm,
+}
 
 pub fn Pacer.new(patience: Duration) -> Pacer { Pacer { patience } }
 
@@ -82,11 +93,31 @@ fn Pacer.note_reply(
   }
 }
 
-// The network is calm once nobody has replied for `patience`, since every rationing router then
-// has a reply to give. Returns none if it was calm at `since`, and has been from then on.
-fn Pacer.time_until_calm(self, since: MonotonicTime) -> Duration? {
-  claim (result is none) == (@last_reply is not some(last) or since - last >= @patience)
+fn Pacer.note_round_trip(edit self, hop: Hop, round_trip: Duration) {
+  @time_per_hop = min(round_trip / hop, @time_per_hop else round_trip)
+}
 
-  quiet = since - (try @last_reply)
+// Says whether a router at that hop would reply after the timeout, judging by the replies so far.
+fn Pacer.is_too_far(self, hop: Hop, timeout: Duration) -> Bool {
+  @time_per_hop is some(time) and time * hop > timeout
+}
+
+fn Pacer.note_too_far(edit self, now: MonotonicTime) { @last_too_far = now }
+
+// The network is calm once nobody has replied for `patience`, since every rationing router then
+// has a reply to give. A probe that goes too far uses up a reply that nobody hears, so nearer
+// probes wait that long after it too. Returns none if it was calm at `since`, and has been from
+// then on.
+fn Pacer.time_until_calm(self, since: MonotonicTime, is_too_far: Bool) -> Duration? {
+  claim (result is none)
+    == ((@last_reply is not some(reply) or since - reply >= @patience)
+      and (is_too_far or @last_too_far is not some(sent) or since - sent >= @patience))
+
+  unheard = if is_too_far { none } else { @last_too_far }
+  @time_left_after(@last_reply, since) else @time_left_after(unheard, since)
+}
+
+fn Pacer.time_left_after(self, last: MonotonicTime?, now: MonotonicTime) -> Duration? {
+  quiet = now - (try last)
   if quiet >= @patience { none } else { @patience - quiet }
 }

@@ -23,7 +23,16 @@ table next_stage(stage: Stage, had_reply: Bool, was_calm: Bool) -> Stage? {
   _            | false | _    => :try_in_calm
 }
 
-data Attempt { probe: Probe, sent_at: MonotonicTime? = none, answer: Answer = :silence }
+data Attempt {
+  probe: Probe,
+  is_too_far: Bool,
+  sent_at: MonotonicTime? = none,
+  answer: Answer = :silence,
+}
+
+fn Attempt.is_open(self, is_too_far: Bool) -> Bool {
+  @answer is :silence and @is_too_far == is_too_far
+}
 
 fn sleep(time: Duration) {
   if tasks.sleep(time) is not :woke { fail Interrupted {} }
@@ -36,42 +45,58 @@ fn send(previous: Attempt, seen: [Addr], timeout: Duration) -> Attempt {
   }
 
   sent_at = Clock.monotonic()
+  if previous.is_too_far { Pacing.note_too_far(sent_at) }
   :answered(answer) = Network.exchange(probe, timeout) else fail Interrupted {}
   if answer is :reply(router) {
-    Pacing.note_reply(probe.hop, router, previous.sent_at, Clock.monotonic())
+    now = Clock.monotonic()
+    Pacing.note_reply(probe.hop, router, previous.sent_at, now)
+
+    // The destination may be nearer than the hop limit.
+    if router != probe.destination { Pacing.note_round_trip(probe.hop, now - sent_at) }
   }
 
-  Attempt { probe, sent_at, answer }
+  Attempt { ..previous, sent_at, answer }
 }
 
-// Sends the probes together, and records their answers in the probes' order.
-pub fn extend(edit trace: Trace, probes: [Probe], timeout: Duration) {
-  var attempts = probes.map(probe => Attempt { probe }), stage = Stage.first_try
-  var seen = trace.routers_by_hop()
+// Repeats either the probes that go too far or the others, until each has a reply or met silence.
+fn settle(edit attempts: List<Attempt>, trace: Trace, timeout: Duration, is_too_far: Bool) {
+  var unanswered = attempts.count(attempt => attempt.is_open(is_too_far))
+  if unanswered == 0 { return }
+
+  var stage = Stage.first_try, seen = trace.routers_by_hop()
   loop {
-    while stage is :try_in_calm and Pacing.time_until_calm(Clock.monotonic()) is some(wait) {
+    while stage is :try_in_calm
+        and Pacing.time_until_calm(Clock.monotonic(), is_too_far) is some(wait) {
       sleep(wait)
     }
 
     start = Clock.monotonic()
-    unanswered = attempts.count(attempt => attempt.answer is :silence)
     tasks.each(edit attempts, max_tasks: max_in_flight, (_, attempt) => {
-      if attempt.answer is :silence {
+      if attempt.is_open(is_too_far) {
         attempt = send(attempt, seen.get(attempt.probe.hop)?.keys() else [], timeout)
       }
     })
 
-    still_unanswered = attempts.count(attempt => attempt.answer is :silence)
-    if still_unanswered == 0 { break }
+    still_unanswered = attempts.count(attempt => attempt.is_open(is_too_far))
+    if still_unanswered == 0 { return }
     for attempt in attempts {
       if attempt.answer is :reply(router) {
         seen.get_or_insert(attempt.probe.hop, Set()).add(router)
       }
     }
 
-    was_calm = Pacing.time_until_calm(start) is none
-    stage = next_stage(stage, still_unanswered < unanswered, was_calm) else break
+    was_calm = Pacing.time_until_calm(start, is_too_far) is none
+    stage = next_stage(stage, still_unanswered < unanswered, was_calm) else return
+    unanswered = still_unanswered
   }
+}
 
+// Sends the probes together, and records their answers in the probes' order. Those that go too far
+// for the timeout are sent last, since they could use up the replies that the others need.
+pub fn extend(edit trace: Trace, probes: [Probe], timeout: Duration) {
+  var attempts =
+    probes.map(probe => Attempt { probe, is_too_far: Pacing.is_too_far(probe.hop, timeout) })
+  settle(edit attempts, trace, timeout, is_too_far: false)
+  settle(edit attempts, trace, timeout, is_too_far: true)
   for attempt in attempts { trace.record(attempt.probe, attempt.answer) }
 }

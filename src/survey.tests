@@ -1,6 +1,6 @@
 import sim
 import ./atlas { Gate }
-import ./helpers { Family, ip, network, random_sketch, usual_limits }
+import ./helpers { Family, ip, network, random_sketch, true_answer, usual_limits }
 import ./stopping { parse_table }
 import ./wire { audit, check_answers, run, usual_settings, with_reuse }
 
@@ -117,6 +117,52 @@ test "a reply that comes after the timeout is silence, and is never taken for an
     on_the_way = map.routers.filter(router => router.address != map.destination)
     expect on_the_way.all(router => router.hops.all(hop => 2 * hop * hop_delay_ms <= 250))
   }
+}
+
+test "a rationing router isn't mistaken for a silent one when its late replies use up its ration" (
+  seed: u32,
+  hop_delay_ms: HopDelay,
+  every_ms: RefillTime,
+  burst: Burst,
+) {
+  // A delay could make a reply that's only just in time look too far.
+  sim.set_max_delay(0ms)
+  topology = network(
+    random_sketch(seed),
+    seed,
+    rationing_routers(),
+    every_ms,
+    burst,
+    hop_delay_ms: hop_delay_ms,
+  )
+  done = run(topology, "xyz", each(usual_settings(), with_reuse()))
+  audit(done)
+
+  // Past the timeout's reach, the destination's near and far paths can't be told apart by their hop
+  // limit. So it may miss a probe there, but only on a flow that it has also answered nearer in.
+  answers = Map.of_pairs(done.wire)
+  for probe, answer in answers {
+    if answer == true_answer(topology, probe) { continue }
+    expect answer is :silence and 2 * probe.hop * hop_delay_ms > 250
+    expect answers.any((nearer, its_answer) => {
+      nearer.destination == probe.destination
+        and nearer.flow == probe.flow
+        and nearer.hop < probe.hop
+        and its_answer == :reply(probe.destination)
+    })
+  }
+}
+
+test "a rationing router is heard at the near end of a loop, while its far end is too late" {
+  // Replies are in time as far as hop 4, where f is. Its loop brings other flows back at hop 5.
+  sketch = "a>C b>d C>fe d>gge e>f f>ifh f:y>h g>i h>i i>k j>k k:x>x k:y>y k:z>z"
+  topology = network(sketch, 196_711, "abcdefghijkxyz", 3, hop_delay_ms: 26)
+  done = run(topology, "xyz", Settings {
+    ..with_reuse(),
+    limits: Limits { ..usual_limits, max_flows: 100 },
+  })
+
+  check_answers(done, topology)
 }
 
 const shared_diamond = "a>bc b>d c>d d>e e:x>x e:y>y e:z>z"
