@@ -59,6 +59,22 @@ test "an option that's out of range is refused" with scenarios {
   })
 }
 
+test "each limit on the command line reaches the survey" with scenarios {
+  with_tool(() => {
+    expect run_command("-n net -t table list --max-hops 2").stdout.count("at the hop limit") == 2
+    expect run_command("-n net -t table list --max-flows 3").stdout
+      .contains("unfinished after 3 probes: too few flows")
+
+    write_file("net", network_json("a>B B>C C>z"))
+    expect run_command("-n net -t table list --max-silent 2").stdout.contains("┄ * * (given up)")
+    expect run_command("-n net -t table list --max-silent 3").stdout.contains("┄ * * 10.0.0.122")
+
+    write_file("net", network_json("a>b b>z", rationed: "b", every_ms: 5000))
+    expect run_command("-n net -t table list --max-flows 6").stdout.contains("┄")
+    expect not run_command("-n net -t table list --max-flows 6 --patience 5s").stdout.contains("┄")
+  })
+}
+
 test "reused hops are named as such, unless reuse is turned off" with scenarios {
   with_tool(() => {
     write_file("list", "10.0.0.122\n10.0.0.121\n")

@@ -41,6 +41,12 @@ test "a fork is found behind silence, and endless silence is given up" {
   expect deepest_hop(explored(network("a>b z"))) == 6
 }
 
+test "the scout is only given up after silent hops in a row" {
+  limits = Limits { ..usual_limits, max_silent: 2 }
+  expect next_scout_probe(trace_of("*a*b*"), limits)?.hop == 6
+  expect next_scout_probe(trace_of("*a**"), limits) is none
+}
+
 test "a branch that steering stumbles on reopens its fork" {
   // Two probes often miss one of a's branches, and steering for the other then finds it.
   var reopened = 0

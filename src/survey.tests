@@ -197,6 +197,14 @@ test "a router that only some of the destination's flows pass isn't taken as a g
   expect reused_gate("a>b b:y>c b:z>cd c:y>y c:z>z d>z", each(0..6)) == ip('b')
 }
 
+test "hops are only reused if the limit on flows leaves room to check them" {
+  max_flows = each(5, 6)
+  settings = Settings { ..with_reuse(), parallel: 1, limits: Limits { ..usual_limits, max_flows } }
+  done = run(network("a>b b:y>y b:z>z"), "yz", settings)
+  audit(done)
+  expect (done.maps[1].reused is not none) == (max_flows == 6)
+}
+
 test "reused hops are mapped after all if a flow loops back into them" {
   var late_discoveries = 0
   for seed in 0..12 {
