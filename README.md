@@ -68,12 +68,22 @@ These are proved of each map, from the answers that were recorded for its destin
   that they found. Only the destination's own probes count, so reuse can't earn that name.
 - A router other than the destination is marked `FORK` if, and only if, its flows got different
   answers one hop past it. Silence counts as one answer.
+- Early hops are left out as reused only if all of the destination's own probes at the hop where
+  they end met the same router. That enough probes were sent there is only tested.
+
+The proofs begin at the recorded answers and end at the map, before it's printed. It's checked at run
+time that an answer is never overwritten, or recorded for another destination.
 
 The rest is only tested, mostly on generated networks with a tap on the wire:
-- Answers are recorded as they came, and the text and the JSON show what's in the map.
+- Answers are recorded as they came, over IPv4 and IPv6, and a reply after `--timeout` is silence.
+- The text and the JSON, when they're read back, say what's in the map.
 - Forks do get their probes, the links found are the network's own, and runs end.
-- Forks, rejoins and loops are marked where they are.
-- Rationing wastes few probes, and doesn't change a map if the router can reply once in each `--patience`.
+- Probes keep to the limits on hops, silence and flows, and an unfinished fork names a limit that was
+  really reached.
+- `REJOIN`, `LOOP` and `FORK IN SILENCE` agree with a plain model.
+- Rationing wastes few probes. If a router can reply once in each `--patience`, it isn't taken for a
+  silent one, whatever its burst, and with or without reuse. NOTES.md has what may still be missed when
+  replies are also late.
 - Early hops are reused only after they've been checked.
 
 A stopping table gives confidence, and not certainty. With the example's, a fully explored fork can
