@@ -288,7 +288,6 @@ pub proof fn Trace.branches_show_fork(self, router: Addr) {
     == (@tallies().get(Point { router }) is some(tally) and tally.least_branches() > 1)
 
   if @tallies().get(Point { router }) is some(tally) {
-    prove every next: Addr { @leads_to(router, :reply(next)) == tally.branches.has(next) }
     prove @leads_to(router, :silence) == tally.has_silence
     if tally.branches.size >= 1 { prove @leads_to(router, :reply(tally.branches.key_at(0))) }
     if tally.branches.size >= 2 { prove @leads_to(router, :reply(tally.branches.key_at(1))) }
