@@ -71,7 +71,8 @@ test "each limit on the command line reaches the survey" with scenarios {
 
     write_file("net", network_json("a>b b>z", rationed: "b", every_ms: 5000))
     expect run_command("-n net -t table list --max-flows 6").stdout.contains("┄")
-    expect not run_command("-n net -t table list --max-flows 6 --patience 5s").stdout.contains("┄")
+    patient = run_command("-n net -t table list --max-flows 6 --patience 5s")
+    expect patient.stdout.count("fully explored") == 2
   })
 }
 
