@@ -222,6 +222,18 @@ test "reused hops are mapped after all if a flow loops back into them" {
   expect late_discoveries > 0
 }
 
+test "a destination that's one of the routers in the shared hops is reached" {
+  // None of c's first six flows happens to go through c.
+  topology = network("a>bcde b>f c>f d>f e>f f:y>y", 9)
+  done = run(topology, "yc", Settings { ..with_reuse(), parallel: 1 })
+  expect done.maps[1].reached_at_hop == 2
+}
+
+test "reused hops are mapped after all if a flow loops back to a branch that the scout missed" {
+  done = run(network("a>bc b>d c>d d:y>y d:z>zc"), "yz", Settings { ..with_reuse(), parallel: 1 })
+  expect done.maps[1].reused is none and done.maps[1].loops == [[ip('c'), ip('d')]]
+}
+
 test "whatever order the tasks run in, the maps agree with the wire" {
   topology = network(shared_diamond, rationed: "ad", burst: each(1, 3))
   simulate(only: [], () => {
