@@ -234,6 +234,16 @@ test "reused hops are mapped after all if a flow loops back to a branch that the
   expect done.maps[1].reused is none and done.maps[1].loops == [[ip('c'), ip('d')]]
 }
 
+test "reuse hides no destination or loop, however few flows check it" (seed: u32) {
+  settings = Settings {
+    ..with_reuse(),
+    stopping: parse_table(each("1 1\n2 2\n3 3", "1 3\n2 8\n3 12")),
+    parallel: each(1, 8),
+  }
+
+  audit(run(network(random_sketch(seed), seed), "xyzkjihgfedcb", settings))
+}
+
 test "whatever order the tasks run in, the maps agree with the wire" {
   topology = network(shared_diamond, rationed: "ad", burst: each(1, 3))
   simulate(only: [], () => {

@@ -129,8 +129,29 @@ fn check_status(router: Router, seen: Seen, settings: Settings) {
   }
 }
 
+// Returns the routers that a reader finds in the reused hops, by turning to the map that's named.
+// If that map's own flows went on to contradict the gate, it may have learned of some too late.
+fn reused_routers(map: RouteMap, done: Run) -> Set<Addr> {
+  gate = map.reused else return Set()
+  owner = done.maps.first_where(other => other.destination == gate.owner) else panic("no owner")
+  early = owner.routers.filter(router => router.hops[0] < gate.hop)
+  at_gate = seen_by(done, gate.owner).filter(((_, hop), _) => hop == gate.hop).values()
+  if at_gate.any(answer => answer != :reply(gate.router))
+      or early.any(router => router.hops.any(hop => hop >= gate.hop)) {
+    return Set()
+  }
+
+  reused_routers(owner, done).union(Set.of(early.map(router => router.address)))
+}
+
 fn check_reuse(map: RouteMap, seen: Seen, done: Run) {
   gate = map.reused else return
+
+  // Leaving the hops out hides neither the destination nor a part of a loop.
+  left_out = reused_routers(map, done)
+  expect not left_out.has(map.destination)
+  expect map.routers.all(router => not left_out.has(router.address))
+
   expect done.settings.reuses_hops
   at_gate = seen.filter(((_, hop), _) => hop == gate.hop).values()
   expect at_gate.size >= done.settings.stopping.rows[0]
