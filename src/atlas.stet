@@ -20,21 +20,38 @@ fn steps_through(trace: Trace, last_hop: Hop) -> Set<Step> {
 }
 
 // A trace can be cut in two at a gate if all its flows were at the gate's router there, none had
-// arrived before, and none went back to an earlier router.
-pub fn Gate.divides(self, trace: Trace) -> Bool {
+// arrived before, and none went back to an earlier router. `known_early` are the routers that other
+// destinations found before the gate.
+fn Gate.divides(self, trace: Trace, known_early: [Addr] = []) -> Bool {
   claim if result {
     every probe, answer in trace.answers { probe.hop != @hop or answer == :reply(@router) }
   }
 
-  early = Set.of(trace.answers.filter_map((probe, answer) => {
+  var early = Set.of(trace.answers.filter_map((probe, answer) => {
     if probe.hop < @hop and answer is :reply(router) { router } else { none }
   }))
 
+  early.extend(known_early)
   if early.has(trace.destination) or early.has(@router) { return false }
   trace.answers.all((probe, answer) => {
     if probe.hop == @hop { return answer == :reply(@router) }
     probe.hop < @hop or answer is not :reply(router) or not early.has(router)
   })
+}
+
+// Says whether the trace may reuse these hops. Its own flows have only met some of their routers.
+pub fn Approach.fits(self, trace: Trace) -> Bool {
+  claim if result {
+    every probe, answer in trace.answers {
+      probe.hop != @gate.hop or answer == :reply(@gate.router)
+    }
+  }
+
+  on_the_way = @steps.filter_map(step => {
+    if step.answer is :reply(router) and router != @gate.router { router } else { none }
+  })
+
+  @gate.divides(trace, on_the_way)
 }
 
 // Returns the trace's gates at the hops after `after`, as far as `through`.

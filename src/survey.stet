@@ -27,9 +27,9 @@ fn confirm_approach(edit trace: Trace, settings: Settings) -> Approach? {
   flows = settings.stopping.rows[0]
   if flows > settings.limits.max_flows { return none }
   for approach in take candidates {
-    if not approach.gate.divides(trace) { continue }
+    if not approach.fits(trace) { continue }
     extend(edit trace, new_flows(trace, approach.gate.hop, flows - 1), settings.timeout)
-    if approach.gate.divides(trace) { return approach }
+    if approach.fits(trace) { return approach }
   }
 
   none
@@ -45,7 +45,7 @@ fn map_route(destination: Addr, settings: Settings) -> RouteMap {
   var published = reused?.gate.hop else 1
   loop {
     // If a later answer contradicts the reused hops, they are mapped after all.
-    if reused is some(approach) and not approach.gate.divides(trace) { reused = none }
+    if reused is some(approach) and not approach.fits(trace) { reused = none }
     round = next_round(trace, settings.stopping, settings.limits, reused?.gate.hop else 1)
     frontier = round?.frontier else settings.limits.max_hops
     if settings.reuses_hops and (frontier > published or round is none) {

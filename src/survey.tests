@@ -231,7 +231,8 @@ test "a destination that's one of the routers in the shared hops is reached" {
 
 test "reused hops are mapped after all if a flow loops back to a branch that the scout missed" {
   done = run(network("a>bc b>d c>d d:y>y d:z>zc"), "yz", Settings { ..with_reuse(), parallel: 1 })
-  expect done.maps[1].reused is none and done.maps[1].loops == [[ip('c'), ip('d')]]
+  expect done.maps[1].reused is none
+  expect done.maps[1].loops.map(group => Set.of(group)) == [Set.of([ip('c'), ip('d')])]
 }
 
 test "reuse hides no destination or loop, however few flows check it" (seed: u32) {
