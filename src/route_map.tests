@@ -33,6 +33,11 @@ test features_in {
   "abcz acz abcb"  => "a:fork b:rejoin b:in_loop c:fork c:rejoin c:in_loop"
 }
 
+test "a silent fork that drops some of its flows is marked" {
+  map = draw(explored(network("a>B B>zC")), usual_table(), usual_limits)
+  expect map.routers[0].features == [:fork_in_silence]
+}
+
 test "paths that part in a silent gateway rejoin" {
   map = draw(explored(network("A>bc b>c c>z")), usual_table(), usual_limits)
   expect map.routers.map(router => (router.address, router.features))
