@@ -1,6 +1,7 @@
 import ./helpers {
   explored, ip, letter_of, network, random_sketch, trace_of, usual_limits, usual_table,
 }
+import ./probe { Answer }
 import ./stopping { parse_table }
 
 fn features_in(flows: Str) -> Text {
@@ -19,6 +20,8 @@ test features_in {
   "abz a*z"        => "a:fork z:rejoin"
   "a*z a*z"        => ""
   "a*bz a*cz"      => "a:fork_in_silence z:rejoin"
+  "a*z a**"        => "a:fork_in_silence"
+  "a**z a*"        => ""  // The second flow wasn't followed far enough to tell.
   "abcb"           => "b:in_loop c:in_loop"
   "abb"            => "b:in_loop"
   "ab*b"           => "b:in_loop"
@@ -75,6 +78,23 @@ fn routers_past(start: Addr?, moves: Set<Move>, avoided: Addr? = none) -> Set<Ad
   }
 }
 
+// Says whether two flows fell silent past the router, and got different answers the same number of
+// hops past it.
+fn parts_in_silence(router: Addr, trace: Trace) -> Bool {
+  var answers_at = Map<Int, Set<Answer>>()
+  for probe, answer in trace.answers {
+    if answer != :reply(router) { continue }
+    var distance = 1
+    while trace.answer_at(probe.flow, probe.hop + distance) is some(:silence) {
+      distance += 1
+      next = trace.answer_at(probe.flow, probe.hop + distance) else break
+      answers_at.get_or_insert(distance, Set()).add(next)
+    }
+  }
+
+  answers_at.any((_, answers) => answers.size > 1)
+}
+
 fn model_features(router: Addr, trace: Trace, moves: Set<Move>) -> List<Feature> {
   next_answers = Set.of(trace.answers.filter_map((probe, answer) => {
     if answer == :reply(router) { trace.answer_at(probe.flow, probe.hop + 1) } else { none }
@@ -85,7 +105,7 @@ fn model_features(router: Addr, trace: Trace, moves: Set<Move>) -> List<Feature>
     moves.count(move => move.to == router and (move.from is not some(from) or earlier.has(from)))
   var features = List<Feature>()
   if router != trace.destination and next_answers.size > 1 { features.push(:fork) }
-  if moves.count(move => move.from == router and move.silent_hops > 0) > 1 {
+  if router != trace.destination and parts_in_silence(router, trace) {
     features.push(:fork_in_silence)
   }
 
