@@ -16,6 +16,7 @@
 ## Other rules
 - A router is one fork, at however many hops it's seen. A loop is a group of routers whose links or silent stretches lead to each other for one destination, on any flows.
 - A rejoin is a router that's reached in two ways, from different routers or across different numbers of silent hops. That holds inside a loop and behind a silent gateway too. A way that can only be taken after passing the router is a loop's way back, and doesn't count.
+- Flows part in silence if they got different answers at the same distance past a router. So a silent fork is marked even if one of its branches never replies again.
 - The source gets no marks. If flows part in a silent gateway, each way is listed under `source`, and only their rejoin is marked.
 - Silence counts as one more branch when choosing the table's row. Flows in silence are probed on by the table too, to find what lies behind it.
 - A fork with more branches than the table has rows gets no more probes, and is reported as unfinished.

@@ -31,7 +31,7 @@ test "silence is shown without a link or a router, and a loop is named" {
     10.0.0.122: not reached, 20 probes
        0  source
           └─┄ * 10.0.0.97  4 separate silent stretches, flows 0, 1, 2 and 1 more
-       2  10.0.0.97  unsure after 4 probes: silence may hide more
+       2  10.0.0.97  FORK IN SILENCE  unsure after 4 probes: silence may hide more
           ├─┄ * * 10.0.0.98  2 separate silent stretches, flows 0, 1
           ├─┄ * * * * (given up)  1 silent stretch, flow 2
           └─┄ * (not followed)  1 silent stretch, flow 3

@@ -19,7 +19,7 @@ pub type Status =
 
 pub type Feature =
   | fork
-  | fork_in_silence  // Flows that fell silent past the router came out in different places.
+  | fork_in_silence  // Flows that fell silent past the router didn't all come out in one place.
   | rejoin
   | in_loop
 
@@ -93,16 +93,31 @@ fn node_of(router: Addr?, addresses: Set<Addr>) -> Int {
   addresses.position(router else return addresses.size) else panic("a way's ends are in the map")
 }
 
+// Flows part in the silence if, where the first of them comes out, another is still silent or meets
+// a different router.
+fn do_flows_part(stretches: [Stretch]) -> Bool {
+  ended = stretches.filter(stretch => stretch.after is not none)
+  first = ended.min_by(stretch => stretch.length()) else return false
+  stretches.any(stretch => stretch.length() > first.length())
+    or ended.any(stretch => stretch.after != first.after)
+}
+
+fn silent_forks_of(stretches: [Stretch], destination: Addr) -> Set<Addr> {
+  Set.of(stretches.group_by(stretch => stretch.before).filter_map((before, its_stretches) => {
+    if before != destination and do_flows_part(its_stretches) { before } else { none }
+  }))
+}
+
 fn features_of(
   address: Addr,
   tally: Tally,
-  ways: [Way],
+  silent_forks: Set<Addr>,
   rejoins: Set<Addr>,
   loops: [List<Addr>],
 ) -> List<Feature> {
   Feature.all.filter(feature => match feature {
     :fork => tally.least_branches() > 1
-    :fork_in_silence => ways.count(way => way.from == address and way.silent_hops > 0) > 1
+    :fork_in_silence => silent_forks.has(address)
     :rejoin => rejoins.has(address)
     :in_loop => loops.any(group => group.has(address))
   })
@@ -235,6 +250,7 @@ pub fn draw(
   entrances =
     hops.filter_map((address, its_hops) => if its_hops.has(first_hop) { address } else { none })
   ways = ways_of(entrances, links, stretches, trace.destination)
+  silent_forks = silent_forks_of(stretches, trace.destination)
   rejoins = rejoins_of(Set.of(hops.keys()), ways)
   loops = loops_of(hops.keys(), ways)
 
@@ -251,7 +267,7 @@ pub fn draw(
     Router {
       address,
       hops: its_hops,
-      features: features_of(address, tally, ways, rejoins, loops),
+      features: features_of(address, tally, silent_forks, rejoins, loops),
       status: if is_destination {
         :destination
       } else {
