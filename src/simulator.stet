@@ -32,7 +32,7 @@ fn Simulator.reply(self, probe: Probe) -> (Addr, Duration)? {
 }
 
 pub Simulator is Network {
-  fn exchange(self, probe: Probe, timeout: Duration) -> Network.exchange {
+  pub fn exchange(self, probe: Probe, timeout: Duration) -> Network.exchange {
     if @reply(probe) is some((router, round_trip)) and round_trip <= timeout {
       if tasks.sleep(round_trip) is :woke { :answered(:reply(router)) } else { :canceled }
     } else {

@@ -165,6 +165,27 @@ test "a rationing router is heard at the near end of a loop, while its far end i
   check_answers(done, topology)
 }
 
+// In these, y's probes reach z too late at hop 3, and z's own are in time at hop 2.
+fn check_contested_host(sketch: Str, timeout: Duration) {
+  sim.set_max_delay(0ms)
+  topology = network(sketch, rationed: "z", every_ms: 1000, hop_delay_ms: 50)
+  settings = Settings {
+    ..usual_settings(),
+    timeout,
+    limits: Limits { ..usual_limits, max_flows: 30 },
+  }
+
+  check_answers(run(topology, "yz", settings, lag: 1ms), topology)
+}
+
+test "a rationing router is heard though its replies are only just in time" {
+  check_contested_host("a:y>b a:z>z b>z z>y", 200ms)
+}
+
+test "a rationing router is heard though no reply has shown how long a hop takes" {
+  check_contested_host("A:y>B A:z>z B>z z>y", 250ms)
+}
+
 const shared_diamond = "a>bc b>d c>d d>e e:x>x e:y>y e:z>z"
 
 test "early hops are mapped once, even by destinations that start together" {

@@ -1,6 +1,7 @@
 // Runs a survey with a tap on the wire, and checks its maps and probes against what the tap saw.
 // Nothing here uses the program's own bookkeeping.
 import addr { Addr }
+import tasks
 import ./helpers { Family, address_of, true_answer, usual_limits, usual_table }
 import ./planner { Limits }
 import ./probe { Answer, Flow, Network, Probe }
@@ -31,15 +32,26 @@ pub data Run {
   time: Duration,
 }
 
+// On a real clock, every wait ends a little late.
+data Lagging { simulator: Simulator, lag: Duration }
+
+Lagging is Network {
+  fn exchange(self, probe: Probe, timeout: Duration) -> Network.exchange {
+    answer = @simulator.exchange(probe, timeout)
+    if @lag > 0s and tasks.sleep(@lag) is not :woke { :canceled } else { answer }
+  }
+}
+
 pub fn run(
   topology: Topology,
   destinations: Str,
   settings: Settings = usual_settings(),
   family: Family = :v4,
+  lag: Duration = 0s,
 ) -> Run {
   start = Clock.monotonic()
   with Budgets = ReplyBudgets() {
-    with Network = Simulator { topology } {
+    with Network = Lagging { simulator: Simulator { topology }, lag } {
       earlier = Network.exchange.calls.size
       maps =
         map_routes(Set.of(destinations.bytes.map(letter => address_of(letter, family))), settings)
