@@ -186,6 +186,33 @@ test "a rationing router is heard though no reply has shown how long a hop takes
   check_contested_host("A:y>B A:z>z B>z z>y", 250ms)
 }
 
+type Reach = Int where 2 <= it <= 7
+
+test "within the timeout's reach every probe gets its true answer, whatever is sent past it" (
+  seed: u32,
+  reach: Reach,
+  every_ms: RefillTime,
+) {
+  sim.set_max_delay(0ms)
+  var sketch = random_sketch(seed)
+  for router in each("", "ab", "abcd").chars {
+    sketch = sketch.replace("{router}", "{router}".upper_ascii())
+  }
+
+  topology = network(sketch, seed, "abcdefghijkxyz", every_ms, hop_delay_ms: 20)
+  settings = Settings {
+    ..with_reuse(),
+    timeout: 40ms * reach,
+    limits: Limits { ..usual_limits, max_flows: 30 },
+  }
+
+  done = run(topology, "xkyhzfdc", settings, lag: each(0ms, 1ms))
+  audit(done)
+  for probe, answer in Map.of_pairs(done.wire) {
+    expect probe.hop > reach or answer == true_answer(topology, probe, settings.timeout)
+  }
+}
+
 const shared_diamond = "a>bc b>d c>d d>e e:x>x e:y>y e:z>z"
 
 test "early hops are mapped once, even by destinations that start together" {
