@@ -24,7 +24,7 @@
 - `--max-flows` stops new flows from being started at a hop. Flows that are already in use may still be probed there.
 - A probe meets silence only after at least three unanswered tries. For the last, nobody in the whole network may have replied for `--patience`, so silent hops wait until the other destinations are done or waiting too.
 - A router is taken to ration once it answers a repeated probe. One that needs longer than `--patience` between replies looks partly silent, and a reply that comes after `--timeout` is lost.
-- A late reply still uses up a router's ration. So probes at hops that are too far for `--timeout`, judging by the fastest reply so far, go last in their round, and nearer silence is only believed after `--patience` without them. At those hops, a rationing destination may still miss a flow that it has answered nearer in, which shows as silence after the destination. A hop whose replies are only just in time can be judged too far, and then gets no such care.
+- A late reply still uses up a router's ration. So probes at hops that aren't sure to be within `--timeout`, judging by the fastest router's reply so far, go last in their round, and any nearer silence is only believed after `--patience` without them. Past the timeout's reach, a rationing destination may still miss a flow that it has answered nearer in, which shows as silence after the destination.
 - A map's total counts each flow at each hop once, however often the probe was repeated.
 - Reuse ends at a hop where all flows meet one router, so it stops short of a fork whose paths differ in length, and of hops where the destination itself was found. If a later answer shows another router at that hop, or a way back into the reused hops, they are mapped after all.
 - Which destination maps the shared hops depends on timing, and so can the flows that are used. `--parallel 1` or `--no-reuse` gives the same maps each time, if no router is slower than `--patience`.

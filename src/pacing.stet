@@ -20,14 +20,17 @@ fn Pace.slow_down(edit self, patience: Duration, now: MonotonicTime) {
 // The gap shrinks quickly while it's far above the one that failed, and then only creeps.
 fn Pace.speed_up(edit self) { @gap -= max((@gap - @failed_gap) / 32, @gap / 256) }
 
+// Ranks probes by the risk that their replies come after the timeout. It's 0 for those that are
+// sure to be in time, and otherwise the hop limit.
+pub type Risk = Int where 0 <= it <= 255
+
 pub type Pacer {
   patience: Duration,  // the longest that a rationing router is expected to need between replies
   paces: Map<Addr, Pace> = Map(),
   latest_at_hop: Map<Hop, Addr> = Map(),
   last_reply: MonotonicTime? = none,
   time_per_hop: Duration? = none,  // the least that a router's reply has taken for each of its hops
-  // when a probe was last sent too far for its reply to be heard
-  last_too_far: MonotonicTime? = none,
+  last_sent: Map<Risk, MonotonicTime> = Map(),
 }
 
 pub shared port Pacing = Pacer {
@@ -35,8 +38,8 @@ pub shared port Pacing = Pacer {
   take_turn,
   note_reply,
   note_round_trip,
-  is_too_far,
-  note_too_far,
+  risk_at,
+  note_sent,
   time_until_calm,
 }
 
@@ -97,24 +100,27 @@ fn Pacer.note_round_trip(edit self, hop: Hop, round_trip: Duration) {
   @time_per_hop = min(round_trip / hop, @time_per_hop else round_trip)
 }
 
-// Says whether a router at that hop would reply after the timeout, judging by the replies so far.
-fn Pacer.is_too_far(self, hop: Hop, timeout: Duration) -> Bool {
-  @time_per_hop is some(time) and time * hop > timeout
+// A measured reply is never quicker than the network, so a hop that's only just in time has a risk.
+fn Pacer.risk_at(self, hop: Hop, timeout: Duration) -> Risk {
+  if @time_per_hop is some(time) and time * hop <= timeout { 0 } else { hop }
 }
 
-fn Pacer.note_too_far(edit self, now: MonotonicTime) { @last_too_far = now }
+fn Pacer.note_sent(edit self, risk: Risk, now: MonotonicTime) { @last_sent[risk] = now }
 
 // The network is calm once nobody has replied for `patience`, since every rationing router then
-// has a reply to give. A probe that goes too far uses up a reply that nobody hears, so nearer
-// probes wait that long after it too. Returns none if it was calm at `since`, and has been from
-// then on.
-fn Pacer.time_until_calm(self, since: MonotonicTime, is_too_far: Bool) -> Duration? {
+// has a reply to give. A late reply is used up though nobody hears it, so a probe also waits that
+// long after any riskier one. Returns none if it was calm at `since`, and has been from then on.
+fn Pacer.time_until_calm(self, since: MonotonicTime, risk: Risk) -> Duration? {
   claim (result is none)
     == ((@last_reply is not some(reply) or since - reply >= @patience)
-      and (is_too_far or @last_too_far is not some(sent) or since - sent >= @patience))
+      and every other, sent in @last_sent { other <= risk or since - sent >= @patience })
 
-  unheard = if is_too_far { none } else { @last_too_far }
-  @time_left_after(@last_reply, since) else @time_left_after(unheard, since)
+  if @time_left_after(@last_reply, since) is some(wait) { return wait }
+  for other, sent in @last_sent {
+    if other > risk and @time_left_after(sent, since) is some(wait) { return wait }
+  }
+
+  none
 }
 
 fn Pacer.time_left_after(self, last: MonotonicTime?, now: MonotonicTime) -> Duration? {

@@ -40,23 +40,23 @@ test "a hop that's new to a destination is paced as the router that last replied
 }
 
 test "any reply puts off the calm" {
-  expect Pacer(1s).time_until_calm(at(0s), is_too_far: false) is none
-  expect slowed_pacer().time_until_calm(at(900ms), is_too_far: false) == 900ms
-  expect slowed_pacer().time_until_calm(at(1799ms), is_too_far: false) == 1ms
-  expect slowed_pacer().time_until_calm(at(1800ms), is_too_far: false) is none
+  expect Pacer(1s).time_until_calm(at(0s), risk: 0) is none
+  expect slowed_pacer().time_until_calm(at(900ms), risk: 0) == 900ms
+  expect slowed_pacer().time_until_calm(at(1799ms), risk: 0) == 1ms
+  expect slowed_pacer().time_until_calm(at(1800ms), risk: 0) is none
 }
 
-test "the fastest reply so far says which hops are too far" {
+test "the fastest reply so far says which hops are sure to be in time" {
   var pacer = Pacer(1s)
-  expect not pacer.is_too_far(255, 250ms)
+  expect pacer.risk_at(2, 250ms) == 2
   pacer.note_round_trip(2, 100ms)
   pacer.note_round_trip(1, 90ms)
-  expect not pacer.is_too_far(5, 250ms) and pacer.is_too_far(6, 250ms)
+  expect pacer.risk_at(5, 250ms) == 0 and pacer.risk_at(6, 250ms) == 6
 }
 
-test "a probe that goes too far puts off the calm, but only for nearer ones" {
+test "a probe whose reply may be late puts off the calm, but only for nearer ones" {
   var pacer = Pacer(1s)
-  pacer.note_too_far(at(1s))
-  expect pacer.time_until_calm(at(1400ms), is_too_far: false) == 600ms
-  expect pacer.time_until_calm(at(1400ms), is_too_far: true) is none
+  pacer.note_sent(6, at(1s))
+  expect pacer.time_until_calm(at(1400ms), risk: each(0, 5)) == 600ms
+  expect pacer.time_until_calm(at(1400ms), risk: each(6, 7)) is none
 }

@@ -2,7 +2,7 @@
 // and not a router that had run out of replies.
 import addr { Addr }
 import tasks
-import ./pacing { Pacing }
+import ./pacing { Pacing, Risk }
 import ./probe { Answer, Network, Probe }
 import ./trace { Trace }
 
@@ -23,16 +23,9 @@ table next_stage(stage: Stage, had_reply: Bool, was_calm: Bool) -> Stage? {
   _            | false | _    => :try_in_calm
 }
 
-data Attempt {
-  probe: Probe,
-  is_too_far: Bool,
-  sent_at: MonotonicTime? = none,
-  answer: Answer = :silence,
-}
+data Attempt { probe: Probe, risk: Risk, sent_at: MonotonicTime? = none, answer: Answer = :silence }
 
-fn Attempt.is_open(self, is_too_far: Bool) -> Bool {
-  @answer is :silence and @is_too_far == is_too_far
-}
+fn Attempt.is_open(self, risk: Risk) -> Bool { @answer is :silence and @risk == risk }
 
 fn sleep(time: Duration) {
   if tasks.sleep(time) is not :woke { fail Interrupted {} }
@@ -45,7 +38,7 @@ fn send(previous: Attempt, seen: [Addr], timeout: Duration) -> Attempt {
   }
 
   sent_at = Clock.monotonic()
-  if previous.is_too_far { Pacing.note_too_far(sent_at) }
+  Pacing.note_sent(previous.risk, sent_at)
   :answered(answer) = Network.exchange(probe, timeout) else fail Interrupted {}
   if answer is :reply(router) {
     now = Clock.monotonic()
@@ -58,26 +51,23 @@ fn send(previous: Attempt, seen: [Addr], timeout: Duration) -> Attempt {
   Attempt { ..previous, sent_at, answer }
 }
 
-// Repeats either the probes that go too far or the others, until each has a reply or met silence.
-fn settle(edit attempts: List<Attempt>, trace: Trace, timeout: Duration, is_too_far: Bool) {
-  var unanswered = attempts.count(attempt => attempt.is_open(is_too_far))
-  if unanswered == 0 { return }
-
+// Repeats the probes that have this risk, until each has a reply or met silence.
+fn settle(edit attempts: List<Attempt>, trace: Trace, timeout: Duration, risk: Risk) {
+  var unanswered = attempts.count(attempt => attempt.is_open(risk))
   var stage = Stage.first_try, seen = trace.routers_by_hop()
   loop {
-    while stage is :try_in_calm
-        and Pacing.time_until_calm(Clock.monotonic(), is_too_far) is some(wait) {
+    while stage is :try_in_calm and Pacing.time_until_calm(Clock.monotonic(), risk) is some(wait) {
       sleep(wait)
     }
 
     start = Clock.monotonic()
     tasks.each(edit attempts, max_tasks: max_in_flight, (_, attempt) => {
-      if attempt.is_open(is_too_far) {
+      if attempt.is_open(risk) {
         attempt = send(attempt, seen.get(attempt.probe.hop)?.keys() else [], timeout)
       }
     })
 
-    still_unanswered = attempts.count(attempt => attempt.is_open(is_too_far))
+    still_unanswered = attempts.count(attempt => attempt.is_open(risk))
     if still_unanswered == 0 { return }
     for attempt in attempts {
       if attempt.answer is :reply(router) {
@@ -85,18 +75,17 @@ fn settle(edit attempts: List<Attempt>, trace: Trace, timeout: Duration, is_too_
       }
     }
 
-    was_calm = Pacing.time_until_calm(start, is_too_far) is none
+    was_calm = Pacing.time_until_calm(start, risk) is none
     stage = next_stage(stage, still_unanswered < unanswered, was_calm) else return
     unanswered = still_unanswered
   }
 }
 
-// Sends the probes together, and records their answers in the probes' order. Those that go too far
-// for the timeout are sent last, since they could use up the replies that the others need.
+// Sends the probes together, and records their answers in the probes' order. Those whose replies
+// may be late go last, the nearest first, since they could use up the replies that the others need.
 pub fn extend(edit trace: Trace, probes: [Probe], timeout: Duration) {
-  var attempts =
-    probes.map(probe => Attempt { probe, is_too_far: Pacing.is_too_far(probe.hop, timeout) })
-  settle(edit attempts, trace, timeout, is_too_far: false)
-  settle(edit attempts, trace, timeout, is_too_far: true)
+  var attempts = probes.map(probe => Attempt { probe, risk: Pacing.risk_at(probe.hop, timeout) })
+  risks = Set.of(attempts.map(attempt => attempt.risk))
+  for risk in risks.keys().sorted() { settle(edit attempts, trace, timeout, risk) }
   for attempt in attempts { trace.record(attempt.probe, attempt.answer) }
 }

@@ -11,7 +11,7 @@ with Budgets = ReplyBudgets(),
 test "a destination's quick reply to a large hop limit doesn't make that hop look near" {
   var trace = Trace(ip('z'))
   extend(edit trace, [trace.probe(0, 1), trace.probe(0, 30)], 250ms)
-  expect trace.answer_at(0, 30) == :reply(ip('z')) and Pacing.is_too_far(3, 250ms)
+  expect trace.answer_at(0, 30) == :reply(ip('z')) and Pacing.risk_at(3, 250ms) == 3
 }
 
 test "probes that go too far are sent last, and recorded in their own order" {

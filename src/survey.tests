@@ -125,8 +125,6 @@ test "a rationing router isn't mistaken for a silent one when its late replies u
   every_ms: RefillTime,
   burst: Burst,
 ) {
-  // A delay could make a reply that's only just in time look too far.
-  sim.set_max_delay(0ms)
   topology = network(
     random_sketch(seed),
     seed,
