@@ -86,6 +86,20 @@ test "a rationing router is slowed down for, so that few probes are wasted on it
   expect needed == 24 * 6 and wasted < needed
 }
 
+test "dead hosts aren't probed at the pace of a live one that rations" {
+  sim.set_max_delay(0ms)
+  topology = network("a>b b:c>c", rationed: "c", every_ms: 1000)
+  done = run(topology, "cdefghijklmnopqrstuvwxyz", Settings { ..with_reuse(), parallel: 64 })
+  check_answers(done, topology)
+  expect done.time < 30s
+}
+
+test "a router that's five times slower than the patience doesn't hold a run up for long" {
+  sim.set_max_delay(0ms)
+  done = run(network("a>b b>z", rationed: "b", every_ms: 5000), "z")
+  expect done.time < 1m
+}
+
 test "a silent hop costs three tries, and a hop that answers costs one" {
   done = run(network("a>B B>z"), "z")
   expect done.maps[0].probes == 18 and done.wire.size == 12 + 6 * 3
