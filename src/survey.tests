@@ -100,6 +100,26 @@ test "a router that's five times slower than the patience doesn't hold a run up 
   expect done.time < 1m
 }
 
+test "rationing costs time for the replies at its hops, and not for the silence there" (
+  seed: u32,
+  every_ms: RefillTime,
+) {
+  sim.set_max_delay(0ms)
+  sketch = random_sketch(seed)
+  rationed = each("h", "k", "x")
+  destinations = "xlmnopqrs"  // Only x is alive.
+  plain = run(network(sketch, seed), destinations)
+  done = run(network(sketch, seed, rationed, every_ms), destinations)
+  hops = done.wire.filter_map(((probe, answer)) => {
+    if answer == :reply(ip(rationed[0])) { probe.hop } else { none }
+  })
+
+  replies = done.wire.count(((probe, answer)) => answer is :reply(..) and hops.has(probe.hop))
+
+  // A router's gap can grow to twice the patience, and a calm may have to follow each reply.
+  expect done.time <= (plain.time + done.settings.patience * replies) * 3
+}
+
 test "a silent hop costs three tries, and a hop that answers costs one" {
   done = run(network("a>B B>z"), "z")
   expect done.maps[0].probes == 18 and done.wire.size == 12 + 6 * 3
