@@ -24,6 +24,7 @@
 - `--max-flows` stops new flows from being started at a hop. Flows that are already in use may still be probed there.
 - A probe meets silence only after at least three unanswered tries. For the last, nobody in the whole network may have replied for `--patience`, so silent hops wait until the other destinations are done or waiting too.
 - A router is taken to ration once it answers a repeated probe. One that needs longer than `--patience` between replies looks partly silent, and a reply that comes after `--timeout` is lost.
+- A probe waits its turn at each rationing router that it may reach, judging by who has replied at that hop. Once a router has had `--patience` to earn a reply and such probes only meet silence, they go faster and faster until it replies again.
 - A late reply still uses up a router's ration. So probes at hops that aren't sure to be within `--timeout`, judging by the fastest router's reply so far, go last in their round, and any nearer silence is only believed after `--patience` without them. Past the timeout's reach, a rationing destination may still miss a flow that it has answered nearer in, which shows as silence after the destination.
 - A map's total counts each flow at each hop once, however often the probe was repeated.
 - Reuse ends at a hop where all flows meet one router, so it stops short of a fork whose paths differ in length, and of hops where the destination itself was found. If a later answer shows another router at that hop, or a way back into the reused hops, they are mapped after all.

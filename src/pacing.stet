@@ -8,6 +8,8 @@ data Pace {
   failed_gap: Duration = 0s,  // the gap that last proved too short
   last_turn: MonotonicTime,
   slowed_at: MonotonicTime,
+  last_reply: MonotonicTime,
+  spare_turns: Size = 0,  // how many probes may go without waiting for the gap
 }
 
 // The gap may pass the patience, to leave the slowest routers some room too.
@@ -37,6 +39,7 @@ pub shared port Pacing = Pacer {
   likely_routers,
   take_turn,
   note_reply,
+  note_silence,
   note_round_trip,
   risk_at,
   note_sent,
@@ -55,17 +58,22 @@ fn Pacer.likely_routers(self, hop: Hop, seen: [Addr]) -> List<Addr> {
 // asking again. Turns aren't booked ahead, so a change of pace also applies to those who wait.
 fn Pacer.take_turn(edit self, routers: [Addr], now: MonotonicTime) -> Duration? {
   claim (result is none) == every router in routers {
-    (old @paces).get(router) is not some(pace) or now - pace.last_turn >= pace.gap
+    (old @paces).get(router) is not some(pace)
+      or pace.spare_turns > 0
+      or now - pace.last_turn >= pace.gap
   }
 
   for router in routers {
     pace = @paces.get(router) else continue
     waited = now - pace.last_turn
-    if waited < pace.gap { return pace.gap - waited }
+    if pace.spare_turns == 0 and waited < pace.gap { return pace.gap - waited }
   }
 
   for router in routers {
-    if edit @paces.get(router) is some(pace) { pace.last_turn = now }
+    if edit @paces.get(router) is some(pace) {
+      pace.last_turn = now
+      pace.spare_turns = max(pace.spare_turns - 1, 0)
+    }
   }
 
   none
@@ -81,10 +89,14 @@ fn Pacer.note_reply(
   now: MonotonicTime,
 ) {
   claim @last_reply == now
+  claim @paces.get(router) is not some(pace) or pace.spare_turns == 0
 
   @last_reply = now
   @latest_at_hop[hop] = router
   if edit @paces.get(router) is some(pace) {
+    pace.last_reply = now
+    pace.spare_turns = 0
+
     // A miss from before the last slowdown says nothing about the new pace.
     if missed_at is some(missed) and missed >= pace.slowed_at {
       pace.slow_down(@patience, now)
@@ -92,7 +104,17 @@ fn Pacer.note_reply(
       pace.speed_up()
     }
   } else if missed_at is not none {
-    @paces[router] = Pace { gap: @patience / 8, last_turn: now, slowed_at: now }
+    @paces[router] = Pace { gap: @patience / 8, last_turn: now, slowed_at: now, last_reply: now }
+  }
+}
+
+// A router that had a reply to give, and hasn't given it, wasn't reached by the silent probe. The
+// probes that wait may not reach it either, so twice as many go each time, until it replies.
+fn Pacer.note_silence(edit self, routers: [Addr], sent_at: MonotonicTime) {
+  for router in routers {
+    if edit @paces.get(router) is some(pace) and sent_at - pace.last_reply >= @patience {
+      pace.spare_turns += 2
+    }
   }
 }
 

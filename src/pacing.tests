@@ -34,6 +34,21 @@ test "misses from one burst slow a router once, and their replies win the speed 
   expect pacer.paces[ip('a')].gap == 96_875us
 }
 
+test "silence earns spare turns only once the router has a reply to give, and until it gives it" {
+  var pacer = slowed_pacer()
+  pacer.note_silence([ip('a')], at(1799ms))
+  expect pacer.take_turn([ip('a')], at(2s)) is none
+  expect pacer.take_turn([ip('a')], at(2s)) == 100ms
+
+  pacer.note_silence([ip('a')], at(1800ms))
+  for _ in 0..2 { expect pacer.take_turn([ip('a')], at(2s)) is none }
+  expect pacer.take_turn([ip('a')], at(2s)) == 100ms
+
+  pacer.note_silence([ip('a')], at(2s))
+  pacer.note_reply(1, ip('a'), none, at(2001ms))
+  expect pacer.take_turn([ip('a')], at(2001ms)) is not none
+}
+
 test "a hop that's new to a destination is paced as the router that last replied there" {
   expect slowed_pacer().likely_routers(1, []) == [ip('a')]
   expect slowed_pacer().likely_routers(1, [ip('b')]).is_empty()

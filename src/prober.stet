@@ -3,7 +3,7 @@
 import addr { Addr }
 import tasks
 import ./pacing { Pacing, Risk }
-import ./probe { Answer, Network, Probe }
+import ./probe { Answer, Hop, Network, Probe }
 import ./trace { Trace }
 
 pub data Interrupted {}
@@ -31,12 +31,19 @@ fn sleep(time: Duration) {
   if tasks.sleep(time) is not :woke { fail Interrupted {} }
 }
 
+// Returns the routers whose turn was taken. Spare turns come as probes time out, so it asks again
+// at least that often.
+fn wait_for_turn(hop: Hop, seen: [Addr], timeout: Duration) -> List<Addr> {
+  loop {
+    routers = Pacing.likely_routers(hop, seen)
+    wait = Pacing.take_turn(routers, Clock.monotonic()) else return routers
+    sleep(min(wait, timeout))
+  }
+}
+
 fn send(previous: Attempt, seen: [Addr], timeout: Duration) -> Attempt {
   probe = previous.probe
-  while Pacing.take_turn(Pacing.likely_routers(probe.hop, seen), Clock.monotonic()) is some(wait) {
-    sleep(wait)
-  }
-
+  routers = wait_for_turn(probe.hop, seen, timeout)
   sent_at = Clock.monotonic()
   Pacing.note_sent(previous.risk, sent_at)
   :answered(answer) = Network.exchange(probe, timeout) else fail Interrupted {}
@@ -46,6 +53,8 @@ fn send(previous: Attempt, seen: [Addr], timeout: Duration) -> Attempt {
 
     // The destination may be nearer than the hop limit.
     if router != probe.destination { Pacing.note_round_trip(probe.hop, now - sent_at) }
+  } else {
+    Pacing.note_silence(routers, sent_at)
   }
 
   Attempt { ..previous, sent_at, answer }

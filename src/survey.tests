@@ -86,6 +86,18 @@ test "a rationing router is slowed down for, so that few probes are wasted on it
   expect needed == 24 * 6 and wasted < needed
 }
 
+test "a rationing router isn't flooded because its neighbor is silent" {
+  sim.set_max_delay(0ms)
+  hosts = "cdefghijklmn"
+  sketch = "a>bB " + hosts.chars.map(host => "b:{host}>{host} B:{host}>{host}").join(" ")
+  topology = network(sketch, rationed: "b", every_ms: each(20, 200, 1000))
+  done = run(topology, hosts)
+  check_answers(done, topology)
+  at_b = done.wire.filter(((probe, _)) => true_answer(topology, probe) == :reply(ip('b')))
+  wasted = at_b.count(((_, answer)) => answer is :silence)
+  expect wasted < at_b.size - wasted
+}
+
 test "dead hosts aren't probed at the pace of a live one that rations" {
   sim.set_max_delay(0ms)
   topology = network("a>b b:c>c", rationed: "c", every_ms: 1000)
