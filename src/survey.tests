@@ -108,7 +108,7 @@ test "dead hosts aren't probed at the pace of a live one that rations" {
 
 test "a router that's five times slower than the patience doesn't hold a run up for long" {
   sim.set_max_delay(0ms)
-  done = run(network("a>b b>z", rationed: "b", every_ms: 5000), "z")
+  done = run(network("a>b b>z", rationed: "b", every_ms: 5000), "z", lag: each(0ms, 1ms))
   expect done.time < 1m
 }
 
