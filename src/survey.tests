@@ -112,6 +112,20 @@ test "a router that's five times slower than the patience doesn't hold a run up 
   expect done.time < 1m
 }
 
+type FewTimesTooSlow = Int where 1000 < it <= 6000
+
+test "a router that's slower than the patience is only waited on for the replies that it owes" (
+  every_ms: FewTimesTooSlow,
+) {
+  sim.set_max_delay(0ms)
+  settings = Settings { ..usual_settings(), limits: Limits { ..usual_limits, max_flows: 200 } }
+  topology = network("a>b b>z", rationed: "b", every_ms: every_ms)
+  done = run(topology, "z", settings, lag: each(0ms, 1ms))
+
+  // Its row of the table takes six replies.
+  expect done.time <= Duration.from_ms(every_ms) * 6 * 4
+}
+
 test "rationing costs time for the replies at its hops, and not for the silence there" (
   seed: u32,
   every_ms: RefillTime,
