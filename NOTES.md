@@ -22,7 +22,7 @@
 - A fork with more branches than the table has rows gets no more probes, and is reported as unfinished.
 - `--max-silent` stops a flow from being probed further on. A new flow that's steered into silence is followed backward to where the silence began, so its stretch can be longer.
 - `--max-flows` stops new flows from being started at a hop. Flows that are already in use may still be probed there.
-- A probe meets silence only after at least three unanswered tries. For the last, nobody in the whole network may have replied for `--patience`, so silent hops wait until the other destinations are done or waiting too.
+- A probe meets silence only after at least three unanswered tries. For the last, nobody in the whole network may have replied for `--patience`, and nobody may reply for twice `--timeout` after it, so silent hops wait until the other destinations are done or waiting too.
 - A router is taken to ration once it answers a repeated probe. One that needs longer than `--patience` between replies looks partly silent, and a reply that comes after `--timeout` is lost.
 - A probe waits its turn at each rationing router that it may reach, judging by who has replied at that hop. Once a router has had `--patience` to earn a reply and such probes only meet silence, they go faster and faster until it replies again.
 - A late reply still uses up a router's ration. So probes at hops that aren't sure to be within `--timeout`, judging by the fastest router's reply so far, go last in their round, and any nearer silence is only believed after `--patience` without them. Past the timeout's reach, a rationing destination may still miss a flow that it has answered nearer in, which shows as silence after the destination.

@@ -11,21 +11,18 @@ pub data Interrupted {}
 // This bounds one destination's tasks. A larger round waits for room.
 const max_in_flight = 256
 
-// An unanswered probe is tried again at once for as long as that brings replies, and then in a
-// calm.
-type Stage = first_try | retry | try_in_calm
+// An unanswered probe gets at least this many tries.
+const min_tries = 3
 
-// Returns none if the probes that are still unanswered met silence.
-table next_stage(stage: Stage, had_reply: Bool, was_calm: Bool) -> Stage? {
-  :first_try   | _     | _    => :retry
-  _            | true  | _    => :retry
-  :try_in_calm | false | true => none
-  _            | false | _    => :try_in_calm
+data Attempt {
+  probe: Probe,
+  risk: Risk,
+  tries: Size = 0,
+  sent_at: MonotonicTime? = none,
+  answer: Answer? = none,  // none until it has a reply, or is sure to have met silence
 }
 
-data Attempt { probe: Probe, risk: Risk, sent_at: MonotonicTime? = none, answer: Answer = :silence }
-
-fn Attempt.is_open(self, risk: Risk) -> Bool { @answer is :silence and @risk == risk }
+fn Attempt.is_open(self, risk: Risk) -> Bool { @answer is none and @risk == risk }
 
 fn sleep(time: Duration) {
   if tasks.sleep(time) is not :woke { fail Interrupted {} }
@@ -39,6 +36,14 @@ fn wait_for_turn(hop: Hop, seen: [Addr], timeout: Duration) -> List<Addr> {
     wait = Pacing.take_turn(routers, Clock.monotonic()) else return routers
     sleep(min(wait, timeout))
   }
+}
+
+// Says whether a try that has timed out was made in a calm. Another that's still under way may have
+// taken the router's reply, so it's given time to end first.
+fn was_calm(sent_at: MonotonicTime, risk: Risk, timeout: Duration) -> Bool {
+  if Pacing.time_until_calm(sent_at, risk) is not none { return false }
+  sleep(timeout)
+  Pacing.time_until_calm(sent_at, risk) is none
 }
 
 fn send(previous: Attempt, seen: [Addr], timeout: Duration) -> Attempt {
@@ -57,37 +62,40 @@ fn send(previous: Attempt, seen: [Addr], timeout: Duration) -> Attempt {
     Pacing.note_silence(routers, sent_at)
   }
 
-  Attempt { ..previous, sent_at, answer }
+  tries = previous.tries + 1
+  is_settled =
+    answer is :reply(..) or (tries >= min_tries and was_calm(sent_at, previous.risk, timeout))
+  Attempt { ..previous, tries, sent_at, answer: if is_settled { answer } else { none } }
 }
 
-// Repeats the probes that have this risk, until each has a reply or met silence.
+// Repeats the probes that have this risk, until each has a reply or met silence. They are tried
+// again at once for as long as that brings replies, and then in a calm.
 fn settle(edit attempts: List<Attempt>, trace: Trace, timeout: Duration, risk: Risk) {
-  var unanswered = attempts.count(attempt => attempt.is_open(risk))
-  var stage = Stage.first_try, seen = trace.routers_by_hop()
+  var seen = trace.routers_by_hop(), passes = 0
   loop {
-    while stage is :try_in_calm and Pacing.time_until_calm(Clock.monotonic(), risk) is some(wait) {
-      sleep(wait)
-    }
-
-    start = Clock.monotonic()
+    replies_before = count_replies(attempts)
     tasks.each(edit attempts, max_tasks: max_in_flight, (_, attempt) => {
       if attempt.is_open(risk) {
         attempt = send(attempt, seen.get(attempt.probe.hop)?.keys() else [], timeout)
       }
     })
 
-    still_unanswered = attempts.count(attempt => attempt.is_open(risk))
-    if still_unanswered == 0 { return }
+    if not attempts.any(attempt => attempt.is_open(risk)) { return }
     for attempt in attempts {
-      if attempt.answer is :reply(router) {
+      if attempt.answer is some(:reply(router)) {
         seen.get_or_insert(attempt.probe.hop, Set()).add(router)
       }
     }
 
-    was_calm = Pacing.time_until_calm(start, risk) is none
-    stage = next_stage(stage, still_unanswered < unanswered, was_calm) else return
-    unanswered = still_unanswered
+    passes += 1
+    if passes + 1 >= min_tries and count_replies(attempts) == replies_before {
+      while Pacing.time_until_calm(Clock.monotonic(), risk) is some(wait) { sleep(wait) }
+    }
   }
+}
+
+fn count_replies(attempts: [Attempt]) -> Int {
+  attempts.count(attempt => attempt.answer is some(:reply(..)))
 }
 
 // Sends the probes together, and records their answers in the probes' order. Those whose replies
@@ -96,5 +104,7 @@ pub fn extend(edit trace: Trace, probes: [Probe], timeout: Duration) {
   var attempts = probes.map(probe => Attempt { probe, risk: Pacing.risk_at(probe.hop, timeout) })
   risks = Set.of(attempts.map(attempt => attempt.risk))
   for risk in risks.keys().sorted() { settle(edit attempts, trace, timeout, risk) }
-  for attempt in attempts { trace.record(attempt.probe, attempt.answer) }
+  for attempt in attempts {
+    trace.record(attempt.probe, attempt.answer else panic("every risk was settled"))
+  }
 }

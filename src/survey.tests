@@ -360,6 +360,15 @@ test "whatever order the tasks run in, the maps agree with the wire" {
   })
 }
 
+test "whatever order the tasks run in, a reply that's only just in time is never overlooked" {
+  topology = network("a>b b:y>y b:z>z", rationed: "b", every_ms: 1000, hop_delay_ms: 50)
+  destinations = each("z", "yz")
+  simulate(only: [], () => {
+    done = run(topology, destinations, Settings { ..usual_settings(), timeout: 200ms })
+    check_answers(done, topology)
+  })
+}
+
 type Small = Int where 1 <= it <= 9
 
 test "a run ends under any tight limits, and stays within them" (
