@@ -1,9 +1,12 @@
 # Notes
 
 ## Open questions about the spec
-- **How far may early hops be trusted for another destination?** Routers choose by destination, so only probing a hop again can show that it's the same. Reuse is checked by one flow at each early hop, and by the table's first row where the early hops end. A branch that only the later destination has, and that rejoins before that point, can be missed. So reused hops are named as reused, are never called fully explored for the later destination, and `--no-reuse` turns reuse off.
+- **How far may early hops be trusted for another destination?** Routers choose by destination, so only probing a hop again can show that it's the same. Reuse is checked by one flow at each early hop, and by the table's first row where the early hops end. A branch that only the later destination has, and that rejoins before that point, can be missed. So can an early branch that drops only its flows: the example's table misses that one time in six at a fork of 4, and two times in three at a fork of 16. A check as large as the fork's own row would find it, but would save far fewer probes. For now, reused hops are named as reused, are never called fully explored for the later destination, and `--no-reuse` turns reuse off.
 - **Can a fork with a silent branch be fully explored?** Here it can't, since the silence may hide any number of routers.
 - **Do repeats and steering count toward "the exact number of probes"?** Here they don't. The number is that of the different flows that were seen at the router and then probed one hop further. Sending a probe again, or finding out which flows reach the router, isn't counted.
+- **How long should rare silence be chased?** Here new flows are tried until the table's number have met it, up to `--max-flows`. A router that needs more than `--patience` can leave a few false silences that never recur, and the search then goes at that router's pace, which can take over an hour. Giving up sooner would find less behind silence that's real and rare. Raising `--patience` avoids it.
+- **Should a fork with rationing routers be probed faster, at the cost of lost probes?** Here every probe at a hop goes at the pace of the slowest router that has been seen there. So 16 routers that each reply once a second take about two minutes, though none of them has more than about 20 replies to give.
+- **Should the destination's answers past the end of a flow be shown?** It answers any hop limit that's large enough, and here each one is listed, so `(at hops 2, 3, 5)` doesn't mean that there's a path of 3 hops. If it rations, and other flows reach it too late for `--timeout`, it can also miss such a probe, which shows as silence after the destination. Leaving both out would be tidier, but the map would no longer hold every answer.
 
 ## Rules that must always hold
 1. A link is drawn only between replies at consecutive hops, for the same flow and destination.
@@ -25,7 +28,7 @@
 - A probe meets silence only after at least three unanswered tries. For the last, nobody in the whole network may have replied for `--patience`, and nobody may reply for twice `--timeout` after it, so silent hops wait until the other destinations are done or waiting too.
 - A router is taken to ration once it answers a repeated probe. One that needs longer than `--patience` between replies looks partly silent, and a reply that comes after `--timeout` is lost.
 - A probe waits its turn at each rationing router that it may reach, judging by who has replied at that hop. Once a router has had `--patience` to earn a reply and such probes only meet silence, they go faster and faster until it replies again.
-- A late reply still uses up a router's ration. So probes at hops that aren't sure to be within `--timeout`, judging by the fastest router's reply so far, go last in their round, and any nearer silence is only believed after `--patience` without them. Past the timeout's reach, a rationing destination may still miss a flow that it has answered nearer in, which shows as silence after the destination.
+- A late reply still uses up a router's ration. So probes at hops that aren't sure to be within `--timeout`, judging by the fastest router's reply so far, go last in their round, and any nearer silence is only believed after `--patience` without them.
 - A map's total counts each flow at each hop once, however often the probe was repeated.
 - Reuse ends at a hop where all flows meet one router, so it stops short of a fork whose paths differ in length, and of hops where the destination itself was found. If a later answer shows another router at that hop, or a way back into the reused hops, they are mapped after all.
 - Which destination maps the shared hops depends on timing, and so can the flows that are used. `--parallel 1` or `--no-reuse` gives the same maps each time, if no router is slower than `--patience`.

@@ -32,9 +32,9 @@ that take it, and each `*` is a silent hop. `REJOIN` marks where paths have come
 and `FORK IN SILENCE` a router whose flows part somewhere in the silence after it.
 
 `--json` prints a line for each destination, with every flow's links and silent stretches.
-`--no-reuse` maps every destination in full: use it if routers may give one destination early
-branches of its own. `--help` lists the limits and the timing. The exit code is 0 if the maps were
-printed, and 2 for a bad option or input.
+`--no-reuse` maps every destination in full. Use it if an early router may drop or divert the flows
+of just one destination, since a spot check often misses that. `--help` lists the limits and the
+timing. The exit code is 0 if the maps were printed, and 2 for a bad option or input.
 
 ## The input files
 - **Destinations:** one IPv4 or IPv6 address on each line. A `#` starts a comment, here and in the table.
@@ -71,8 +71,9 @@ These are proved of each map, from the answers that were recorded for its destin
 - Early hops are left out as reused only if all of the destination's own probes at the hop where
   they end met the same router. That enough probes were sent there is only tested.
 
-The proofs begin at the recorded answers and end at the map, before it's printed. It's checked at run
-time that an answer is never overwritten, or recorded for another destination.
+The proofs begin at the recorded answers and the table as it was read, and end at the map, before
+it's printed. So they don't say that recorded silence was real. It's checked at run time that an
+answer is never overwritten, or recorded for another destination.
 
 The rest is only tested, mostly on generated networks with a tap on the wire:
 - Answers are recorded as they came, over IPv4 and IPv6, and a reply after `--timeout` is silence.
@@ -84,7 +85,9 @@ The rest is only tested, mostly on generated networks with a tap on the wire:
 - Rationing wastes few probes. If a router can reply once in each `--patience`, it isn't taken for a
   silent one, whatever its burst, and with or without reuse. NOTES.md has what may still be missed when
   replies are also late.
-- Early hops are reused only after they've been checked.
+- Dead hosts and silent hops aren't held to the pace of a rationing router beside them.
+- Early hops are reused only after they've been checked, and not if they are known to hold the
+  destination or a router that comes up again later.
 
 A stopping table gives confidence, and not certainty. With the example's, a fully explored fork can
 still hide an equally loaded branch up to one time in twenty, and a lightly loaded one more often.
