@@ -157,3 +157,102 @@ test "an IPv6 network is mapped, however its addresses are spelled" with scenari
       """
   })
 }
+
+// The rest of this file has networks that users reported. A router's choices depend on its address,
+// so they keep their own. Two numbers stand for a router in 10.0.0.0/16, and one for a host.
+fn full_address(short: Str) -> Text {
+  if short.has('.') { "\"10.0.{short}\"" } else { "\"203.0.113.{short}\"" }
+}
+
+fn node(address: Str, next: Str = "", other_fields: Str = "") -> Text {
+  hops = next.words().map(word => full_address(word)).join(",")
+  "\{\"address\":{full_address(address)},\"next\":[{hops}]{other_fields}}"
+}
+
+// A router that leads to both hosts, and the hosts.
+fn last_hops(address: Str) -> List<Text> {
+  routes = ["1", "2"].map(host => {
+    "\{\"to\":\"203.0.113.{host}/32\",\"next\":[{full_address(host)}]}"
+  })
+
+  [node(address, "", ",\"routes\":[{routes.join(",")}]"), node("1"), node("2")]
+}
+
+const example_table: Str = embed "../examples/table-95.txt"
+
+fn check_printed(
+  nodes: [Text],
+  expected: Str,
+  hosts: Str = "1 2",
+  stopping: Str = example_table,
+  seed: Int = 0,
+  options: Str = "",
+) {
+  with_tool(() => {
+    write_file("net", "\{\"gateway\":\"10.0.1.1\",\"seed\":{seed},\"nodes\":[{nodes.join(",")}]}")
+    write_file("table", stopping)
+    write_file("list", hosts.words().map(host => "203.0.113.{host}\n").join(""))
+    timing = "--parallel 1 --timeout 20ms --patience 20ms"
+    expect run_command("-n net -t table list {timing} {options}".trim())
+      == CommandResult { stdout: expected }
+  })
+}
+
+fn fork_of_four(second_branch: Str = "") -> List<Text> {
+  last_hops("3.1") + [
+    node("1.1", "2.1 2.2 2.3 2.4"),
+    node("2.1", "3.1"),
+    node("2.2", "3.1", second_branch),
+    node("2.3", "3.1"),
+    node("2.4", "3.1"),
+  ]
+}
+
+const fork_of_four_map = """
+  203.0.113.1: reached at hop 4, 89 probes
+     1  10.0.1.1  FORK  fully explored with 21 probes
+        ├─> 10.0.2.1  flows 1, 2, 7 and 1 more
+        ├─> 10.0.2.2  flows 12, 14, 16
+        ├─> 10.0.2.3  flows 3, 6, 8 and 4 more
+        └─> 10.0.2.4  flows 0, 4, 5 and 4 more
+     2  10.0.2.1  fully explored with 6 probes
+        └─> 10.0.3.1  flows 1, 2, 7 and 3 more
+     2  10.0.2.2  fully explored with 6 probes
+        └─> 10.0.3.1  flows 12, 14, 16 and 3 more
+     2  10.0.2.3  fully explored with 6 probes
+        └─> 10.0.3.1  flows 3, 6, 8 and 3 more
+     2  10.0.2.4  fully explored with 6 probes
+        └─> 10.0.3.1  flows 0, 4, 5 and 3 more
+     3  10.0.3.1  REJOIN  fully explored with 6 probes
+        └─> 203.0.113.1  flows 0, 4, 5 and 3 more
+     4  203.0.113.1  destination
+
+  """
+
+test "an early branch that drops only the second destination's flows is shown" with scenarios {
+  nodes = fork_of_four(`,"routes":[{"to":"203.0.113.2/32","next":[]}]`)
+  check_printed(
+    nodes,
+    fork_of_four_map + """
+
+      203.0.113.2: reached at hop 4, 137 probes
+         1  10.0.1.1  FORK  fully explored with 21 probes
+            ├─> 10.0.2.1  flows 21, 26, 27 and 6 more
+            ├─> 10.0.2.2  flows 19, 24, 34 and 1 more
+            ├─> 10.0.2.3  flows 0, 28, 33
+            └─> 10.0.2.4  flows 22, 23, 25 and 2 more
+         2  10.0.2.1  fully explored with 6 probes
+            └─> 10.0.3.1  flows 21, 26, 27 and 3 more
+         2  10.0.2.2  unsure after 6 probes: silence may hide more
+            └─┄ * * * * (given up)  6 separate silent stretches, flows 13, 15, 19 and 3 more
+         2  10.0.2.3  fully explored with 6 probes
+            └─> 10.0.3.1  flows 0, 28, 33 and 3 more
+         2  10.0.2.4  fully explored with 6 probes
+            └─> 10.0.3.1  flows 22, 23, 25 and 3 more
+         3  10.0.3.1  REJOIN  fully explored with 6 probes
+            └─> 203.0.113.2  flows 0, 1, 2 and 3 more
+         4  203.0.113.2  destination
+
+      """,
+  )
+}
