@@ -351,6 +351,14 @@ test "reuse hides no destination or loop, however few flows check it" (seed: u32
   audit(run(network(random_sketch(seed), seed), "xyzkjihgfedcb", settings))
 }
 
+test "reuse seldom hides an early branch that drops one destination's flows, at any fork" {
+  sim.set_max_delay(0ms)
+  branches = "bcdefghi"[..each(2, 4, 8)]
+  sketch = "a>{branches} b:z> k:y>y k:z>z " + branches.chars.map(router => "{router}>k").join(" ")
+  misses = List.filled_by(50, seed => reused_gate(sketch, seed)).count(gate => gate is not none)
+  expect misses <= 1
+}
+
 test "whatever order the tasks run in, the maps agree with the wire" {
   topology = network(shared_diamond, rationed: "ad", burst: each(1, 3))
   simulate(only: [], () => {

@@ -2,6 +2,7 @@
 // Nothing here uses the program's own bookkeeping.
 import addr { Addr }
 import tasks
+import ./atlas { Gate }
 import ./helpers { Family, address_of, true_answer, usual_limits, usual_table }
 import ./planner { Limits }
 import ./probe { Answer, Flow, Network, Probe }
@@ -141,11 +142,26 @@ fn check_status(router: Router, seen: Seen, settings: Settings) {
   }
 }
 
+fn owner_of(gate: Gate, done: Run) -> read RouteMap {
+  done.maps.first_where(other => other.destination == gate.owner) else panic("no owner")
+}
+
+// Returns the answers at a hop by the end of the run: the map's own, and those of the maps that it
+// reuses that hop from.
+fn known_at(hop: Int, map: RouteMap, done: Run) -> Set<Answer> {
+  own = Set.of(seen_by(done, map.destination).filter(((_, other), _) => other == hop).values())
+  if map.reused is some(gate) and hop < gate.hop {
+    own.union(known_at(hop, owner_of(gate, done), done))
+  } else {
+    own
+  }
+}
+
 // Returns the routers that a reader finds in the reused hops, by turning to the map that's named.
 // If that map's own flows went on to contradict the gate, it may have learned of some too late.
 fn reused_routers(map: RouteMap, done: Run) -> Set<Addr> {
   gate = map.reused else return Set()
-  owner = done.maps.first_where(other => other.destination == gate.owner) else panic("no owner")
+  owner = owner_of(gate, done)
   early = owner.routers.filter(router => router.hops[0] < gate.hop)
   at_gate = seen_by(done, gate.owner).filter(((_, hop), _) => hop == gate.hop).values()
   if at_gate.any(answer => answer != :reply(gate.router))
@@ -166,7 +182,11 @@ fn check_reuse(map: RouteMap, seen: Seen, done: Run) {
 
   expect done.settings.reuses_hops
   at_gate = seen.filter(((_, hop), _) => hop == gate.hop).values()
-  expect at_gate.size >= done.settings.stopping.rows[0]
+  rows = done.settings.stopping.rows
+  for hop in 1..gate.hop {
+    expect at_gate.size >= (rows.get(known_at(hop, map, done).size - 1) else rows[rows.size - 1])
+  }
+
   expect at_gate.all(answer => answer == :reply(gate.router))
   expect gate.owner != map.destination and seen_by(done, gate.owner)
     .any(((_, hop), answer) => { hop == gate.hop and answer == :reply(gate.router) })
