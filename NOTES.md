@@ -1,7 +1,6 @@
 # Notes
 
 ## Open questions about the spec
-- **How far may early hops be trusted for another destination?** Routers choose by destination, so only probing a hop again can show that it's the same. Reuse is checked by one flow at each early hop, and by the table's first row where the early hops end. A branch that only the later destination has, and that rejoins before that point, can be missed. So can an early branch that drops only its flows: the example's table misses that one time in six at a fork of 4, and two times in three at a fork of 16. A check as large as the fork's own row would find it, but would save far fewer probes. For now, reused hops are named as reused, are never called fully explored for the later destination, and `--no-reuse` turns reuse off.
 - **Can a fork with a silent branch be fully explored?** Here it can't, since the silence may hide any number of routers.
 - **Do repeats and steering count toward "the exact number of probes"?** Here they don't. The number is that of the different flows that were seen at the router and then probed one hop further. Sending a probe again, or finding out which flows reach the router, isn't counted.
 - **How long should rare silence be chased?** Here new flows are tried until the table's number have met it, up to `--max-flows`. A router that needs more than `--patience` can leave a few false silences that never recur, and the search then goes at that router's pace, which can take over an hour. Giving up sooner would find less behind silence that's real and rare. Raising `--patience` avoids it.
@@ -15,6 +14,7 @@
 4. A router that rations its replies is probed more slowly, and isn't mistaken for a silent one.
 5. What was learned for one destination is never passed off as measured for another.
 6. Every run ends, whatever loops or silences the network has.
+7. Early hops are never reused on a smaller check than their width calls for.
 
 ## Other rules
 - A router is one fork, at however many hops it's seen. A loop is a group of routers whose links or silent stretches lead to each other for one destination, on any flows.
@@ -30,6 +30,8 @@
 - A probe waits its turn at each rationing router that it may reach, judging by who has replied at that hop. Once a router has had `--patience` to earn a reply and such probes only meet silence, they go faster and faster until it replies again.
 - A late reply still uses up a router's ration. So probes at hops that aren't sure to be within `--timeout`, judging by the fastest router's reply so far, go last in their round, and any nearer silence is only believed after `--patience` without them.
 - A map's total counts each flow at each hop once, however often the probe was repeated.
+- The width of reused hops is the most different routers known at any one of them, with silence as one more. It takes in the hops that their owner reused. The check is the table's row for that width, or its last row, in different flows where the hops end, counting the destination's first flow. If that's above `--max-flows`, those hops aren't reused, though fewer may be.
+- If an owner's early hops turn out to be wider after they've been reused, the check is made up to size before the maps are printed. If it then fails or is above `--max-flows`, they are mapped after all.
 - Reuse ends at a hop where all flows meet one router, so it stops short of a fork whose paths differ in length, and of hops where the destination itself was found. If a later answer shows another router at that hop, or a way back into the reused hops, they are mapped after all.
 - Which destination maps the shared hops depends on timing, and so can the flows that are used. `--parallel 1` or `--no-reuse` gives the same maps each time, if no router is slower than `--patience`.
 - Maps are printed at the end, in the list's order. A destination that's listed twice is mapped once, and an empty list prints nothing.

@@ -32,9 +32,24 @@ that take it, and each `*` is a silent hop. `REJOIN` marks where paths have come
 and `FORK IN SILENCE` a router whose flows part somewhere in the silence after it.
 
 `--json` prints a line for each destination, with every flow's links and silent stretches.
-`--no-reuse` maps every destination in full. Use it if an early router may drop or divert the flows
-of just one destination, since a spot check often misses that. `--help` lists the limits and the
-timing. The exit code is 0 if the maps were printed, and 2 for a bad option or input.
+`--help` lists the limits and the timing. The exit code is 0 if the maps were printed, and 2 for a
+bad option or input.
+
+## What reuse can miss
+Before a destination reuses early hops, it follows one flow through them, and checks that more of its
+flows all meet the same router where they end. Their number is the table's row for the widest of
+those hops. This is still chance. A branch that drops a share p of the flows gets past a check of n
+flows with a chance of (1 - p)^n. With the example's table:
+
+| An early branch that drops only this destination's flows | Is missed |
+|-|-|
+| One of 2 to 16 equally loaded branches | up to 1 time in 350 |
+| One of 32, which is wider than the table | 1 time in 20 |
+| One of two, which takes a twentieth of the flows | 2 times in 3 |
+
+The check is smaller if the first map overlooked a branch, as it often does a lightly loaded one. And
+a detour or a silent router that only this destination has, but that leads to the same router at the
+same hop, is missed unless the first flow takes it. `--no-reuse` maps every destination in full.
 
 ## The input files
 - **Destinations:** one IPv4 or IPv6 address on each line. A `#` starts a comment, here and in the table.
@@ -86,8 +101,8 @@ The rest is only tested, mostly on generated networks with a tap on the wire:
   silent one, whatever its burst, and with or without reuse. NOTES.md has what may still be missed when
   replies are also late.
 - Dead hosts and silent hops aren't held to the pace of a rationing router beside them.
-- Early hops are reused only after they've been checked, and not if they are known to hold the
-  destination or a router that comes up again later.
+- Early hops are reused only after a check as large as their width calls for, and not if they are
+  known to hold the destination or a router that comes up again later.
 
 A stopping table gives confidence, and not certainty. With the example's, a fully explored fork can
 still hide an equally loaded branch up to one time in twenty, and a lightly loaded one more often.

@@ -10,7 +10,11 @@ pub data Gate { owner: Addr, hop: Hop, router: Addr }
 data Step { from: Point, answer: Answer }
 
 // A gate, and every step that's known to lead up to it.
-pub type Approach { pub readonly gate: Gate, steps: Frozen<Set<Step>> }
+pub type Approach {
+  pub readonly gate: Gate,
+  steps: Frozen<Set<Step>>,
+  inherited: List<Gate>,  // the gates that the owner reused, and that their owners did in turn
+}
 
 // Returns the steps that the trace's flows took, as far as `last_hop`.
 fn steps_through(trace: Trace, last_hop: Hop) -> Set<Step> {
@@ -65,9 +69,13 @@ pub fn find_approaches(
     if hop <= after or hop > through { return none }
     gate = Gate { owner: trace.destination, hop, router: routers.key_at(0) }
     if not gate.divides(trace) { return none }
-    var steps = steps_through(trace, hop)
-    if reused is some(earlier) { steps.add_all(earlier.steps) }
-    Approach { gate, steps: Frozen.of(steps) }
+    var steps = steps_through(trace, hop), inherited = List<Gate>()
+    if reused is some(earlier) {
+      steps.add_all(earlier.steps)
+      inherited = earlier.inherited + [earlier.gate]
+    }
+
+    Approach { gate, steps: Frozen.of(steps), inherited }
   })
 }
 
@@ -78,9 +86,12 @@ pub type Atlas {
   first_scouts: Map<(Hop, Addr), Addr> = Map(),
   frontiers: Map<Addr, Hop> = Map(),
   approaches: Map<(Hop, Addr), List<Approach>> = Map(),
+
+  // Each destination's different answers at each hop. They can grow after its gates are published.
+  answers: Map<Addr, Set<(Hop, Answer)>> = Map(),
 }
 
-pub shared port Sharing = Atlas { enroll, publish, is_ready, matching_approaches }
+pub shared port Sharing = Atlas { enroll, publish, is_ready, matching_approaches, width_of }
 
 const published = tasks.Notify.new()
 
@@ -109,9 +120,16 @@ fn Atlas.enroll(edit self, scout: Trace) -> Guide? {
   guide
 }
 
-// Announces that a destination has mapped the hops before `frontier`, and found these gates.
-fn Atlas.publish(edit self, destination: Addr, frontier: Hop, approaches: [Approach]) {
-  @frontiers[destination] = frontier
+fn different_answers(trace: Trace) -> Set<(Hop, Answer)> {
+  var answers = Set<(Hop, Answer)>()
+  for probe, answer in trace.answers { answers.add((probe.hop, answer)) }
+  answers
+}
+
+// Announces that the trace has mapped the hops before `frontier`, and found these gates.
+fn Atlas.publish(edit self, trace: Trace, frontier: Hop, approaches: [Approach]) {
+  @frontiers[trace.destination] = frontier
+  @answers[trace.destination] = different_answers(trace)
   for approach in approaches {
     @approaches.get_or_insert((approach.gate.hop, approach.gate.router), []).push(approach)
   }
@@ -129,6 +147,19 @@ fn Atlas.matching_approaches(self, scout: Trace) -> List<Approach> {
     steps = steps_through(scout, waypoint.0)
     (try @approaches.get(waypoint)).first_where(approach => approach.steps.has_all(steps))
   })
+}
+
+// Returns the most different answers that are now known at any one of the hops that the trace would
+// reuse. Silence is one answer.
+fn Atlas.width_of(self, approach: Approach, trace: Trace) -> Int {
+  var known = different_answers(trace).filter(((hop, _)) => hop < approach.gate.hop)
+  for gate in approach.inherited + [approach.gate] {
+    known.add_all(@answers[gate.owner].filter(((hop, _)) => hop < gate.hop))
+  }
+
+  var widths = Map<Hop, Int>()
+  for (hop, _) in known { widths.increment(hop) }
+  widths.values().max() else panic("a gate is never at the first hop")
 }
 
 // Waits for whoever is mapping the scout's early hops, so that they aren't mapped twice. Returns

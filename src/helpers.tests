@@ -81,10 +81,10 @@ pub fn network(
   parse_topology(network_json(sketch, seed, rationed, every_ms, burst, family, hop_delay_ms))
 }
 
-// Each word is one flow's answers on the way to z, from hop 1 on. A dot is a hop that wasn't
-// probed.
-pub fn trace_of(flows: Str) -> Trace {
-  var trace = Trace(ip('z'))
+// Each word is one flow's answers on the way to the destination, from hop 1 on. A dot is a hop that
+// wasn't probed.
+pub fn trace_of(flows: Str, destination: u8 = 'z') -> Trace {
+  var trace = Trace(ip(destination))
   for flow, letters in flows.words().list() {
     for index, letter in letters.bytes {
       if letter != '.' {

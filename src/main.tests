@@ -81,7 +81,7 @@ test "reused hops are named as such, unless reuse is turned off" with scenarios 
     write_file("list", "10.0.0.122\n10.0.0.121\n")
     expect run_command("-n net -t table list --parallel 1").stdout == diamond_map + """
 
-      10.0.0.121: reached at hop 4, 14 probes
+      10.0.0.121: reached at hop 4, 19 probes
             hops before 3 are reused from 10.0.0.122, and only spot-checked
          3  10.0.0.100  fully explored with 6 probes
             └─> 10.0.0.121  flows 0, 1, 2 and 3 more
@@ -255,4 +255,129 @@ test "an early branch that drops only the second destination's flows is shown" w
 
       """,
   )
+}
+
+test "a fork of four is reused after the table's row for four" with scenarios {
+  check_printed(
+    fork_of_four(),
+    fork_of_four_map + """
+
+      203.0.113.2: reached at hop 4, 29 probes
+            hops before 3 are reused from 203.0.113.1, and only spot-checked
+         3  10.0.3.1  fully explored with 6 probes
+            └─> 203.0.113.2  flows 0, 1, 2 and 3 more
+         4  203.0.113.2  destination
+
+      """,
+  )
+}
+
+test "a fork isn't reused if its row is above the limit on flows" with scenarios {
+  check_printed(
+    fork_of_four(),
+    """
+      203.0.113.1: reached at hop 4, 65 probes
+         1  10.0.1.1  FORK  unfinished after 20 probes: too few flows reached it
+            ├─> 10.0.2.1  flows 1, 2, 7 and 1 more
+            ├─> 10.0.2.2  flows 12, 14, 16
+            ├─> 10.0.2.3  flows 3, 6, 8 and 4 more
+            └─> 10.0.2.4  flows 0, 4, 5 and 3 more
+         2  10.0.2.1  unfinished after 4 probes: too few flows reached it
+            └─> 10.0.3.1  flows 1, 2, 7 and 1 more
+         2  10.0.2.2  unfinished after 3 probes: too few flows reached it
+            └─> 10.0.3.1  flows 12, 14, 16
+         2  10.0.2.3  fully explored with 6 probes
+            └─> 10.0.3.1  flows 3, 6, 8 and 3 more
+         2  10.0.2.4  fully explored with 6 probes
+            └─> 10.0.3.1  flows 0, 4, 5 and 3 more
+         3  10.0.3.1  REJOIN  fully explored with 6 probes
+            └─> 203.0.113.1  flows 0, 4, 5 and 3 more
+         4  203.0.113.1  destination
+
+      203.0.113.2: reached at hop 4, 65 probes
+         1  10.0.1.1  FORK  unfinished after 20 probes: too few flows reached it
+            ├─> 10.0.2.1  flows 1, 2, 4 and 1 more
+            ├─> 10.0.2.2  flows 13, 15, 19
+            ├─> 10.0.2.3  flows 0, 5, 9 and 4 more
+            └─> 10.0.2.4  flows 3, 6, 7 and 3 more
+         2  10.0.2.1  unfinished after 4 probes: too few flows reached it
+            └─> 10.0.3.1  flows 1, 2, 4 and 1 more
+         2  10.0.2.2  unfinished after 3 probes: too few flows reached it
+            └─> 10.0.3.1  flows 13, 15, 19
+         2  10.0.2.3  fully explored with 6 probes
+            └─> 10.0.3.1  flows 0, 5, 9 and 3 more
+         2  10.0.2.4  fully explored with 6 probes
+            └─> 10.0.3.1  flows 3, 6, 7 and 3 more
+         3  10.0.3.1  REJOIN  fully explored with 6 probes
+            └─> 203.0.113.2  flows 0, 5, 9 and 3 more
+         4  203.0.113.2  destination
+
+      """,
+    options: "--max-flows 20",
+  )
+}
+
+test "forks side by side are as wide as their hop, up to the table's last row" with scenarios {
+  (stopping, probes) = each((example_table, 30), ("1 6\n2 11", 20))
+  forks = [node("1.1", "2.1 2.2"), node("2.1", "3.1 3.2"), node("2.2", "3.3 3.4")]
+  branches = "3.1 3.2 3.3 3.4".words().map(branch => node(branch, "4.1"))
+  check_printed(
+    last_hops("4.1") + forks + branches,
+    """
+      203.0.113.1: reached at hop 5, 118 probes
+         1  10.0.1.1  FORK  fully explored with 11 probes
+            ├─> 10.0.2.1  flows 1, 2, 3 and 5 more
+            └─> 10.0.2.2  flows 0, 4, 5
+         2  10.0.2.1  FORK  fully explored with 11 probes
+            ├─> 10.0.3.1  flows 3, 8, 10 and 3 more
+            └─> 10.0.3.2  flows 1, 2, 6 and 2 more
+         2  10.0.2.2  FORK  fully explored with 11 probes
+            ├─> 10.0.3.3  flows 0, 18
+            └─> 10.0.3.4  flows 4, 5, 11 and 6 more
+         3  10.0.3.1  fully explored with 6 probes
+            └─> 10.0.4.1  flows 3, 8, 10 and 3 more
+         3  10.0.3.2  fully explored with 6 probes
+            └─> 10.0.4.1  flows 1, 2, 6 and 3 more
+         3  10.0.3.3  fully explored with 6 probes
+            └─> 10.0.4.1  flows 0, 18, 27 and 3 more
+         3  10.0.3.4  fully explored with 6 probes
+            └─> 10.0.4.1  flows 4, 5, 11 and 3 more
+         4  10.0.4.1  REJOIN  fully explored with 6 probes
+            └─> 203.0.113.1  flows 0, 4, 5 and 3 more
+         5  203.0.113.1  destination
+
+      203.0.113.2: reached at hop 5, {probes} probes
+            hops before 4 are reused from 203.0.113.1, and only spot-checked
+         4  10.0.4.1  fully explored with 6 probes
+            └─> 203.0.113.2  flows 0, 1, 2 and 3 more
+         5  203.0.113.2  destination
+
+      """,
+    stopping: stopping,
+  )
+}
+
+const silent = `,"silent":true`
+
+test "a silent branch adds one to the width of reused hops" with scenarios {
+  nodes =
+    last_hops("3.1") + [node("1.1", "2.1 2.2"), node("2.1", "3.1"), node("2.2", "3.1", silent)]
+  check_printed(nodes, """
+    203.0.113.1: reached at hop 4, 48 probes
+       1  10.0.1.1  FORK  unsure after 14 probes: silence may hide more
+          ├─> 10.0.2.1  flows 1, 2, 3 and 5 more
+          └─┄ * 10.0.3.1  6 separate silent stretches, flows 0, 4, 5 and 3 more
+       2  10.0.2.1  fully explored with 6 probes
+          └─> 10.0.3.1  flows 1, 2, 3 and 3 more
+       3  10.0.3.1  REJOIN  fully explored with 6 probes
+          └─> 203.0.113.1  flows 0, 1, 2 and 3 more
+       4  203.0.113.1  destination
+
+    203.0.113.2: reached at hop 4, 19 probes
+          hops before 3 are reused from 203.0.113.1, and only spot-checked
+       3  10.0.3.1  fully explored with 6 probes
+          └─> 203.0.113.2  flows 0, 1, 2 and 3 more
+       4  203.0.113.2  destination
+
+    """)
 }

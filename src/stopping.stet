@@ -86,6 +86,13 @@ pub fn StoppingTable.verdict(self, tally: Tally) -> Verdict {
   }
 }
 
+// Returns how many flows it takes to check hops of this width before they're reused.
+pub fn StoppingTable.check_size(self, width: Int) -> Size {
+  require width >= 1
+
+  @rows[min(width, @rows.size) - 1]
+}
+
 // Returns how many more flows to probe. Past the table's last row, nothing says how many are
 // enough, so probing stops.
 pub fn StoppingTable.probes_wanted(self, tally: Tally) -> Size {

@@ -4,6 +4,7 @@ import tasks
 import ./atlas { Approach, Atlas, Sharing, find_approaches }
 import ./planner { Limits, new_flows, next_round, next_scout_probe }
 import ./pacing { Pacer, Pacing }
+import ./probe { Hop }
 import ./prober { Interrupted, extend }
 import ./route_map { RouteMap }
 import ./stopping { StoppingTable }
@@ -20,50 +21,106 @@ pub data Settings {
   reuses_hops: Bool,
 }
 
-// Returns the farthest known gate that this destination's flows all go through too. To rule out
-// another router there, it sends as many flows as the table asks of a fork with one branch.
+// How many flows have to meet the gate's router before its hops are reused, and how many were sent.
+data Check { needed: Size, sent: Size }
+
+fn check_of(approach: Approach, trace: Trace, stopping: StoppingTable) -> Check {
+  Check {
+    needed: stopping.check_size(Sharing.width_of(approach, trace)),
+    sent: trace.answers.count((probe, _) => probe.hop == approach.gate.hop),
+  }
+}
+
+// Sends the flows that the check still needs, and says whether the hops may be reused.
+fn passes_check(edit trace: Trace, approach: Approach, settings: Settings) -> Bool {
+  check = check_of(approach, trace, settings.stopping)
+  if check.needed > settings.limits.max_flows or not approach.fits(trace) { return false }
+  probes = new_flows(trace, approach.gate.hop, check.needed - check.sent)
+  extend(edit trace, probes, settings.timeout)
+  approach.fits(trace)
+}
+
+// Returns the farthest known gate that this destination's flows all go through too.
 fn confirm_approach(edit trace: Trace, settings: Settings) -> Approach? {
   candidates = atlas.wait_for_approaches(trace) else fail Interrupted {}
-  flows = settings.stopping.rows[0]
-  if flows > settings.limits.max_flows { return none }
   for approach in take candidates {
-    if not approach.fits(trace) { continue }
-    extend(edit trace, new_flows(trace, approach.gate.hop, flows - 1), settings.timeout)
-    if approach.fits(trace) { return approach }
+    if passes_check(edit trace, approach, settings) { return approach }
   }
 
   none
 }
 
-fn map_route(destination: Addr, settings: Settings) -> RouteMap {
-  var trace = Trace(destination)
-  while next_scout_probe(trace, settings.limits) is some(probe) {
-    extend(edit trace, [probe], settings.timeout)
+// A destination whose forks have all had their probes.
+type Explored { trace: Trace, reused: Approach? }
+  claim if @reused is some(approach) {
+    every probe, answer in @trace.answers {
+      probe.hop != approach.gate.hop or answer == :reply(approach.gate.router)
+    }
   }
 
-  var reused = if settings.reuses_hops { confirm_approach(edit trace, settings) } else { none }
-  var published = reused?.gate.hop else 1
+// Probes until nothing is left to do, and publishes the gates that are past the hop `published`.
+fn explore(
+  take trace: Trace,
+  take reused: Approach?,
+  take published: Hop,
+  settings: Settings,
+) -> Explored {
   loop {
     // If a later answer contradicts the reused hops, they are mapped after all.
     if reused is some(approach) and not approach.fits(trace) { reused = none }
     round = next_round(trace, settings.stopping, settings.limits, reused?.gate.hop else 1)
     frontier = round?.frontier else settings.limits.max_hops
     if settings.reuses_hops and (frontier > published or round is none) {
-      Sharing.publish(destination, frontier, find_approaches(trace, reused, published, frontier))
+      Sharing.publish(trace, frontier, find_approaches(trace, reused, published, frontier))
       published = frontier
     }
 
     extend(edit trace, round?.probes else break, settings.timeout)
   }
 
-  route_map.draw(trace, settings.stopping, settings.limits, reused?.gate)
+  Explored { trace, reused }
+}
+
+fn scout_and_explore(destination: Addr, settings: Settings) -> Explored {
+  var trace = Trace(destination)
+  while next_scout_probe(trace, settings.limits) is some(probe) {
+    extend(edit trace, [probe], settings.timeout)
+  }
+
+  reused = if settings.reuses_hops { confirm_approach(edit trace, settings) } else { none }
+  explore(trace, reused, reused?.gate.hop else 1, settings)
+}
+
+// Returns the reused hops, if they have turned out to be too wide for the check that they got.
+fn Explored.underchecked(self, stopping: StoppingTable) -> Approach? {
+  approach = try @reused
+  check = check_of(approach, @trace, stopping)
+  if check.sent < check.needed { approach } else { none }
+}
+
+fn Explored.finish_check(edit self, settings: Settings) {
+  approach = @underchecked(settings.stopping) else return
+  var trace = @trace
+  reused = if passes_check(edit trace, approach, settings) { approach } else { none }
+  self = explore(trace, reused, settings.limits.max_hops, settings)
 }
 
 // Returns a map for each destination, in their order.
 pub fn map_routes(destinations: Set<Addr>, settings: Settings) -> List<RouteMap> {
   with Pacing = Pacer(settings.patience), Sharing = Atlas() {
-    tasks.map(destinations.keys(), max_tasks: settings.parallel, destination => {
-      map_route(destination, settings)
+    var routes = tasks.map(destinations.keys(), max_tasks: settings.parallel, destination => {
+      scout_and_explore(destination, settings)
+    })
+
+    // An owner can find another router in its early hops after they've been reused.
+    while routes.any(route => route.underchecked(settings.stopping) is not none) {
+      tasks.each(edit routes, max_tasks: settings.parallel, (_, route) => {
+        route.finish_check(settings)
+      })
+    }
+
+    routes.map(route => {
+      route_map.draw(route.trace, settings.stopping, settings.limits, route.reused?.gate)
     })
   }
 }

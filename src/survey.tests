@@ -282,8 +282,8 @@ test "early hops are mapped once, even by destinations that start together" {
     if map.destination == first.destination { continue }
     expect map.reused == Gate { owner: first.destination, hop: 4, router: ip('e') }
 
-    // That's the scout at the first three hops, and six flows at each of the last two.
-    expect map.probes == 3 + 6 + 6 and map.routers.size == 2
+    // That's the scout at the first three hops, the row for two at e, and six flows past it.
+    expect map.probes == 3 + 11 + 6 and map.routers.size == 2
   }
 }
 
@@ -309,6 +309,38 @@ test "hops are only reused if the limit on flows leaves room to check them" {
   done = run(network("a>b b:y>y b:z>z"), "yz", settings)
   audit(done)
   expect (done.maps[1].reused is not none) == (max_flows == 6)
+}
+
+test "fewer hops are reused if the limit on flows leaves no room to check the wider ones" {
+  max_flows = each(10, 11)
+  settings = Settings { ..with_reuse(), parallel: 1, limits: Limits { ..usual_limits, max_flows } }
+  done = run(network("a>b b>cd c>e d>e e:y>y e:z>z"), "yz", settings)
+  audit(done)
+  expect done.maps[1].reused?.router == if max_flows == 11 { ip('e') } else { ip('b') }
+}
+
+test "hops that are reused at second hand get the same check" {
+  topology = network("a>bc b>d c>d d:x>x d>e e:y>y e:z>z")
+  done = run(topology, "xyz", Settings { ..with_reuse(), parallel: 1 })
+  audit(done)
+  expect done.maps[2].reused?.owner == ip('y') and done.maps[2].probes == 3 + 11 + 6
+}
+
+test "a check grows if the owner finds another early router after its hops were reused" {
+  sim.set_max_delay(0ms)
+
+  // Only y's flows can take c. If they miss it at first, steering for the fork at h can find it.
+  // The longer way to z makes y the owner.
+  sketch = "a:y>bbbbbbbc a:z>b b>d c>e e>g g>i i>y d:y>f f>h h>jk j>y k>y d:z>l l>m m>n n>o o>z"
+  var grown = 0
+  for seed in 0..20 {
+    done = run(network(sketch, seed), "yz", with_reuse())
+    audit(done)
+    last = done.wire[done.wire.size - 1].0
+    if last.destination == ip('z') and last.hop == done.maps[1].reused?.hop { grown += 1 }
+  }
+
+  expect grown > 0
 }
 
 test "reused hops are mapped after all if a flow loops back into them" {

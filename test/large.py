@@ -66,8 +66,8 @@ def many_destinations():
     for route in routes:
         check_explored(route)
 
-    # Mapping the early hops takes over 150 probes, and reusing them takes 16.
-    assert sum(route["probes"] for route in routes) < 17 * len(hosts)
+    # Mapping the early hops takes over 150 probes, and reusing them takes 31.
+    assert sum(route["probes"] for route in routes) < 32 * len(hosts)
 
 
 the_example()
