@@ -381,3 +381,19 @@ test "a silent branch adds one to the width of reused hops" with scenarios {
 
     """)
 }
+
+test "the search for a rare silence ends after the table's last row of misses" with scenarios {
+  gateway = node("1.1", "2.1 ".repeat(19) + "2.2")
+  nodes = [gateway, node("2.1", "1"), node("2.2", "1", silent), node("1")]
+  expected = """
+    203.0.113.1: reached at hop 3, 22 probes
+       1  10.0.1.1  FORK  unsure after 5 probes: silence may hide more
+          ├─> 10.0.2.1  flows 1, 2, 3 and 1 more
+          └─┄ * 203.0.113.1  1 silent stretch, flow 0
+       2  10.0.2.1  fully explored with 3 probes
+          └─> 203.0.113.1  flows 1, 2, 3
+       3  203.0.113.1  REJOIN  destination
+
+    """
+  check_printed(nodes, expected, hosts: "1", stopping: "1 3\n2 5\n3 8", seed: 153)
+}

@@ -112,6 +112,14 @@ test "a router that's five times slower than the patience doesn't hold a run up 
   expect done.time < 1m
 }
 
+test "a router that's a little slower than the patience isn't probed for thousands of flows" {
+  sim.set_max_delay(0ms)
+  topology = network("a>b b>c c>z", rationed: "b", every_ms: 1200, burst: 5)
+  done = run(topology, "z", lag: each(0ms, 1ms))
+  audit(done)
+  expect done.maps[0].probes < 300 and done.time < 10m
+}
+
 type FewTimesTooSlow = Int where 1000 < it <= 6000
 
 test "a router that's slower than the patience is only waited on for the replies that it owes" (
