@@ -119,3 +119,60 @@ test "the 95% table finds both branches of a fork at least 95% of the time" {
     .count(trace => { trace.routers_by_hop()[2].size == 2 })
   expect found >= 475
 }
+
+// Returns the points at a hop that too few flows have met to fill their row of the table.
+fn scarce_points(trace: Trace, hop: Hop, stopping: StoppingTable) -> List<Point> {
+  tallies = trace.tallies()
+  met = trace.answers.filter_map((probe, answer) => (try trace.point_at(probe, answer), probe))
+  met.group_by(((point, _)) => point).filter_map((point, meetings) => {
+    if point.router == trace.destination or point.silent_hops >= usual_limits.max_silent {
+      return none
+    }
+
+    row = try stopping.rows.get(max(tallies.get(point)?.least_branches() else 0, 1) - 1)
+    flows = Set.of(meetings.map(((_, probe)) => probe.flow))
+    if flows.size < row and meetings.any(((_, probe)) => probe.hop == hop) { point } else { none }
+  })
+}
+
+// `starts` has each flow's first probe, in the order that they were sent.
+fn misses_of(silence: Point, hop: Hop, starts: [Probe], trace: Trace) -> Int {
+  var misses = 0
+  for probe in starts {
+    if probe.hop != hop { continue }
+    misses = if trace.point_at(probe, trace.answers[probe]) == silence { 0 } else { misses + 1 }
+  }
+
+  misses
+}
+
+test "a silence is searched for until the last row's number of flows miss it, and no longer" (
+  seed: u32,
+) {
+  stopping = parse_table(each("1 2\n2 3", "1 3\n2 5\n3 8", "1 6\n2 11\n3 16"))
+  last_row = stopping.rows[stopping.rows.size - 1]
+  topology = network(each(random_sketch(seed), "a>bbbbbbcD b>e c>Fee D>ee F>z e>zzzzG"), seed)
+  var trace = Trace(ip('z')), starts: List<Probe> = [trace.probe(scout_flow, 1)]
+  while next_scout_probe(trace, usual_limits) is some(probe) {
+    trace.record(probe, true_answer(topology, probe))
+  }
+
+  while next_round(trace, stopping, usual_limits, 1) is some(round) {
+    started = round.probes.filter(probe => not starts.any(start => start.flow == probe.flow))
+    if started.first() is some(first) {
+      expect scarce_points(trace, first.hop, stopping).any(point => {
+        point.silent_hops == 0
+          or misses_of(point, first.hop, starts, trace) + started.size <= last_row
+      })
+    }
+
+    starts.extend(started)
+    for probe in round.probes { trace.record(probe, true_answer(topology, probe)) }
+  }
+
+  for hop in Set.of(trace.answers.map((probe, _) => probe.hop)) {
+    for point in scarce_points(trace, hop, stopping) {
+      expect point.silent_hops > 0 and misses_of(point, hop, starts, trace) >= last_row
+    }
+  }
+}
