@@ -3,7 +3,6 @@
 ## Open questions about the spec
 - **Can a fork with a silent branch be fully explored?** Here it can't, since the silence may hide any number of routers.
 - **Do repeats and steering count toward "the exact number of probes"?** Here they don't. The number is that of the different flows that were seen at the router and then probed one hop further. Sending a probe again, or finding out which flows reach the router, isn't counted.
-- **How long should rare silence be chased?** Here new flows are tried until the table's number have met it, up to `--max-flows`. A router that needs more than `--patience` can leave a few false silences that never recur, and the search then goes at that router's pace, which can take over an hour. Giving up sooner would find less behind silence that's real and rare. Raising `--patience` avoids it.
 - **Should a fork with rationing routers be probed faster, at the cost of lost probes?** Here every probe at a hop goes at the pace of the slowest router that has been seen there. So 16 routers that each reply once a second take about two minutes, though none of them has more than about 20 replies to give.
 - **Should the destination's answers past the end of a flow be shown?** It answers any hop limit that's large enough, and here each one is listed, so `(at hops 2, 3, 5)` doesn't mean that there's a path of 3 hops. If it rations, and other flows reach it too late for `--timeout`, it can also miss such a probe, which shows as silence after the destination. Leaving both out would be tidier, but the map would no longer hold every answer.
 
@@ -15,6 +14,7 @@
 5. What was learned for one destination is never passed off as measured for another.
 6. Every run ends, whatever loops or silences the network has.
 7. Early hops are never reused on a smaller check than their width calls for.
+8. Giving up a search never removes silence from a map, or makes a fork count as fully explored.
 
 ## Other rules
 - A router is one fork, at however many hops it's seen. A loop is a group of routers whose links or silent stretches lead to each other for one destination, on any flows.
@@ -22,6 +22,7 @@
 - Flows part in silence if they got different answers at the same distance past a router. So a silent fork is marked even if one of its branches never replies again.
 - The source gets no marks. If flows part in a silent gateway, each way is listed under `source`, and only their rejoin is marked.
 - Silence counts as one more branch when choosing the table's row. Flows in silence are probed on by the table too, to find what lies behind it.
+- The limit on the search for a silence is kept for each hop. Each router's silence, at each distance past it, has its own count. Every flow that was started at that hop counts, whatever it was started for, and even if the silence wasn't known yet. No other flow counts, or begins the count again. Flows that have met the silence are still followed.
 - A fork with more branches than the table has rows gets no more probes, and is reported as unfinished.
 - `--max-silent` stops a flow from being probed further on. A new flow that's steered into silence is followed backward to where the silence began, so its stretch can be longer.
 - `--max-flows` stops new flows from being started at a hop. Flows that are already in use may still be probed there.

@@ -51,6 +51,15 @@ The check is smaller if the first map overlooked a branch, as it often does a li
 a detour or a silent router that only this destination has, but that leads to the same router at the
 same hop, is missed unless the first flow takes it. `--no-reuse` maps every destination in full.
 
+## Rare silence
+New flows are started at a hop to find out more about a silence there, until as many in a row have
+missed it as the table's last row has probes: 96 in the example's. The silence then stays on the map,
+and the router before it stays unsure.
+
+A stray silence, on just a flow or two, may come from a router that needs more than `--patience`
+between replies. Its search goes at that router's pace and can take minutes, so try a longer
+`--patience`.
+
 ## The input files
 - **Destinations:** one IPv4 or IPv6 address on each line. A `#` starts a comment, here and in the table.
 - **Stopping table:** lines of `BRANCHES PROBES`, for 1, 2, 3, ... branches, with rising numbers of
@@ -96,6 +105,7 @@ The rest is only tested, mostly on generated networks with a tap on the wire:
 - Forks do get their probes, the links found are the network's own, and runs end.
 - Probes keep to the limits on hops, silence and flows, and an unfinished fork names a limit that was
   really reached.
+- The search for a silence ends at its limit, and no sooner. The search for a router isn't cut short.
 - `REJOIN`, `LOOP` and `FORK IN SILENCE` agree with a plain model.
 - Rationing wastes few probes. If a router can reply once in each `--patience`, it isn't taken for a
   silent one, whatever its burst, and with or without reuse. NOTES.md has what may still be missed when

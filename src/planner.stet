@@ -79,15 +79,38 @@ data Need {
   steering: Steering?,
 }
 
-// New flows to try at a hop, in the hope that `missing` of them reach the point.
-data Steering { hop: Hop, missing: Size, likely_cost: Size }
+// Returns each flow's first probe, by its hop and in order. A new flow has the highest label so
+// far.
+fn starts_by_hop(trace: Trace) -> Map<Hop, List<Probe>> {
+  var starts = Map<Hop, List<Probe>>(), unused = scout_flow
+  for probe, _ in trace.answers {
+    if probe.flow < unused { continue }
+    starts.get_or_insert(probe.hop, []).push(probe)
+    unused = probe.flow + 1
+  }
 
-// Steers at the hop where the point was seen most often.
+  starts
+}
+
+// Returns how many more of the flows that are started at a hop may miss the silence, before its
+// search ends there. A slow router can leave a silence that no flow ever meets again.
+fn misses_left(trace: Trace, silence: Point, starts: [Probe], stopping: StoppingTable) -> Int {
+  met = starts.find_last_where(probe => trace.point_at(probe, trace.answers[probe]) == silence)
+  misses = if met is some(at) { starts.size - at - 1 } else { starts.size }
+  stopping.rows[stopping.rows.size - 1] - misses
+}
+
+// New flows to try at a hop, in the hope that `missing` of them reach the point. At most
+// `allowance` may be started for its sake.
+data Steering { hop: Hop, missing: Size, likely_cost: Size, allowance: Size }
+
+// Steers at the hop where the point was seen most often, of those where it's still searched for.
 fn plan_steering(
   sightings: [Probe],
   missing: Size,
   flows_at: Map<Hop, Int>,
   limits: Limits,
+  allowance_at: fn(Hop) -> Int,
 ) -> Steering? {
   var counts = Map<Hop, Int>()
   for seen in sightings {
@@ -96,9 +119,15 @@ fn plan_steering(
     }
   }
 
+  counts.retain((hop, _) => allowance_at(hop) > 0)
   best = try counts.entry_list().min_by(entry => (-entry.value, entry.key))
   wanted = min(missing, limits.max_flows)
-  Steering { hop: best.key, missing: wanted, likely_cost: wanted * flows_at[best.key] / best.value }
+  Steering {
+    hop: best.key,
+    missing: wanted,
+    likely_cost: wanted * flows_at[best.key] / best.value,
+    allowance: allowance_at(best.key),
+  }
 }
 
 fn plan_need(
@@ -108,6 +137,7 @@ fn plan_need(
   wanted: Size,
   flows_at: Map<Hop, Int>,
   limits: Limits,
+  allowance_at: fn(Hop) -> Int,
 ) -> Need? {
   var onward = List<Probe>()
   for seen in sightings {
@@ -117,13 +147,22 @@ fn plan_need(
   }
 
   missing = wanted - onward.size
-  steering = if missing > 0 { plan_steering(sightings, missing, flows_at, limits) } else { none }
+  steering = if missing > 0 {
+    plan_steering(sightings, missing, flows_at, limits, allowance_at)
+  } else {
+    none
+  }
+
   if onward.is_empty() and steering is none { return none }
   Need { nearest_hop: try sightings.map(seen => seen.hop).min(), onward, steering }
 }
 
 // The points at one hop share their new flows. Asking for half of what a rare point is likely to
 // cost finds it in a few rounds, and seldom overshoots.
+fn flows_wanted(plans: [Steering]) -> Int {
+  max(plans.map(plan => plan.likely_cost / 2).max() else 0, plans.sum(plan => plan.missing))
+}
+
 fn steering_probes(
   trace: Trace,
   needs: [Need],
@@ -133,7 +172,12 @@ fn steering_probes(
   plans = needs.filter_map(need => need.steering)
   hop = plans.map(plan => plan.hop).min() else return []
   here = plans.filter(plan => plan.hop == hop)
-  count = here.map(plan => plan.likely_cost / 2) + [here.sum(plan => plan.missing)]
+
+  // Any of the flows can miss every point, so a point has no say in those past its allowance.
+  count = Set.of(here.map(plan => plan.allowance)).map(allowance => {
+    min(allowance, flows_wanted(here.filter(plan => plan.allowance >= allowance)))
+  })
+
   room = max(limits.max_flows - flows_at[hop], 0)  // The round's other probes may have filled it.
   new_flows(trace, hop, min(count.max() else 0, room))
 }
@@ -158,11 +202,15 @@ pub fn next_round(trace: Trace, stopping: StoppingTable, limits: Limits, first_h
     flows_at.increment(probe.hop)
   }
 
+  starts = starts_by_hop(trace)
   unprobed = Tally {}
   var needs = sightings.filter_map((point, probes) => {
     if point.router == trace.destination or point.silent_hops >= limits.max_silent { return none }
     tally = tallies.get(point) else unprobed
-    plan_need(trace, probes, tally, stopping.probes_wanted(tally), flows_at, limits)
+    plan_need(trace, probes, tally, stopping.probes_wanted(tally), flows_at, limits, hop => {
+      if point.silent_hops == 0 { return limits.max_flows }
+      misses_left(trace, point, starts.get(hop) else [], stopping)
+    })
   })
 
   frontier = try needs.map(need => need.nearest_hop).min()

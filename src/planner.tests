@@ -1,5 +1,5 @@
 import ./helpers {
-  explored, ip, network, random_sketch, trace_of, true_answer, usual_limits, usual_table,
+  answer_of, explored, ip, network, random_sketch, trace_of, true_answer, usual_limits, usual_table,
 }
 import ./probe { Answer }
 import ./stopping { parse_table }
@@ -73,6 +73,33 @@ test "steering leaves room for the flows that its own round takes to that hop" {
   stopping = parse_table("1 6\n2 7")
   round = next_round(trace, stopping, Limits { ..usual_limits, max_flows: 5 }, 2)
   expect round?.probes == [trace.probe(3, 3), trace.probe(4, 3)]
+}
+
+// Returns how many flows the next round starts at hop 2. Each letter of `started` is the answer to
+// a flow that has been started there, and those that met silence have been followed to their ends.
+fn flows_started(earlier: Str, started: Str) -> Int {
+  var trace = trace_of(earlier)
+  for letter in started.bytes {
+    probe = new_flows(trace, 2, 1)[0]
+    trace.record(probe, answer_of(letter))
+    if letter == '*' {
+      trace.record(Probe { ..probe, hop: 1 }, answer_of('a'))
+      trace.record(Probe { ..probe, hop: 3 }, answer_of('z'))
+    }
+  }
+
+  round = next_round(trace, parse_table("1 3\n2 4\n3 8"), usual_limits, 2) else return 0
+  round.probes.count(probe => probe.hop == 2)
+}
+
+test flows_started {
+  "a*z abz abz abz", "bbbbb"           => 3
+  "a*z abz abz abz", "bbbbbbb"         => 1
+  "a*z abz abz abz", "bbbbbbbb"        => 0
+  "a*z abz abz abz", "bbbbbbb*bbbbbbb" => 1   // A flow that meets it begins the count again.
+  "a*z abz abz abz ab ab ab ab ab", "" => 8   // Flows that came from hop 1 don't count.
+  "a*z x*z abz abz abz", "bbbbbbb"     => 1   // One more flow can miss both silences.
+  "a*z acz abz abz abz", "bbbbbbbb"    => 13  // c has replied, so its search goes on.
 }
 
 test "every fork that has no silence gets exactly the table's probes" (seed: u32) {
