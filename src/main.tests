@@ -397,3 +397,25 @@ test "the search for a rare silence ends after the table's last row of misses" w
     """
   check_printed(nodes, expected, hosts: "1", stopping: "1 3\n2 5\n3 8", seed: 153)
 }
+
+test "the destination is listed at the lengths of its paths, and not between them" with scenarios {
+  forks = [node("1.1", "1 2.1"), node("2.1", "3.1"), node("3.1", "4.1 4.2")]
+  expected = """
+    203.0.113.1: reached at hop 2, 67 probes
+       1  10.0.1.1  FORK  fully explored with 11 probes
+          ├─> 10.0.2.1  flows 0, 4, 5
+          └─> 203.0.113.1  flows 1, 2, 3 and 5 more
+       2  10.0.2.1  fully explored with 6 probes
+          └─> 10.0.3.1  flows 0, 4, 5 and 3 more
+       2  203.0.113.1  REJOIN  destination  (at hops 2, 5)
+       3  10.0.3.1  FORK  fully explored with 11 probes
+          ├─> 10.0.4.1  flows 0, 4, 11 and 3 more
+          └─> 10.0.4.2  flows 5, 16, 18 and 2 more
+       4  10.0.4.1  fully explored with 6 probes
+          └─> 203.0.113.1  flows 0, 4, 11 and 3 more
+       4  10.0.4.2  fully explored with 6 probes
+          └─> 203.0.113.1  flows 5, 16, 18 and 3 more
+
+    """
+  check_printed(forks + [node("4.1", "1"), node("4.2", "1"), node("1")], expected, hosts: "1")
+}
