@@ -216,6 +216,14 @@ pub fn draw(
     }
   }
 
+  // Apart from the nearest, the destination is only listed at hops where a flow was seen to arrive.
+  claim every router in result.routers {
+    router.address != trace.destination or every hop in router.hops {
+      hop == result.reached_at_hop
+        or any probe, _ in trace.answers { probe.hop == hop and trace.shows_arrival(probe.flow, hop) }
+    }
+  }
+
   claim every router in result.routers {
     (router.status is :fully_explored)
       == (router.address != trace.destination and meets_table(router, trace.tallies(), stopping))

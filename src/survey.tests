@@ -12,6 +12,22 @@ test "the maps of a tangled network agree with the wire" (seed: u32) {
   check_answers(done, topology)
 }
 
+test "past its nearest hop, the destination is only listed where a path really ends" (seed: u32) {
+  topology = network(random_sketch(seed), seed)
+  done = run(topology, "xyzkhf", each(usual_settings(), with_reuse()))
+  for map in done.maps {
+    // A hop takes 1 ms each way.
+    lengths = done.wire.filter_map(((probe, answer)) => {
+      if probe.destination != map.destination or answer != :reply(map.destination) { return none }
+      (try topology.deliver(probe)).round_trip.ms() / 2
+    })
+
+    listed = map.routers.first_where(router => router.address == map.destination) else continue
+    expect listed.hops[0] == map.reached_at_hop
+    expect listed.hops[1..].all(hop => lengths.has(hop))
+  }
+}
+
 test "destinations are mapped at the same time, and listed in their order" {
   sim.set_max_delay(0ms)
   topology = network("a:x>b a:y>c a:z>d b>x c>y d>z")

@@ -48,6 +48,14 @@ pub spec fn Trace.heard(self, router: Addr, hop: Int) -> Bool {
   any probe, answer in @answers { probe.hop == hop and answer == :reply(router) }
 }
 
+// Says that the flow is seen to arrive at that hop: the destination replied there, and one hop
+// earlier the flow met another router or silence.
+pub spec fn Trace.shows_arrival(self, flow: Flow, hop: Int) -> Bool {
+  if hop == 1 or not @saw(flow, hop, :reply(@destination)) { return false }
+  before = @answers.get(Probe { destination: @destination, flow, hop: hop - 1 }) else return false
+  before != :reply(@destination)
+}
+
 // Says that a flow that the router replied to got that answer one hop on.
 pub spec fn Trace.leads_to(self, router: Addr, next: Answer) -> Bool {
   any probe, answer in @answers {
