@@ -4,7 +4,6 @@
 - **Can a fork with a silent branch be fully explored?** Here it can't, since the silence may hide any number of routers.
 - **Do repeats and steering count toward "the exact number of probes"?** Here they don't. The number is that of the different flows that were seen at the router and then probed one hop further. Sending a probe again, or finding out which flows reach the router, isn't counted.
 - **Should a fork with rationing routers be probed faster, at the cost of lost probes?** Here every probe at a hop goes at the pace of the slowest router that has been seen there. So 16 routers that each reply once a second take about two minutes, though none of them has more than about 20 replies to give.
-- **Should the destination's answers past the end of a flow be shown?** It answers any hop limit that's large enough, and here each one is listed, so `(at hops 2, 3, 5)` doesn't mean that there's a path of 3 hops. If it rations, and other flows reach it too late for `--timeout`, it can also miss such a probe, which shows as silence after the destination. Leaving both out would be tidier, but the map would no longer hold every answer.
 
 ## Rules that must always hold
 1. A link is drawn only between replies at consecutive hops, for the same flow and destination.
@@ -15,6 +14,7 @@
 6. Every run ends, whatever loops or silences the network has.
 7. Early hops are never reused on a smaller check than their width calls for.
 8. Giving up a search never removes silence from a map, or makes a fork count as fully explored.
+9. Apart from the nearest, the destination is listed only at hops where a flow was seen to arrive.
 
 ## Other rules
 - A router is one fork, at however many hops it's seen. A loop is a group of routers whose links or silent stretches lead to each other for one destination, on any flows.
@@ -30,6 +30,7 @@
 - A router is taken to ration once it answers a repeated probe. One that needs longer than `--patience` between replies looks partly silent, and a reply that comes after `--timeout` is lost.
 - A probe waits its turn at each rationing router that it may reach, judging by who has replied at that hop. Once a router has had `--patience` to earn a reply and such probes only meet silence, they go faster and faster until it replies again.
 - A late reply still uses up a router's ration. So probes at hops that aren't sure to be within `--timeout`, judging by the fastest router's reply so far, go last in their round, and any nearer silence is only believed after `--patience` without them.
+- Silence after the destination stays on the map. A rationing destination can leave it by missing a probe. If that flow gets its reply one hop later, it counts as an arrival, as after any other silence.
 - A map's total counts each flow at each hop once, however often the probe was repeated.
 - The width of reused hops is the most different routers known at any one of them, with silence as one more. It takes in the hops that their owner reused. The check is the table's row for that width, or its last row, in different flows where the hops end, counting the destination's first flow. If that's above `--max-flows`, those hops aren't reused, though fewer may be.
 - If an owner's early hops turn out to be wider after they've been reused, the check is made up to size before the maps are printed. If it then fails or is above `--max-flows`, they are mapped after all.

@@ -31,6 +31,10 @@ Each router is listed at the nearest hop where it replied. An arrow is a link, w
 that take it, and each `*` is a silent hop. `REJOIN` marks where paths have come together again,
 and `FORK IN SILENCE` a router whose flows part somewhere in the silence after it.
 
+The destination answers any hop limit that's large enough. So its hops are just the nearest where it
+replied, and each where a flow was seen to arrive: the destination replied there, and one hop earlier
+that flow met another router or silence.
+
 `--json` prints a line for each destination, with every flow's links and silent stretches.
 `--help` lists the limits and the timing. The exit code is 0 if the maps were printed, and 2 for a
 bad option or input.
@@ -85,8 +89,10 @@ These are proved of each map, from the answers that were recorded for its destin
 - Every silent hop, apart from those in reused hops, is in exactly one silent stretch. A stretch is
   the whole of one flow's run of silent hops, and names that flow's replies at both its ends. An end
   has no router only if the flow wasn't probed there.
-- The routers are exactly those that replied outside the reused hops, at the hops where they did. So
-  silence never becomes a router.
+- The routers are exactly those that replied outside the reused hops. So silence never becomes a
+  router. Each but the destination is listed at exactly the hops where it replied.
+- Outside the reused hops, the destination is listed at the nearest hop where it replied, at each
+  where a flow was seen to arrive, and at no other.
 - A router other than the destination is called fully explored if, and only if, no silence followed
   it, and the flows that were probed one hop past it number exactly the table's row for the branches
   that they found. Only the destination's own probes count, so reuse can't earn that name.

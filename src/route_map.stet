@@ -138,26 +138,62 @@ fn silence_end(stretch: Stretch, limits: Limits) -> SilenceEnd {
   if is_at_limit { :given_up } else { :not_followed }
 }
 
-// Returns the hops at which each router replied, with the nearest routers first.
-fn hops_by_router(trace: Trace, first_hop: Hop) -> Map<Addr, List<Hop>> {
+// Returns the nearest hop at which the destination replied.
+fn nearest_reply(trace: Trace, first_hop: Hop) -> Hop? {
+  claim result is not some(hop) or (hop >= first_hop and trace.heard(trace.destination, hop))
+  claim every probe, answer in trace.answers {
+    if probe.hop >= first_hop and answer == :reply(trace.destination) {
+      result is some(nearest) and nearest <= probe.hop
+    }
+  }
+
+  hops = trace.answers.filter_map((probe, answer) => {
+    if probe.hop >= first_hop and answer == :reply(trace.destination) { probe.hop } else { none }
+  })
+
+  hops.min()
+}
+
+// Returns the hops at which each router replied, with the nearest routers first. The destination
+// also answers hop limits that are more than enough, so it only keeps those where a path ends.
+fn hops_by_router(trace: Trace, first_hop: Hop, reached_at_hop: Hop?) -> Map<Addr, List<Hop>> {
   claim every router, its_hops in result {
     its_hops.size > 0 and every hop in its_hops { hop >= first_hop and trace.heard(router, hop) }
   }
 
+  claim every router, its_hops in result {
+    router != trace.destination
+      or every hop in its_hops { hop == reached_at_hop or trace.has_arrival_at(hop) }
+  }
+
   claim every probe, answer in trace.answers {
-    if probe.hop >= first_hop and answer is :reply(router) {
+    if probe.hop >= first_hop
+        and answer is :reply(router)
+        and (router != trace.destination
+          or probe.hop == reached_at_hop
+          or trace.shows_arrival(probe.flow, probe.hop)) {
       result.get(router) is some(its_hops) and its_hops.has(probe.hop)
     }
   }
 
   var replies = trace.answers.filter_map((probe, answer) => {
-    if probe.hop >= first_hop and answer is :reply(router) { (probe.hop, router) } else { none }
+    :reply(router) = answer else return none
+    is_listed =
+      router != trace.destination or probe.hop == reached_at_hop or trace.is_arrival(probe)
+    if probe.hop >= first_hop and is_listed { (probe.hop, router) } else { none }
   })
 
   replies.sort_with((a, b) => a.0 < b.0 or (a.0 == b.0 and a.1.is_before(b.1)))
 
   var hops = Map<Addr, List<Hop>>()
-  for (hop, router) in replies { hops.get_or_insert(router, []).push_unique(hop) }
+  for at, (hop, router) in replies {
+    invariant every reply in replies[..at] {
+      hops.get(reply.1) is some(its_hops) and its_hops.has(reply.0)
+    }
+
+    hops.get_or_insert(router, []).push_unique(hop)
+  }
+
   hops
 }
 
@@ -211,17 +247,28 @@ pub fn draw(
   }
 
   claim every probe, answer in trace.answers {
-    if probe.hop >= (reused?.hop else 1) and answer is :reply(address) {
+    if probe.hop >= (reused?.hop else 1)
+        and answer is :reply(address)
+        and (address != trace.destination
+          or probe.hop == result.reached_at_hop
+          or trace.shows_arrival(probe.flow, probe.hop)) {
       any router in result.routers { router.address == address and router.hops.has(probe.hop) }
+    }
+  }
+
+  // The destination is reached at the nearest hop where it replied.
+  claim result.reached_at_hop is not some(hop)
+    or (hop >= (reused?.hop else 1) and trace.heard(trace.destination, hop))
+  claim every probe, answer in trace.answers {
+    if probe.hop >= (reused?.hop else 1) and answer == :reply(trace.destination) {
+      result.reached_at_hop is some(nearest) and nearest <= probe.hop
     }
   }
 
   // Apart from the nearest, the destination is only listed at hops where a flow was seen to arrive.
   claim every router in result.routers {
-    router.address != trace.destination or every hop in router.hops {
-      hop == result.reached_at_hop
-        or any probe, _ in trace.answers { probe.hop == hop and trace.shows_arrival(probe.flow, hop) }
-    }
+    router.address != trace.destination
+      or every hop in router.hops { hop == result.reached_at_hop or trace.has_arrival_at(hop) }
   }
 
   claim every router in result.routers {
@@ -254,7 +301,8 @@ pub fn draw(
   }
 
   tallies = trace.tallies()
-  hops = hops_by_router(trace, first_hop)
+  reached_at_hop = nearest_reply(trace, first_hop)
+  hops = hops_by_router(trace, first_hop, reached_at_hop)
   entrances =
     hops.filter_map((address, its_hops) => if its_hops.has(first_hop) { address } else { none })
   ways = ways_of(entrances, links, stretches, trace.destination)
@@ -287,7 +335,7 @@ pub fn draw(
 
   RouteMap {
     destination: trace.destination,
-    reached_at_hop: hops.get(trace.destination)?.min(),
+    reached_at_hop,
     probes: trace.answers.size,
     reused,
     routers,

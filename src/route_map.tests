@@ -170,6 +170,23 @@ test "a silence says how it ended" {
   expect map.silences.map(silence => silence.end) == [:reply, :not_followed, :given_up, :given_up]
 }
 
+fn destination_hops(flows: Str) -> List<Hop> {
+  map = draw(trace_of(flows), usual_table(), usual_limits)
+  map.routers.filter(router => router.status is :destination).flat_map(router => router.hops)
+}
+
+test destination_hops {
+  "z"         => [1]
+  "az abcz"   => [2, 4]
+  "az ab*z"   => [2, 4]
+  "azz"       => [2]
+  "az ..z"    => [2]
+  "az ab ..z" => [2]     // The router one hop earlier was on another flow.
+  ".z abz"    => [2, 3]  // The nearest hop needs no arrival.
+  "az*z"      => [2, 4]  // Silence after the destination counts like any other.
+  "abc"       => []
+}
+
 test "the destination is reached at its nearest hop, or not at all" {
   expect draw(trace_of("abz az"), usual_table(), usual_limits).reached_at_hop == 2
   looping = draw(trace_of("abcb"), usual_table(), usual_limits)

@@ -56,6 +56,18 @@ pub spec fn Trace.shows_arrival(self, flow: Flow, hop: Int) -> Bool {
   before != :reply(@destination)
 }
 
+pub spec fn Trace.has_arrival_at(self, hop: Int) -> Bool {
+  any probe, _ in @answers { probe.hop == hop and @shows_arrival(probe.flow, hop) }
+}
+
+pub fn Trace.is_arrival(self, probe: Probe) -> Bool {
+  claim result == @shows_arrival(probe.flow, probe.hop)
+
+  arrived = Answer.reply(@destination)
+  before = @answer_at(probe.flow, probe.hop - 1) else return false
+  before != arrived and @answer_at(probe.flow, probe.hop) == arrived
+}
+
 // Says that a flow that the router replied to got that answer one hop on.
 pub spec fn Trace.leads_to(self, router: Addr, next: Answer) -> Bool {
   any probe, answer in @answers {
