@@ -1,9 +1,7 @@
 # Notes
 
 ## Open questions about the spec
-- **Can a fork with a silent branch be fully explored?** Here it can't, since the silence may hide any number of routers.
-- **Do repeats and steering count toward "the exact number of probes"?** Here they don't. The number is that of the different flows that were seen at the router and then probed one hop further. Sending a probe again, or finding out which flows reach the router, isn't counted.
-- **Should a fork with rationing routers be probed faster, at the cost of lost probes?** Here every probe at a hop goes at the pace of the slowest router that has been seen there. So 16 routers that each reply once a second take about two minutes, though none of them has more than about 20 replies to give.
+None.
 
 ## Rules that must always hold
 1. A link is drawn only between replies at consecutive hops, for the same flow and destination.
@@ -21,6 +19,8 @@
 - A rejoin is a router that's reached in two ways, from different routers or across different numbers of silent hops. That holds inside a loop and behind a silent gateway too. A way that can only be taken after passing the router is a loop's way back, and doesn't count.
 - Flows part in silence if they got different answers at the same distance past a router. So a silent fork is marked even if one of its branches never replies again.
 - The source gets no marks. If flows part in a silent gateway, each way is listed under `source`, and only their rejoin is marked.
+- A fork with a silent branch is never fully explored, since the silence may hide any number of routers.
+- The table counts the different flows that were seen at a router and then probed one hop further. Repeats don't count, and nor does steering, which finds out which flows reach the router.
 - Silence counts as one more branch when choosing the table's row. Flows in silence are probed on by the table too, to find what lies behind it.
 - The limit on the search for a silence is kept for each hop. Each router's silence, at each distance past it, has its own count. Every flow that was started at that hop counts, whatever it was started for, and even if the silence wasn't known yet. No other flow counts, or begins the count again. Flows that have met the silence are still followed.
 - A fork with more branches than the table has rows gets no more probes, and is reported as unfinished.
@@ -28,7 +28,7 @@
 - `--max-flows` stops new flows from being started at a hop. Flows that are already in use may still be probed there.
 - A probe meets silence only after at least three unanswered tries. For the last, nobody in the whole network may have replied for `--patience`, and nobody may reply for twice `--timeout` after it, so silent hops wait until the other destinations are done or waiting too.
 - A router is taken to ration once it answers a repeated probe. One that needs longer than `--patience` between replies looks partly silent, and a reply that comes after `--timeout` is lost.
-- A probe waits its turn at each rationing router that it may reach, judging by who has replied at that hop. Once a router has had `--patience` to earn a reply and such probes only meet silence, they go faster and faster until it replies again.
+- A probe waits its turn at each rationing router that it may reach, judging by who has replied at that hop, so a hop goes at its slowest router's pace. Once a router has had `--patience` to earn a reply and such probes only meet silence, they go faster and faster until it replies again.
 - A late reply still uses up a router's ration. So probes at hops that aren't sure to be within `--timeout`, judging by the fastest router's reply so far, go last in their round, and any nearer silence is only believed after `--patience` without them.
 - Silence after the destination stays on the map. A rationing destination can leave it by missing a probe. If that flow gets its reply one hop later, it counts as an arrival, as after any other silence.
 - A map's total counts each flow at each hop once, however often the probe was repeated.
