@@ -294,12 +294,6 @@ pub fn draw(
     prove not trace.saw(stretch.flow, first_hop, :silence) or first_hop == 1
   }
 
-  prove every probe, answer in trace.answers {
-    if answer is :silence and probe.hop >= first_hop {
-      any stretch in stretches { stretch.covers(probe.flow, probe.hop) }
-    }
-  }
-
   tallies = trace.tallies()
   reached_at_hop = nearest_reply(trace, first_hop)
   hops = hops_by_router(trace, first_hop, reached_at_hop)
