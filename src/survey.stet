@@ -50,13 +50,9 @@ fn confirm_approach(edit trace: Trace, settings: Settings) -> Approach? {
   none
 }
 
-// A destination whose forks have all had their probes.
-type Explored { trace: Trace, reused: Approach? }
-  claim if @reused is some(approach) {
-    every probe, answer in @trace.answers {
-      probe.hop != approach.gate.hop or answer == :reply(approach.gate.router)
-    }
-  }
+// A map that reuses hops keeps its trace, since their check may have to grow.
+data Reuse { approach: Approach, trace: Trace }
+data Explored { map: RouteMap, reuse: Reuse? }
 
 // Probes until nothing is left to do, and publishes the gates that are past the hop `published`.
 fn explore(
@@ -78,7 +74,11 @@ fn explore(
     extend(edit trace, round?.probes else break, settings.timeout)
   }
 
-  Explored { trace, reused }
+  map = route_map.draw(trace, settings.stopping, settings.limits, reused?.gate)
+  Explored {
+    map,
+    reuse: if take reused is some(approach) { Reuse { approach, trace } } else { none },
+  }
 }
 
 fn scout_and_explore(destination: Addr, settings: Settings) -> Explored {
@@ -91,18 +91,17 @@ fn scout_and_explore(destination: Addr, settings: Settings) -> Explored {
   explore(trace, reused, reused?.gate.hop else 1, settings)
 }
 
-// Returns the reused hops, if they have turned out to be too wide for the check that they got.
-fn Explored.underchecked(self, stopping: StoppingTable) -> Approach? {
-  approach = try @reused
-  check = check_of(approach, @trace, stopping)
-  if check.sent < check.needed { approach } else { none }
+// Says whether the reused hops have turned out to be too wide for the check that they got.
+fn Explored.is_underchecked(self, stopping: StoppingTable) -> Bool {
+  reuse = @reuse else return false
+  check = check_of(reuse.approach, reuse.trace, stopping)
+  check.sent < check.needed
 }
 
-fn Explored.finish_check(edit self, settings: Settings) {
-  approach = @underchecked(settings.stopping) else return
-  var trace = @trace
-  reused = if passes_check(edit trace, approach, settings) { approach } else { none }
-  self = explore(trace, reused, settings.limits.max_hops, settings)
+fn finish_check(reuse: Reuse, settings: Settings) -> Explored {
+  var trace = reuse.trace
+  reused = if passes_check(edit trace, reuse.approach, settings) { reuse.approach } else { none }
+  explore(trace, reused, settings.limits.max_hops, settings)
 }
 
 // Returns a map for each destination, in their order.
@@ -113,14 +112,16 @@ pub fn map_routes(destinations: Set<Addr>, settings: Settings) -> List<RouteMap>
     })
 
     // An owner can find another router in its early hops after they've been reused.
-    while routes.any(route => route.underchecked(settings.stopping) is not none) {
+    while routes.any(route => route.is_underchecked(settings.stopping)) {
       tasks.each(edit routes, max_tasks: settings.parallel, (_, route) => {
-        route.finish_check(settings)
+        if route.reuse is some(reuse) and route.is_underchecked(settings.stopping) {
+          route = finish_check(reuse, settings)
+        }
       })
     }
 
-    routes.map(route => {
-      route_map.draw(route.trace, settings.stopping, settings.limits, route.reused?.gate)
-    })
+    var maps = List<RouteMap>()
+    for route in take routes { maps.push(take route.map) }
+    maps
   }
 }
