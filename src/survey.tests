@@ -350,21 +350,32 @@ test "hops that are reused at second hand get the same check" {
   expect done.maps[2].reused?.owner == ip('y') and done.maps[2].probes == 3 + 11 + 6
 }
 
+// Only y's flows can take c. If they miss it at first, steering for the fork at h can find it. The
+// longer way to z makes y the owner.
+const late_branch =
+  "a:y>bbbbbbbc a:z>b b>d c>e e>g g>i i>y d:y>f f>h h>jk j>y k>y d:z>l l>m m>n n>o o>z"
+
 test "a check grows if the owner finds another early router after its hops were reused" {
   sim.set_max_delay(0ms)
-
-  // Only y's flows can take c. If they miss it at first, steering for the fork at h can find it.
-  // The longer way to z makes y the owner.
-  sketch = "a:y>bbbbbbbc a:z>b b>d c>e e>g g>i i>y d:y>f f>h h>jk j>y k>y d:z>l l>m m>n n>o o>z"
   var grown = 0
   for seed in 0..20 {
-    done = run(network(sketch, seed), "yz", with_reuse())
+    done = run(network(late_branch, seed), "yz", with_reuse())
     audit(done)
     last = done.wire[done.wire.size - 1].0
     if last.destination == ip('z') and last.hop == done.maps[1].reused?.hop { grown += 1 }
   }
 
   expect grown > 0
+}
+
+test "reused hops are mapped after all if their check outgrows the limit on flows" {
+  sim.set_max_delay(0ms)
+  settings = Settings { ..with_reuse(), limits: Limits { ..usual_limits, max_flows: 10 } }
+  runs = List.filled_by(20, seed => run(network(late_branch, seed), "yz", settings))
+  for done in runs { audit(done) }
+
+  // Had the width been known in time, z would have reused the hop before b.
+  expect runs.any(done => done.maps.all(map => map.reused is none))
 }
 
 test "reused hops are mapped after all if a flow loops back into them" {
