@@ -30,7 +30,7 @@ None.
 - A router is taken to ration once it answers a repeated probe. One that needs longer than `--patience` between replies looks partly silent, and a reply that comes after `--timeout` is lost.
 - A probe waits its turn at each rationing router that it may reach, judging by who has replied at that hop, so a hop goes at its slowest router's pace. Once a router has had `--patience` to earn a reply and such probes only meet silence, they go faster and faster until it replies again.
 - A late reply still uses up a router's ration. So probes at hops that aren't sure to be within `--timeout`, judging by the fastest router's reply so far, go last in their round, and any nearer silence is only believed after `--patience` without them.
-- Silence after the destination stays on the map. A rationing destination can leave it by missing a probe. If that flow gets its reply one hop later, it counts as an arrival, as after any other silence.
+- Silence after the destination stays on the map. A rationing destination can leave it by missing a probe, if other flows reach it too late for `--timeout`. If that flow gets its reply one hop later, it counts as an arrival, as after any other silence.
 - A map's total counts each flow at each hop once, however often the probe was repeated.
 - The width of reused hops is the most different routers known at any one of them, with silence as one more. It takes in the hops that their owner reused. The check is the table's row for that width, or its last row, in different flows where the hops end, counting the destination's first flow. If that's above `--max-flows`, those hops aren't reused, though fewer may be.
 - If an owner's early hops turn out to be wider after they've been reused, the check is made up to size before the maps are printed. If it then fails or is above `--max-flows`, they are mapped after all.

@@ -47,7 +47,7 @@ flows with a chance of (1 - p)^n. With the example's table:
 
 | An early branch that drops only this destination's flows | Is missed |
 |-|-|
-| One of 2 to 16 equally loaded branches | up to 1 time in 350 |
+| One of 2 to 16 equally loaded branches | about 1 time in 350 at worst |
 | One of 32, which is wider than the table | 1 time in 20 |
 | One of two, which takes a twentieth of the flows | 2 times in 3 |
 
@@ -100,6 +100,9 @@ These are proved of each map, from the answers that were recorded for its destin
   answers one hop past it. Silence counts as one answer.
 - Early hops are left out as reused only if all of the destination's own probes at the hop where
   they end met the same router. That enough probes were sent there is only tested.
+
+These hold however the probing ended, so giving up a search can't remove silence from a map or make a
+fork count as fully explored.
 
 The proofs begin at the recorded answers and the table as it was read, and end at the map, before
 it's printed. So they don't say that recorded silence was real. It's checked at run time that an
