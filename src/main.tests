@@ -76,6 +76,13 @@ test "each limit on the command line reaches the survey" with scenarios {
   })
 }
 
+test "the largest limit on flows changes nothing" with scenarios {
+  with_tool(() => {
+    expect run_command("-n net -t table list --max-flows {Int.max_value()}")
+      == CommandResult { stdout: diamond_map }
+  })
+}
+
 test "reused hops are named as such, unless reuse is turned off" with scenarios {
   with_tool(() => {
     write_file("list", "10.0.0.122\n10.0.0.121\n")

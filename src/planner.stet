@@ -102,7 +102,7 @@ fn misses_left(trace: Trace, silence: Point, starts: [Probe], stopping: Stopping
 
 // New flows to try at a hop, in the hope that `missing` of them reach the point. At most
 // `allowance` may be started for its sake.
-data Steering { hop: Hop, missing: Size, likely_cost: Size, allowance: Size }
+data Steering { hop: Hop, missing: Size, likely_cost: Size, allowance: Int }
 
 // Steers at the hop where the point was seen most often, of those where it's still searched for.
 fn plan_steering(
