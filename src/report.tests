@@ -65,7 +65,7 @@ fn entries_in(text: Str) -> List<Entry> {
 fn address_in(word: Str) -> Addr { addr.parse(word) else panic("expected an address") }
 
 fn numbers_in(text: Str) -> List<Int> {
-  text.words().filter_map(word => word.trim_chars(ascii_set(",()")).to_int())
+  text.words().filter_map(word => word.trim_chars(ascii_set("()")).replace(",", "").to_int())
 }
 
 // "flows 0, 8, 9 and 3 more" has to name the lowest labels, and count the rest.
@@ -140,7 +140,8 @@ fn read_router(line: Str) -> Router? {
 
   words = parts.remove(0)
   probes = Size.of(numbers_in(words).first() else 0) else return none
-  status = try status_meaning(words.replace(" {probes} probes", "").replace(" 1 probe", ""))
+  status =
+    try status_meaning(words.replace(" {probes.with_commas()} probes", "").replace(" 1 probe", ""))
   hops: List<Hop> = match parts[..] {
     [] => [try nearest_hop]
     [all] => numbers_in(try all.strip_prefix("(at hops")).filter_map(hop => Hop.of(hop))
@@ -198,4 +199,8 @@ test "the text of a tangled network says all that its map says, and no more" (se
 
 test "the JSON of a tangled network reads back as its map" (seed: u32) {
   for map in drawn_maps(seed) { expect json.decode_strict<RouteMap>(json.encode(map)) == map }
+}
+
+test "counts in the thousands read back" {
+  check_text(draw(trace_of("abz a*z ".repeat(1000)), parse_table("1 1\n2 5"), usual_limits))
 }
