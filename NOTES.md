@@ -13,6 +13,9 @@ None.
 7. Early hops are never reused on a smaller check than their width calls for.
 8. Giving up a search never removes silence from a map, or makes a fork count as fully explored.
 9. Apart from the nearest, the destination is listed only at hops where a flow was seen to arrive.
+10. Every tested flow is counted exactly once, and its fate and routers rest only on that flow's own probes to that destination.
+11. A flow that the destination answered in the test is never called failed, and a destination is healthy only if it answered all N.
+12. Diagnosing changes no map, and no map's count of probes.
 
 ## Other rules
 - A router is one fork, at however many hops it's seen. A loop is a group of routers whose links or silent stretches lead to each other for one destination, on any flows.
@@ -37,3 +40,7 @@ None.
 - Reuse ends at a hop where all flows meet one router, so it stops short of a fork whose paths differ in length, and of hops where the destination itself was found. If a later answer shows another router at that hop, or a way back into the reused hops, they are mapped after all.
 - Which destination maps the shared hops depends on timing, and so can the flows that are used. `--parallel 1` or `--no-reuse` gives the same maps each time, if no router is slower than `--patience`.
 - Maps are printed at the end, in the list's order. A destination that's listed twice is mapped once, and an empty list prints nothing.
+- `--diagnose` begins once every map is finished, and tests `--parallel` destinations at a time. It takes no answers from the maps, but keeps what they showed of who rations. So a map and its verdict can disagree, as when a destination is "not reached" behind a long silence and yet healthy.
+- A flow's first probe stands for its hop `--max-hops`, which isn't probed again. A router that answered it only counts as replying there once the flow has been followed that far.
+- A flow whose silence reaches `--max-silent` hops just at `--max-hops` is lost, and one whose router replies a second time there is looping. Neither is cut off.
+- A degraded destination's flows that were cut off are summed on a degraded line. A tie in the summary goes by where each cause first appears under that same verdict.
