@@ -1,0 +1,52 @@
+// Decides what became of one tested flow, from its own answers alone.
+import addr { Addr }
+import ./planner { Limits }
+import ./probe { Answer }
+
+pub type Fate = lost | looping | cut_off
+
+// Why a flow didn't arrive. A lost flow has the last router that replied, if any did, and a looping
+// one has its loop's routers in numeric order.
+pub data Cause { fate: Fate, routers: List<Addr> }
+
+pub type Outcome = arrived | failed(Cause)
+
+// What one flow's probes to one destination got.
+pub data Journey {
+  first: Answer,                // at the largest hop limit
+  followed: List<Answer> = [],  // from hop 1 on
+}
+
+fn routers_in(answers: [Answer]) -> List<Addr> {
+  answers.filter_map(answer => if answer is :reply(router) { router } else { none })
+}
+
+// Returns the loop's routers, if the latest answer is some router's second reply.
+fn closed_loop(answers: [Answer]) -> List<Addr>? {
+  latest = try answers.last()
+  if latest is :silence { return none }
+  start = try answers[..answers.size - 1].find(latest)
+  var routers = Set.of(routers_in(answers[start..])).into_list()
+  routers.sort_with((a, b) => a.is_before(b))
+  routers
+}
+
+// A router that answers the first probe shows that the flow goes on past any silence.
+fn Journey.is_lost(self, limits: Limits) -> Bool {
+  @first is :silence
+    and @followed.size >= limits.max_silent
+    and @followed.last_items(limits.max_silent).all(answer => answer is :silence)
+}
+
+// Returns none if the flow has to be followed one hop further. Ask again after each hop, since it's
+// the latest that ends a journey.
+pub fn Journey.outcome(self, destination: Addr, limits: Limits) -> Outcome? {
+  if @first == :reply(destination) or @followed.has(:reply(destination)) { return :arrived }
+  if closed_loop(@followed) is some(routers) { return :failed(Cause { fate: :looping, routers }) }
+  if @is_lost(limits) {
+    return :failed(Cause { fate: :lost, routers: routers_in(@followed).last_items(1) })
+  }
+
+  if @followed.size >= limits.max_hops { return :failed(Cause { fate: :cut_off, routers: [] }) }
+  none
+}
