@@ -1,6 +1,7 @@
 // A short way for tests to write networks. Each node is one letter.
 import addr { Addr }
 import random
+import ./fate { Cause, Outcome }
 import ./planner { Limits, next_round, next_scout_probe }
 import ./probe { Answer, Probe }
 import ./stopping { StoppingTable, parse_table }
@@ -94,6 +95,17 @@ pub fn trace_of(flows: Str, destination: u8 = 'z') -> Trace {
   }
 
   trace
+}
+
+// A flow is lost after a small letter's router, loops through a capital's, or is cut off at a dash.
+pub fn cause_of(mark: u8) -> Cause {
+  if mark == '-' { return Cause { fate: :cut_off, routers: [] } }
+  Cause { fate: if mark is 'A'..='Z' { :looping } else { :lost }, routers: [ip(mark.lower_ascii())] }
+}
+
+// Each mark is one flow's cause, or a dot if it arrived.
+pub fn outcomes_of(marks: Str) -> List<Outcome> {
+  marks.bytes.map(mark => if mark == '.' { Outcome.arrived } else { :failed(cause_of(mark)) })
 }
 
 pub const usual_limits = Limits { max_hops: 30, max_silent: 4, max_flows: 4096 }
