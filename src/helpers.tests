@@ -100,7 +100,10 @@ pub fn trace_of(flows: Str, destination: u8 = 'z') -> Trace {
 // A flow is lost after a small letter's router, loops through a capital's, or is cut off at a dash.
 pub fn cause_of(mark: u8) -> Cause {
   if mark == '-' { return Cause { fate: :cut_off, routers: [] } }
-  Cause { fate: if mark is 'A'..='Z' { :looping } else { :lost }, routers: [ip(mark.lower_ascii())] }
+  Cause {
+    fate: if mark is 'A'..='Z' { :looping } else { :lost },
+    routers: [ip(mark.lower_ascii())],
+  }
 }
 
 // Each mark is one flow's cause, or a dot if it arrived.

@@ -7,10 +7,9 @@ import ./destinations { parse_destinations }
 import ./planner { Limits }
 import ./probe { Hop, Network }
 import ./report
-import ./route_map { RouteMap }
 import ./simulator { Budgets, ReplyBudgets, Simulator }
 import ./stopping { parse_table }
-import ./survey { Count, Settings }
+import ./survey { Count, Finding, Settings }
 import ./topology { parse_topology }
 
 type Wait = Duration where it > 0s, "has to be more than 0s"
@@ -43,7 +42,7 @@ fn load<T: Owned, E: Shown>(file: cli.File, parse: fn(Str) -> T fails E) -> T {
   parse(text) catch e { fail BadInput { message: "{file.text()}: {e}" } }
 }
 
-fn map_routes(options: Options) -> List<RouteMap> {
+fn investigate(options: Options) -> List<Finding> {
   topology = load(options.network, text => parse_topology(text))
   destinations = load(options.destinations, text => parse_destinations(text))
   settings = Settings {
@@ -60,23 +59,23 @@ fn map_routes(options: Options) -> List<RouteMap> {
   }
 
   with Budgets = ReplyBudgets() {
-    with Network = Simulator { topology } { survey.map_routes(destinations, settings) }
+    with Network = Simulator { topology } { survey.investigate(destinations, settings) }
   }
 }
 
 fn main() -> u8 {
   options = cli.read<Options>("branchmap") catch e { return cli.report(e) }
-  maps = map_routes(options) catch BadInput(bad) {
+  findings = investigate(options) catch BadInput(bad) {
     return io.report(2, "branchmap: {system.unquoted_line(bad.message)}")
   }
 
   io.with_stdout(
-    add => for at, map in maps {
+    add => for at, finding in findings {
       if options.json {
-        add("{json.encode(map)}\n")
+        add("{json.encode(finding.map)}\n")
       } else {
         if at > 0 { add("\n") }
-        add(report.map_text(map))
+        add(report.map_text(finding.map))
       }
     }
   )

@@ -14,6 +14,9 @@ const max_in_flight = 256
 // An unanswered probe gets at least this many tries.
 const min_tries = 3
 
+// The routers that a destination's probes are likely to reach at each hop.
+pub type Seen = Map<Hop, Set<Addr>>
+
 data Attempt {
   probe: Probe,
   risk: Risk,
@@ -70,8 +73,8 @@ fn send(previous: Attempt, seen: [Addr], timeout: Duration) -> Attempt {
 
 // Repeats the probes that have this risk, until each has a reply or met silence. They are tried
 // again at once for as long as that brings replies, and then in a calm.
-fn settle(edit attempts: List<Attempt>, trace: Trace, timeout: Duration, risk: Risk) {
-  var seen = trace.routers_by_hop(), passes = 0
+fn settle(edit attempts: List<Attempt>, edit seen: Seen, timeout: Duration, risk: Risk) {
+  var passes = 0
   loop {
     replies_before = count_replies(attempts)
     tasks.each(edit attempts, max_tasks: max_in_flight, (_, attempt) => {
@@ -98,13 +101,16 @@ fn count_replies(attempts: [Attempt]) -> Int {
   attempts.count(attempt => attempt.answer is some(:reply(..)))
 }
 
-// Sends the probes together, and records their answers in the probes' order. Those whose replies
+// Sends the probes together, and returns their answers in the probes' order. Those whose replies
 // may be late go last, the nearest first, since they could use up the replies that the others need.
-pub fn extend(edit trace: Trace, probes: [Probe], timeout: Duration) {
+pub fn ask(probes: [Probe], take seen: Seen, timeout: Duration) -> List<Answer> {
   var attempts = probes.map(probe => Attempt { probe, risk: Pacing.risk_at(probe.hop, timeout) })
   risks = Set.of(attempts.map(attempt => attempt.risk))
-  for risk in risks.keys().sorted() { settle(edit attempts, trace, timeout, risk) }
-  for attempt in attempts {
-    trace.record(attempt.probe, attempt.answer else panic("every risk was settled"))
-  }
+  for risk in risks.keys().sorted() { settle(edit attempts, edit seen, timeout, risk) }
+  attempts.map(attempt => attempt.answer else panic("every risk was settled"))
+}
+
+pub fn extend(edit trace: Trace, probes: [Probe], timeout: Duration) {
+  answers = ask(probes, trace.routers_by_hop(), timeout)
+  for at, probe in probes { trace.record(probe, answers[at]) }
 }

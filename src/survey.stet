@@ -1,13 +1,16 @@
-// Maps several destinations at once, sharing early hops and routers' paces between them.
+// Maps several destinations at once, sharing early hops and routers' paces between them, and
+// then tests their flows if that was asked for.
 import addr { Addr }
 import tasks
 import ./atlas { Approach, Atlas, Sharing, find_approaches }
+import ./diagnosis { Diagnosis }
 import ./planner { Limits, new_flows, next_round, next_scout_probe }
 import ./pacing { Pacer, Pacing }
 import ./probe { Hop }
 import ./prober { Interrupted, extend }
 import ./route_map { RouteMap }
 import ./stopping { StoppingTable }
+import ./tester { FlowCount, test_flows }
 import ./trace { Trace }
 
 pub type Count = Int where it >= 1
@@ -19,6 +22,7 @@ pub data Settings {
   patience: Duration,
   parallel: Count,
   reuses_hops: Bool,
+  tested_flows: FlowCount? = none,
 }
 
 // How many flows have to meet the gate's router before its hops are reused, and how many were sent.
@@ -105,8 +109,8 @@ fn finish_check(reuse: Reuse, settings: Settings) -> Explored {
 }
 
 // Returns a map for each destination, in their order.
-pub fn map_routes(destinations: Set<Addr>, settings: Settings) -> List<RouteMap> {
-  with Pacing = Pacer(settings.patience), Sharing = Atlas() {
+fn map_routes(destinations: Set<Addr>, settings: Settings) -> List<RouteMap> {
+  with Sharing = Atlas() {
     var routes = tasks.map(destinations.keys(), max_tasks: settings.parallel, destination => {
       scout_and_explore(destination, settings)
     })
@@ -123,5 +127,25 @@ pub fn map_routes(destinations: Set<Addr>, settings: Settings) -> List<RouteMap>
     var maps = List<RouteMap>()
     for route in take routes { maps.push(take route.map) }
     maps
+  }
+}
+
+pub data Finding { map: RouteMap, diagnosis: Diagnosis? = none }
+
+// Returns what was found for each destination, in their order. The tests wait for the last map, so
+// they can't take a reply that it needs. They keep its Pacer, which knows whose replies are used
+// up.
+pub fn investigate(destinations: Set<Addr>, settings: Settings) -> List<Finding> {
+  with Pacing = Pacer(settings.patience) {
+    var findings = List<Finding>()
+    for map in take map_routes(destinations, settings) { findings.push(Finding { map }) }
+    if settings.tested_flows is some(count) {
+      tasks.each(edit findings, max_tasks: settings.parallel, (_, finding) => {
+        finding.diagnosis =
+          test_flows(finding.map.destination, count, settings.limits, settings.timeout)
+      })
+    }
+
+    findings
   }
 }

@@ -3,12 +3,13 @@
 import addr { Addr }
 import tasks
 import ./atlas { Gate }
+import ./diagnosis { Diagnosis }
 import ./helpers { Family, address_of, true_answer, usual_limits, usual_table }
 import ./planner { Limits }
 import ./probe { Answer, Flow, Network, Probe }
 import ./route_map { RouteMap, Router }
 import ./simulator { Budgets, ReplyBudgets, Simulator }
-import ./survey { Settings, map_routes }
+import ./survey { Settings, investigate }
 import ./topology { Topology }
 import ./trace { Link }
 
@@ -29,6 +30,7 @@ pub fn with_reuse() -> Settings { Settings { ..usual_settings(), reuses_hops: tr
 pub data Run {
   settings: Settings,
   maps: List<RouteMap>,
+  diagnoses: List<Diagnosis>,
   wire: List<(Probe, Answer)>,
   time: Duration,
 }
@@ -54,14 +56,20 @@ pub fn run(
   with Budgets = ReplyBudgets() {
     with Network = Lagging { simulator: Simulator { topology }, lag } {
       earlier = Network.exchange.calls.size
-      maps =
-        map_routes(Set.of(destinations.bytes.map(letter => address_of(letter, family))), settings)
+      findings =
+        investigate(Set.of(destinations.bytes.map(letter => address_of(letter, family))), settings)
       wire = Network.exchange.calls[earlier..].map(call => {
         some(:answered(answer)) = call.result else panic("nothing cancels these tests")
         (call.args.probe, answer)
       })
 
-      Run { settings, maps, wire, time: Clock.monotonic() - start }
+      Run {
+        settings,
+        maps: findings.map(finding => finding.map),
+        diagnoses: findings.filter_map(finding => finding.diagnosis),
+        wire,
+        time: Clock.monotonic() - start,
+      }
     }
   }
 }

@@ -1,0 +1,48 @@
+// Tests one destination's flows, and follows those that don't arrive, a hop at a time.
+import addr { Addr }
+import ./diagnosis { Diagnosis }
+import ./fate { Journey }
+import ./planner { Limits }
+import ./probe { Flow, Probe }
+import ./prober { ask }
+
+pub type FlowCount = Int where 1 <= it <= 10_000, "has to be from 1 to 10,000"
+
+// Returns a journey for each flow label, followed to its end.
+fn follow_flows(
+  destination: Addr,
+  count: FlowCount,
+  limits: Limits,
+  timeout: Duration,
+) -> List<Journey> {
+  var open: List<Flow> = List.filled_by(count, flow => flow)
+  first_probes = open.map(flow => Probe { destination, flow, hop: limits.max_hops })
+
+  // These are meant for the destination, and not for whoever last answered that hop limit.
+  expected = Map.of_pairs([(limits.max_hops, Set.of([destination]))])
+  var journeys = ask(first_probes, expected, timeout).map(first => Journey { first })
+  for hop in 1..=limits.max_hops {
+    open.retain(flow => journeys[flow].outcome(destination, limits) is none)
+    if open.is_empty() { break }
+    answers = if hop == limits.max_hops {
+      open.map(flow => journeys[flow].first)
+    } else {
+      ask(open.map(flow => Probe { destination, flow, hop }), Map(), timeout)
+    }
+
+    for at, flow in open { journeys[flow].followed.push(answers[at]) }
+  }
+
+  journeys
+}
+
+pub fn test_flows(
+  destination: Addr,
+  count: FlowCount,
+  limits: Limits,
+  timeout: Duration,
+) -> Diagnosis {
+  Diagnosis(follow_flows(destination, count, limits, timeout).map(journey => {
+    journey.outcome(destination, limits) else panic("the hop limit ends every journey")
+  }))
+}

@@ -1,0 +1,130 @@
+// Holds whole runs to a plain model of the rules for fates and verdicts.
+import sim
+import ./diagnosis { Group, Verdict }
+import ./fate { Cause }
+import ./helpers { Family, network, random_sketch, true_answer }
+import ./probe { Answer }
+import ./survey { Settings }
+import ./topology { Topology }
+import ./wire { Run, audit, run, with_reuse }
+
+// Returns why a flow failed, or none if it arrived.
+fn model_cause(destination: Addr, limits: Limits, answer_at: fn(Int) -> Answer) -> Cause? {
+  first = answer_at(limits.max_hops)
+  if first == :reply(destination) { return none }
+  var heard = List<Addr>(), silent_hops = 0
+  for hop in 1..=limits.max_hops {
+    :reply(router) = answer_at(hop) else {
+      silent_hops += 1
+      if silent_hops < limits.max_silent or first is :reply(..) { continue }
+      return Cause { fate: :lost, routers: if heard.last() is some(last) { [last] } else { [] } }
+    }
+
+    if router == destination { return none }
+    if heard.find(router) is some(at) {
+      return Cause { fate: :looping, routers: heard[at..].sorted_by(address => address.bytes()) }
+    }
+
+    heard.push(router)
+    silent_hops = 0
+  }
+
+  Cause { fate: :cut_off, routers: [] }
+}
+
+fn model(destination: Addr, settings: Settings, answer_to: fn(Probe) -> Answer) -> Diagnosis {
+  flows = settings.tested_flows else panic("the run tests flows")
+  var groups = List<Group>(), arrived = 0, dropped = 0
+  for flow in 0..flows {
+    found =
+      model_cause(destination, settings.limits, hop => answer_to(Probe { destination, flow, hop }))
+    cause = found else {
+      arrived += 1
+      continue
+    }
+
+    if cause.fate is :lost | :looping { dropped += 1 }
+    if not groups.any(group => group.cause == cause) { groups.push(Group { cause, flows: [] }) }
+    for edit group in groups {
+      if group.cause == cause { group.flows.push(flow) }
+    }
+  }
+
+  var verdict = Verdict.undecided
+  if arrived == flows { verdict = :healthy }
+  if dropped > 0 {
+    verdict = if dropped == flows { :unreachable } else { :degraded }
+  }
+
+  groups.sort_by(group => (-group.flows.size, group.flows[0]))
+  Diagnosis { verdict, flows, arrived, groups }
+}
+
+// Checks that each diagnosis is what the network itself gives, when nobody rations.
+fn check_truth(done: Run, topology: Topology) {
+  expect done.diagnoses == done.maps.map(map => {
+    model(map.destination, done.settings, probe => {
+      true_answer(topology, probe, done.settings.timeout)
+    })
+  })
+}
+
+// Runs with and without the test, and checks that the mapping was the same, probe for probe, and
+// that the diagnoses rest on just the probes that followed. Returns the run with those alone.
+fn audited(topology: Topology, destinations: Str, settings: Settings, family: Family = :v4) -> Run {
+  sim.set_max_delay(0ms)
+  plain = run(topology, destinations, Settings { ..settings, tested_flows: none }, family)
+  done = run(topology, destinations, settings, family)
+  audit(plain)
+  expect done.maps == plain.maps and done.wire[..plain.wire.size] == plain.wire
+
+  wire = done.wire[plain.wire.size..]
+  for _, tries in wire.group_by(((probe, _)) => probe) {
+    expect tries[..tries.size - 1].all(((_, earlier)) => earlier is :silence)
+    expect tries[tries.size - 1].1 is :reply(..) or tries.size >= 3
+  }
+
+  answers = Map.of_pairs(wire)
+  var needed = Set<Probe>()
+  expect done.diagnoses == done.maps.map(map => model(map.destination, settings, probe => {
+    needed.add(probe)
+    answers[probe]
+  }))
+
+  expect needed == Set.of(answers.keys())
+
+  // A flow's first probe is the one with the largest hop limit.
+  for _, tries in wire.group_by(((probe, _)) => (probe.destination, probe.flow)) {
+    expect tries[0].0.hop == settings.limits.max_hops
+  }
+
+  Run { ..done, wire, time: done.time - plain.time }
+}
+
+fn testing(flows: FlowCount, settings: Settings = with_reuse()) -> Settings {
+  Settings { ..settings, tested_flows: flows }
+}
+
+type Small = Int where 1 <= it <= 9
+
+test "the diagnoses of a tangled network agree with the wire and the network" (seed: u32) {
+  family = each(Family.all)
+  topology = network(random_sketch(seed), seed, family: family)
+  check_truth(audited(topology, "xyzd", testing(20), family), topology)
+}
+
+test "they agree under any tight limits, and the limit on flows doesn't apply" (
+  seed: u32,
+  max_hops: Small,
+  max_silent: Small,
+  max_flows: Small,
+) {
+  topology = network(random_sketch(seed), seed)
+  settings = Settings { ..testing(12), limits: Limits { max_hops, max_silent, max_flows } }
+  check_truth(audited(topology, "xyzd", settings), topology)
+}
+
+test "a good flow costs one probe" {
+  done = audited(network("a>bc b>z c>z"), "z", testing(500))
+  expect done.diagnoses[0].verdict is :healthy and done.wire.size == 500
+}
