@@ -44,3 +44,5 @@ None.
 - A flow's first probe stands for its hop `--max-hops`, which isn't probed again. A router that answered it only counts as replying there once the flow has been followed that far.
 - A flow whose silence reaches `--max-silent` hops just at `--max-hops` is lost, and one whose router replies a second time there is looping. Neither is cut off.
 - A degraded destination's flows that were cut off are summed on a degraded line. A tie in the summary goes by where each cause first appears under that same verdict.
+- In the test, each round's probes are all tried once, and the unanswered ones are then repeated 256 at a time. So a rationing router may miss one probe of every flow before it's slowed down for.
+- A rationing destination can miss a flow's first probe if other flows reach it too late for `--timeout`. That flow still arrives when it's followed, unless `--max-silent` silent hops come first.

@@ -9,7 +9,7 @@ import ./trace { Trace }
 pub data Interrupted {}
 
 // This bounds one destination's tasks. A larger round waits for room.
-const max_in_flight = 256
+pub const max_in_flight = 256
 
 // An unanswered probe gets at least this many tries.
 const min_tries = 3
@@ -71,27 +71,29 @@ fn send(previous: Attempt, seen: [Addr], timeout: Duration) -> Attempt {
   Attempt { ..previous, tries, sent_at, answer: if is_settled { answer } else { none } }
 }
 
-// Repeats the probes that have this risk, until each has a reply or met silence. They are tried
-// again at once for as long as that brings replies, and then in a calm.
+// Makes one try of each open attempt that has this risk.
+fn send_all(edit attempts: List<Attempt>, edit seen: Seen, timeout: Duration, risk: Risk) {
+  tasks.each(edit attempts, max_tasks: max_in_flight, (_, attempt) => {
+    if attempt.is_open(risk) {
+      attempt = send(attempt, seen.get(attempt.probe.hop)?.keys() else [], timeout)
+    }
+  })
+
+  for attempt in attempts {
+    if attempt.answer is some(:reply(router)) {
+      seen.get_or_insert(attempt.probe.hop, Set()).add(router)
+    }
+  }
+}
+
+// Repeats probes that went unanswered, until each has a reply or met silence. They are tried again
+// at once for as long as that brings replies, and then in a calm.
 fn settle(edit attempts: List<Attempt>, edit seen: Seen, timeout: Duration, risk: Risk) {
-  var passes = 0
   loop {
     replies_before = count_replies(attempts)
-    tasks.each(edit attempts, max_tasks: max_in_flight, (_, attempt) => {
-      if attempt.is_open(risk) {
-        attempt = send(attempt, seen.get(attempt.probe.hop)?.keys() else [], timeout)
-      }
-    })
-
+    send_all(edit attempts, edit seen, timeout, risk)
     if not attempts.any(attempt => attempt.is_open(risk)) { return }
-    for attempt in attempts {
-      if attempt.answer is some(:reply(router)) {
-        seen.get_or_insert(attempt.probe.hop, Set()).add(router)
-      }
-    }
-
-    passes += 1
-    if passes + 1 >= min_tries and count_replies(attempts) == replies_before {
+    if count_replies(attempts) == replies_before {
       while Pacing.time_until_calm(Clock.monotonic(), risk) is some(wait) { sleep(wait) }
     }
   }
@@ -103,10 +105,25 @@ fn count_replies(attempts: [Attempt]) -> Int {
 
 // Sends the probes together, and returns their answers in the probes' order. Those whose replies
 // may be late go last, the nearest first, since they could use up the replies that the others need.
-pub fn ask(probes: [Probe], take seen: Seen, timeout: Duration) -> List<Answer> {
+// The unanswered ones are repeated `batch_size` at a time.
+pub fn ask(
+  probes: [Probe],
+  take seen: Seen,
+  timeout: Duration,
+  batch_size: Int = Int.max_value(),
+) -> List<Answer> {
   var attempts = probes.map(probe => Attempt { probe, risk: Pacing.risk_at(probe.hop, timeout) })
   risks = Set.of(attempts.map(attempt => attempt.risk))
-  for risk in risks.keys().sorted() { settle(edit attempts, edit seen, timeout, risk) }
+  for risk in risks.keys().sorted() {
+    send_all(edit attempts, edit seen, timeout, risk)
+    missed = List.filled_by(attempts.size, at => at).filter(at => attempts[at].is_open(risk))
+    for batch in missed.chunks(batch_size) {
+      var repeats = batch.map(at => attempts[at])
+      settle(edit repeats, edit seen, timeout, risk)
+      for index, at in batch { attempts[at] = repeats[index] }
+    }
+  }
+
   attempts.map(attempt => attempt.answer else panic("every risk was settled"))
 }
 

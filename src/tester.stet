@@ -4,9 +4,13 @@ import ./diagnosis { Diagnosis }
 import ./fate { Journey }
 import ./planner { Limits }
 import ./probe { Flow, Probe }
-import ./prober { ask }
+import ./prober { ask, max_in_flight }
 
 pub type FlowCount = Int where 1 <= it <= 10_000, "has to be from 1 to 10,000"
+
+// A router is only slowed down for when it answers a repeat. If thousands of probes were repeated
+// in one pass, it would be flooded long before the next pass could show that.
+const batch_size = max_in_flight
 
 // Returns a journey for each flow label, followed to its end.
 fn follow_flows(
@@ -20,14 +24,14 @@ fn follow_flows(
 
   // These are meant for the destination, and not for whoever last answered that hop limit.
   expected = Map.of_pairs([(limits.max_hops, Set.of([destination]))])
-  var journeys = ask(first_probes, expected, timeout).map(first => Journey { first })
+  var journeys = ask(first_probes, expected, timeout, batch_size).map(first => Journey { first })
   for hop in 1..=limits.max_hops {
     open.retain(flow => journeys[flow].outcome(destination, limits) is none)
     if open.is_empty() { break }
     answers = if hop == limits.max_hops {
       open.map(flow => journeys[flow].first)
     } else {
-      ask(open.map(flow => Probe { destination, flow, hop }), Map(), timeout)
+      ask(open.map(flow => Probe { destination, flow, hop }), Map(), timeout, batch_size)
     }
 
     for at, flow in open { journeys[flow].followed.push(answers[at]) }

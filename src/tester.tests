@@ -2,7 +2,7 @@
 import sim
 import ./diagnosis { Group, Verdict }
 import ./fate { Cause }
-import ./helpers { Family, network, random_sketch, true_answer }
+import ./helpers { Family, ip, network, random_sketch, true_answer }
 import ./probe { Answer }
 import ./survey { Settings }
 import ./topology { Topology }
@@ -127,4 +127,77 @@ test "they agree under any tight limits, and the limit on flows doesn't apply" (
 test "a good flow costs one probe" {
   done = audited(network("a>bc b>z c>z"), "z", testing(500))
   expect done.diagnoses[0].verdict is :healthy and done.wire.size == 500
+}
+
+test "flows are tested many at once, and so are destinations" {
+  done = audited(network("a>bc b>d d:x>x d:y>y d:z>z"), "xyz", testing(300))
+
+  // That's five rounds of silence, and one of the flows alone would take as long.
+  expect done.diagnoses.all(diagnosis => diagnosis.verdict is :degraded) and done.time < 10s
+}
+
+type RefillTime = Int where 1 <= it <= 1000
+type Burst = Int where 1 <= it <= 12
+
+const every_router = "abcdefghijkxyz"
+
+test "rationing never changes a diagnosis, though destinations compete for the replies" (
+  seed: u32,
+  every_ms: RefillTime,
+  burst: Burst,
+) {
+  topology = network(random_sketch(seed), seed, each("bdfhx", every_router), every_ms, burst)
+  check_truth(audited(topology, "xyz", testing(12)), topology)
+}
+
+type SlowRefillTime = Int where 1000 < it <= 20_000
+type HopDelay = Int where 1 <= it <= 130
+
+test "a diagnosis agrees with the wire even if routers are too slow, or their replies too late" (
+  seed: u32,
+  every_ms: SlowRefillTime,
+  hop_delay_ms: HopDelay,
+) {
+  topology = network(random_sketch(seed), seed, every_router, every_ms, hop_delay_ms: hop_delay_ms)
+  limits = Limits { max_hops: 12, max_silent: 3, max_flows: 10 }
+  _ = audited(topology, "xyz", Settings { ..testing(8), limits })
+}
+
+test "a flow arrives if late replies leave the destination none for its first probe" {
+  // The paths through b take too long.
+  topology = network("a>bz b>c c>z", rationed: "z", every_ms: 1000, hop_delay_ms: 50)
+  done = audited(topology, "z", testing(12))
+  check_truth(done, topology)
+  expect done.wire.any(((probe, answer)) => probe.hop == 2 and answer == :reply(ip('z')))
+}
+
+test "a destination whose replies the mapping used up isn't taken for a silent one" {
+  // Mapping z ends with a reply from y, which a flow can't be followed to.
+  topology = network("a>B B>C C>y a:z>y y>z", rationed: "y", every_ms: 1000)
+  limits = Limits { max_hops: 30, max_silent: 2, max_flows: 6 }
+  done = audited(topology, "yz", Settings { ..testing(1), limits, parallel: 1 })
+  expect done.diagnoses[0].verdict is :healthy
+}
+
+test "thousands of flows don't flood a router that rations" {
+  set_time_limit(120s)
+  (sketch, rationed) = each(("a>z", "z"), ("a>b", "b"))
+  topology = network(sketch, rationed: rationed, every_ms: each(20, 1000), burst: 40)
+  limits = Limits { max_hops: 30, max_silent: 1, max_flows: 6 }
+  done = audited(topology, "z", Settings { ..testing(2000), limits })
+  check_truth(done, topology)
+  tries = done.wire.count(((probe, _)) => true_answer(topology, probe) == :reply(ip(rationed[0])))
+  expect tries < 4 * 2000
+}
+
+test "other hosts' first probes don't take the turns of one that rations" {
+  topology = network("a:z>z", rationed: "z", every_ms: 100)
+  alone = audited(topology, "z", testing(300))
+  with_dead_hosts = audited(topology, "zxy", testing(300))
+  expect with_dead_hosts.time < alone.time + 15s  // That's for their five rounds of silence.
+}
+
+test "whatever order the tasks run in, the diagnoses are the network's own" {
+  topology = network("a>bc b>d c>d c:y> c:z>a d:x>x d:y>y d:z>z", rationed: "ax", burst: 3)
+  simulate(only: [], () => check_truth(run(topology, "xyz", testing(6)), topology))
 }
