@@ -1,4 +1,4 @@
-// Reads the command line and the three input files, runs the survey, and prints its maps.
+// Reads the command line and the three input files, runs the survey, and prints what it found.
 import cli
 import io
 import json
@@ -10,6 +10,7 @@ import ./report
 import ./simulator { Budgets, ReplyBudgets, Simulator }
 import ./stopping { parse_table }
 import ./survey { Count, Finding, Settings }
+import ./tester { FlowCount }
 import ./topology { parse_topology }
 
 type Wait = Duration where it > 0s, "has to be more than 0s"
@@ -26,6 +27,7 @@ data Options {
   timeout: Wait = 250ms,    // how long to wait for a reply
   patience: Wait = 1s,      // the longest that a rationing router needs between replies
   no_reuse: Bool,           // map every destination's early hops in full
+  diagnose: FlowCount?,     // test N flows to each destination, and say which fail and where
   json: Bool,               // print one line of JSON for each destination
 }
 
@@ -56,6 +58,7 @@ fn investigate(options: Options) -> List<Finding> {
     patience: options.patience,
     parallel: options.parallel,
     reuses_hops: not options.no_reuse,
+    tested_flows: options.diagnose,
   }
 
   with Budgets = ReplyBudgets() {
@@ -76,9 +79,10 @@ fn main() -> u8 {
       } else {
         if at > 0 { add("\n") }
         add(report.map_text(finding.map))
+        if finding.diagnosis is some(diagnosis) { add(report.diagnosis_text(diagnosis)) }
       }
     }
   )
 
-  0
+  if findings.all(finding => finding.diagnosis?.verdict is none | some(:healthy)) { 0 } else { 1 }
 }

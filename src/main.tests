@@ -52,7 +52,15 @@ test "a bad input is named, and nothing is mapped" with scenarios {
 }
 
 test "an option that's out of range is refused" with scenarios {
-  option = each("--parallel 0", "--max-hops 256", "--max-silent 0", "--max-flows 0", "--timeout 0s")
+  option = each(
+    "--parallel 0",
+    "--max-hops 256",
+    "--max-silent 0",
+    "--max-flows 0",
+    "--timeout 0s",
+    "--diagnose 0",
+    "--diagnose 10001",
+  )
   with_tool(() => {
     refused = run_command("-n net -t table list {option}")
     expect refused.exit_code == 2 and refused.stderr.contains(option.cut(' ').0)
@@ -131,6 +139,26 @@ test "routers whose replies are late look silent, until the timeout is raised" w
       """
     expect run_command("-n net -t table list --timeout 399ms").stdout.contains("not reached")
     expect run_command("-n net -t table list --timeout 400ms").stdout.contains("reached at hop 4")
+  })
+}
+
+test "with --diagnose, a map ends with its verdict, which sets the exit code" with scenarios {
+  (options, verdict, exit_code) = each(
+    ("--diagnose 1", "  healthy: 1 of 1 flow arrived\n", u8(0)),
+    ("--diagnose 10000", "  healthy: 10,000 of 10,000 flows arrived\n", 0),
+    ("--diagnose 2 --max-hops 3", "  undecided: 0 of 2 flows arrived\n", 1),
+  )
+
+  with_tool(() => {
+    done = run_command("-n net -t table list {options}")
+    expect done.exit_code == exit_code and done.stdout.contains(verdict)
+  })
+}
+
+test "diagnosing an empty list prints nothing" with scenarios {
+  with_tool(() => {
+    write_file("list", "# nobody\n")
+    expect run_command("-n net -t table list --diagnose 5{each("", " --json")}") == CommandResult {}
   })
 }
 

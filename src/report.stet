@@ -1,15 +1,20 @@
-// Writes a route map for a person to read.
+// Writes route maps and diagnoses for a person to read.
 import addr { Addr }
+import ./diagnosis { Diagnosis }
+import ./fate { Cause }
 import ./probe { Flow }
 import ./route_map { Feature, RouteMap, Router, Silence }
 
-const flows_shown = 3
+const items_shown = 3
+
+fn first_few<T: Shown>(items: [T]) -> Text {
+  shown = items.first_items(items_shown).map(item => "{item}").join(", ")
+  if items.size > items_shown { "{shown} and {items.size - items_shown} more" } else { shown }
+}
 
 fn flows_text(flows: [Flow]) -> Text {
   labels = Set.of(flows).into_list().sorted()
-  shown = labels.first_items(flows_shown).map(flow => "{flow}").join(", ")
-  more = if labels.size > flows_shown { " and {labels.size - flows_shown} more" } else { "" }
-  "{if labels.size == 1 { "flow" } else { "flows" }} {shown}{more}"
+  "{if labels.size == 1 { "flow" } else { "flows" }} {first_few(labels)}"
 }
 
 table feature_text(feature: Feature) -> Str {
@@ -97,6 +102,26 @@ pub fn map_text(map: RouteMap) -> Text {
 
   for group in map.loops {
     text.add("  loop through {group.map(address => "{address}").join(", ")}\n")
+  }
+
+  text
+}
+
+fn cause_text(cause: Cause) -> Text {
+  routers = cause.routers.map(address => "{address}").join(", ")
+  match cause.fate {
+    :lost => if routers.is_empty() { "lost after source" } else { "lost after {routers}" }
+    :looping => "looping through {routers}"
+    :cut_off => "cut off by the hop limit"
+  }
+}
+
+pub fn diagnosis_text(diagnosis: Diagnosis) -> Text {
+  share = "{diagnosis.arrived.with_commas()} of {diagnosis.flows.with_noun("flow", "flows")}"
+  var text = "  {diagnosis.verdict.name}: {share} arrived\n"
+  for group in diagnosis.groups {
+    count = group.flows.size.with_commas()
+    text.add("      {count} {cause_text(group.cause)}  {flows_text(group.flows)}\n")
   }
 
   text

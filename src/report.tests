@@ -1,5 +1,5 @@
 import json
-import ./helpers { Family, network, random_sketch, trace_of, usual_limits }
+import ./helpers { Family, network, outcomes_of, random_sketch, trace_of, usual_limits }
 import ./planner { Limits }
 import ./probe { Hop }
 import ./route_map { Status, draw }
@@ -38,6 +38,16 @@ test "silence is shown without a link or a router, and a loop is named" {
        5  10.0.0.98  LOOP  fully explored with 1 probe  (at hops 5, 6)
           └─> 10.0.0.98  flow 0
       loop through 10.0.0.98
+
+    """
+}
+
+test "a verdict's counts have commas, apart from the number before \"more\"" {
+  expect diagnosis_text(Diagnosis(outcomes_of(".".repeat(1000) + "a".repeat(1004) + "B-"))) == """
+      degraded: 1,000 of 2,006 flows arrived
+          1,004 lost after 10.0.0.97  flows 1000, 1001, 1002 and 1001 more
+          1 looping through 10.0.0.98  flow 2004
+          1 cut off by the hop limit  flow 2005
 
     """
 }
