@@ -2,6 +2,7 @@
 import ./fate { Cause, Outcome }
 import ./probe { Flow }
 
+// The summary lists them in this order, so that hosts that are switched off can't bury a fault.
 pub type Verdict = healthy | degraded | unreachable | undecided
 
 pub data Group { cause: Cause, flows: List<Flow> }

@@ -1,6 +1,7 @@
 // A short way for tests to write networks. Each node is one letter.
 import addr { Addr }
 import random
+import ./diagnosis { Diagnosis }
 import ./fate { Cause, Outcome }
 import ./planner { Limits, next_round, next_scout_probe }
 import ./probe { Answer, Probe }
@@ -109,6 +110,11 @@ pub fn cause_of(mark: u8) -> Cause {
 // Each mark is one flow's cause, or a dot if it arrived.
 pub fn outcomes_of(marks: Str) -> List<Outcome> {
   marks.bytes.map(mark => if mark == '.' { Outcome.arrived } else { :failed(cause_of(mark)) })
+}
+
+// Each word, such as "z:..a", is a destination and its flows' marks.
+pub fn diagnoses_of(words: Str) -> List<(Addr, Diagnosis)> {
+  words.words().map(word => (ip(word[0]), Diagnosis(outcomes_of(word[2..]))))
 }
 
 pub const usual_limits = Limits { max_hops: 30, max_silent: 4, max_flows: 4096 }

@@ -9,6 +9,7 @@ import ./probe { Hop, Network }
 import ./report
 import ./simulator { Budgets, ReplyBudgets, Simulator }
 import ./stopping { parse_table }
+import ./summary { Summary }
 import ./survey { Count, Finding, Settings }
 import ./tester { FlowCount }
 import ./topology { parse_topology }
@@ -66,23 +67,31 @@ fn investigate(options: Options) -> List<Finding> {
   }
 }
 
+fn write_text(findings: [Finding], summary: Summary?, add: fn([u8]) fails io.Error) {
+  for at, finding in findings {
+    if at > 0 { add("\n") }
+    add(report.map_text(finding.map))
+    if finding.diagnosis is some(diagnosis) { add(report.diagnosis_text(diagnosis)) }
+  }
+
+  if summary is some(totals) { add("\n{report.summary_text(totals)}") }
+}
+
+fn write_json(findings: [Finding], add: fn([u8]) fails io.Error) {
+  for finding in findings { add("{json.encode(finding.map)}\n") }
+}
+
 fn main() -> u8 {
   options = cli.read<Options>("branchmap") catch e { return cli.report(e) }
   findings = investigate(options) catch BadInput(bad) {
     return io.report(2, "branchmap: {system.unquoted_line(bad.message)}")
   }
 
-  io.with_stdout(
-    add => for at, finding in findings {
-      if options.json {
-        add("{json.encode(finding.map)}\n")
-      } else {
-        if at > 0 { add("\n") }
-        add(report.map_text(finding.map))
-        if finding.diagnosis is some(diagnosis) { add(report.diagnosis_text(diagnosis)) }
-      }
-    }
-  )
+  diagnoses = findings.filter_map(finding => (finding.map.destination, try finding.diagnosis))
+  summary = if diagnoses.is_empty() { none } else { Summary(diagnoses) }
+  io.with_stdout(add => {
+    if options.json { write_json(findings, add) } else { write_text(findings, summary, add) }
+  })
 
-  if findings.all(finding => finding.diagnosis?.verdict is none | some(:healthy)) { 0 } else { 1 }
+  if diagnoses.all(((_, diagnosis)) => diagnosis.verdict is :healthy) { 0 } else { 1 }
 }

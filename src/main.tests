@@ -155,6 +155,17 @@ test "with --diagnose, a map ends with its verdict, which sets the exit code" wi
   })
 }
 
+test "the summary follows the last map" with scenarios {
+  with_tool(() => {
+    expect run_command("-n net -t table list --diagnose 3").stdout == diamond_map + """
+        healthy: 3 of 3 flows arrived
+
+      summary: 1 healthy, 0 degraded, 0 unreachable, 0 undecided
+
+      """
+  })
+}
+
 test "diagnosing an empty list prints nothing" with scenarios {
   with_tool(() => {
     write_file("list", "# nobody\n")

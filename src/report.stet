@@ -4,6 +4,7 @@ import ./diagnosis { Diagnosis }
 import ./fate { Cause }
 import ./probe { Flow }
 import ./route_map { Feature, RouteMap, Router, Silence }
+import ./summary { Summary }
 
 const items_shown = 3
 
@@ -122,6 +123,23 @@ pub fn diagnosis_text(diagnosis: Diagnosis) -> Text {
   for group in diagnosis.groups {
     count = group.flows.size.with_commas()
     text.add("      {count} {cause_text(group.cause)}  {flows_text(group.flows)}\n")
+  }
+
+  text
+}
+
+pub fn summary_text(summary: Summary) -> Text {
+  counts = [
+    "{summary.healthy.with_commas()} healthy",
+    "{summary.degraded.with_commas()} degraded",
+    "{summary.unreachable.with_commas()} unreachable",
+    "{summary.undecided.with_commas()} undecided",
+  ]
+
+  var text = "summary: {counts.join(", ")}\n"
+  for total in summary.causes {
+    flows = "{total.flows.with_noun("flow", "flows")} {cause_text(total.cause)}"
+    text.add("  {total.verdict.name}: {flows}  to {first_few(total.destinations)}\n")
   }
 
   text

@@ -1,5 +1,7 @@
 import json
-import ./helpers { Family, network, outcomes_of, random_sketch, trace_of, usual_limits }
+import ./helpers {
+  Family, diagnoses_of, network, outcomes_of, random_sketch, trace_of, usual_limits,
+}
 import ./planner { Limits }
 import ./probe { Hop }
 import ./route_map { Status, draw }
@@ -48,6 +50,15 @@ test "a verdict's counts have commas, apart from the number before \"more\"" {
           1,004 lost after 10.0.0.97  flows 1000, 1001, 1002 and 1001 more
           1 looping through 10.0.0.98  flow 2004
           1 cut off by the hop limit  flow 2005
+
+    """
+}
+
+test "the summary's counts have commas too" {
+  expect summary_text(Summary(diagnoses_of("x:. y:a ".repeat(1004) + "z:-"))) == """
+    summary: 1,004 healthy, 0 degraded, 1,004 unreachable, 1 undecided
+      unreachable: 1,004 flows lost after 10.0.0.97  to 10.0.0.121, 10.0.0.121, 10.0.0.121 and 1001 more
+      undecided: 1 flow cut off by the hop limit  to 10.0.0.122
 
     """
 }
