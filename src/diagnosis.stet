@@ -1,11 +1,12 @@
 // Gives a destination its verdict, from the outcomes of its tested flows.
+import format { Flat }
 import ./fate { Cause, Outcome }
 import ./probe { Flow }
 
 // The summary lists them in this order, so that hosts that are switched off can't bury a fault.
 pub type Verdict = healthy | degraded | unreachable | undecided
 
-pub data Group { cause: Cause, flows: List<Flow> }
+pub data Group { cause: Flat<Cause>, flows: List<Flow> }
 
 pub data Diagnosis {
   verdict: Verdict,
@@ -30,7 +31,7 @@ fn groups_of(outcomes: [Outcome]) -> List<Group> {
     if outcome is :failed(cause) { by_cause.get_or_insert(cause, []).push(flow) }
   }
 
-  var groups = by_cause.map((cause, flows) => Group { cause, flows })
+  var groups = by_cause.map((cause, flows) => Group { cause: Flat(cause), flows })
   groups.sort_with((a, b) => a.flows.size > b.flows.size)
   groups
 }

@@ -17,9 +17,9 @@ test "flows are grouped by fate and routers, the largest group first and then th
   diagnosis = Diagnosis(outcomes_of("b.Aa-aA.--"))
   expect diagnosis.flows == 10 and diagnosis.arrived == 2
   expect diagnosis.groups == [
-    Group { cause: cause_of('-'), flows: [4, 8, 9] },
-    Group { cause: cause_of('A'), flows: [2, 6] },
-    Group { cause: cause_of('a'), flows: [3, 5] },
-    Group { cause: cause_of('b'), flows: [0] },
+    Group { cause: Flat(cause_of('-')), flows: [4, 8, 9] },
+    Group { cause: Flat(cause_of('A')), flows: [2, 6] },
+    Group { cause: Flat(cause_of('a')), flows: [3, 5] },
+    Group { cause: Flat(cause_of('b')), flows: [0] },
   ]
 }

@@ -1,12 +1,15 @@
 // Reads the command line and the three input files, runs the survey, and prints what it found.
 import cli
+import format { Flat }
 import io
-import json
+import json { Json }
 import system
 import ./destinations { parse_destinations }
+import ./diagnosis { Diagnosis }
 import ./planner { Limits }
 import ./probe { Hop, Network }
 import ./report
+import ./route_map { RouteMap }
 import ./simulator { Budgets, ReplyBudgets, Simulator }
 import ./stopping { parse_table }
 import ./summary { Summary }
@@ -77,8 +80,15 @@ fn write_text(findings: [Finding], summary: Summary?, add: fn([u8]) fails io.Err
   if summary is some(totals) { add("\n{report.summary_text(totals)}") }
 }
 
-fn write_json(findings: [Finding], add: fn([u8]) fails io.Error) {
-  for finding in findings { add("{json.encode(finding.map)}\n") }
+data MapLine is Json { map: Flat<RouteMap>, diagnosis: Diagnosis? }
+data SummaryLine is Json { summary: Summary }
+
+fn write_json(findings: [Finding], summary: Summary?, add: fn([u8]) fails io.Error) {
+  for finding in findings {
+    add("{json.encode(MapLine { map: Flat(finding.map), diagnosis: finding.diagnosis })}\n")
+  }
+
+  if summary is some(totals) { add("{json.encode(SummaryLine { summary: totals })}\n") }
 }
 
 fn main() -> u8 {
@@ -90,7 +100,11 @@ fn main() -> u8 {
   diagnoses = findings.filter_map(finding => (finding.map.destination, try finding.diagnosis))
   summary = if diagnoses.is_empty() { none } else { Summary(diagnoses) }
   io.with_stdout(add => {
-    if options.json { write_json(findings, add) } else { write_text(findings, summary, add) }
+    if options.json {
+      write_json(findings, summary, add)
+    } else {
+      write_text(findings, summary, add)
+    }
   })
 
   if diagnoses.all(((_, diagnosis)) => diagnosis.verdict is :healthy) { 0 } else { 1 }

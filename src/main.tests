@@ -166,6 +166,32 @@ test "the summary follows the last map" with scenarios {
   })
 }
 
+test "in JSON, the source and the hop limit have no routers" with scenarios {
+  with_tool(() => {
+    write_file("net", network_json("A:y>b b>c"))
+    write_file("list", "10.0.0.121\n10.0.0.122\n")
+    command = "-n net -t table list --json --max-hops 3 --max-silent 2 --no-reuse"
+    maps = run_command(command).stdout.lines().map(line => line[..line.size - 1] + `,"diagnosis":`)
+    expect run_command("{command} --diagnose 4").stdout
+      == [
+        maps[0],
+        `{"verdict":"undecided","flows":4,"arrived":0,`,
+        `"groups":[{"fate":"cut_off","routers":[],"flows":[0,1,2,3]}]}}`,
+        "\n",
+        maps[1],
+        `{"verdict":"unreachable","flows":4,"arrived":0,`,
+        `"groups":[{"fate":"lost","routers":[],"flows":[0,1,2,3]}]}}`,
+        "\n",
+        `{"summary":{"healthy":0,"degraded":0,"unreachable":1,"undecided":1,"causes":[`,
+        `{"verdict":"unreachable","fate":"lost","routers":[],"flows":4,`,
+        `"destinations":["10.0.0.122"]},`,
+        `{"verdict":"undecided","fate":"cut_off","routers":[],"flows":4,`,
+        `"destinations":["10.0.0.121"]}]}}`,
+        "\n",
+      ].join("")
+  })
+}
+
 test "diagnosing an empty list prints nothing" with scenarios {
   with_tool(() => {
     write_file("list", "# nobody\n")

@@ -122,7 +122,7 @@ pub fn diagnosis_text(diagnosis: Diagnosis) -> Text {
   var text = "  {diagnosis.verdict.name}: {share} arrived\n"
   for group in diagnosis.groups {
     count = group.flows.size.with_commas()
-    text.add("      {count} {cause_text(group.cause)}  {flows_text(group.flows)}\n")
+    text.add("      {count} {cause_text(group.cause.value)}  {flows_text(group.flows)}\n")
   }
 
   text
@@ -138,7 +138,7 @@ pub fn summary_text(summary: Summary) -> Text {
 
   var text = "summary: {counts.join(", ")}\n"
   for total in summary.causes {
-    flows = "{total.flows.with_noun("flow", "flows")} {cause_text(total.cause)}"
+    flows = "{total.flows.with_noun("flow", "flows")} {cause_text(total.cause.value)}"
     text.add("  {total.verdict.name}: {flows}  to {first_few(total.destinations)}\n")
   }
 

@@ -1,10 +1,11 @@
 // Adds up the diagnoses of all the destinations.
 import addr { Addr }
+import format { Flat }
 import ./diagnosis { Diagnosis, Verdict }
 import ./fate { Cause }
 
 // One cause's flows, to all the destinations that have this verdict.
-pub data CauseTotal { verdict: Verdict, cause: Cause, flows: Size, destinations: List<Addr> }
+pub data CauseTotal { verdict: Verdict, cause: Flat<Cause>, flows: Size, destinations: List<Addr> }
 
 pub data Summary {
   healthy: Size,
@@ -22,7 +23,7 @@ fn cause_totals(diagnoses: [(Addr, Diagnosis)]) -> List<CauseTotal> {
     verdict = diagnosis.verdict
     for group in diagnosis.groups {
       unseen = CauseTotal { verdict, cause: group.cause, flows: 0, destinations: [] }
-      edit total = totals.get_or_insert((verdict, group.cause), unseen)
+      edit total = totals.get_or_insert((verdict, group.cause.value), unseen)
       total.flows += group.flows.size
       total.destinations.push(destination)
     }

@@ -3,7 +3,7 @@ import ./helpers { cause_of, diagnoses_of, ip }
 fn total(verdict: Verdict, mark: u8, flows: Size, destinations: Str) -> CauseTotal {
   CauseTotal {
     verdict,
-    cause: cause_of(mark),
+    cause: Flat(cause_of(mark)),
     flows,
     destinations: destinations.bytes.map(letter => ip(letter)),
   }

@@ -1,4 +1,5 @@
 // Holds whole runs to a plain model of the rules for fates and verdicts.
+import format { Flat }
 import sim
 import ./diagnosis { Group, Verdict }
 import ./fate { Cause }
@@ -44,9 +45,12 @@ fn model(destination: Addr, settings: Settings, answer_to: fn(Probe) -> Answer) 
     }
 
     if cause.fate is :lost | :looping { dropped += 1 }
-    if not groups.any(group => group.cause == cause) { groups.push(Group { cause, flows: [] }) }
+    if not groups.any(group => group.cause.value == cause) {
+      groups.push(Group { cause: Flat(cause), flows: [] })
+    }
+
     for edit group in groups {
-      if group.cause == cause { group.flows.push(flow) }
+      if group.cause.value == cause { group.flows.push(flow) }
     }
   }
 
