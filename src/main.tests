@@ -232,7 +232,9 @@ test "an IPv6 network is mapped, however its addresses are spelled" with scenari
 
 // The rest of this file has networks that users reported. A router's choices depend on its address,
 // so they keep their own. Two numbers stand for a router in 10.0.0.0/16, and one for a host.
+// Other addresses are written in full.
 fn full_address(short: Str) -> Text {
+  if short.has(':') or short.count(".") == 3 { return "\"{short}\"" }
   if short.has('.') { "\"10.0.{short}\"" } else { "\"203.0.113.{short}\"" }
 }
 
@@ -243,11 +245,7 @@ fn node(address: Str, next: Str = "", other_fields: Str = "") -> Text {
 
 // A router that leads to both hosts, and the hosts.
 fn last_hops(address: Str) -> List<Text> {
-  routes = ["1", "2"].map(host => {
-    "\{\"to\":\"203.0.113.{host}/32\",\"next\":[{full_address(host)}]}"
-  })
-
-  [node(address, "", ",\"routes\":[{routes.join(",")}]"), node("1"), node("2")]
+  [node(address, "", routes([("203.0.113.1", "1"), ("203.0.113.2", "2")])), node("1"), node("2")]
 }
 
 const example_table: Str = embed "../examples/table-95.txt"
@@ -490,4 +488,421 @@ test "the destination is listed at the lengths of its paths, and not between the
 
     """
   check_printed(forks + [node("4.1", "1"), node("4.2", "1"), node("1")], expected, hosts: "1")
+}
+
+// Each pair is a destination and its next hops.
+fn routes(pairs: [(Str, Str)]) -> Text {
+  listed = pairs.map(((to, next)) => {
+    hops = next.words().map(word => full_address(word)).join(",")
+    "\{\"to\":\"{to}/{if to.has(':') { 128 } else { 32 }}\",\"next\":[{hops}]}"
+  })
+
+  ",\"routes\":[{listed.join(",")}]"
+}
+
+fn check_diagnosed(
+  nodes: [Text],
+  hosts: Str,
+  stopping: Str,
+  options: Str,
+  expected: Str,
+  exit_code: u8 = 1,
+  seed: Int = 0,
+  gateway: Str = "10.0.1.1",
+) {
+  with_tool(() => {
+    settings = "\"gateway\":\"{gateway}\",\"seed\":{seed},\"hop_delay_ms\":0"
+    write_file("net", "\{{settings},\"nodes\":[{nodes.join(",")}]}")
+    write_file("table", stopping)
+    write_file("list", hosts.replace(" ", "\n"))
+    timing = "--parallel 1 --timeout 20ms --patience 20ms"
+    expect run_command("-n net -t table list {timing} {options}")
+      == CommandResult { exit_code, stdout: expected }
+  })
+}
+
+test "a dead branch is blamed for the flows that it drops, to every destination" with scenarios {
+  nodes = [
+    node("1.1", "2.1 2.2 2.3 2.4"),
+    node("2.1", "3.1"),
+    node("2.2", "3.1"),
+    node("2.3", "3.1", routes([("192.0.2.2", ""), ("192.0.2.3", "")])),
+    node("2.4", "3.1"),
+    node("3.1", "", routes([
+      ("192.0.2.1", "192.0.2.1"),
+      ("192.0.2.2", "192.0.2.2"),
+      ("192.0.2.3", "192.0.2.3"),
+    ])),
+    node("192.0.2.1"),
+    node("192.0.2.2"),
+    node("192.0.2.3"),
+  ]
+
+  expected = """
+    192.0.2.1: reached at hop 4, 81 probes
+       1  10.0.1.1  FORK  fully explored with 21 probes
+          ├─> 10.0.2.1  flows 1, 2, 4 and 3 more
+          ├─> 10.0.2.2  flows 0, 10, 11 and 2 more
+          ├─> 10.0.2.3  flows 9, 14, 15 and 1 more
+          └─> 10.0.2.4  flows 3, 5, 6 and 3 more
+       2  10.0.2.1  fully explored with 6 probes
+          └─> 10.0.3.1  flows 1, 2, 4 and 3 more
+       2  10.0.2.2  fully explored with 6 probes
+          └─> 10.0.3.1  flows 0, 10, 11 and 3 more
+       2  10.0.2.3  fully explored with 6 probes
+          └─> 10.0.3.1  flows 9, 14, 15 and 3 more
+       2  10.0.2.4  fully explored with 6 probes
+          └─> 10.0.3.1  flows 3, 5, 6 and 3 more
+       3  10.0.3.1  REJOIN  fully explored with 6 probes
+          └─> 192.0.2.1  flows 0, 1, 10 and 3 more
+       4  192.0.2.1  destination
+      healthy: 40 of 40 flows arrived
+
+    192.0.2.2: reached at hop 4, 133 probes
+       1  10.0.1.1  FORK  fully explored with 21 probes
+          ├─> 10.0.2.1  flows 22, 24, 26 and 2 more
+          ├─> 10.0.2.2  flows 30, 38
+          ├─> 10.0.2.3  flows 17, 21, 28 and 3 more
+          └─> 10.0.2.4  flows 0, 23, 25 and 5 more
+       2  10.0.2.1  fully explored with 6 probes
+          └─> 10.0.3.1  flows 22, 24, 26 and 3 more
+       2  10.0.2.2  fully explored with 6 probes
+          └─> 10.0.3.1  flows 30, 38, 40 and 3 more
+       2  10.0.2.3  unsure after 6 probes: silence may hide more
+          └─┄ * * * * (given up)  6 separate silent stretches, flows 10, 12, 13 and 3 more
+       2  10.0.2.4  fully explored with 6 probes
+          └─> 10.0.3.1  flows 0, 23, 25 and 3 more
+       3  10.0.3.1  REJOIN  fully explored with 6 probes
+          └─> 192.0.2.2  flows 0, 1, 2 and 3 more
+       4  192.0.2.2  destination
+      degraded: 31 of 40 flows arrived
+          9 lost after 10.0.2.3  flows 10, 12, 13 and 6 more
+
+    192.0.2.3: reached at hop 4, 134 probes
+       1  10.0.1.1  FORK  fully explored with 21 probes
+          ├─> 10.0.2.1  flows 0, 21, 23 and 4 more
+          ├─> 10.0.2.2  flows 31, 39
+          ├─> 10.0.2.3  flows 20, 29, 30 and 2 more
+          └─> 10.0.2.4  flows 22, 24, 26 and 4 more
+       2  10.0.2.1  fully explored with 6 probes
+          └─> 10.0.3.1  flows 0, 21, 23 and 3 more
+       2  10.0.2.2  fully explored with 6 probes
+          └─> 10.0.3.1  flows 31, 39, 41 and 3 more
+       2  10.0.2.3  unsure after 6 probes: silence may hide more
+          └─┄ * * * * (given up)  6 separate silent stretches, flows 11, 12, 13 and 3 more
+       2  10.0.2.4  fully explored with 6 probes
+          └─> 10.0.3.1  flows 22, 24, 26 and 3 more
+       3  10.0.3.1  REJOIN  fully explored with 6 probes
+          └─> 192.0.2.3  flows 0, 1, 2 and 3 more
+       4  192.0.2.3  destination
+      degraded: 31 of 40 flows arrived
+          9 lost after 10.0.2.3  flows 11, 12, 13 and 6 more
+
+    summary: 1 healthy, 2 degraded, 0 unreachable, 0 undecided
+      degraded: 18 flows lost after 10.0.2.3  to 192.0.2.2, 192.0.2.3
+
+    """
+  check_diagnosed(
+    nodes,
+    "192.0.2.1 192.0.2.2 192.0.2.3",
+    "1 6\n2 11\n3 16\n4 21\n5 27\n6 33",
+    "--diagnose 40",
+    expected,
+  )
+}
+
+test "a host that rations, and one behind a long silence, are healthy" with scenarios {
+  nodes = [
+    node("1.1", "", routes([("192.0.2.1", "192.0.2.1"), ("192.0.2.2", "2.1")])),
+    node("2.1", "3.1", silent),
+    node("3.1", "4.1", silent),
+    node("4.1", "192.0.2.2", silent),
+    node("192.0.2.1", "", `,"ration":{"burst":4,"every_ms":3}`),
+    node("192.0.2.2"),
+  ]
+
+  expected = """
+    192.0.2.1: reached at hop 2, 6 probes
+       1  10.0.1.1  fully explored with 3 probes
+          └─> 192.0.2.1  flows 0, 1, 2
+       2  192.0.2.1  destination
+      healthy: 30 of 30 flows arrived
+
+    192.0.2.2: not reached, 9 probes
+       1  10.0.1.1  unsure after 3 probes: silence may hide more
+          └─┄ * * (given up)  3 separate silent stretches, flows 0, 1, 2
+      healthy: 30 of 30 flows arrived
+
+    summary: 2 healthy, 0 degraded, 0 unreachable, 0 undecided
+
+    """
+  check_diagnosed(
+    nodes,
+    "192.0.2.1 192.0.2.2",
+    "1 3\n2 6\n3 9\n4 12",
+    "--max-silent 2 --max-flows 10 --diagnose 30",
+    expected,
+    exit_code: 0,
+  )
+}
+
+test "a lightly loaded dead branch is found in hops that the map reused" with scenarios {
+  nodes = [
+    node("1.1", "2.1 ".repeat(19) + "2.2"),
+    node("2.1", "3.1"),
+    node("2.2", "3.1", routes([("192.0.2.2", "")])),
+    node("3.1", "", routes([("192.0.2.1", "192.0.2.1"), ("192.0.2.2", "192.0.2.2")])),
+    node("192.0.2.1"),
+    node("192.0.2.2"),
+  ]
+
+  expected = """
+    192.0.2.1: reached at hop 4, 24 probes
+       1  10.0.1.1  fully explored with 6 probes
+          └─> 10.0.2.1  flows 0, 1, 2 and 3 more
+       2  10.0.2.1  fully explored with 6 probes
+          └─> 10.0.3.1  flows 0, 1, 2 and 3 more
+       3  10.0.3.1  fully explored with 6 probes
+          └─> 192.0.2.1  flows 0, 1, 2 and 3 more
+       4  192.0.2.1  destination
+      healthy: 1,000 of 1,000 flows arrived
+
+    192.0.2.2: reached at hop 4, 14 probes
+          hops before 3 are reused from 192.0.2.1, and only spot-checked
+       3  10.0.3.1  fully explored with 6 probes
+          └─> 192.0.2.2  flows 0, 1, 2 and 3 more
+       4  192.0.2.2  destination
+      degraded: 972 of 1,000 flows arrived
+          28 lost after 10.0.2.2  flows 29, 48, 125 and 25 more
+
+    summary: 1 healthy, 1 degraded, 0 unreachable, 0 undecided
+      degraded: 28 flows lost after 10.0.2.2  to 192.0.2.2
+
+    """
+  check_diagnosed(
+    nodes,
+    "192.0.2.1 192.0.2.2",
+    "1 6\n2 11\n3 16",
+    "--diagnose 1000",
+    expected,
+    seed: 1,
+  )
+}
+
+test "flows that enter a loop at different routers share a cause" with scenarios {
+  nodes = [
+    node("1.1", "2.1 2.10 2.9 2.4"),
+    node("2.1", "192.0.2.1"),
+    node("2.10", "2.9"),
+    node("2.9", "3.1"),
+    node("3.1", "2.10", silent),
+    node("2.4"),
+    node("192.0.2.1"),
+  ]
+
+  expected = """
+    192.0.2.1: reached at hop 3, 51 probes
+       1  10.0.1.1  FORK  fully explored with 9 probes
+          ├─> 10.0.2.1  flows 1, 2, 4 and 1 more
+          ├─> 10.0.2.4  flows 3, 5, 6 and 1 more
+          └─> 10.0.2.10  flow 0
+       2  10.0.2.1  fully explored with 3 probes
+          └─> 192.0.2.1  flows 1, 2, 4
+       2  10.0.2.4  unsure after 3 probes: silence may hide more
+          └─┄ * * * * (given up)  3 separate silent stretches, flows 3, 5, 6
+       2  10.0.2.9  LOOP  unsure after 3 probes: silence may hide more  (at hops 2, 3)
+          └─┄ * 10.0.2.10  3 separate silent stretches, flows 0, 9, 14
+       2  10.0.2.10  LOOP  fully explored with 3 probes  (at hops 2, 4, 5)
+          └─> 10.0.2.9  flows 0, 10, 11
+       3  192.0.2.1  destination
+      loop through 10.0.2.10, 10.0.2.9
+      degraded: 4 of 12 flows arrived
+          4 looping through 10.0.2.9, 10.0.2.10  flows 0, 9, 10 and 1 more
+          4 lost after 10.0.2.4  flows 3, 5, 6 and 1 more
+
+    summary: 0 healthy, 1 degraded, 0 unreachable, 0 undecided
+      degraded: 4 flows looping through 10.0.2.9, 10.0.2.10  to 192.0.2.1
+      degraded: 4 flows lost after 10.0.2.4  to 192.0.2.1
+
+    """
+  check_diagnosed(nodes, "192.0.2.1", "1 3\n2 6\n3 9\n4 12", "--diagnose 12", expected)
+}
+
+test "hosts that are switched off come after a real fault" with scenarios {
+  nodes = [
+    node("1.1", "2.1", silent + routes([("192.0.2.1", "")])),
+    node("2.1", "", routes([
+      ("192.0.2.2", "192.0.2.2"),
+      ("192.0.2.3", "192.0.2.3"),
+      ("192.0.2.4", "192.0.2.4"),
+      ("192.0.2.5", "192.0.2.5"),
+      ("192.0.2.6", "192.0.2.6 192.0.2.6 3.1"),
+    ])),
+    node("3.1"),
+    node("192.0.2.2", "", silent),
+    node("192.0.2.3", "", silent),
+    node("192.0.2.4", "", silent),
+    node("192.0.2.5", "", silent),
+    node("192.0.2.6"),
+  ]
+
+  expected = """
+    192.0.2.1: not reached, 4 probes
+       0  source
+          └─┄ * * (given up)  2 separate silent stretches, flows 0, 1
+      unreachable: 0 of 10 flows arrived
+          10 lost after source  flows 0, 1, 2 and 7 more
+
+    192.0.2.2: not reached, 8 probes
+       0  source
+          └─┄ * 10.0.2.1  2 separate silent stretches, flows 0, 1
+       2  10.0.2.1  unsure after 2 probes: silence may hide more
+          └─┄ * * (given up)  2 separate silent stretches, flows 0, 1
+      unreachable: 0 of 10 flows arrived
+          10 lost after 10.0.2.1  flows 0, 1, 2 and 7 more
+
+    192.0.2.3: not reached, 7 probes
+          hops before 2 are reused from 192.0.2.2, and only spot-checked
+       2  10.0.2.1  unsure after 2 probes: silence may hide more
+          └─┄ * * (given up)  2 separate silent stretches, flows 0, 1
+      unreachable: 0 of 10 flows arrived
+          10 lost after 10.0.2.1  flows 0, 1, 2 and 7 more
+
+    192.0.2.4: not reached, 7 probes
+          hops before 2 are reused from 192.0.2.2, and only spot-checked
+       2  10.0.2.1  unsure after 2 probes: silence may hide more
+          └─┄ * * (given up)  2 separate silent stretches, flows 0, 1
+      unreachable: 0 of 10 flows arrived
+          10 lost after 10.0.2.1  flows 0, 1, 2 and 7 more
+
+    192.0.2.5: not reached, 7 probes
+          hops before 2 are reused from 192.0.2.2, and only spot-checked
+       2  10.0.2.1  unsure after 2 probes: silence may hide more
+          └─┄ * * (given up)  2 separate silent stretches, flows 0, 1
+      unreachable: 0 of 10 flows arrived
+          10 lost after 10.0.2.1  flows 0, 1, 2 and 7 more
+
+    192.0.2.6: reached at hop 3, 13 probes
+          hops before 2 are reused from 192.0.2.2, and only spot-checked
+       2  10.0.2.1  FORK  fully explored with 4 probes
+          ├─> 10.0.3.1  flows 0, 2
+          └─> 192.0.2.6  flows 1, 3
+       3  10.0.3.1  unsure after 2 probes: silence may hide more
+          └─┄ * * (given up)  2 separate silent stretches, flows 0, 2
+       3  192.0.2.6  destination
+      degraded: 5 of 10 flows arrived
+          5 lost after 10.0.3.1  flows 0, 2, 4 and 2 more
+
+    summary: 0 healthy, 1 degraded, 5 unreachable, 0 undecided
+      degraded: 5 flows lost after 10.0.3.1  to 192.0.2.6
+      unreachable: 40 flows lost after 10.0.2.1  to 192.0.2.2, 192.0.2.3, 192.0.2.4 and 1 more
+      unreachable: 10 flows lost after source  to 192.0.2.1
+
+    """
+  check_diagnosed(
+    nodes,
+    "192.0.2.1 192.0.2.2 192.0.2.3 192.0.2.4 192.0.2.5 192.0.2.6",
+    "1 2\n2 4",
+    "--max-silent 2 --diagnose 10",
+    expected,
+    seed: 1,
+  )
+}
+
+test "flows are cut off by the hop limit, unless their silence is long enough" with scenarios {
+  nodes = [
+    node("1.1", "", routes([("192.0.2.1", "2.1"), ("192.0.2.2", "5.1"), ("192.0.2.3", "6.1")])),
+    node("2.1", "3.1", silent),
+    node("3.1", "4.1", silent),
+    node("4.1", "192.0.2.1"),
+    node("5.1"),
+    node("6.1", "7.1"),
+    node("7.1"),
+    node("192.0.2.1"),
+  ]
+
+  expected = """
+    192.0.2.1: not reached, 9 probes
+       1  10.0.1.1  unsure after 3 probes: silence may hide more
+          └─┄ * * (given up)  3 separate silent stretches, flows 0, 1, 2
+      undecided: 0 of 1 flow arrived
+          1 cut off by the hop limit  flow 0
+
+    192.0.2.2: not reached, 12 probes
+       1  10.0.1.1  fully explored with 3 probes
+          └─> 10.0.5.1  flows 0, 1, 2
+       2  10.0.5.1  unsure after 3 probes: silence may hide more
+          └─┄ * * (given up)  3 separate silent stretches, flows 0, 1, 2
+      unreachable: 0 of 1 flow arrived
+          1 lost after 10.0.5.1  flow 0
+
+    192.0.2.3: not reached, 12 probes
+       1  10.0.1.1  fully explored with 3 probes
+          └─> 10.0.6.1  flows 0, 1, 2
+       2  10.0.6.1  fully explored with 3 probes
+          └─> 10.0.7.1  flows 0, 1, 2
+       3  10.0.7.1  unsure after 3 probes: silence may hide more
+          └─┄ * (given up)  3 separate silent stretches, flows 0, 1, 2
+      undecided: 0 of 1 flow arrived
+          1 cut off by the hop limit  flow 0
+
+    summary: 0 healthy, 0 degraded, 1 unreachable, 2 undecided
+      unreachable: 1 flow lost after 10.0.5.1  to 192.0.2.2
+      undecided: 2 flows cut off by the hop limit  to 192.0.2.1, 192.0.2.3
+
+    """
+  check_diagnosed(
+    nodes,
+    "192.0.2.1 192.0.2.2 192.0.2.3",
+    "1 3\n2 6\n3 9\n4 12",
+    "--max-silent 2 --max-hops 4 --diagnose 1",
+    expected,
+  )
+}
+
+test "JSON lists every failed flow, and ends with the summary" with scenarios {
+  nodes = [
+    node("2001:db8::1", "", routes([
+      ("2001:db8::a1", "2001:db8::a1"),
+      ("2001:db8::a2", "2001:db8::a2 2001:db8::2 2001:db8::3"),
+    ])),
+    node("2001:db8::2"),
+    node("2001:db8::3", "2001:db8::1"),
+    node("2001:db8::a1"),
+    node("2001:db8::a2"),
+  ]
+
+  expected = [
+    `{"destination":"2001:db8::a1","reached_at_hop":2,"probes":2,"reused":null,`,
+    `"routers":[{"address":"2001:db8::1","hops":[1],"features":[],"status":"fully_explored",`,
+    `"probes":1},{"address":"2001:db8::a1","hops":[2],"features":[],"status":"destination",`,
+    `"probes":0}],"links":[{"from":"2001:db8::1","to":"2001:db8::a1","flow":0,"hop":1}],`,
+    `"silences":[],"loops":[],`,
+    `"diagnosis":{"verdict":"healthy","flows":8,"arrived":8,"groups":[]}}`,
+    "\n",
+    `{"destination":"2001:db8::a2","reached_at_hop":2,"probes":2,"reused":null,`,
+    `"routers":[{"address":"2001:db8::1","hops":[1],"features":[],"status":"fully_explored",`,
+    `"probes":1},{"address":"2001:db8::a2","hops":[2],"features":[],"status":"destination",`,
+    `"probes":0}],"links":[{"from":"2001:db8::1","to":"2001:db8::a2","flow":0,"hop":1}],`,
+    `"silences":[],"loops":[],`,
+    `"diagnosis":{"verdict":"degraded","flows":8,"arrived":4,"groups":[{"fate":"lost",`,
+    `"routers":["2001:db8::2"],"flows":[4,5,7]},{"fate":"looping","routers":["2001:db8::1",`,
+    `"2001:db8::3"],"flows":[2]}]}}`,
+    "\n",
+    `{"summary":{"healthy":1,"degraded":1,"unreachable":0,"undecided":0,`,
+    `"causes":[{"verdict":"degraded","fate":"lost","routers":["2001:db8::2"],"flows":3,`,
+    `"destinations":["2001:db8::a2"]},{"verdict":"degraded","fate":"looping",`,
+    `"routers":["2001:db8::1","2001:db8::3"],"flows":1,"destinations":["2001:db8::a2"]}]}}`,
+    "\n",
+  ].join("")
+
+  check_diagnosed(
+    nodes,
+    "2001:db8::a1 2001:db8::a2",
+    "1 1\n2 2\n3 3",
+    "--max-silent 1 --json --diagnose 8",
+    expected,
+    seed: 2,
+    gateway: "2001:db8::1",
+  )
 }
