@@ -24,10 +24,37 @@ fn verdict_of(outcomes: [Outcome]) -> Verdict {
   if outcomes.any(outcome => is_dropped(outcome)) { :degraded } else { :undecided }
 }
 
+// Says that the groups hold just the flows that failed, each under its own cause. They have no room
+// for one of them twice.
+pub spec fn are_grouped(outcomes: [Outcome], groups: [Group]) -> Bool {
+  (every group in groups {
+    every flow in group.flows {
+      flow < outcomes.size and outcomes[flow] == :failed(group.cause.value)
+    }
+  })
+    and (every flow in 0..outcomes.size {
+      outcomes[flow] is :arrived or any group in groups { group.flows.has(flow) }
+    })
+    and groups.sum(group => group.flows.size) == outcomes.count(outcome => outcome is :failed(..))
+}
+
 // Returns the largest group first. The sort is stable, so ties go to the lowest label.
 fn groups_of(outcomes: [Outcome]) -> List<Group> {
+  claim are_grouped(outcomes, result)
+
   var by_cause = Map<Cause, List<Flow>>()
   for flow, outcome in outcomes {
+    invariant every done in 0..flow {
+      outcomes[done] is not :failed(cause) or by_cause.get(cause) is some(flows) and flows.has(done)
+    }
+
+    invariant every cause, flows in by_cause {
+      every done in flows { done < flow and outcomes[done] == :failed(cause) }
+    }
+
+    invariant by_cause.values().sum(flows => flows.size)
+      == outcomes[..flow].count(done => done is :failed(..))
+
     if outcome is :failed(cause) { by_cause.get_or_insert(cause, []).push(flow) }
   }
 
@@ -38,6 +65,20 @@ fn groups_of(outcomes: [Outcome]) -> List<Group> {
 
 // Each outcome's position is its flow's label.
 pub fn Diagnosis.new(outcomes: [Outcome]) -> Diagnosis {
+  claim result.flows == outcomes.size
+  claim result.arrived == outcomes.count(outcome => outcome is :arrived)
+  claim result.arrived + result.groups.sum(group => group.flows.size) == result.flows
+  claim are_grouped(outcomes, result.groups)
+
+  spec dropped =
+    outcomes.count(outcome => outcome is :failed(cause) and cause.fate is :lost | :looping)
+  claim match result.verdict {
+    :healthy => result.arrived == result.flows
+    :unreachable => 0 < dropped == result.flows
+    :degraded => 0 < dropped < result.flows
+    :undecided => dropped == 0 and result.arrived < result.flows
+  }
+
   Diagnosis {
     verdict: verdict_of(outcomes),
     flows: outcomes.size,

@@ -136,6 +136,8 @@ pub data Finding { map: RouteMap, diagnosis: Diagnosis? = none }
 // they can't take a reply that it needs. They keep its Pacer, which knows whose replies are used
 // up.
 pub fn investigate(destinations: Set<Addr>, settings: Settings) -> List<Finding> {
+  claim before test_flows(_, _, _, _) { map_routes returned _ }
+
   with Pacing = Pacer(settings.patience) {
     var findings = List<Finding>()
     for map in take map_routes(destinations, settings) { findings.push(Finding { map }) }

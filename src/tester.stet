@@ -40,13 +40,37 @@ fn follow_flows(
   journeys
 }
 
+// Each journey's position is its flow's label.
+fn judge(journeys: [Journey], destination: Addr, limits: Limits) -> Diagnosis {
+  claim result.flows == journeys.size
+  claim result.arrived == journeys.count(journey => journey.was_answered_by(destination))
+  claim (result.verdict is :healthy)
+    == every journey in journeys { journey.was_answered_by(destination) }
+
+  // A flow that the destination answered is never called failed, and the routers that are blamed
+  // for any other are ones that replied to it.
+  claim every group in result.groups {
+    every flow in group.flows {
+      flow < journeys.size
+        and not journeys[flow].was_answered_by(destination)
+        and every router in group.cause.value.routers {
+          journeys[flow].followed.has(:reply(router))
+        }
+    }
+  }
+
+  Diagnosis(journeys.map(journey => {
+    journey.outcome(destination, limits) else panic("the hop limit ends every journey")
+  }))
+}
+
 pub fn test_flows(
   destination: Addr,
   count: FlowCount,
   limits: Limits,
   timeout: Duration,
 ) -> Diagnosis {
-  Diagnosis(follow_flows(destination, count, limits, timeout).map(journey => {
-    journey.outcome(destination, limits) else panic("the hop limit ends every journey")
-  }))
+  claim if succeeds { result.flows == count }
+
+  judge(follow_flows(destination, count, limits, timeout), destination, limits)
 }
