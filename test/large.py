@@ -8,17 +8,18 @@ from pathlib import Path
 EXAMPLES = Path(__file__).resolve().parent.parent / "examples"
 
 
-def run(network, destinations, *options):
+def run(network, destinations, *options, exit_code=0):
     command = [os.environ["PROGRAM"], "-n", network, "-t", EXAMPLES / "table-95.txt", "--json"]
-    output = subprocess.check_output([*command, destinations, *options], timeout=120)
-    return [json.loads(line) for line in output.splitlines()]
+    done = subprocess.run([*command, destinations, *options], stdout=subprocess.PIPE, timeout=120)
+    assert done.returncode == exit_code, done.returncode
+    return [json.loads(line) for line in done.stdout.splitlines()]
 
 
-def run_generated(nodes, destinations, *options):
+def run_generated(nodes, destinations, *options, exit_code=0):
     network = {"gateway": nodes[0]["address"], "hop_delay_ms": 0, "nodes": nodes}
     Path("network.json").write_text(json.dumps(network))
     Path("destinations.txt").write_text("\n".join(destinations))
-    return run("network.json", "destinations.txt", *options)
+    return run("network.json", "destinations.txt", *options, exit_code=exit_code)
 
 
 def layered(widths):
@@ -70,7 +71,27 @@ def many_destinations():
     assert sum(route["probes"] for route in routes) < 32 * len(hosts)
 
 
+def the_most_flows_that_can_be_diagnosed():
+    hosts = [f"100.64.0.{n}" for n in range(8)]
+    nodes = layered([1, 4, 1])
+    nodes[1]["routes"] = [{"to": f"{host}/32", "next": []} for host in hosts[4:]]
+    nodes[-1]["routes"] = [{"to": f"{host}/32", "next": [host]} for host in hosts]
+    nodes += [{"address": host} for host in hosts]
+    options = ["--diagnose", "10000", "--timeout", "20ms", "--patience", "20ms"]
+    *routes, last = run_generated(nodes, hosts, *options, exit_code=1)
+    arrived = [route["diagnosis"]["arrived"] for route in routes]
+    assert arrived[:4] == [10_000] * 4 and all(7_300 < count < 7_700 for count in arrived[4:])
+    assert last["summary"]["causes"] == [{
+        "verdict": "degraded",
+        "fate": "lost",
+        "routers": [nodes[1]["address"]],
+        "flows": 80_000 - sum(arrived),
+        "destinations": hosts[4:],
+    }]
+
+
 the_example()
 the_longest_path()
 the_widest_mesh_that_the_table_covers()
 many_destinations()
+the_most_flows_that_can_be_diagnosed()
