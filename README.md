@@ -3,7 +3,7 @@
 Maps the parallel paths to a list of destinations in a simulated network. It sends probes with
 chosen flow labels and hop limits, and probes each fork until a stopping table is satisfied. It
 works on many destinations at once, slows down for routers that ration their replies, and maps
-shared early hops only once.
+shared early hops only once. It can also say which flows fail, and where.
 
     stet build
     tmp/main --network examples/network.json --table examples/table-95.txt examples/destinations.txt
@@ -37,7 +37,48 @@ that flow met another router or silence.
 
 `--json` prints a line for each destination, with every flow's links and silent stretches.
 `--help` lists the limits and the timing. The exit code is 0 if the maps were printed, and 2 for a
-bad option or input.
+bad option or input. With `--diagnose`, it's 1 unless every destination is healthy.
+
+## Which flows fail, and where
+`--diagnose N` tests the flows 0 to N-1 to each destination, once the maps are finished. N is at most
+10,000, whatever `--max-flows` is. With `--diagnose 100`, the example above ends:
+
+      loop through 10.0.6.2, 10.0.7.1
+      degraded: 28 of 100 flows arrived
+          37 looping through 10.0.6.2, 10.0.7.1  flows 1, 5, 6 and 34 more
+          35 lost after 10.0.6.3  flows 2, 3, 4 and 32 more
+
+    summary: 2 healthy, 1 degraded, 0 unreachable, 0 undecided
+      degraded: 37 flows looping through 10.0.6.2, 10.0.7.1  to 198.51.100.7
+      degraded: 35 flows lost after 10.0.6.3  to 198.51.100.7
+
+A flow arrives if the destination answers any of its probes. The first has the hop limit `--max-hops`,
+so a good flow costs one. Any other flow is followed from hop 1, through reused hops too, until it's:
+- **looping,** when a router replies a second time.
+- **lost,** after `--max-silent` silent hops in a row, unless a router answered its first probe.
+- **cut off by the hop limit,** at `--max-hops`.
+
+A destination is `healthy` if all its flows arrive, `unreachable` if all are lost or looping,
+`degraded` if only some are, and otherwise `undecided`. With `--json`, each map's line ends with a
+`diagnosis`, and a last line holds the `summary`. They list flows and destinations in full.
+
+**A silent host, or a reply that comes after `--timeout`, looks like loss.** So can a router that
+needs more than `--patience` between replies. And "lost after" names the last router that was heard,
+which may not be the broken one: the fault can be in its link, or in any silent router past it.
+
+N flows miss a fault that hits a share p of all flows with a chance of (1 - p)^N. That's below 1 in
+20 once N is 3/p. A second run tests the same flows, so only a larger N helps.
+
+| The fault hits | N = 10 | N = 100 | N = 1,000 | N = 10,000 |
+|-|-|-|-|-|
+| 1 flow in 4 | 5.6% | under 0.01% | under 0.01% | under 0.01% |
+| 1 in 20 | 60% | 0.6% | under 0.01% | under 0.01% |
+| 1 in 100 | 90% | 37% | under 0.01% | under 0.01% |
+| 1 in 1,000 | 99% | 90% | 37% | under 0.01% |
+
+Good flows are quick, but silence has to be waited for. With the default timing, each 1,000 flows that
+a destination loses take about 20 seconds, and up to `--parallel` destinations wait together. A host
+that rations has to earn a reply for every flow, and so does a router for each one followed past it.
 
 ## What reuse can miss
 Before a destination reuses early hops, it follows one flow through them, and checks that more of its
@@ -108,6 +149,16 @@ The proofs begin at the recorded answers and the table as it was read, and end a
 it's printed. So they don't say that recorded silence was real. It's checked at run time that an
 answer is never overwritten, or recorded for another destination.
 
+These are proved of each diagnosis, from the answers that were recorded for each flow:
+- Each of the N flows is counted exactly once, as arrived or in one group.
+- A flow arrives if, and only if, the destination answered it. A destination is healthy if, and only
+  if, it answered all N. The other verdicts follow from the fates as above.
+- A flow is only called looping, lost or cut off if its answers end as that rule says, and no earlier
+  rule holds at that hop. That it wasn't followed past an earlier end is only tested.
+- Every router that's named for a flow replied to that flow, and a lost flow names the last that did.
+  That a loop has just the right routers is only tested.
+- No flow is tested until all the maps are finished.
+
 The rest is only tested, mostly on generated networks with a tap on the wire:
 - Answers are recorded as they came, over IPv4 and IPv6, and a reply after `--timeout` is silence.
 - The text and the JSON, when they're read back, say what's in the map.
@@ -122,6 +173,11 @@ The rest is only tested, mostly on generated networks with a tap on the wire:
 - Dead hosts and silent hops aren't held to the pace of a rationing router beside them.
 - Early hops are reused only after a check as large as their width calls for, and not if they are
   known to hold the destination or a router that comes up again later.
+- Diagnosing changes no map, and none of the probes that made it.
+- Each tested flow gets just the probes that its fate needs, and only their answers are recorded for
+  it. The diagnoses agree with a plain model, also when routers ration.
+- Testing thousands of flows wastes fewer than three probes for each reply of a router that rations.
+- The summary adds the diagnoses up, both are printed in the right order, and they set the exit code.
 
 A stopping table gives confidence, and not certainty. With the example's, a fully explored fork can
 still hide an equally loaded branch up to one time in twenty, and a lightly loaded one more often.
