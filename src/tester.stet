@@ -6,7 +6,7 @@ import ./planner { Limits }
 import ./probe { Flow, Probe }
 import ./prober { ask, max_in_flight }
 
-pub type FlowCount = Int where 1 <= it <= 10_000, "has to be from 1 to 10,000"
+pub type FlowCount = Int where 1 <= it <= 10_000
 
 // A router is only slowed down for when it answers a repeat. If thousands of probes were repeated
 // in one pass, it would be flooded long before the next pass could show that.
