@@ -167,6 +167,16 @@ test "a diagnosis agrees with the wire even if routers are too slow, or their re
   _ = audited(topology, "xyz", Settings { ..testing(8), limits })
 }
 
+test "late replies that use up rations change no diagnosis, if flows are followed through silence" (
+  seed: u32,
+  every_ms: RefillTime,
+  hop_delay_ms: HopDelay,
+) {
+  topology = network(random_sketch(seed), seed, every_router, every_ms, hop_delay_ms: hop_delay_ms)
+  limits = Limits { max_hops: 10, max_silent: 10, max_flows: 10 }
+  check_truth(audited(topology, "xyzd", Settings { ..testing(8), limits }), topology)
+}
+
 test "a flow arrives if late replies leave the destination none for its first probe" {
   // The paths through b take too long.
   topology = network("a>bz b>c c>z", rationed: "z", every_ms: 1000, hop_delay_ms: 50)
