@@ -133,8 +133,7 @@ fn map_routes(destinations: Set<Addr>, settings: Settings) -> List<RouteMap> {
 pub data Finding { map: RouteMap, diagnosis: Diagnosis? = none }
 
 // Returns what was found for each destination, in their order. The tests wait for the last map, so
-// they can't take a reply that it needs. They keep its Pacer, which knows whose replies are used
-// up.
+// they can't take a reply that it needs. They keep the Pacer, which knows who has just replied.
 pub fn investigate(destinations: Set<Addr>, settings: Settings) -> List<Finding> {
   claim before test_flows(_, _, _, _) { map_routes returned _ }
 

@@ -59,6 +59,14 @@ fn judge(journeys: [Journey], destination: Addr, limits: Limits) -> Diagnosis {
     }
   }
 
+  // Each flow's fate comes from its own journey.
+  claim every group in result.groups {
+    every flow in group.flows {
+      flow < journeys.size
+        and journeys[flow].outcome(destination, limits) == :failed(group.cause.value)
+    }
+  }
+
   Diagnosis(journeys.map(journey => {
     journey.outcome(destination, limits) else panic("the hop limit ends every journey")
   }))
