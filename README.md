@@ -77,7 +77,7 @@ N flows miss a fault that hits a share p of all flows with a chance of (1 - p)^N
 | 1 in 1,000 | 99% | 90% | 37% | under 0.01% |
 
 Good flows are quick, but silence has to be waited for. With the default timing, each 1,000 flows that
-a destination loses take about 20 seconds, and up to `--parallel` destinations wait together. A host
+a destination loses take 20 to 25 seconds, and up to `--parallel` destinations wait together. A host
 that rations has to earn a reply for every flow, and so does a router for each one followed past it.
 
 ## What reuse can miss
@@ -176,7 +176,7 @@ The rest is only tested, mostly on generated networks with a tap on the wire:
 - Diagnosing changes no map, and none of the probes that made it.
 - Each tested flow gets just the probes that its fate needs, and only their answers are recorded for
   it. The diagnoses agree with a plain model, also when routers ration.
-- Testing thousands of flows wastes fewer than three probes for each reply of a router that rations.
+- Thousands of flows don't flood a router that rations: 2,000 cost it fewer than four probes each.
 - The summary adds the diagnoses up, both are printed in the right order, and they set the exit code.
 
 A stopping table gives confidence, and not certainty. With the example's, a fully explored fork can
