@@ -13,9 +13,10 @@ import ./route_map { RouteMap }
 import ./simulator { Budgets, ReplyBudgets, Simulator }
 import ./stopping { parse_table }
 import ./summary { Summary }
-import ./survey { Count, Finding, Settings }
+import ./survey { Finding, Settings }
 import ./tester { FlowCount }
 import ./topology { parse_topology }
+import ./trace { Count }
 
 type Wait = Duration where it > 0s, "has to be more than 0s"
 

@@ -127,7 +127,9 @@ pub fn ask(
   attempts.map(attempt => attempt.answer else panic("every risk was settled"))
 }
 
-pub fn extend(edit trace: Trace, probes: [Probe], timeout: Duration) {
+// Sends as many of the wanted probes as the trace has room for, and records their answers.
+pub fn extend(edit trace: Trace, wanted: [Probe], timeout: Duration) {
+  probes = trace.admit(wanted)
   answers = ask(probes, trace.routers_by_hop(), timeout)
   for at, probe in probes { trace.record(probe, answers[at]) }
 }

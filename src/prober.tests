@@ -22,3 +22,15 @@ test "probes that go too far are sent last, and recorded in their own order" {
   expect Network.exchange.calls.map(call => call.args.probe.hop) == [1, 2, 3]
   expect trace.answers.keys().map(probe => probe.hop) == [1, 3, 2]
 }
+
+test "a probe that has no room isn't sent, and repeats take none" {
+  var trace = Trace(ip('z'), 2)
+
+  // No reply can come in so short a time.
+  extend(edit trace, [trace.probe(0, 1)], 10ms)
+  expect not trace.stopped_early
+
+  extend(edit trace, [trace.probe(2, 1), trace.probe(1, 1)], 250ms)
+  expect Network.exchange.calls.map(call => call.args.probe.flow) == [0, 0, 0, 1]
+  expect trace.answers.size == 2 and trace.stopped_early
+}

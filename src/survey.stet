@@ -11,9 +11,7 @@ import ./prober { Interrupted, extend }
 import ./route_map { RouteMap }
 import ./stopping { StoppingTable }
 import ./tester { FlowCount, test_flows }
-import ./trace { Trace }
-
-pub type Count = Int where it >= 1
+import ./trace { Count, Trace }
 
 pub data Settings {
   stopping: StoppingTable,

@@ -3,13 +3,32 @@ import addr { Addr }
 import ./probe { Answer, Flow, Hop, Probe }
 import ./stopping { Tally }
 
-pub type Trace { pub readonly destination: Addr, pub readonly answers: Map<Probe, Answer> }
+pub type Count = Int where it >= 1
+
+pub type Trace {
+  pub readonly destination: Addr,
+  pub readonly answers: Map<Probe, Answer>,
+  pub readonly max_probes: Count,
+  pub readonly stopped_early: Bool = false,  // A probe has been held back for lack of room.
+}
   claim every probe, _ in @answers { probe.destination == @destination }
 
-pub fn Trace.new(destination: Addr) -> Trace { Trace { destination, answers: Map() } }
+pub fn Trace.new(destination: Addr, max_probes: Count = Int.max_value()) -> Trace {
+  Trace { destination, answers: Map(), max_probes }
+}
+
+// Returns the probes that there's room for, in their own order. The lowest flow labels get it.
+pub fn Trace.admit(edit self, probes: [Probe]) -> List<Probe> {
+  room = @max_probes - @answers.size
+  if probes.size <= room { return copy probes }
+  @stopped_early = true
+  by_flow = List.filled_by(probes.size, at => at).sorted_by(at => probes[at].flow)
+  by_flow[..room].sorted().map(at => probes[at])
+}
 
 pub fn Trace.record(edit self, probe: Probe, answer: Answer) {
   require probe.destination == @destination and not @answers.has(probe)
+  require @answers.size < @max_probes
   claim @answers.get(probe) == answer
   claim every other: Probe {
     other == probe or @answers.get(other) == (old @answers).get(other)

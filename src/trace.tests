@@ -36,3 +36,20 @@ test "a router's tally has the flows that were seen there and probed one hop on"
   expect tallies[Point { router: ip('b') }].flows.keys() == [0]
   expect tallies[Point { router: ip('a'), silent_hops: 1 }].flows.keys() == [4]
 }
+
+// Returns the flows and hops that get the room, and whether the trace has then stopped early.
+fn admitted(room: Size, wanted: [(Flow, Hop)]) -> (List<(Flow, Hop)>, Bool) {
+  var trace = Trace(ip('z'), room + 1)
+  trace.record(trace.probe(0, 1), :silence)
+  probes = trace.admit(wanted.map(((flow, hop)) => trace.probe(flow, hop)))
+  (probes.map(probe => (probe.flow, probe.hop)), trace.stopped_early)
+}
+
+test admitted {
+  0, []                       => ([], false)
+  0, [(1, 2)]                 => ([], true)
+  3, [(5, 2), (9, 2), (1, 3)] => ([(5, 2), (9, 2), (1, 3)], false)
+  2, [(5, 2), (9, 2), (1, 3)] => ([(5, 2), (1, 3)], true)
+  1, [(5, 2), (9, 2), (1, 3)] => ([(1, 3)], true)
+  1, [(5, 4), (5, 2)]         => ([(5, 4)], true)
+}
