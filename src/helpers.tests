@@ -98,6 +98,15 @@ pub fn trace_of(flows: Str, destination: u8 = 'z') -> Trace {
   trace
 }
 
+// Returns a trace that has used all its probes on these flows, and wanted another.
+pub fn stopped_trace_of(flows: Str) -> Trace {
+  answers = trace_of(flows).answers
+  var trace = Trace(ip('z'), answers.size)
+  for probe, answer in answers { trace.record(probe, answer) }
+  _ = trace.admit([trace.probe(flows.words().count(), 1)])
+  trace
+}
+
 // A flow is lost after a small letter's router, loops through a capital's, or is cut off at a dash.
 pub fn cause_of(mark: u8) -> Cause {
   if mark == '-' { return Cause { fate: :cut_off, routers: [] } }

@@ -33,6 +33,7 @@ fn status_text(router: Router) -> Text {
     :wider_than_table => "unfinished after {probes}: more branches than the table covers"
     :hop_limit => "unfinished after {probes}: at the hop limit"
     :flow_limit => "unfinished after {probes}: too few flows reached it"
+    :probe_limit => "unfinished after {probes}: out of probes"
     :destination => "destination"
   }
 }
@@ -88,7 +89,8 @@ fn router_title(router: Router) -> Text {
 
 pub fn map_text(map: RouteMap) -> Text {
   outcome = if map.reached_at_hop is some(hop) { "reached at hop {hop}" } else { "not reached" }
-  var text = "{map.destination}: {outcome}, {map.probes.with_noun("probe", "probes")}\n"
+  mark = if map.stopped_early { " (stopped early)" } else { "" }
+  var text = "{map.destination}: {outcome}, {map.probes.with_noun("probe", "probes")}{mark}\n"
   if map.reused is some(gate) {
     text.add("      hops before {gate.hop} are reused from {gate.owner}, and only spot-checked\n")
   }

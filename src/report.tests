@@ -1,6 +1,7 @@
 import json
 import ./helpers {
-  Family, diagnoses_of, network, outcomes_of, random_sketch, trace_of, usual_limits,
+  Family, diagnoses_of, network, outcomes_of, random_sketch, stopped_trace_of, trace_of,
+  usual_limits,
 }
 import ./planner { Limits }
 import ./probe { Hop }
@@ -42,6 +43,19 @@ test "silence is shown without a link or a router, and a loop is named" {
       loop through 10.0.0.98
 
     """
+}
+
+test "a map that stopped early says so, in its text and its JSON" {
+  map = draw(stopped_trace_of("ab"), parse_table("1 1"), usual_limits)
+  expect map_text(map) == """
+    10.0.0.122: not reached, 2 probes (stopped early)
+       1  10.0.0.97  fully explored with 1 probe
+          └─> 10.0.0.98  flow 0
+       2  10.0.0.98  unfinished after 0 probes: out of probes
+
+    """
+  expect json.encode(map).contains(`null,"probes":2,"stopped_early":true,"reused":null,`)
+  expect json.encode(map).contains(`"status":"probe_limit","probes":0}`)
 }
 
 test "a verdict's counts have commas, apart from the number before \"more\"" {
@@ -146,6 +160,7 @@ table status_meaning(words: Str) -> Status? {
   "unfinished after: more branches than the table covers" => :wider_than_table
   "unfinished after: at the hop limit"         => :hop_limit
   "unfinished after: too few flows reached it" => :flow_limit
+  "unfinished after: out of probes"            => :probe_limit
   "destination"                                => :destination
   else                                         => none
 }
@@ -178,6 +193,7 @@ fn check_text(map: RouteMap) {
   (destination, some(summary)) = entries.remove(0).line.cut_text(": ") else panic("no heading")
   expect address_in(destination) == map.destination
   expect summary.starts_with("not reached") == (map.reached_at_hop is none)
+  expect summary.ends_with(" (stopped early)") == map.stopped_early
   expect numbers_in(summary)
     == if map.reached_at_hop is some(hop) { [hop, map.probes] } else { [map.probes] }
   if map.reused is some(gate) {

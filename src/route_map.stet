@@ -15,6 +15,7 @@ pub type Status =
   | wider_than_table
   | hop_limit
   | flow_limit
+  | probe_limit
   | destination
 
 pub type Feature =
@@ -38,6 +39,7 @@ pub data RouteMap {
   destination: Addr,
   reached_at_hop: Hop?,
   probes: Size,
+  stopped_early: Bool = false,
   reused: Gate?,  // The hops before this gate aren't in the map.
   routers: List<Router>,
   links: List<Link>,
@@ -45,7 +47,10 @@ pub data RouteMap {
   loops: List<List<Addr>>,
 }
 
-RouteMap is Json { writes_null = true }
+RouteMap is Json {
+  writes_null = true
+  omits_defaults = true
+}
 
 // One router's reply led to another's, directly or across silent hops. With no `from`, the way
 // comes from where the map begins.
@@ -123,12 +128,19 @@ fn features_of(
   })
 }
 
-fn status_of(tally: Tally, hops: [Hop], stopping: StoppingTable, limits: Limits) -> Status {
+fn status_of(
+  tally: Tally,
+  hops: [Hop],
+  stopping: StoppingTable,
+  limits: Limits,
+  stopped_early: Bool,
+) -> Status {
   match stopping.verdict(tally) {
     :fully_explored => :fully_explored
     :has_silence => :has_silence
     :wider_than_table => :wider_than_table
-    :unfinished => if hops.has(limits.max_hops) { :hop_limit } else { :flow_limit }
+    :unfinished if hops.has(limits.max_hops) => :hop_limit
+    :unfinished => if stopped_early { :probe_limit } else { :flow_limit }
   }
 }
 
@@ -321,7 +333,7 @@ pub fn draw(
       status: if is_destination {
         :destination
       } else {
-        status_of(tally, its_hops, stopping, limits)
+        status_of(tally, its_hops, stopping, limits, trace.stopped_early)
       },
       probes: tally.flows.size,
     }
@@ -331,6 +343,7 @@ pub fn draw(
     destination: trace.destination,
     reached_at_hop,
     probes: trace.answers.size,
+    stopped_early: trace.stopped_early,
     reused,
     routers,
     links,

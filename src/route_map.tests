@@ -1,5 +1,6 @@
 import ./helpers {
-  explored, ip, letter_of, network, random_sketch, trace_of, usual_limits, usual_table,
+  explored, ip, letter_of, network, random_sketch, stopped_trace_of, trace_of, usual_limits,
+  usual_table,
 }
 import ./probe { Answer }
 import ./stopping { parse_table }
@@ -163,6 +164,14 @@ test "a router that isn't fully explored says why" {
     == [:fully_explored, :hop_limit]
   expect statuses("a>z", usual_table(), Limits { ..usual_limits, max_flows: 5 })
     == [:flow_limit, :destination]
+}
+
+test "in a map that stopped early, only the routers that lacked flows are out of probes" {
+  trace = stopped_trace_of("abde abd* acz")
+  map = draw(trace, parse_table("1 2"), Limits { ..usual_limits, max_hops: 4 })
+  expect map.stopped_early
+  expect map.routers.map(router => "{letter_of(router.address)}:{router.status.name}").join(" ")
+    == "a:wider_than_table b:fully_explored c:probe_limit d:has_silence z:destination e:hop_limit"
 }
 
 test "a silence says how it ended" {
