@@ -5,6 +5,7 @@ import ./fate { Cause }
 import ./probe { Flow }
 import ./route_map { Feature, RouteMap, Router, Silence }
 import ./summary { Summary }
+import ./trace { Stretch }
 
 const items_shown = 3
 
@@ -45,10 +46,10 @@ fn silence_text(silence: Silence) -> Text {
 }
 
 // Stretches that look alike share a line, which says that they are still separate.
-fn silence_lines(map: RouteMap, before: Addr?) -> List<Text> {
+fn silence_lines(map: RouteMap, is_listed: fn(Stretch) -> Bool) -> List<Text> {
   var flows = Map<Text, List<Flow>>()
   for silence in map.silences {
-    if silence.stretch.before != before { continue }
+    if not is_listed(silence.stretch) { continue }
     flows.get_or_insert(silence_text(silence), []).push(silence.stretch.flow)
   }
 
@@ -87,6 +88,19 @@ fn router_title(router: Router) -> Text {
   parts.join("  ")
 }
 
+// A map can stop early before it has found where a silence began, which needn't be the source.
+fn add_untraced_silences(edit text: Text, map: RouteMap) {
+  first_hops = map.silences.filter_map(silence => {
+    stretch = silence.stretch
+    if stretch.before is none and stretch.first_hop > 1 { stretch.first_hop } else { none }
+  })
+
+  for hop in Set.of(first_hops).into_list().sorted() {
+    lines = silence_lines(map, stretch => stretch.before is none and stretch.first_hop == hop)
+    add_entry(edit text, hop - 1, "(not probed)", lines)
+  }
+}
+
 pub fn map_text(map: RouteMap) -> Text {
   outcome = if map.reached_at_hop is some(hop) { "reached at hop {hop}" } else { "not reached" }
   mark = if map.stopped_early { " (stopped early)" } else { "" }
@@ -95,13 +109,16 @@ pub fn map_text(map: RouteMap) -> Text {
     text.add("      hops before {gate.hop} are reused from {gate.owner}, and only spot-checked\n")
   }
 
-  from_source = silence_lines(map, none)
+  from_source = silence_lines(map, stretch => stretch.first_hop == 1)
   if not from_source.is_empty() { add_entry(edit text, 0, "source", from_source) }
 
   for router in map.routers {
-    branches = link_lines(map, router.address) + silence_lines(map, router.address)
+    silences = silence_lines(map, stretch => stretch.before == router.address)
+    branches = link_lines(map, router.address) + silences
     add_entry(edit text, router.hops[0], router_title(router), branches)
   }
+
+  add_untraced_silences(edit text, map)
 
   for group in map.loops {
     text.add("  loop through {group.map(address => "{address}").join(", ")}\n")

@@ -58,6 +58,28 @@ test "a map that stopped early says so, in its text and its JSON" {
   expect json.encode(map).contains(`"status":"probe_limit","probes":0}`)
 }
 
+test "silence that wasn't followed back to its beginning isn't put down to the source" {
+  map = draw(stopped_trace_of("abc * ..* .** ..* .d*"), parse_table("1 1"), usual_limits)
+  check_text(map)
+  expect map_text(map) == """
+    10.0.0.122: not reached, 10 probes (stopped early)
+       0  source
+          └─┄ * (not followed)  1 silent stretch, flow 1
+       1  10.0.0.97  fully explored with 1 probe
+          └─> 10.0.0.98  flow 0
+       2  10.0.0.98  fully explored with 1 probe
+          └─> 10.0.0.99  flow 0
+       2  10.0.0.100  unsure after 1 probe: silence may hide more
+          └─┄ * (not followed)  1 silent stretch, flow 5
+       3  10.0.0.99  unfinished after 0 probes: out of probes
+       1  (not probed)
+          └─┄ * * (not followed)  1 silent stretch, flow 3
+       2  (not probed)
+          └─┄ * (not followed)  2 separate silent stretches, flows 2, 4
+
+    """
+}
+
 test "a verdict's counts have commas, apart from the number before \"more\"" {
   expect diagnosis_text(Diagnosis(outcomes_of(".".repeat(1000) + "a".repeat(1004) + "B-"))) == """
       degraded: 1,000 of 2,006 flows arrived
@@ -111,10 +133,15 @@ fn check_flows(text: Str, flows: [Flow]) {
   expect numbers_in(more else "") == if labels.size > 3 { [labels.size - 3] } else { [] }
 }
 
-// Each of the links and stretches from this router has to be on exactly one line.
-fn check_branches(branches: [Text], from: Addr?, map: RouteMap) {
+// Each of the links and stretches from this router has to be on exactly one line. With no router,
+// they are the stretches that begin just past `hop`.
+fn check_branches(branches: [Text], from: Addr?, map: RouteMap, hop: Int = 0) {
   var links = map.links.filter(link => link.from == from)
   var silences = map.silences.filter(silence => silence.stretch.before == from)
+  if from is none {
+    silences.retain(silence => silence.stretch.first_hop == hop + 1)
+  }
+
   for branch in branches {
     (way, some(evidence)) = branch.cut_text("  ") else panic("a branch names its flows")
     if way.strip_prefix("> ") is some(to) {
@@ -207,6 +234,11 @@ fn check_text(map: RouteMap) {
     entry = entries.remove(0)
     expect read_router(entry.line) == router
     check_branches(entry.branches, router.address, map)
+  }
+
+  for hop in 1..255 {
+    is_listed = entries.first()?.line.trim() == "{hop}  (not probed)"
+    check_branches(if is_listed { entries.remove(0).branches } else { [] }, none, map, hop)
   }
 
   loops = entries.map(entry => {

@@ -79,7 +79,8 @@ fn loops_of(addresses: [Addr], ways: [Way]) -> List<List<Addr>> {
 }
 
 // Returns the routers that several paths lead to. The way back around a loop isn't a second path,
-// so a way doesn't count if it can only be taken after passing the router that it leads to.
+// so a way doesn't count if it can only be taken after passing the router that it leads to. Nor
+// does one that hasn't been traced back to where the map begins, which may be such a way too.
 fn rejoins_of(addresses: Set<Addr>, ways: [Way]) -> Set<Addr> {
   start = addresses.size
   edges = ways.map(way => (node_of(way.from, addresses), node_of(way.to, addresses)))
@@ -87,7 +88,9 @@ fn rejoins_of(addresses: Set<Addr>, ways: [Way]) -> Set<Addr> {
   dominators = map.dominators(start)
   var paths_to = List.filled(start + 1, 0)
   for (from, to) in edges {
-    if not dominators.dominates(to, from) { paths_to[to] += 1 }
+    if dominators.dominates(start, from) and not dominators.dominates(to, from) {
+      paths_to[to] += 1
+    }
   }
 
   addresses.filter(address => paths_to[node_of(address, addresses)] > 1)

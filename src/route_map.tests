@@ -32,6 +32,7 @@ test features_in {
   "*bz *bz"        => ""
   "*bcb"           => "b:in_loop c:in_loop"
   "abz .*z"        => ""  // Nothing says that the second flow's silence isn't b.
+  "ab ..cded"      => "d:in_loop e:in_loop"  // No known way leads to c.
   "az*z"           => ""  // The destination missed a reply, which is no loop and no second path.
   "abdz acdz abda" => "a:fork a:in_loop b:in_loop c:in_loop d:fork d:rejoin d:in_loop"
   "abcz acz abcb"  => "a:fork b:rejoin b:in_loop c:fork c:rejoin c:in_loop"
