@@ -126,7 +126,7 @@ fn different_answers(trace: Trace) -> Set<(Hop, Answer)> {
   answers
 }
 
-// Announces that the trace has mapped the hops before `frontier`, and found these gates.
+// Announces that the trace is done with the hops before `frontier`, and found these gates.
 fn Atlas.publish(edit self, trace: Trace, frontier: Hop, approaches: [Approach]) {
   @frontiers[trace.destination] = frontier
   @answers[trace.destination] = different_answers(trace)

@@ -259,7 +259,8 @@ fn drawn_maps(seed: u32) -> List<RouteMap> {
 
   family = each(Family.all)
   topology = network(random_sketch(seed), seed, family: family)
-  run(topology, "xyzd", with_reuse(), family).maps + run(topology, "xyzd", tight, family).maps
+  short = Settings { ..with_reuse(), max_probes: 1 + Int(seed) % 100 }
+  [with_reuse(), tight, short].flat_map(settings => run(topology, "xyzd", settings, family).maps)
 }
 
 test "the text of a tangled network says all that its map says, and no more" (seed: u32) {

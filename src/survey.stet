@@ -20,6 +20,7 @@ pub data Settings {
   patience: Duration,
   parallel: Count,
   reuses_hops: Bool,
+  max_probes: Count = Int.max_value(),  // for each destination's map
   tested_flows: FlowCount? = none,
 }
 
@@ -39,7 +40,7 @@ fn passes_check(edit trace: Trace, approach: Approach, settings: Settings) -> Bo
   if check.needed > settings.limits.max_flows or not approach.fits(trace) { return false }
   probes = new_flows(trace, approach.gate.hop, check.needed - check.sent)
   extend(edit trace, probes, settings.timeout)
-  approach.fits(trace)
+  not trace.stopped_early and approach.fits(trace)
 }
 
 // Returns the farthest known gate that this destination's flows all go through too.
@@ -56,7 +57,8 @@ fn confirm_approach(edit trace: Trace, settings: Settings) -> Approach? {
 data Reuse { approach: Approach, trace: Trace }
 data Explored { map: RouteMap, reuse: Reuse? }
 
-// Probes until nothing is left to do, and publishes the gates that are past the hop `published`.
+// Probes until nothing is left to do or the probes run out, and publishes the gates that are past
+// the hop `published`.
 fn explore(
   take trace: Trace,
   take reused: Approach?,
@@ -68,12 +70,15 @@ fn explore(
     if reused is some(approach) and not approach.fits(trace) { reused = none }
     round = next_round(trace, settings.stopping, settings.limits, reused?.gate.hop else 1)
     frontier = round?.frontier else settings.limits.max_hops
-    if settings.reuses_hops and (frontier > published or round is none) {
-      Sharing.publish(trace, frontier, find_approaches(trace, reused, published, frontier))
+    probes = if trace.stopped_early { none } else { round?.probes }
+    if settings.reuses_hops and (frontier > published or probes is none) {
+      // A map that stops early has no gates past its frontier, but mustn't be waited for there.
+      done_before = if probes is none { settings.limits.max_hops } else { frontier }
+      Sharing.publish(trace, done_before, find_approaches(trace, reused, published, frontier))
       published = frontier
     }
 
-    extend(edit trace, round?.probes else break, settings.timeout)
+    extend(edit trace, probes else break, settings.timeout)
   }
 
   map = route_map.draw(trace, settings.stopping, settings.limits, reused?.gate)
@@ -84,8 +89,8 @@ fn explore(
 }
 
 fn scout_and_explore(destination: Addr, settings: Settings) -> Explored {
-  var trace = Trace(destination)
-  while next_scout_probe(trace, settings.limits) is some(probe) {
+  var trace = Trace(destination, settings.max_probes)
+  while not trace.stopped_early and next_scout_probe(trace, settings.limits) is some(probe) {
     extend(edit trace, [probe], settings.timeout)
   }
 

@@ -1,8 +1,10 @@
 import sim
 import ./atlas { Gate }
 import ./helpers { Family, ip, network, random_sketch, true_answer, usual_limits }
+import ./probe { Probe }
 import ./stopping { parse_table }
-import ./wire { audit, check_answers, run, usual_settings, with_reuse }
+import ./topology { Topology }
+import ./wire { Run, audit, check_answers, run, usual_settings, with_reuse }
 
 test "the maps of a tangled network agree with the wire" (seed: u32) {
   family = each(Family.all)
@@ -461,4 +463,128 @@ test "a run ends under any tight limits, and stays within them" (
   done = run(network(random_sketch(seed), seed), "xyzde", settings)
   expect done.maps.size == 5
   audit(done)
+}
+
+type FewProbes = Int where 1 <= it <= 150
+
+test "however few probes a map may have, the run ends and agrees with the wire" (
+  seed: u32,
+  max_probes: FewProbes,
+) {
+  settings = Settings {
+    ..each(usual_settings(), with_reuse()),
+    stopping: parse_table(each("1 1\n2 2\n3 3", "1 6\n2 11\n3 16")),
+    parallel: each(1, 8),
+    max_probes,
+  }
+
+  topology = network(random_sketch(seed), seed, "bdk")
+  done = run(topology, "xyzkh", settings)
+  audit(done)
+  check_answers(done, topology)
+}
+
+test "a limit that no map needs more than changes nothing, and a lower one is noticed" (seed: u32) {
+  sim.set_max_delay(0ms)
+  topology = network(random_sketch(seed), seed, each("", "bdk"))
+  settings = Settings { ..each(usual_settings(), with_reuse()), parallel: each(1, 8) }
+  free = run(topology, "xyz", settings)
+  most = free.maps.map(map => map.probes).max() else panic("there are three maps")
+  enough = run(topology, "xyz", Settings { ..settings, max_probes: most })
+  expect enough.maps == free.maps and enough.wire == free.wire and enough.time == free.time
+
+  short = run(topology, "xyz", Settings { ..settings, max_probes: most - 1 })
+  audit(short)
+  expect short.maps.any(map => map.stopped_early)
+}
+
+// Returns the probes that z's map has with no limit, a round at a time and each round by its flows.
+fn probes_in_turn(topology: Topology, settings: Settings) -> List<Probe> {
+  var trace = Trace(ip('z')), order = List<Probe>()
+  loop {
+    probes = if next_scout_probe(trace, settings.limits) is some(probe) {
+      [probe]
+    } else {
+      next_round(trace, settings.stopping, settings.limits, 1)?.probes else return order
+    }
+
+    for probe in probes { trace.record(probe, true_answer(topology, probe)) }
+    order.extend(probes.sorted_by(probe => probe.flow))
+  }
+}
+
+test "a map gets the first of its usual probes, and is marked if there were more" (
+  seed: u32,
+  max_probes: FewProbes,
+) {
+  topology = network(random_sketch(seed), seed)
+  settings = Settings { ..with_reuse(), stopping: parse_table(each("1 3", "1 6\n2 11\n3 16")) }
+  needed = probes_in_turn(topology, settings)
+  limit = each(max_probes, needed.size - 1, needed.size)
+  done = run(topology, "z", Settings { ..settings, max_probes: limit })
+  expect Set.of(done.wire.map(((probe, _)) => probe)) == Set.of(needed.first_items(limit))
+  expect done.maps[0].stopped_early == (needed.size > limit)
+}
+
+test "only the hops that a map finished before it stopped are reused, and nobody waits for more" {
+  sim.set_max_delay(0ms)
+  topology = network("a>b b>cd c>e d>e e>f f:x>x f:y>y f:z>z")
+  parallel = each(1, 3)
+  var gates = Set<Addr?>()
+  for max_probes in 1..70 {
+    done = run(topology, "xyz", Settings { ..with_reuse(), parallel, max_probes })
+    audit(done)
+    for map in done.maps {
+      gates.add(map.reused?.router)
+      gate = map.reused else continue
+      owner = done.maps.first_where(other => other.destination == gate.owner) else panic("no owner")
+      expect owner.routers.all(router => {
+        router.hops[0] >= gate.hop or router.status is :fully_explored
+      })
+    }
+  }
+
+  expect gates.has(none) and "bef".bytes.all(router => gates.has(ip(router)))
+}
+
+test "hops aren't reused if the probes run out during their check" {
+  // y is the router where the shared hops end. z's scout takes 8 probes, and its check 5 more.
+  topology = network("a>y y>b b>c c>d d>e e>f f>z")
+  max_probes = each(12, 13)
+  done = run(topology, "yz", Settings { ..with_reuse(), parallel: 1, max_probes })
+  audit(done)
+  expect done.maps.map(map => map.stopped_early) == [false, true]
+  expect (done.maps[1].reused is not none) == (max_probes == 13)
+  expect done.maps[1].routers[0].address == if max_probes == 13 { ip('y') } else { ip('a') }
+}
+
+test "reuse is given up if its check has to grow, and the probes run out" {
+  sim.set_max_delay(0ms)
+
+  // This fork makes z need more probes than y, and its scout no slower.
+  sketch = late_branch.replace("l>m m>n", "l>mpqrst m>n p>n q>n r>n s>n t>n")
+  var given_up = 0
+  for seed in 0..20 {
+    topology = network(sketch, seed)
+    free = run(topology, "yz", with_reuse())
+    gate = free.maps[1].reused else continue
+    last = free.wire[free.wire.size - 1].0
+    max_probes = free.maps[1].probes - 1
+    if last.destination != ip('z') or last.hop != gate.hop or free.maps[0].probes > max_probes {
+      continue
+    }
+
+    done = run(topology, "yz", Settings { ..with_reuse(), max_probes })
+    audit(done)
+    expect done.maps[1].stopped_early and done.maps[1].reused is none
+    given_up += 1
+  }
+
+  expect given_up > 0
+}
+
+test "whatever order the tasks run in, maps that stop early keep nobody waiting" {
+  topology = network(shared_diamond, rationed: "ad")
+  max_probes = each(3, 19, 45)
+  simulate(only: [], () => audit(run(topology, "xyz", Settings { ..with_reuse(), max_probes })))
 }

@@ -128,6 +128,11 @@ test "they agree under any tight limits, and the limit on flows doesn't apply" (
   check_truth(audited(topology, "xyzd", settings), topology)
 }
 
+test "the limit on a map's probes doesn't apply either" (seed: u32, max_probes: Small) {
+  topology = network(random_sketch(seed), seed)
+  check_truth(audited(topology, "xyzd", Settings { ..testing(12), max_probes }), topology)
+}
+
 test "a good flow costs one probe" {
   done = audited(network("a>bc b>z c>z"), "z", testing(500))
   expect done.diagnoses[0].verdict is :healthy and done.wire.size == 500

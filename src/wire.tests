@@ -108,8 +108,8 @@ fn check_silences(map: RouteMap, seen: Seen, limits: Limits) {
     expect seen.get((stretch.flow, stretch.last_hop + 1))
       == stretch.after.map(router => Answer.reply(router))
 
-    // The text lists a stretch that has no router before it under the source.
-    expect stretch.before is not none or stretch.first_hop == 1
+    // Silence is followed back to where it began, for as long as there are probes.
+    expect stretch.before is not none or stretch.first_hop == 1 or map.stopped_early
 
     is_at_limit = stretch.last_hop == limits.max_hops
       or stretch.last_hop >= stretch.first_hop + limits.max_silent - 1
@@ -122,7 +122,7 @@ fn check_silences(map: RouteMap, seen: Seen, limits: Limits) {
     == seen.filter(((_, hop), answer) => hop >= first_hop and answer is :silence).keys().sorted()
 }
 
-fn check_status(router: Router, seen: Seen, settings: Settings) {
+fn check_status(router: Router, seen: Seen, settings: Settings, stopped_early: Bool) {
   var flows = Set<Flow>(), next = Set<Answer>()
   for (flow, hop), answer in seen {
     if seen.get((flow, hop - 1)) != :reply(router.address) { continue }
@@ -139,6 +139,8 @@ fn check_status(router: Router, seen: Seen, settings: Settings) {
     expect router.status is :has_silence
   } else if flows.size >= rows[max(next.size, 1) - 1] {
     expect router.status is :fully_explored and flows.size == rows[next.size - 1]
+  } else if stopped_early {
+    expect router.status == if router.hops.has(limits.max_hops) { :hop_limit } else { :probe_limit }
   } else {
     // Only a limit leaves a fork short of probes, and the usual ones leave room for any test's
     // forks.
@@ -221,7 +223,8 @@ fn check_limits(seen: Seen, limits: Limits) {
 pub fn audit(done: Run) {
   for map in done.maps {
     seen = seen_by(done, map.destination)
-    expect map.probes == seen.size
+    expect map.probes == seen.size and seen.size <= done.settings.max_probes
+    expect not map.stopped_early or seen.size == done.settings.max_probes
     check_links(map, seen)
     check_silences(map, seen, done.settings.limits)
     check_reuse(map, seen, done)
@@ -230,7 +233,7 @@ pub fn audit(done: Run) {
       if router.address == map.destination {
         expect router.status is :destination
       } else {
-        check_status(router, seen, done.settings)
+        check_status(router, seen, done.settings, map.stopped_early)
       }
     }
   }
