@@ -29,6 +29,7 @@ data Options {
   max_hops: Hop = 30,       // the largest hop limit to send
   max_silent: Hop = 4,      // give a flow up after this many silent hops in a row
   max_flows: Count = 4096,  // stop trying new flows at a hop after this many
+  max_probes: Count?,       // stop a destination's map after this many probes, apart from repeats
   timeout: Wait = 250ms,    // how long to wait for a reply
   patience: Wait = 1s,      // the longest that a rationing router needs between replies
   no_reuse: Bool,           // map every destination's early hops in full
@@ -63,6 +64,7 @@ fn investigate(options: Options) -> List<Finding> {
     patience: options.patience,
     parallel: options.parallel,
     reuses_hops: not options.no_reuse,
+    max_probes: options.max_probes else Int.max_value(),
     tested_flows: options.diagnose,
   }
 

@@ -57,6 +57,7 @@ test "an option that's out of range is refused" with scenarios {
     "--max-hops 256",
     "--max-silent 0",
     "--max-flows 0",
+    "--max-probes 0",
     "--timeout 0s",
     "--diagnose 0",
     "--diagnose 10001",
@@ -87,6 +88,13 @@ test "each limit on the command line reaches the survey" with scenarios {
 test "the largest limit on flows changes nothing" with scenarios {
   with_tool(() => {
     expect run_command("-n net -t table list --max-flows {Int.max_value()}")
+      == CommandResult { stdout: diamond_map }
+  })
+}
+
+test "the largest limit on probes changes nothing" with scenarios {
+  with_tool(() => {
+    expect run_command("-n net -t table list --max-probes {Int.max_value()}")
       == CommandResult { stdout: diamond_map }
   })
 }
@@ -500,7 +508,7 @@ fn routes(pairs: [(Str, Str)]) -> Text {
   ",\"routes\":[{listed.join(",")}]"
 }
 
-fn check_diagnosed(
+fn check_run(
   nodes: [Text],
   hosts: Str,
   stopping: Str,
@@ -602,7 +610,7 @@ test "a dead branch is blamed for the flows that it drops, to every destination"
       degraded: 18 flows lost after 10.0.2.3  to 192.0.2.2, 192.0.2.3
 
     """
-  check_diagnosed(
+  check_run(
     nodes,
     "192.0.2.1 192.0.2.2 192.0.2.3",
     "1 6\n2 11\n3 16\n4 21\n5 27\n6 33",
@@ -636,7 +644,7 @@ test "a host that rations, and one behind a long silence, are healthy" with scen
     summary: 2 healthy, 0 degraded, 0 unreachable, 0 undecided
 
     """
-  check_diagnosed(
+  check_run(
     nodes,
     "192.0.2.1 192.0.2.2",
     "1 3\n2 6\n3 9\n4 12",
@@ -679,14 +687,7 @@ test "a lightly loaded dead branch is found in hops that the map reused" with sc
       degraded: 28 flows lost after 10.0.2.2  to 192.0.2.2
 
     """
-  check_diagnosed(
-    nodes,
-    "192.0.2.1 192.0.2.2",
-    "1 6\n2 11\n3 16",
-    "--diagnose 1000",
-    expected,
-    seed: 1,
-  )
+  check_run(nodes, "192.0.2.1 192.0.2.2", "1 6\n2 11\n3 16", "--diagnose 1000", expected, seed: 1)
 }
 
 test "flows that enter a loop at different routers share a cause" with scenarios {
@@ -725,7 +726,7 @@ test "flows that enter a loop at different routers share a cause" with scenarios
       degraded: 4 flows lost after 10.0.2.4  to 192.0.2.1
 
     """
-  check_diagnosed(nodes, "192.0.2.1", "1 3\n2 6\n3 9\n4 12", "--diagnose 12", expected)
+  check_run(nodes, "192.0.2.1", "1 3\n2 6\n3 9\n4 12", "--diagnose 12", expected)
 }
 
 test "hosts that are switched off come after a real fault" with scenarios {
@@ -799,7 +800,7 @@ test "hosts that are switched off come after a real fault" with scenarios {
       unreachable: 10 flows lost after source  to 192.0.2.1
 
     """
-  check_diagnosed(
+  check_run(
     nodes,
     "192.0.2.1 192.0.2.2 192.0.2.3 192.0.2.4 192.0.2.5 192.0.2.6",
     "1 2\n2 4",
@@ -851,7 +852,7 @@ test "flows are cut off by the hop limit, unless their silence is long enough" w
       undecided: 2 flows cut off by the hop limit  to 192.0.2.1, 192.0.2.3
 
     """
-  check_diagnosed(
+  check_run(
     nodes,
     "192.0.2.1 192.0.2.2 192.0.2.3",
     "1 3\n2 6\n3 9\n4 12",
@@ -896,7 +897,7 @@ test "JSON lists every failed flow, and ends with the summary" with scenarios {
     "\n",
   ].join("")
 
-  check_diagnosed(
+  check_run(
     nodes,
     "2001:db8::a1 2001:db8::a2",
     "1 1\n2 2\n3 3",
@@ -905,4 +906,153 @@ test "JSON lists every failed flow, and ends with the summary" with scenarios {
     seed: 2,
     gateway: "2001:db8::1",
   )
+}
+
+fn small_diamond() -> List<Text> {
+  [
+    node("1.1", "2.1 2.2"),
+    node("2.1", "3.1"),
+    node("2.2", "3.1"),
+    node("3.1", "192.0.2.1"),
+    node("192.0.2.1"),
+  ]
+}
+
+test "the lowest flows get the last probes" with scenarios {
+  expected = """
+    192.0.2.1: reached at hop 4, 28 probes (stopped early)
+       1  10.0.1.1  FORK  fully explored with 11 probes
+          ├─> 10.0.2.1  flows 1, 2, 4 and 2 more
+          └─> 10.0.2.2  flows 0, 3, 5 and 3 more
+       2  10.0.2.1  unfinished after 3 probes: out of probes
+          └─> 10.0.3.1  flows 1, 2, 4
+       2  10.0.2.2  unfinished after 2 probes: out of probes
+          └─> 10.0.3.1  flows 0, 3
+       3  10.0.3.1  REJOIN  unfinished after 1 probe: out of probes
+          └─> 192.0.2.1  flow 0
+       4  192.0.2.1  destination
+
+    """
+
+  check_run(small_diamond(), "192.0.2.1", example_table, "--max-probes 28", expected, exit_code: 0)
+}
+
+test "a map that's finished by its last probe isn't marked" with scenarios {
+  expected = """
+    192.0.2.1: reached at hop 4, 42 probes
+       1  10.0.1.1  FORK  fully explored with 11 probes
+          ├─> 10.0.2.1  flows 1, 2, 4 and 2 more
+          └─> 10.0.2.2  flows 0, 3, 5 and 3 more
+       2  10.0.2.1  fully explored with 6 probes
+          └─> 10.0.3.1  flows 1, 2, 4 and 3 more
+       2  10.0.2.2  fully explored with 6 probes
+          └─> 10.0.3.1  flows 0, 3, 5 and 3 more
+       3  10.0.3.1  REJOIN  fully explored with 6 probes
+          └─> 192.0.2.1  flows 0, 3, 5 and 3 more
+       4  192.0.2.1  destination
+
+    """
+
+  check_run(small_diamond(), "192.0.2.1", example_table, "--max-probes 42", expected, exit_code: 0)
+}
+
+test "a map that's one probe short is marked" with scenarios {
+  expected = """
+    192.0.2.1: reached at hop 4, 41 probes (stopped early)
+       1  10.0.1.1  FORK  fully explored with 11 probes
+          ├─> 10.0.2.1  flows 1, 2, 4 and 2 more
+          └─> 10.0.2.2  flows 0, 3, 5 and 3 more
+       2  10.0.2.1  fully explored with 6 probes
+          └─> 10.0.3.1  flows 1, 2, 4 and 3 more
+       2  10.0.2.2  fully explored with 6 probes
+          └─> 10.0.3.1  flows 0, 3, 5 and 3 more
+       3  10.0.3.1  REJOIN  unfinished after 5 probes: out of probes
+          └─> 192.0.2.1  flows 0, 3, 5 and 2 more
+       4  192.0.2.1  destination
+
+    """
+
+  check_run(small_diamond(), "192.0.2.1", example_table, "--max-probes 41", expected, exit_code: 0)
+}
+
+test "one probe finds the gateway" with scenarios {
+  expected = """
+    192.0.2.1: not reached, 1 probe (stopped early)
+       1  10.0.1.1  unfinished after 0 probes: out of probes
+
+    """
+
+  check_run(small_diamond(), "192.0.2.1", example_table, "--max-probes 1", expected, exit_code: 0)
+}
+
+test "each destination has its own probes" with scenarios {
+  nodes = [
+    node("1.1", "", routes([("192.0.2.1", "2.1 2.2"), ("192.0.2.2", "192.0.2.2")])),
+    node("2.1", "192.0.2.1"),
+    node("2.2", "192.0.2.1"),
+    node("192.0.2.1"),
+    node("192.0.2.2"),
+  ]
+
+  expected = """
+    192.0.2.1: reached at hop 3, 13 probes (stopped early)
+       1  10.0.1.1  FORK  unfinished after 6 probes: out of probes
+          ├─> 10.0.2.1  flows 1, 2
+          └─> 10.0.2.2  flows 0, 3, 4 and 1 more
+       2  10.0.2.1  unfinished after 0 probes: out of probes
+       2  10.0.2.2  unfinished after 1 probe: out of probes
+          └─> 192.0.2.1  flow 0
+       3  192.0.2.1  destination
+
+    192.0.2.2: reached at hop 2, 12 probes
+       1  10.0.1.1  fully explored with 6 probes
+          └─> 192.0.2.2  flows 0, 1, 2 and 3 more
+       2  192.0.2.2  destination
+
+    """
+
+  check_run(
+    nodes,
+    "192.0.2.1 192.0.2.2",
+    example_table,
+    "--no-reuse --max-probes 13",
+    expected,
+    exit_code: 0,
+    seed: 1,
+  )
+}
+
+test "JSON says that a map stopped early" with scenarios {
+  nodes = [node("1.1", "2.1"), node("2.1", "192.0.2.1"), node("192.0.2.1")]
+  expected = [
+    `{"destination":"192.0.2.1","reached_at_hop":3,"probes":6,"stopped_early":true,"reused":null,`,
+    `"routers":[{"address":"10.0.1.1","hops":[1],"features":[],"status":"probe_limit","probes":2},`,
+    `{"address":"10.0.2.1","hops":[2],"features":[],"status":"probe_limit","probes":1},`,
+    `{"address":"192.0.2.1","hops":[3],"features":[],"status":"destination","probes":0}],`,
+    `"links":[{"from":"10.0.1.1","to":"10.0.2.1","flow":0,"hop":1},`,
+    `{"from":"10.0.2.1","to":"192.0.2.1","flow":0,"hop":2},`,
+    `{"from":"10.0.1.1","to":"10.0.2.1","flow":1,"hop":1}],"silences":[],"loops":[]}`,
+    "\n",
+  ].join("")
+
+  check_run(nodes, "192.0.2.1", "1 3\n2 6", "--max-probes 6 --json", expected, exit_code: 0)
+}
+
+test "a diagnosis isn't held to the map's probes" with scenarios {
+  nodes = [node("1.1", "2.1 2.2"), node("2.1", "192.0.2.1"), node("2.2"), node("192.0.2.1")]
+  expected = """
+    192.0.2.1: not reached, 4 probes (stopped early)
+       1  10.0.1.1  unfinished after 1 probe: out of probes
+          └─> 10.0.2.2  flow 0
+       2  10.0.2.2  unsure after 1 probe: silence may hide more
+          └─┄ * * (not followed)  1 silent stretch, flow 0
+      degraded: 10 of 20 flows arrived
+          10 lost after 10.0.2.2  flows 0, 3, 5 and 7 more
+
+    summary: 0 healthy, 1 degraded, 0 unreachable, 0 undecided
+      degraded: 10 flows lost after 10.0.2.2  to 192.0.2.1
+
+    """
+
+  check_run(nodes, "192.0.2.1", example_table, "--max-probes 4 --diagnose 20", expected)
 }
