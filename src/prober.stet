@@ -129,6 +129,15 @@ pub fn ask(
 
 // Sends as many of the wanted probes as the trace has room for, and records their answers.
 pub fn extend(edit trace: Trace, wanted: [Probe], timeout: Duration) {
+  // Nothing is sent past the limit, and all that's sent counts toward it.
+  claim before ask(sent, _, _, _) { old trace.answers.size + sent.size <= old trace.max_probes }
+  claim ask.calls.size <= 1
+  claim if succeeds {
+    trace.answers.size == min(old trace.answers.size + wanted.size, trace.max_probes)
+      and trace.stopped_early
+        == (old trace.stopped_early or old trace.answers.size + wanted.size > trace.max_probes)
+  }
+
   probes = trace.admit(wanted)
   answers = ask(probes, trace.routers_by_hop(), timeout)
   for at, probe in probes { trace.record(probe, answers[at]) }

@@ -232,6 +232,11 @@ pub fn draw(
   }
 
   claim result.destination == trace.destination and result.reused == reused
+  claim result.probes == trace.answers.size and result.stopped_early == trace.stopped_early
+  claim every router in result.routers {
+    router.status != if trace.stopped_early { Status.flow_limit } else { :probe_limit }
+  }
+
   claim every link in result.links { trace.shows_link(link) }
   claim every link: Link {
     if trace.shows_link(link)

@@ -6,7 +6,7 @@ import ./atlas { Approach, Atlas, Sharing, find_approaches }
 import ./diagnosis { Diagnosis }
 import ./planner { Limits, new_flows, next_round, next_scout_probe }
 import ./pacing { Pacer, Pacing }
-import ./probe { Hop }
+import ./probe { Hop, Network }
 import ./prober { Interrupted, extend }
 import ./route_map { RouteMap }
 import ./stopping { StoppingTable }
@@ -57,6 +57,10 @@ fn confirm_approach(edit trace: Trace, settings: Settings) -> Approach? {
 data Reuse { approach: Approach, trace: Trace }
 data Explored { map: RouteMap, reuse: Reuse? }
 
+spec fn Explored.keeps_to(self, max_probes: Int) -> Bool {
+  @map.probes <= max_probes and (@reuse is not some(reuse) or reuse.trace.max_probes == max_probes)
+}
+
 // Probes until nothing is left to do or the probes run out, and publishes the gates that are past
 // the hop `published`.
 fn explore(
@@ -65,6 +69,8 @@ fn explore(
   take published: Hop,
   settings: Settings,
 ) -> Explored {
+  claim if succeeds { result.keeps_to(old trace.max_probes) }
+
   loop {
     // If a later answer contradicts the reused hops, they are mapped after all.
     if reused is some(approach) and not approach.fits(trace) { reused = none }
@@ -89,6 +95,8 @@ fn explore(
 }
 
 fn scout_and_explore(destination: Addr, settings: Settings) -> Explored {
+  claim if succeeds { result.keeps_to(settings.max_probes) }
+
   var trace = Trace(destination, settings.max_probes)
   while not trace.stopped_early and next_scout_probe(trace, settings.limits) is some(probe) {
     extend(edit trace, [probe], settings.timeout)
@@ -106,6 +114,8 @@ fn Explored.is_underchecked(self, stopping: StoppingTable) -> Bool {
 }
 
 fn finish_check(reuse: Reuse, settings: Settings) -> Explored {
+  claim if succeeds { result.keeps_to(reuse.trace.max_probes) }
+
   var trace = reuse.trace
   reused = if passes_check(edit trace, reuse.approach, settings) { reuse.approach } else { none }
   explore(trace, reused, settings.limits.max_hops, settings)
@@ -113,6 +123,11 @@ fn finish_check(reuse: Reuse, settings: Settings) -> Explored {
 
 // Returns a map for each destination, in their order.
 fn map_routes(destinations: Set<Addr>, settings: Settings) -> List<RouteMap> {
+  claim never uses Network except [extend]
+  claim if succeeds {
+    every map in result { map.probes <= settings.max_probes }
+  }
+
   with Sharing = Atlas() {
     var routes = tasks.map(destinations.keys(), max_tasks: settings.parallel, destination => {
       scout_and_explore(destination, settings)
@@ -120,6 +135,8 @@ fn map_routes(destinations: Set<Addr>, settings: Settings) -> List<RouteMap> {
 
     // An owner can find another router in its early hops after they've been reused.
     while routes.any(route => route.is_underchecked(settings.stopping)) {
+      invariant every route in routes { route.keeps_to(settings.max_probes) }
+
       tasks.each(edit routes, max_tasks: settings.parallel, (_, route) => {
         if route.reuse is some(reuse) and route.is_underchecked(settings.stopping) {
           route = finish_check(reuse, settings)

@@ -12,6 +12,7 @@ pub type Trace {
   pub readonly stopped_early: Bool = false,  // A probe has been held back for lack of room.
 }
   claim every probe, _ in @answers { probe.destination == @destination }
+  claim @answers.size <= @max_probes
 
 pub fn Trace.new(destination: Addr, max_probes: Count = Int.max_value()) -> Trace {
   Trace { destination, answers: Map(), max_probes }
@@ -19,6 +20,10 @@ pub fn Trace.new(destination: Addr, max_probes: Count = Int.max_value()) -> Trac
 
 // Returns the probes that there's room for, in their own order. The lowest flow labels get it.
 pub fn Trace.admit(edit self, probes: [Probe]) -> List<Probe> {
+  claim result.size == min(probes.size, @max_probes - @answers.size)
+  claim @stopped_early == (old @stopped_early or result.size < probes.size)
+  claim if @answers.size + probes.size <= @max_probes { result == probes }
+
   room = @max_probes - @answers.size
   if probes.size <= room { return copy probes }
   @stopped_early = true
