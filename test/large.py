@@ -58,17 +58,35 @@ def the_widest_mesh_that_the_table_covers():
     check_explored(route)
 
 
+def a_mesh_with_just_enough_probes_and_too_few():
+    nodes = layered([1, 16, 16, 16, 1])
+    hosts = [nodes[-1]["address"]]
+    [whole] = run_generated(nodes, hosts)
+    assert whole["probes"] > 5_000 and "stopped_early" not in whole
+    assert run_generated(nodes, hosts, "--max-probes", str(whole["probes"])) == [whole]
+    for limit in [1_000, whole["probes"] - 1]:
+        [part] = run_generated(nodes, hosts, "--max-probes", str(limit))
+        assert part["probes"] == limit and part["stopped_early"]
+        assert all(link in whole["links"] for link in part["links"])
+
+
 def many_destinations():
     hosts = [f"100.64.{n // 250}.{n % 250}" for n in range(10_000)]
     nodes = layered([1, 4, 4, 1, 1])
     nodes[-1]["routes"] = [{"to": f"{host}/32", "next": [host]} for host in hosts]
-    routes = run_generated(nodes + [{"address": host} for host in hosts], hosts)
+    nodes += [{"address": host} for host in hosts]
+    routes = run_generated(nodes, hosts)
     assert [route["destination"] for route in routes] == hosts
     for route in routes:
         check_explored(route)
 
     # Mapping the early hops takes over 150 probes, and reusing them takes 31.
     assert sum(route["probes"] for route in routes) < 32 * len(hosts)
+
+    # Nobody can finish the early hops now, and nobody may wait for that.
+    routes = run_generated(nodes, hosts, "--max-probes", "20")
+    assert len(routes) == len(hosts)
+    assert all(route["probes"] == 20 and route["stopped_early"] for route in routes)
 
 
 def the_most_flows_that_can_be_diagnosed():
@@ -93,5 +111,6 @@ def the_most_flows_that_can_be_diagnosed():
 the_example()
 the_longest_path()
 the_widest_mesh_that_the_table_covers()
+a_mesh_with_just_enough_probes_and_too_few()
 many_destinations()
 the_most_flows_that_can_be_diagnosed()
