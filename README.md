@@ -39,6 +39,28 @@ that flow met another router or silence.
 `--help` lists the limits and the timing. The exit code is 0 if the maps were printed, and 2 for a
 bad option or input. With `--diagnose`, it's 1 unless every destination is healthy.
 
+## Limiting the probes
+`--max-probes N` gives each destination's map at most N probes, counted as in its first line, so
+repeats are free. They go in the usual order, and where only some of a round fit, the lowest flow
+labels go. A map that needed more is printed with what was found. With `--max-probes 30`, the example
+above begins:
+
+    203.0.113.10: reached at hop 5, 30 probes (stopped early)
+       1  10.0.0.1  FORK  fully explored with 11 probes
+          ├─> 10.0.1.1  flows 0, 1, 2 and 1 more
+          └─> 10.0.1.2  flows 3, 4, 6 and 4 more
+       2  10.0.1.1  unfinished after 4 probes: out of probes
+
+In such a map, `out of probes` takes the place of `too few flows reached it`. With `--json`, that
+status is `probe_limit`, and the map has `"stopped_early":true`. Stopping early doesn't change the exit
+code, and the probes of `--diagnose` are neither counted nor limited.
+
+- **"Not reached" may only mean that the probes ran out.** A router may also have no link to it yet,
+  and silence whose beginning wasn't found is listed under `(not probed)`, at the hop before it.
+- **A low limit can prevent reuse.** Only hops that a map finished are reused, and only if their whole
+  check fits in N. So if N is too small for the first destination's early hops, the others spend their
+  probes on those hops too.
+
 ## Which flows fail, and where
 `--diagnose N` tests the flows 0 to N-1 to each destination, once the maps are finished. N is at most
 10,000, whatever `--max-flows` is. With `--diagnose 100`, the example above ends:
@@ -141,6 +163,10 @@ These are proved of each map, from the answers that were recorded for its destin
   answers one hop past it. Silence counts as one answer.
 - Early hops are left out as reused only if all of the destination's own probes at the hop where
   they end met the same router. That enough probes were sent there is only tested.
+- It has at most `--max-probes` probes, and no round is sent unless it fits in what's left. A round
+  that fits goes whole. That the lowest flow labels go when it doesn't is only tested.
+- Only a map that stopped early has a router that's out of probes, and it has none that too few flows
+  reached. That the right maps are marked is only tested.
 
 These hold however the probing ended, so giving up a search can't remove silence from a map or make a
 fork count as fully explored.
@@ -166,6 +192,10 @@ The rest is only tested, mostly on generated networks with a tap on the wire:
 - Probes keep to the limits on hops, silence and flows, and an unfinished fork names a limit that was
   really reached.
 - The search for a silence ends at its limit, and no sooner. The search for a router isn't cut short.
+  Only `--max-probes` ends either early.
+- A limited map gets the first N of its usual probes, and is marked just if there were more. A limit
+  that no map needs more than changes no map and no probe.
+- A map that stops early keeps no other waiting, and only offers the hops that it finished for reuse.
 - `REJOIN`, `LOOP` and `FORK IN SILENCE` agree with a plain model.
 - Rationing wastes few probes. If a router can reply once in each `--patience`, it isn't taken for a
   silent one, whatever its burst, and with or without reuse. NOTES.md has what may still be missed when
