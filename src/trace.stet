@@ -33,7 +33,7 @@ pub fn Trace.admit(edit self, probes: [Probe]) -> List<Probe> {
 
 pub fn Trace.record(edit self, probe: Probe, answer: Answer) {
   require probe.destination == @destination and not @answers.has(probe)
-  require @answers.size < @max_probes
+  proved require @answers.size < @max_probes
   claim @answers.get(probe) == answer
   claim every other: Probe {
     other == probe or @answers.get(other) == (old @answers).get(other)
