@@ -146,7 +146,11 @@ A router picks a next hop by the flow label and the destination. One that's list
 the flows.
 
 ## What's proved and what's tested
-These are proved of each map, from the answers that were recorded for its destination:
+The proofs begin at the answers that were recorded and the table as it was read. They end at the map
+or the diagnosis, before it's printed. So they don't say that recorded silence was real, or that a
+flow that's called lost was really dropped.
+
+These are proved of each map, however its probing ended:
 - Every link joins replies at consecutive hops, for one flow and that destination. Every such pair
   is drawn, apart from those in reused hops or that start at the destination itself.
 - Every silent hop, apart from those in reused hops, is in exactly one silent stretch. A stretch is
@@ -162,28 +166,27 @@ These are proved of each map, from the answers that were recorded for its destin
 - A router other than the destination is marked `FORK` if, and only if, its flows got different
   answers one hop past it. Silence counts as one answer.
 - Early hops are left out as reused only if all of the destination's own probes at the hop where
-  they end met the same router. That enough probes were sent there is only tested.
-- It has at most `--max-probes` probes, and no round is sent unless it fits in what's left. A round
-  that fits goes whole. That the lowest flow labels go when it doesn't is only tested.
-- Only a map that stopped early has a router that's out of probes, and it has none that too few flows
-  reached. That the right maps are marked is only tested.
+  they end met the same router. That enough probes were sent there is only tested. Nothing is proved
+  about the map that they come from, which may be unfinished at those hops, or show another router
+  where they end.
+- A map's count of probes is at most `--max-probes`, and a probe is held back only if it wouldn't fit.
+  It's only tested that the count covers all that was sent, apart from repeats, and that the lowest
+  flow labels go first.
+- `out of probes` appears only in a map that's marked as stopped early, and `too few flows reached it`
+  only in one that isn't. That the right maps are marked is only tested.
 
-These hold however the probing ended, so giving up a search can't remove silence from a map or make a
-fork count as fully explored.
+So giving up a search can't remove silence from a map, or make a fork count as fully explored. It's
+checked at run time that a map's answer is never overwritten, or recorded for another destination.
 
-The proofs begin at the recorded answers and the table as it was read, and end at the map, before
-it's printed. So they don't say that recorded silence was real. It's checked at run time that an
-answer is never overwritten, or recorded for another destination.
-
-These are proved of each diagnosis, from the answers that were recorded for each flow:
+These are proved of each diagnosis:
 - Each of the N flows is counted exactly once, as arrived or in one group.
 - A flow arrives if, and only if, the destination answered it. A destination is healthy if, and only
   if, it answered all N. The other verdicts follow from the fates as above.
-- A flow is only called looping, lost or cut off if its answers end as that rule says, and no earlier
-  rule holds at that hop. That it wasn't followed past an earlier end is only tested.
+- A flow is only called looping, lost or cut off if its last answers meet the rule for that above, and
+  none that's listed before it. That following stops as soon as a rule is met is only tested.
 - Every router that's named for a flow replied to that flow, and a lost flow names the last that did.
   That a loop has just the right routers is only tested.
-- No flow is tested until all the maps are finished.
+- No flow is tested until all the mapping has ended.
 
 The rest is only tested, mostly on generated networks with a tap on the wire:
 - Answers are recorded as they came, over IPv4 and IPv6, and a reply after `--timeout` is silence.
