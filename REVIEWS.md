@@ -87,3 +87,85 @@ README.md or NOTES.md allows each of these, but they could hurt a user. I saw ea
   the gateway. This is NOTES.md's last rule.
 - **Reuse hides a detour that only the later destination has.** One that took half its flows, and led to
   the same router at the same hop, was missed for 47 seeds in 100.
+
+## 2027-01-09, at 51b3000
+Two more bugs, both seen in the built program with examples/table-95.txt, and the default options unless
+others are given. The code hasn't changed since the review above, so its three bugs still stand.
+
+That review checked single runs against a model. This one measured the odds that README.md gives, by
+running each network with many seeds: 800 drawn networks with 100 seeds each, and then the cases below.
+I also tried these, and found nothing new but what's listed below:
+- 40,000 drawn networks with short or odd tables, and routers as destinations. None panicked or hung, and
+  no fork was left unfinished with its row of probes or more.
+- 600 drawn networks with and without rationing routers, with `--no-reuse`, `--diagnose`, and a short
+  `--timeout` above and below `--patience`. Each pair printed the same.
+- About 35 large or slow runs with the default timing, with up to 60,000 destinations.
+- Pipes, files cut short, odd routes, a full disk and signals.
+
+This writes the inputs:
+
+```python
+import json
+def write(name, widths, hosts, router, ways, seed):
+    rows = [[f"10.0.{h+1}.{n+1}" for n in range(w)] for h, w in enumerate(widths)]
+    nodes = {a: {"address": a, "next": b} for row, b in zip(rows, rows[1:] + [[]]) for a in row}
+    nodes[rows[-1][0]]["routes"] = [{"to": h + "/32", "next": [h]} for h in hosts]
+    nodes[router]["routes"] = [{"to": hosts[1] + "/32", "next": ways}]
+    nodes = list(nodes.values()) + [{"address": h} for h in hosts]
+    json.dump({"gateway": "10.0.1.1", "seed": seed, "nodes": nodes}, open(name + ".json", "w"))
+    open(name + ".txt", "w").write("\n".join(hosts))
+
+write("loop", [1, 8, 1, 1, 1, 1], ["192.0.2.1", "198.51.100.7"],
+      "10.0.4.1", ["10.0.5.1", "10.0.3.1", "198.51.100.7"], seed=0)
+write("neighbors", [1, 2, 1], ["192.0.2.2", "192.0.2.3"], "10.0.2.1", [], seed=2)
+```
+
+### Bug 1. A fork in a loop is called fully explored, with an equal branch missing, one time in three
+- **Input:** `-n loop.json loop.txt`. For the second destination only, 10.0.4.1 has three equally loaded
+  branches: onward, back to the router before it, and straight to the host.
+- **Right answer:** all three branches, for at least 19 seeds in 20. README.md says that a fully explored
+  fork hides an equally loaded branch "up to one time in twenty". `--no-reuse` keeps to that, and misses
+  one for 27 of the seeds 0 to 999.
+- **What it did:** it missed one, and said "fully explored", for 330 of those seeds (343 with
+  `--parallel 1`, and 130 if the fork at hop 2 has four routers). With seed 0, the second map reuses no
+  hops, so nothing warns the reader. It lacks the link to the host, and the host's `REJOIN`. Ten of the
+  fork's 11 flows take the loop:
+
+```
+   4  10.0.4.1  FORK, LOOP  fully explored with 11 probes  (at hops 4, 6, 8)
+      ├─> 10.0.3.1  flows 11, 12, 13 and 7 more
+      └─> 10.0.5.1  flow 0
+```
+
+### Bug 2. Between neighboring addresses, reuse hides a dead branch five times as often as README.md's worst case
+- **Input:** `-n neighbors.json neighbors.txt`. The destinations are 192.0.2.2 and 192.0.2.3, and one of
+  two equally loaded early branches drops only the second's flows.
+- **Right answer:** the silence after 10.0.2.1, for nearly every seed. README.md says that such a branch is
+  missed "about 1 time in 350 at worst", or 29 seeds in 10,000. The first map overlooking it doesn't
+  explain more: that's 1 time in 64, and the smaller check of 6 flows should then still catch it 63 times
+  in 64. With 198.51.100.3 as the second destination, it's missed for 10 of the seeds 0 to 9,999.
+- **What it did:** for 158 of those seeds, or 1 in 63, the second map reused the early hops and showed no
+  silence, though that host loses half its flows. Seed 2 is one. With 192.0.2.1 and 192.0.2.2 it was 38.
+  (For speed, I counted with `--parallel 1 --timeout 1ms --patience 1ms`, and `hop_delay_ms` at 0.)
+- **`--diagnose` misses faults for a whole subnet at once, too.** Let a branch with 1 flow in 100 drop all
+  of them, and use `--diagnose 64`. The 63 hosts from 192.0.2.1 on were all `healthy` for 50 seeds in 100,
+  and none was for the rest. Of 63 hosts in different subnets, 18 or more showed the fault with every seed.
+
+### Another input for the earlier review's bug 2
+It has no dead branch, but it looks like the same bug, so I haven't counted it. One destination is behind
+a gateway, six layers of four and one more router. If the second router of each layer is `silent`, the map
+takes 296 s and 7,258 probes, in both of two runs. It takes 0.4 s and 666 probes if they all reply.
+
+### For the owner to decide
+README.md or NOTES.md allows each of these, or doesn't speak of it. I saw each one.
+- **"Lost after" can be far from the fault.** In a line of ten routers, let hops 3 to 6 be silent and hop 9
+  drop everything. `--diagnose` blames hop 2, and with `--max-silent 5`, hop 9. That's the ticket's rule, but
+  README.md only warns of a fault in that router's link "or in any silent router past it", and hop 9 replies.
+- **Reuse hides a shortcut to a destination that's on an earlier one's path.** Let the gateway send half of
+  the flows for the router at hop 3 straight to it, and list that router after a host behind it. It was
+  "reached at hop 3", and not 2, for 100 seeds in 200, against 2 with `--no-reuse`.
+- **One slow router in a wide fork costs minutes.** Behind a gateway, take two layers of eight, one more
+  router and one host. If one router of the second layer gives a reply a second, the map takes 500 s.
+  The owner has settled that a hop goes at its slowest router's pace, but README.md doesn't say so.
+- **A long list can take gigabytes.** 10,000 hosts, each with six routers of its own behind three shared
+  layers of 16, took 3.5 GB.
