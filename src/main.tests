@@ -524,7 +524,7 @@ fn check_run(
     write_file("table", stopping)
     write_file("list", hosts.replace(" ", "\n"))
     timing = "--parallel 1 --timeout 20ms --patience 20ms"
-    expect run_command("-n net -t table list {timing} {options}")
+    expect run_command("-n net -t table list {timing} {options}".trim())
       == CommandResult { exit_code, stdout: expected }
   })
 }
@@ -1055,4 +1055,96 @@ test "a diagnosis isn't held to the map's probes" with scenarios {
     """
 
   check_run(nodes, "192.0.2.1", example_table, "--max-probes 4 --diagnose 20", expected)
+}
+
+// Returns routes that lead straight to each of the hosts.
+fn routes_to(hosts: Str) -> Text { routes(hosts.words().map(host => (host, host))) }
+
+fn host_nodes(hosts: Str) -> List<Text> { hosts.words().map(host => node(host)) }
+
+test "a dead branch that one host's flows missed is found for its neighbor" with scenarios {
+  hosts = "192.0.2.2 192.0.2.3"
+  nodes = host_nodes(hosts) + [
+    node("1.1", "2.1 2.2"),
+    node("2.1", "3.1", routes([("192.0.2.3", "")])),
+    node("2.2", "3.1"),
+    node("3.1", "", routes_to(hosts)),
+  ]
+
+  expected = """
+    192.0.2.2: reached at hop 4, 24 probes
+       1  10.0.1.1  fully explored with 6 probes
+          └─> 10.0.2.2  flows 0, 1, 2 and 3 more
+       2  10.0.2.2  fully explored with 6 probes
+          └─> 10.0.3.1  flows 0, 1, 2 and 3 more
+       3  10.0.3.1  fully explored with 6 probes
+          └─> 192.0.2.2  flows 0, 1, 2 and 3 more
+       4  192.0.2.2  destination
+
+    192.0.2.3: reached at hop 4, 67 probes
+       1  10.0.1.1  FORK  fully explored with 11 probes
+          ├─> 10.0.2.1  flows 5, 11, 14 and 2 more
+          └─> 10.0.2.2  flows 0, 12, 13 and 3 more
+       2  10.0.2.1  unsure after 6 probes: silence may hide more
+          └─┄ * * * * (given up)  6 separate silent stretches, flows 2, 3, 4 and 3 more
+       2  10.0.2.2  fully explored with 6 probes
+          └─> 10.0.3.1  flows 0, 6, 9 and 3 more
+       3  10.0.3.1  fully explored with 6 probes
+          └─> 192.0.2.3  flows 0, 1, 6 and 3 more
+       4  192.0.2.3  destination
+
+    """
+
+  check_run(nodes, hosts, example_table, "", expected, exit_code: 0, seed: 2)
+}
+
+test "a rare fault hits different flows of each host in a subnet" with scenarios {
+  hosts = List.filled_by(8, index => "192.0.2.{index + 1}").join(" ")
+  nodes = host_nodes(hosts)
+    + [node("1.1", "2.1 ".repeat(19) + "2.2"), node("2.1", "", routes_to(hosts)), node("2.2")]
+
+  expected = """
+    192.0.2.1: not reached, 1 probe (stopped early)
+       1  10.0.1.1  unfinished after 0 probes: out of probes
+      healthy: 16 of 16 flows arrived
+
+    192.0.2.2: not reached, 1 probe (stopped early)
+       1  10.0.1.1  unfinished after 0 probes: out of probes
+      healthy: 16 of 16 flows arrived
+
+    192.0.2.3: not reached, 1 probe (stopped early)
+       1  10.0.1.1  unfinished after 0 probes: out of probes
+      degraded: 15 of 16 flows arrived
+          1 lost after 10.0.2.2  flow 11
+
+    192.0.2.4: not reached, 1 probe (stopped early)
+       1  10.0.1.1  unfinished after 0 probes: out of probes
+      degraded: 15 of 16 flows arrived
+          1 lost after 10.0.2.2  flow 5
+
+    192.0.2.5: not reached, 1 probe (stopped early)
+       1  10.0.1.1  unfinished after 0 probes: out of probes
+      degraded: 13 of 16 flows arrived
+          3 lost after 10.0.2.2  flows 2, 10, 15
+
+    192.0.2.6: not reached, 1 probe (stopped early)
+       1  10.0.1.1  unfinished after 0 probes: out of probes
+      healthy: 16 of 16 flows arrived
+
+    192.0.2.7: not reached, 1 probe (stopped early)
+       1  10.0.1.1  unfinished after 0 probes: out of probes
+      degraded: 15 of 16 flows arrived
+          1 lost after 10.0.2.2  flow 2
+
+    192.0.2.8: not reached, 1 probe (stopped early)
+       1  10.0.1.1  unfinished after 0 probes: out of probes
+      degraded: 14 of 16 flows arrived
+          2 lost after 10.0.2.2  flows 11, 14
+
+    summary: 3 healthy, 5 degraded, 0 unreachable, 0 undecided
+      degraded: 8 flows lost after 10.0.2.2  to 192.0.2.3, 192.0.2.4, 192.0.2.5 and 2 more
+
+    """
+
+  check_run(nodes, hosts, example_table, "--max-probes 1 --diagnose 16", expected, seed: 1)
 }
