@@ -1,12 +1,13 @@
 // A short way for tests to write networks. Each node is one letter.
 import addr { Addr }
+import json { Json }
 import random
 import ./diagnosis { Diagnosis }
 import ./fate { Cause, Outcome }
 import ./planner { Limits, next_round, next_scout_probe }
 import ./probe { Answer, Probe }
 import ./stopping { StoppingTable, parse_table }
-import ./topology { Topology, parse_topology }
+import ./topology { Ration, Topology, parse_topology }
 import ./trace { Trace }
 
 pub fn ip(letter: u8) -> Addr { :v4(0x0a00_0000 + u32(letter)) }
@@ -183,3 +184,50 @@ pub fn random_sketch(seed: Int) -> Text {
 
   words.join(" ") + " k:x>x k:y>y k:z>z"
 }
+
+data PlannedRoute { to: Text, next: List<Addr> }
+
+pub data PlannedNode {
+  address: Addr,
+  next: List<Addr> = [],
+  routes: List<PlannedRoute> = [],
+  silent: Bool = false,
+  ration: Ration? = none,
+}
+
+pub fn PlannedNode.route(edit self, host: Addr, next: [Addr]) {
+  @routes.push(PlannedRoute { to: "{host}", next })
+}
+
+// A network that's too large for a sketch.
+pub data Layers { gateway: Addr, seed: Int, hop_delay_ms: Int = 1, nodes: List<PlannedNode> }
+
+Layers is Json
+
+// The router's address is 10.0.HOP.NUMBER.
+pub fn router_at(hop: Int, number: Int = 1) -> Addr { :v4(u32(0x0a00_0000 + hop * 256 + number)) }
+
+// Each router leads to every router of the next layer, and those of the last lead to the hosts.
+pub fn Layers.new(widths: [Int], hosts: [Addr], seed: Int = 0) -> Layers {
+  var nodes = hosts.map(address => PlannedNode { address })
+  for at, width in widths {
+    for number in 1..=width {
+      var node = PlannedNode { address: router_at(at + 1, number) }
+      if widths.get(at + 1) is some(next_width) {
+        node.next = List.filled_by(next_width, index => router_at(at + 2, index + 1))
+      } else {
+        for host in hosts { node.route(host, [host]) }
+      }
+
+      nodes.push(node)
+    }
+  }
+
+  Layers { gateway: router_at(1), seed, nodes }
+}
+
+pub fn Layers.router(self, hop: Int, number: Int = 1) -> edit PlannedNode {
+  @nodes.first_where(node => node.address == router_at(hop, number)) else panic("no such router")
+}
+
+pub fn Layers.topology(self) -> Topology { parse_topology(json.encode(self)) }

@@ -1,4 +1,4 @@
-import ./helpers { address_of, ip, letter_of, network, true_answer }
+import ./helpers { Family, Layers, address_of, ip, letter_of, network, true_answer }
 import ./probe { Answer }
 
 // Returns the node at each of the first five hops, or a dash where the probe is dropped.
@@ -50,6 +50,32 @@ test "the same flow label takes other paths to another destination" {
     .filled_by(100, flow => flow)
     .count(flow => path(topology, 'y', flow)[1] != path(topology, 'z', flow)[1])
   expect 30 <= differing <= 70
+}
+
+test "no two flows share their luck, whatever their labels, destinations and seeds" (
+  first_seed: u32,
+  subnet: u16,
+) {
+  family = each(Family.all)
+  hosts = List.filled_by(4, index => match family {
+    :v4 => Addr.v4(0xc000_0000 + u32(subnet) * 256 + u32(index))
+    :v6 => :v6(u64(subnet) + u64(index / 2), u64(index % 2))
+  })
+
+  // There are 2^48 paths, so two flows don't take the same one by chance.
+  var paths = Set<List<Answer>>()
+  for seed in Int(first_seed)..Int(first_seed) + 2 {
+    topology = Layers([1] + List.filled(24, 4), hosts, seed).topology()
+    for destination in hosts {
+      for flow in 0..8 {
+        paths.add(List.filled_by(25, at => {
+          true_answer(topology, Probe { destination, flow, hop: at + 1 })
+        }))
+      }
+    }
+  }
+
+  expect paths.size == 2 * 4 * 8
 }
 
 fn parse_nodes(nodes: Str) -> Topology {
