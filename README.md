@@ -10,20 +10,20 @@ shared early hops only once. It can also say which flows fail, and where.
 
 The network runs in real time, so this takes a few seconds. The last of its three maps is:
 
-    198.51.100.7: reached at hop 5, 78 probes
+    198.51.100.7: reached at hop 5, 88 probes
           hops before 3 are reused from 203.0.113.10, and only spot-checked
        3  10.0.2.1  FORK  fully explored with 16 probes
-          ├─> 10.0.6.1  flows 0, 8, 9 and 3 more
-          ├─> 10.0.6.2  flows 1, 5, 6 and 2 more
-          └─> 10.0.6.3  flows 2, 3, 4 and 2 more
+          ├─> 10.0.6.1  flows 0, 4, 7 and 3 more
+          ├─> 10.0.6.2  flows 1, 2, 3 and 4 more
+          └─> 10.0.6.3  flows 9, 13, 15
        4  10.0.6.1  fully explored with 6 probes
-          └─> 198.51.100.7  flows 0, 8, 9 and 3 more
+          └─> 198.51.100.7  flows 0, 4, 7 and 3 more
        4  10.0.6.2  LOOP  fully explored with 6 probes  (at hops 4, 6)
-          └─> 10.0.7.1  flows 1, 5, 6 and 3 more
+          └─> 10.0.7.1  flows 1, 2, 3 and 3 more
        4  10.0.6.3  unsure after 6 probes: silence may hide more
-          └─┄ * * * * (given up)  6 separate silent stretches, flows 2, 3, 4 and 3 more
+          └─┄ * * * * (given up)  6 separate silent stretches, flows 9, 13, 15 and 3 more
        5  10.0.7.1  LOOP  fully explored with 6 probes
-          └─> 10.0.6.2  flows 1, 5, 6 and 3 more
+          └─> 10.0.6.2  flows 1, 2, 3 and 3 more
        5  198.51.100.7  destination
       loop through 10.0.6.2, 10.0.7.1
 
@@ -47,9 +47,9 @@ above begins:
 
     203.0.113.10: reached at hop 5, 30 probes (stopped early)
        1  10.0.0.1  FORK  fully explored with 11 probes
-          ├─> 10.0.1.1  flows 0, 1, 2 and 1 more
-          └─> 10.0.1.2  flows 3, 4, 6 and 4 more
-       2  10.0.1.1  unfinished after 4 probes: out of probes
+          ├─> 10.0.1.1  flows 4, 5
+          └─> 10.0.1.2  flows 0, 1, 2 and 6 more
+       2  10.0.1.1  unfinished after 2 probes: out of probes
 
 In such a map, `out of probes` takes the place of `too few flows reached it`. With `--json`, that
 status is `probe_limit`, and the map has `"stopped_early":true`. Stopping early doesn't change the exit
@@ -66,13 +66,13 @@ code, and the probes of `--diagnose` are neither counted nor limited.
 10,000, whatever `--max-flows` is. With `--diagnose 100`, the example above ends:
 
       loop through 10.0.6.2, 10.0.7.1
-      degraded: 28 of 100 flows arrived
-          37 looping through 10.0.6.2, 10.0.7.1  flows 1, 5, 6 and 34 more
-          35 lost after 10.0.6.3  flows 2, 3, 4 and 32 more
+      degraded: 36 of 100 flows arrived
+          42 looping through 10.0.6.2, 10.0.7.1  flows 1, 2, 3 and 39 more
+          22 lost after 10.0.6.3  flows 9, 13, 15 and 19 more
 
     summary: 2 healthy, 1 degraded, 0 unreachable, 0 undecided
-      degraded: 37 flows looping through 10.0.6.2, 10.0.7.1  to 198.51.100.7
-      degraded: 35 flows lost after 10.0.6.3  to 198.51.100.7
+      degraded: 42 flows looping through 10.0.6.2, 10.0.7.1  to 198.51.100.7
+      degraded: 22 flows lost after 10.0.6.3  to 198.51.100.7
 
 A flow arrives if the destination answers any of its probes. The first has the hop limit `--max-hops`,
 so a good flow costs one. Any other flow is followed from hop 1, through reused hops too, until it's:
@@ -143,7 +143,7 @@ between replies. Its search goes at that router's pace and can take minutes, so 
 | `ration` | `{"burst": 2, "every_ms": 200}` allows two replies at once, and earns one more every 200 ms. |
 
 A router picks a next hop by the flow label and the destination. One that's listed twice gets twice
-the flows.
+the flows. Each destination's paths are independent of the others', however close their addresses are.
 
 ## What's proved and what's tested
 The proofs begin at the answers that were recorded and the table as it was read. They end at the map

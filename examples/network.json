@@ -1,5 +1,6 @@
 {
   "gateway": "10.0.0.1",
+  "seed": 1,
   "nodes": [
     {"address": "10.0.0.1", "next": ["10.0.1.1", "10.0.1.2"]},
     {"address": "10.0.1.1", "next": ["10.0.2.1"]},

@@ -12,14 +12,14 @@ fn with_tool(scene: fn()) {
 }
 
 const diamond_map = """
-  10.0.0.122: reached at hop 4, 51 probes
+  10.0.0.122: reached at hop 4, 45 probes
      1  10.0.0.97  FORK  fully explored with 11 probes
-        ├─> 10.0.0.98  flows 0, 3
-        └─> 10.0.0.99  flows 1, 2, 4 and 6 more
+        ├─> 10.0.0.98  flows 0, 1, 2 and 5 more
+        └─> 10.0.0.99  flows 4, 9, 10
      2  10.0.0.98  fully explored with 6 probes
-        └─> 10.0.0.100  flows 0, 3, 13 and 3 more
+        └─> 10.0.0.100  flows 0, 1, 2 and 3 more
      2  10.0.0.99  fully explored with 6 probes
-        └─> 10.0.0.100  flows 1, 2, 4 and 3 more
+        └─> 10.0.0.100  flows 4, 9, 10 and 3 more
      3  10.0.0.100  REJOIN  fully explored with 6 probes
         └─> 10.0.0.122  flows 0, 1, 2 and 3 more
      4  10.0.0.122  destination
@@ -224,10 +224,10 @@ test "an IPv6 network is mapped, however its addresses are spelled" with scenari
     write_file("net", ipv6_network)
     write_file("list", "2001:0DB8:000F:0:0:0:0:9\n2001:db8:f::9\n")
     expect run_command("-n net -t table list").stdout == """
-      2001:db8:f::9: reached at hop 3, 34 probes
+      2001:db8:f::9: reached at hop 3, 35 probes
          0  source
-            ├─┄ * 2001:db8::2  6 separate silent stretches, flows 0, 2, 4 and 3 more
-            └─┄ * 2001:db8:1::2  5 separate silent stretches, flows 1, 3, 6 and 2 more
+            ├─┄ * 2001:db8::2  5 separate silent stretches, flows 0, 2, 4 and 2 more
+            └─┄ * 2001:db8:1::2  6 separate silent stretches, flows 1, 3, 5 and 3 more
          2  2001:db8::2  fully explored with 6 probes
             └─> 2001:db8:1::2  flows 0, 2, 4 and 3 more
          2  2001:db8:1::2  REJOIN  fully explored with 6 probes  (at hops 2, 3)
@@ -287,22 +287,22 @@ fn fork_of_four(second_branch: Str = "") -> List<Text> {
 }
 
 const fork_of_four_map = """
-  203.0.113.1: reached at hop 4, 89 probes
+  203.0.113.1: reached at hop 4, 87 probes
      1  10.0.1.1  FORK  fully explored with 21 probes
-        ├─> 10.0.2.1  flows 1, 2, 7 and 1 more
-        ├─> 10.0.2.2  flows 12, 14, 16
-        ├─> 10.0.2.3  flows 3, 6, 8 and 4 more
-        └─> 10.0.2.4  flows 0, 4, 5 and 4 more
+        ├─> 10.0.2.1  flows 1, 5, 6 and 2 more
+        ├─> 10.0.2.2  flows 4, 8, 9 and 4 more
+        ├─> 10.0.2.3  flows 2, 3, 14 and 2 more
+        └─> 10.0.2.4  flows 0, 7, 17 and 1 more
      2  10.0.2.1  fully explored with 6 probes
-        └─> 10.0.3.1  flows 1, 2, 7 and 3 more
+        └─> 10.0.3.1  flows 1, 5, 6 and 3 more
      2  10.0.2.2  fully explored with 6 probes
-        └─> 10.0.3.1  flows 12, 14, 16 and 3 more
+        └─> 10.0.3.1  flows 4, 8, 9 and 3 more
      2  10.0.2.3  fully explored with 6 probes
-        └─> 10.0.3.1  flows 3, 6, 8 and 3 more
+        └─> 10.0.3.1  flows 2, 3, 14 and 3 more
      2  10.0.2.4  fully explored with 6 probes
-        └─> 10.0.3.1  flows 0, 4, 5 and 3 more
+        └─> 10.0.3.1  flows 0, 7, 17 and 3 more
      3  10.0.3.1  REJOIN  fully explored with 6 probes
-        └─> 203.0.113.1  flows 0, 4, 5 and 3 more
+        └─> 203.0.113.1  flows 0, 1, 5 and 3 more
      4  203.0.113.1  destination
 
   """
@@ -313,20 +313,20 @@ test "an early branch that drops only the second destination's flows is shown" w
     nodes,
     fork_of_four_map + """
 
-      203.0.113.2: reached at hop 4, 137 probes
+      203.0.113.2: reached at hop 4, 132 probes
          1  10.0.1.1  FORK  fully explored with 21 probes
-            ├─> 10.0.2.1  flows 21, 26, 27 and 6 more
-            ├─> 10.0.2.2  flows 19, 24, 34 and 1 more
-            ├─> 10.0.2.3  flows 0, 28, 33
-            └─> 10.0.2.4  flows 22, 23, 25 and 2 more
+            ├─> 10.0.2.1  flows 21, 26, 36
+            ├─> 10.0.2.2  flows 19, 22, 25 and 4 more
+            ├─> 10.0.2.3  flows 0, 23, 24 and 6 more
+            └─> 10.0.2.4  flows 28, 37
          2  10.0.2.1  fully explored with 6 probes
-            └─> 10.0.3.1  flows 21, 26, 27 and 3 more
+            └─> 10.0.3.1  flows 21, 26, 36 and 3 more
          2  10.0.2.2  unsure after 6 probes: silence may hide more
-            └─┄ * * * * (given up)  6 separate silent stretches, flows 13, 15, 19 and 3 more
+            └─┄ * * * * (given up)  6 separate silent stretches, flows 6, 17, 19 and 3 more
          2  10.0.2.3  fully explored with 6 probes
-            └─> 10.0.3.1  flows 0, 28, 33 and 3 more
+            └─> 10.0.3.1  flows 0, 23, 24 and 3 more
          2  10.0.2.4  fully explored with 6 probes
-            └─> 10.0.3.1  flows 22, 23, 25 and 3 more
+            └─> 10.0.3.1  flows 28, 37, 43 and 3 more
          3  10.0.3.1  REJOIN  fully explored with 6 probes
             └─> 203.0.113.2  flows 0, 1, 2 and 3 more
          4  203.0.113.2  destination
@@ -354,40 +354,40 @@ test "a fork isn't reused if its row is above the limit on flows" with scenarios
   check_printed(
     fork_of_four(),
     """
-      203.0.113.1: reached at hop 4, 65 probes
+      203.0.113.1: reached at hop 4, 66 probes
          1  10.0.1.1  FORK  unfinished after 20 probes: too few flows reached it
-            ├─> 10.0.2.1  flows 1, 2, 7 and 1 more
-            ├─> 10.0.2.2  flows 12, 14, 16
-            ├─> 10.0.2.3  flows 3, 6, 8 and 4 more
-            └─> 10.0.2.4  flows 0, 4, 5 and 3 more
-         2  10.0.2.1  unfinished after 4 probes: too few flows reached it
-            └─> 10.0.3.1  flows 1, 2, 7 and 1 more
-         2  10.0.2.2  unfinished after 3 probes: too few flows reached it
-            └─> 10.0.3.1  flows 12, 14, 16
-         2  10.0.2.3  fully explored with 6 probes
-            └─> 10.0.3.1  flows 3, 6, 8 and 3 more
-         2  10.0.2.4  fully explored with 6 probes
-            └─> 10.0.3.1  flows 0, 4, 5 and 3 more
+            ├─> 10.0.2.1  flows 1, 5, 6 and 2 more
+            ├─> 10.0.2.2  flows 4, 8, 9 and 3 more
+            ├─> 10.0.2.3  flows 2, 3, 14 and 2 more
+            └─> 10.0.2.4  flows 0, 7, 17 and 1 more
+         2  10.0.2.1  unfinished after 5 probes: too few flows reached it
+            └─> 10.0.3.1  flows 1, 5, 6 and 2 more
+         2  10.0.2.2  fully explored with 6 probes
+            └─> 10.0.3.1  flows 4, 8, 9 and 3 more
+         2  10.0.2.3  unfinished after 5 probes: too few flows reached it
+            └─> 10.0.3.1  flows 2, 3, 14 and 2 more
+         2  10.0.2.4  unfinished after 4 probes: too few flows reached it
+            └─> 10.0.3.1  flows 0, 7, 17 and 1 more
          3  10.0.3.1  REJOIN  fully explored with 6 probes
-            └─> 203.0.113.1  flows 0, 4, 5 and 3 more
+            └─> 203.0.113.1  flows 0, 1, 5 and 3 more
          4  203.0.113.1  destination
 
-      203.0.113.2: reached at hop 4, 65 probes
+      203.0.113.2: reached at hop 4, 62 probes
          1  10.0.1.1  FORK  unfinished after 20 probes: too few flows reached it
-            ├─> 10.0.2.1  flows 1, 2, 4 and 1 more
-            ├─> 10.0.2.2  flows 13, 15, 19
-            ├─> 10.0.2.3  flows 0, 5, 9 and 4 more
-            └─> 10.0.2.4  flows 3, 6, 7 and 3 more
-         2  10.0.2.1  unfinished after 4 probes: too few flows reached it
-            └─> 10.0.3.1  flows 1, 2, 4 and 1 more
+            ├─> 10.0.2.1  flows 1, 9
+            ├─> 10.0.2.2  flows 6, 17, 19
+            ├─> 10.0.2.3  flows 0, 2, 3 and 7 more
+            └─> 10.0.2.4  flows 4, 8, 10 and 2 more
+         2  10.0.2.1  unfinished after 2 probes: too few flows reached it
+            └─> 10.0.3.1  flows 1, 9
          2  10.0.2.2  unfinished after 3 probes: too few flows reached it
-            └─> 10.0.3.1  flows 13, 15, 19
+            └─> 10.0.3.1  flows 6, 17, 19
          2  10.0.2.3  fully explored with 6 probes
-            └─> 10.0.3.1  flows 0, 5, 9 and 3 more
-         2  10.0.2.4  fully explored with 6 probes
-            └─> 10.0.3.1  flows 3, 6, 7 and 3 more
+            └─> 10.0.3.1  flows 0, 2, 3 and 3 more
+         2  10.0.2.4  unfinished after 5 probes: too few flows reached it
+            └─> 10.0.3.1  flows 4, 8, 10 and 2 more
          3  10.0.3.1  REJOIN  fully explored with 6 probes
-            └─> 203.0.113.2  flows 0, 5, 9 and 3 more
+            └─> 203.0.113.2  flows 0, 2, 3 and 3 more
          4  203.0.113.2  destination
 
       """,
@@ -402,26 +402,26 @@ test "forks side by side are as wide as their hop, up to the table's last row" w
   check_printed(
     last_hops("4.1") + forks + branches,
     """
-      203.0.113.1: reached at hop 5, 118 probes
+      203.0.113.1: reached at hop 5, 104 probes
          1  10.0.1.1  FORK  fully explored with 11 probes
-            ├─> 10.0.2.1  flows 1, 2, 3 and 5 more
-            └─> 10.0.2.2  flows 0, 4, 5
+            ├─> 10.0.2.1  flows 1, 2, 3 and 3 more
+            └─> 10.0.2.2  flows 0, 4, 7 and 2 more
          2  10.0.2.1  FORK  fully explored with 11 probes
-            ├─> 10.0.3.1  flows 3, 8, 10 and 3 more
-            └─> 10.0.3.2  flows 1, 2, 6 and 2 more
+            ├─> 10.0.3.1  flows 1, 5, 12
+            └─> 10.0.3.2  flows 2, 3, 6 and 5 more
          2  10.0.2.2  FORK  fully explored with 11 probes
-            ├─> 10.0.3.3  flows 0, 18
-            └─> 10.0.3.4  flows 4, 5, 11 and 6 more
+            ├─> 10.0.3.3  flows 0, 7, 8 and 5 more
+            └─> 10.0.3.4  flows 4, 9, 20
          3  10.0.3.1  fully explored with 6 probes
-            └─> 10.0.4.1  flows 3, 8, 10 and 3 more
+            └─> 10.0.4.1  flows 1, 5, 12 and 3 more
          3  10.0.3.2  fully explored with 6 probes
-            └─> 10.0.4.1  flows 1, 2, 6 and 3 more
+            └─> 10.0.4.1  flows 2, 3, 6 and 3 more
          3  10.0.3.3  fully explored with 6 probes
-            └─> 10.0.4.1  flows 0, 18, 27 and 3 more
+            └─> 10.0.4.1  flows 0, 7, 8 and 3 more
          3  10.0.3.4  fully explored with 6 probes
-            └─> 10.0.4.1  flows 4, 5, 11 and 3 more
+            └─> 10.0.4.1  flows 4, 9, 20 and 3 more
          4  10.0.4.1  REJOIN  fully explored with 6 probes
-            └─> 203.0.113.1  flows 0, 4, 5 and 3 more
+            └─> 203.0.113.1  flows 0, 7, 8 and 3 more
          5  203.0.113.1  destination
 
       203.0.113.2: reached at hop 5, {probes} probes
@@ -441,14 +441,14 @@ test "a silent branch adds one to the width of reused hops" with scenarios {
   nodes =
     last_hops("3.1") + [node("1.1", "2.1 2.2"), node("2.1", "3.1"), node("2.2", "3.1", silent)]
   check_printed(nodes, """
-    203.0.113.1: reached at hop 4, 48 probes
-       1  10.0.1.1  FORK  unsure after 14 probes: silence may hide more
-          ├─> 10.0.2.1  flows 1, 2, 3 and 5 more
-          └─┄ * 10.0.3.1  6 separate silent stretches, flows 0, 4, 5 and 3 more
+    203.0.113.1: reached at hop 4, 42 probes
+       1  10.0.1.1  FORK  unsure after 12 probes: silence may hide more
+          ├─> 10.0.2.1  flows 1, 2, 3 and 3 more
+          └─┄ * 10.0.3.1  6 separate silent stretches, flows 0, 4, 7 and 3 more
        2  10.0.2.1  fully explored with 6 probes
           └─> 10.0.3.1  flows 1, 2, 3 and 3 more
        3  10.0.3.1  REJOIN  fully explored with 6 probes
-          └─> 203.0.113.1  flows 0, 1, 2 and 3 more
+          └─> 203.0.113.1  flows 0, 1, 4 and 3 more
        4  203.0.113.1  destination
 
     203.0.113.2: reached at hop 4, 19 probes
@@ -473,26 +473,26 @@ test "the search for a rare silence ends after the table's last row of misses" w
        3  203.0.113.1  REJOIN  destination
 
     """
-  check_printed(nodes, expected, hosts: "1", stopping: "1 3\n2 5\n3 8", seed: 153)
+  check_printed(nodes, expected, hosts: "1", stopping: "1 3\n2 5\n3 8")
 }
 
 test "the destination is listed at the lengths of its paths, and not between them" with scenarios {
   forks = [node("1.1", "1 2.1"), node("2.1", "3.1"), node("3.1", "4.1 4.2")]
   expected = """
-    203.0.113.1: reached at hop 2, 67 probes
+    203.0.113.1: reached at hop 2, 70 probes
        1  10.0.1.1  FORK  fully explored with 11 probes
-          ├─> 10.0.2.1  flows 0, 4, 5
-          └─> 203.0.113.1  flows 1, 2, 3 and 5 more
+          ├─> 10.0.2.1  flows 0, 4, 7 and 2 more
+          └─> 203.0.113.1  flows 1, 2, 3 and 3 more
        2  10.0.2.1  fully explored with 6 probes
-          └─> 10.0.3.1  flows 0, 4, 5 and 3 more
+          └─> 10.0.3.1  flows 0, 4, 7 and 3 more
        2  203.0.113.1  REJOIN  destination  (at hops 2, 5)
        3  10.0.3.1  FORK  fully explored with 11 probes
-          ├─> 10.0.4.1  flows 0, 4, 11 and 3 more
-          └─> 10.0.4.2  flows 5, 16, 18 and 2 more
+          ├─> 10.0.4.1  flows 0, 4, 9 and 5 more
+          └─> 10.0.4.2  flows 7, 8, 20
        4  10.0.4.1  fully explored with 6 probes
-          └─> 203.0.113.1  flows 0, 4, 11 and 3 more
+          └─> 203.0.113.1  flows 0, 4, 9 and 3 more
        4  10.0.4.2  fully explored with 6 probes
-          └─> 203.0.113.1  flows 5, 16, 18 and 3 more
+          └─> 203.0.113.1  flows 7, 8, 20 and 3 more
 
     """
   check_printed(forks + [node("4.1", "1"), node("4.2", "1"), node("1")], expected, hosts: "1")
@@ -547,67 +547,67 @@ test "a dead branch is blamed for the flows that it drops, to every destination"
   ]
 
   expected = """
-    192.0.2.1: reached at hop 4, 81 probes
+    192.0.2.1: reached at hop 4, 86 probes
        1  10.0.1.1  FORK  fully explored with 21 probes
-          ├─> 10.0.2.1  flows 1, 2, 4 and 3 more
-          ├─> 10.0.2.2  flows 0, 10, 11 and 2 more
-          ├─> 10.0.2.3  flows 9, 14, 15 and 1 more
-          └─> 10.0.2.4  flows 3, 5, 6 and 3 more
+          ├─> 10.0.2.1  flows 4, 8, 12 and 2 more
+          ├─> 10.0.2.2  flows 0, 1, 2 and 1 more
+          ├─> 10.0.2.3  flows 5, 6, 16 and 1 more
+          └─> 10.0.2.4  flows 3, 9, 10 and 5 more
        2  10.0.2.1  fully explored with 6 probes
-          └─> 10.0.3.1  flows 1, 2, 4 and 3 more
+          └─> 10.0.3.1  flows 4, 8, 12 and 3 more
        2  10.0.2.2  fully explored with 6 probes
-          └─> 10.0.3.1  flows 0, 10, 11 and 3 more
+          └─> 10.0.3.1  flows 0, 1, 2 and 3 more
        2  10.0.2.3  fully explored with 6 probes
-          └─> 10.0.3.1  flows 9, 14, 15 and 3 more
+          └─> 10.0.3.1  flows 5, 6, 16 and 3 more
        2  10.0.2.4  fully explored with 6 probes
-          └─> 10.0.3.1  flows 3, 5, 6 and 3 more
+          └─> 10.0.3.1  flows 3, 9, 10 and 3 more
        3  10.0.3.1  REJOIN  fully explored with 6 probes
-          └─> 192.0.2.1  flows 0, 1, 10 and 3 more
+          └─> 192.0.2.1  flows 0, 1, 2 and 3 more
        4  192.0.2.1  destination
       healthy: 40 of 40 flows arrived
 
-    192.0.2.2: reached at hop 4, 133 probes
+    192.0.2.2: reached at hop 4, 115 probes
        1  10.0.1.1  FORK  fully explored with 21 probes
-          ├─> 10.0.2.1  flows 22, 24, 26 and 2 more
-          ├─> 10.0.2.2  flows 30, 38
-          ├─> 10.0.2.3  flows 17, 21, 28 and 3 more
-          └─> 10.0.2.4  flows 0, 23, 25 and 5 more
+          ├─> 10.0.2.1  flows 21, 25, 26 and 4 more
+          ├─> 10.0.2.2  flows 22, 28, 29 and 1 more
+          ├─> 10.0.2.3  flows 20, 23, 27 and 2 more
+          └─> 10.0.2.4  flows 0, 24, 36 and 2 more
        2  10.0.2.1  fully explored with 6 probes
-          └─> 10.0.3.1  flows 22, 24, 26 and 3 more
+          └─> 10.0.3.1  flows 21, 25, 26 and 3 more
        2  10.0.2.2  fully explored with 6 probes
-          └─> 10.0.3.1  flows 30, 38, 40 and 3 more
+          └─> 10.0.3.1  flows 22, 28, 29 and 3 more
        2  10.0.2.3  unsure after 6 probes: silence may hide more
-          └─┄ * * * * (given up)  6 separate silent stretches, flows 10, 12, 13 and 3 more
+          └─┄ * * * * (given up)  6 separate silent stretches, flows 5, 9, 13 and 3 more
        2  10.0.2.4  fully explored with 6 probes
-          └─> 10.0.3.1  flows 0, 23, 25 and 3 more
+          └─> 10.0.3.1  flows 0, 24, 36 and 3 more
        3  10.0.3.1  REJOIN  fully explored with 6 probes
           └─> 192.0.2.2  flows 0, 1, 2 and 3 more
        4  192.0.2.2  destination
-      degraded: 31 of 40 flows arrived
-          9 lost after 10.0.2.3  flows 10, 12, 13 and 6 more
+      degraded: 30 of 40 flows arrived
+          10 lost after 10.0.2.3  flows 5, 9, 13 and 7 more
 
-    192.0.2.3: reached at hop 4, 134 probes
+    192.0.2.3: reached at hop 4, 109 probes
        1  10.0.1.1  FORK  fully explored with 21 probes
-          ├─> 10.0.2.1  flows 0, 21, 23 and 4 more
-          ├─> 10.0.2.2  flows 31, 39
-          ├─> 10.0.2.3  flows 20, 29, 30 and 2 more
-          └─> 10.0.2.4  flows 22, 24, 26 and 4 more
+          ├─> 10.0.2.1  flows 0, 27, 28 and 3 more
+          ├─> 10.0.2.2  flows 22, 23, 24 and 3 more
+          ├─> 10.0.2.3  flows 19, 21, 39
+          └─> 10.0.2.4  flows 25, 26, 29 and 3 more
        2  10.0.2.1  fully explored with 6 probes
-          └─> 10.0.3.1  flows 0, 21, 23 and 3 more
+          └─> 10.0.3.1  flows 0, 27, 28 and 3 more
        2  10.0.2.2  fully explored with 6 probes
-          └─> 10.0.3.1  flows 31, 39, 41 and 3 more
+          └─> 10.0.3.1  flows 22, 23, 24 and 3 more
        2  10.0.2.3  unsure after 6 probes: silence may hide more
-          └─┄ * * * * (given up)  6 separate silent stretches, flows 11, 12, 13 and 3 more
+          └─┄ * * * * (given up)  6 separate silent stretches, flows 10, 11, 12 and 3 more
        2  10.0.2.4  fully explored with 6 probes
-          └─> 10.0.3.1  flows 22, 24, 26 and 3 more
+          └─> 10.0.3.1  flows 25, 26, 29 and 3 more
        3  10.0.3.1  REJOIN  fully explored with 6 probes
           └─> 192.0.2.3  flows 0, 1, 2 and 3 more
        4  192.0.2.3  destination
-      degraded: 31 of 40 flows arrived
-          9 lost after 10.0.2.3  flows 11, 12, 13 and 6 more
+      degraded: 34 of 40 flows arrived
+          6 lost after 10.0.2.3  flows 10, 11, 12 and 3 more
 
     summary: 1 healthy, 2 degraded, 0 unreachable, 0 undecided
-      degraded: 18 flows lost after 10.0.2.3  to 192.0.2.2, 192.0.2.3
+      degraded: 16 flows lost after 10.0.2.3  to 192.0.2.2, 192.0.2.3
 
     """
   check_run(
@@ -680,11 +680,11 @@ test "a lightly loaded dead branch is found in hops that the map reused" with sc
        3  10.0.3.1  fully explored with 6 probes
           └─> 192.0.2.2  flows 0, 1, 2 and 3 more
        4  192.0.2.2  destination
-      degraded: 972 of 1,000 flows arrived
-          28 lost after 10.0.2.2  flows 29, 48, 125 and 25 more
+      degraded: 953 of 1,000 flows arrived
+          47 lost after 10.0.2.2  flows 72, 103, 117 and 44 more
 
     summary: 1 healthy, 1 degraded, 0 unreachable, 0 undecided
-      degraded: 28 flows lost after 10.0.2.2  to 192.0.2.2
+      degraded: 47 flows lost after 10.0.2.2  to 192.0.2.2
 
     """
   check_run(nodes, "192.0.2.1 192.0.2.2", "1 6\n2 11\n3 16", "--diagnose 1000", expected, seed: 1)
@@ -702,31 +702,32 @@ test "flows that enter a loop at different routers share a cause" with scenarios
   ]
 
   expected = """
-    192.0.2.1: reached at hop 3, 51 probes
-       1  10.0.1.1  FORK  fully explored with 9 probes
-          ├─> 10.0.2.1  flows 1, 2, 4 and 1 more
-          ├─> 10.0.2.4  flows 3, 5, 6 and 1 more
-          └─> 10.0.2.10  flow 0
+    192.0.2.1: reached at hop 3, 48 probes
+       1  10.0.1.1  FORK  fully explored with 12 probes
+          ├─> 10.0.2.1  flows 1, 8, 10
+          ├─> 10.0.2.4  flows 2, 4, 9
+          ├─> 10.0.2.9  flows 3, 6, 11
+          └─> 10.0.2.10  flows 0, 5, 7
        2  10.0.2.1  fully explored with 3 probes
-          └─> 192.0.2.1  flows 1, 2, 4
+          └─> 192.0.2.1  flows 1, 8, 10
        2  10.0.2.4  unsure after 3 probes: silence may hide more
-          └─┄ * * * * (given up)  3 separate silent stretches, flows 3, 5, 6
-       2  10.0.2.9  LOOP  unsure after 3 probes: silence may hide more  (at hops 2, 3)
-          └─┄ * 10.0.2.10  3 separate silent stretches, flows 0, 9, 14
-       2  10.0.2.10  LOOP  fully explored with 3 probes  (at hops 2, 4, 5)
-          └─> 10.0.2.9  flows 0, 10, 11
+          └─┄ * * * * (given up)  3 separate silent stretches, flows 2, 4, 9
+       2  10.0.2.9  REJOIN, LOOP  unsure after 3 probes: silence may hide more  (at hops 2, 3)
+          └─┄ * 10.0.2.10  3 separate silent stretches, flows 0, 3, 6
+       2  10.0.2.10  REJOIN, LOOP  fully explored with 3 probes  (at hops 2, 4, 5)
+          └─> 10.0.2.9  flows 0, 5, 7
        3  192.0.2.1  destination
       loop through 10.0.2.10, 10.0.2.9
-      degraded: 4 of 12 flows arrived
-          4 looping through 10.0.2.9, 10.0.2.10  flows 0, 9, 10 and 1 more
-          4 lost after 10.0.2.4  flows 3, 5, 6 and 1 more
+      degraded: 3 of 12 flows arrived
+          6 looping through 10.0.2.9, 10.0.2.10  flows 0, 3, 5 and 3 more
+          3 lost after 10.0.2.4  flows 2, 4, 9
 
     summary: 0 healthy, 1 degraded, 0 unreachable, 0 undecided
-      degraded: 4 flows looping through 10.0.2.9, 10.0.2.10  to 192.0.2.1
-      degraded: 4 flows lost after 10.0.2.4  to 192.0.2.1
+      degraded: 6 flows looping through 10.0.2.9, 10.0.2.10  to 192.0.2.1
+      degraded: 3 flows lost after 10.0.2.4  to 192.0.2.1
 
     """
-  check_run(nodes, "192.0.2.1", "1 3\n2 6\n3 9\n4 12", "--diagnose 12", expected)
+  check_run(nodes, "192.0.2.1", "1 3\n2 6\n3 9\n4 12", "--diagnose 12", expected, seed: 116)
 }
 
 test "hosts that are switched off come after a real fault" with scenarios {
@@ -783,16 +784,16 @@ test "hosts that are switched off come after a real fault" with scenarios {
       unreachable: 0 of 10 flows arrived
           10 lost after 10.0.2.1  flows 0, 1, 2 and 7 more
 
-    192.0.2.6: reached at hop 3, 13 probes
+    192.0.2.6: reached at hop 3, 15 probes
           hops before 2 are reused from 192.0.2.2, and only spot-checked
        2  10.0.2.1  FORK  fully explored with 4 probes
-          ├─> 10.0.3.1  flows 0, 2
-          └─> 192.0.2.6  flows 1, 3
+          ├─> 10.0.3.1  flow 0
+          └─> 192.0.2.6  flows 1, 2, 3
        3  10.0.3.1  unsure after 2 probes: silence may hide more
-          └─┄ * * (given up)  2 separate silent stretches, flows 0, 2
+          └─┄ * * (given up)  2 separate silent stretches, flows 0, 4
        3  192.0.2.6  destination
       degraded: 5 of 10 flows arrived
-          5 lost after 10.0.3.1  flows 0, 2, 4 and 2 more
+          5 lost after 10.0.3.1  flows 0, 4, 6 and 2 more
 
     summary: 0 healthy, 1 degraded, 5 unreachable, 0 undecided
       degraded: 5 flows lost after 10.0.3.1  to 192.0.2.6
@@ -886,12 +887,12 @@ test "JSON lists every failed flow, and ends with the summary" with scenarios {
     `"probes":1},{"address":"2001:db8::a2","hops":[2],"features":[],"status":"destination",`,
     `"probes":0}],"links":[{"from":"2001:db8::1","to":"2001:db8::a2","flow":0,"hop":1}],`,
     `"silences":[],"loops":[],`,
-    `"diagnosis":{"verdict":"degraded","flows":8,"arrived":4,"groups":[{"fate":"lost",`,
-    `"routers":["2001:db8::2"],"flows":[4,5,7]},{"fate":"looping","routers":["2001:db8::1",`,
-    `"2001:db8::3"],"flows":[2]}]}}`,
+    `"diagnosis":{"verdict":"degraded","flows":8,"arrived":3,"groups":[{"fate":"lost",`,
+    `"routers":["2001:db8::2"],"flows":[1,3,5,7]},{"fate":"looping","routers":["2001:db8::1",`,
+    `"2001:db8::3"],"flows":[6]}]}}`,
     "\n",
     `{"summary":{"healthy":1,"degraded":1,"unreachable":0,"undecided":0,`,
-    `"causes":[{"verdict":"degraded","fate":"lost","routers":["2001:db8::2"],"flows":3,`,
+    `"causes":[{"verdict":"degraded","fate":"lost","routers":["2001:db8::2"],"flows":4,`,
     `"destinations":["2001:db8::a2"]},{"verdict":"degraded","fate":"looping",`,
     `"routers":["2001:db8::1","2001:db8::3"],"flows":1,"destinations":["2001:db8::a2"]}]}}`,
     "\n",
@@ -903,7 +904,6 @@ test "JSON lists every failed flow, and ends with the summary" with scenarios {
     "1 1\n2 2\n3 3",
     "--max-silent 1 --json --diagnose 8",
     expected,
-    seed: 2,
     gateway: "2001:db8::1",
   )
 }
@@ -922,57 +922,81 @@ test "the lowest flows get the last probes" with scenarios {
   expected = """
     192.0.2.1: reached at hop 4, 28 probes (stopped early)
        1  10.0.1.1  FORK  fully explored with 11 probes
-          ├─> 10.0.2.1  flows 1, 2, 4 and 2 more
-          └─> 10.0.2.2  flows 0, 3, 5 and 3 more
-       2  10.0.2.1  unfinished after 3 probes: out of probes
-          └─> 10.0.3.1  flows 1, 2, 4
-       2  10.0.2.2  unfinished after 2 probes: out of probes
-          └─> 10.0.3.1  flows 0, 3
+          ├─> 10.0.2.1  flows 1, 4, 5 and 4 more
+          └─> 10.0.2.2  flows 0, 2, 3 and 1 more
+       2  10.0.2.1  unfinished after 2 probes: out of probes
+          └─> 10.0.3.1  flows 1, 4
+       2  10.0.2.2  unfinished after 3 probes: out of probes
+          └─> 10.0.3.1  flows 0, 2, 3
        3  10.0.3.1  REJOIN  unfinished after 1 probe: out of probes
           └─> 192.0.2.1  flow 0
        4  192.0.2.1  destination
 
     """
 
-  check_run(small_diamond(), "192.0.2.1", example_table, "--max-probes 28", expected, exit_code: 0)
+  check_run(
+    small_diamond(),
+    "192.0.2.1",
+    example_table,
+    "--max-probes 28",
+    expected,
+    exit_code: 0,
+    seed: 1,
+  )
 }
 
 test "a map that's finished by its last probe isn't marked" with scenarios {
   expected = """
     192.0.2.1: reached at hop 4, 42 probes
        1  10.0.1.1  FORK  fully explored with 11 probes
-          ├─> 10.0.2.1  flows 1, 2, 4 and 2 more
-          └─> 10.0.2.2  flows 0, 3, 5 and 3 more
+          ├─> 10.0.2.1  flows 1, 4, 5 and 4 more
+          └─> 10.0.2.2  flows 0, 2, 3 and 1 more
        2  10.0.2.1  fully explored with 6 probes
-          └─> 10.0.3.1  flows 1, 2, 4 and 3 more
+          └─> 10.0.3.1  flows 1, 4, 5 and 3 more
        2  10.0.2.2  fully explored with 6 probes
-          └─> 10.0.3.1  flows 0, 3, 5 and 3 more
+          └─> 10.0.3.1  flows 0, 2, 3 and 3 more
        3  10.0.3.1  REJOIN  fully explored with 6 probes
-          └─> 192.0.2.1  flows 0, 3, 5 and 3 more
+          └─> 192.0.2.1  flows 0, 1, 2 and 3 more
        4  192.0.2.1  destination
 
     """
 
-  check_run(small_diamond(), "192.0.2.1", example_table, "--max-probes 42", expected, exit_code: 0)
+  check_run(
+    small_diamond(),
+    "192.0.2.1",
+    example_table,
+    "--max-probes 42",
+    expected,
+    exit_code: 0,
+    seed: 1,
+  )
 }
 
 test "a map that's one probe short is marked" with scenarios {
   expected = """
     192.0.2.1: reached at hop 4, 41 probes (stopped early)
        1  10.0.1.1  FORK  fully explored with 11 probes
-          ├─> 10.0.2.1  flows 1, 2, 4 and 2 more
-          └─> 10.0.2.2  flows 0, 3, 5 and 3 more
+          ├─> 10.0.2.1  flows 1, 4, 5 and 4 more
+          └─> 10.0.2.2  flows 0, 2, 3 and 1 more
        2  10.0.2.1  fully explored with 6 probes
-          └─> 10.0.3.1  flows 1, 2, 4 and 3 more
+          └─> 10.0.3.1  flows 1, 4, 5 and 3 more
        2  10.0.2.2  fully explored with 6 probes
-          └─> 10.0.3.1  flows 0, 3, 5 and 3 more
+          └─> 10.0.3.1  flows 0, 2, 3 and 3 more
        3  10.0.3.1  REJOIN  unfinished after 5 probes: out of probes
-          └─> 192.0.2.1  flows 0, 3, 5 and 2 more
+          └─> 192.0.2.1  flows 0, 1, 2 and 2 more
        4  192.0.2.1  destination
 
     """
 
-  check_run(small_diamond(), "192.0.2.1", example_table, "--max-probes 41", expected, exit_code: 0)
+  check_run(
+    small_diamond(),
+    "192.0.2.1",
+    example_table,
+    "--max-probes 41",
+    expected,
+    exit_code: 0,
+    seed: 1,
+  )
 }
 
 test "one probe finds the gateway" with scenarios {
@@ -997,8 +1021,8 @@ test "each destination has its own probes" with scenarios {
   expected = """
     192.0.2.1: reached at hop 3, 13 probes (stopped early)
        1  10.0.1.1  FORK  unfinished after 6 probes: out of probes
-          ├─> 10.0.2.1  flows 1, 2
-          └─> 10.0.2.2  flows 0, 3, 4 and 1 more
+          ├─> 10.0.2.1  flows 1, 4, 5
+          └─> 10.0.2.2  flows 0, 2, 3
        2  10.0.2.1  unfinished after 0 probes: out of probes
        2  10.0.2.2  unfinished after 1 probe: out of probes
           └─> 192.0.2.1  flow 0
@@ -1046,11 +1070,11 @@ test "a diagnosis isn't held to the map's probes" with scenarios {
           └─> 10.0.2.2  flow 0
        2  10.0.2.2  unsure after 1 probe: silence may hide more
           └─┄ * * (not followed)  1 silent stretch, flow 0
-      degraded: 10 of 20 flows arrived
-          10 lost after 10.0.2.2  flows 0, 3, 5 and 7 more
+      degraded: 8 of 20 flows arrived
+          12 lost after 10.0.2.2  flows 0, 1, 2 and 9 more
 
     summary: 0 healthy, 1 degraded, 0 unreachable, 0 undecided
-      degraded: 10 flows lost after 10.0.2.2  to 192.0.2.1
+      degraded: 12 flows lost after 10.0.2.2  to 192.0.2.1
 
     """
 

@@ -94,10 +94,13 @@ fn mix_address(hash: u64, address: Addr) -> u64 {
 }
 
 // The router's own address is in the hash, so that one fork's choice doesn't decide the next's.
+// Each part is scrambled before the next goes in, or a change in one could cancel a change in the
+// other.
 fn Node.next_hop(self, seed: u64, destination: Addr, flow: Flow) -> Addr? {
   choices = @routes.longest_match(destination) else @default_route
   if choices.is_empty() { return none }
-  hash = mix_address(mix_address(splitmix.mix(seed) ^ u64(flow), destination), @address)
+  flow_hash = splitmix.mix(splitmix.mix(seed) ^ u64(flow))
+  hash = mix_address(mix_address(flow_hash, destination), @address)
   choices[Int(hash % u64(choices.size))]
 }
 
