@@ -1172,3 +1172,49 @@ test "a rare fault hits different flows of each host in a subnet" with scenarios
 
   check_run(nodes, hosts, example_table, "--max-probes 1 --diagnose 16", expected, seed: 1)
 }
+
+test "a route for IPv4 addresses in IPv6 form doesn't catch an IPv4 destination" with scenarios {
+  nodes = [
+    node("1.1", "2.1", `,"routes":[{"to":"::ffff:10.0.0.0/120","next":["10.0.2.2"]}]`),
+    node("2.1", "0.2"),
+    node("2.2", "0.2"),
+    node("2.3", "0.2"),
+    node("0.2"),
+  ]
+
+  expected = """
+    10.0.0.2: reached at hop 3, 6 probes
+       1  10.0.1.1  fully explored with 2 probes
+          └─> 10.0.2.1  flows 0, 1
+       2  10.0.2.1  fully explored with 2 probes
+          └─> 10.0.0.2  flows 0, 1
+       3  10.0.0.2  destination
+
+    """
+
+  check_run(nodes, "10.0.0.2", "1 2\n2 4", "", expected, exit_code: 0)
+}
+
+test "an IPv4 address in IPv6 form takes the IPv6 routes" with scenarios {
+  host = "::ffff:10.0.0.2"
+  both = `,"routes":[{"to":"10.0.0.0/24","next":["10.0.2.2"]},{"to":"::/0","next":["10.0.2.3"]}]`
+  nodes = [
+    node("1.1", "2.1", both),
+    node("2.1", host),
+    node("2.2", host),
+    node("2.3", host),
+    node(host),
+  ]
+
+  expected = """
+    ::ffff:10.0.0.2: reached at hop 3, 6 probes
+       1  10.0.1.1  fully explored with 2 probes
+          └─> 10.0.2.3  flows 0, 1
+       2  10.0.2.3  fully explored with 2 probes
+          └─> ::ffff:10.0.0.2  flows 0, 1
+       3  ::ffff:10.0.0.2  destination
+
+    """
+
+  check_run(nodes, host, "1 2\n2 4", "", expected, exit_code: 0)
+}

@@ -23,6 +23,27 @@ test "a route for the destination comes before the default" {
   expect path(topology, 'z', 0) == "abzzz" and path(topology, 'y', 0) == "acyyy"
 }
 
+// Returns the prefix of the route that the destination takes.
+fn route_taken(prefixes: Str, destination: Str) -> Text? {
+  listed = prefixes.words().list()
+  routes = List.filled_by(listed.size, at => {
+    Route { to: addr.parse_net(listed[at]) else panic("a bad prefix"), next: [:v4(u32(at))] }
+  })
+
+  node = Node(NodeEntry { address: ip('a'), routes })
+  address = addr.parse(destination) else panic("a bad address")
+  :v4(at) = try node.next_hop(0, address, 0) else return none
+  listed[Int(at)]
+}
+
+test route_taken {
+  "10.0.0.0/8 10.0.0.0/24 0.0.0.0/0", "10.0.0.2"            => "10.0.0.0/24"
+  "10.0.0.0/8 ::ffff:10.0.0.0/120", "10.0.0.2"              => "10.0.0.0/8"
+  "::/0 ::ffff:10.0.0.2/128", "10.0.0.2"                    => none
+  "10.0.0.0/24 ::/0 ::ffff:10.0.0.0/120", "::ffff:10.0.0.2" => "::ffff:10.0.0.0/120"
+  "0.0.0.0/0 10.0.0.2/32", "::ffff:10.0.0.2"                => none
+}
+
 test "two forks in a row spread flows evenly and independently" {
   topology = network("a>bc b>de c>de d>z e>z")
   var counts = Map<Text, Int>()
