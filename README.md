@@ -137,7 +137,7 @@ between replies. Its search goes at that router's pace and can take minutes, so 
 | Field | Meaning |
 |-|-|
 | `address` | The node's address. This is the only field that's required. |
-| `routes` | A list of `{"to": PREFIX, "next": [ADDRESS, ...]}`. The longest prefix wins. |
+| `routes` | A list of `{"to": PREFIX, "next": [ADDRESS, ...]}`. The longest prefix wins. A prefix only covers its own family, and `::ffff:10.0.0.2` is IPv6. |
 | `next` | The next hops when no route matches. With no next hop, the probe is dropped. |
 | `silent` | If `true`, the node forwards but never replies. |
 | `ration` | `{"burst": 2, "every_ms": 200}` allows two replies at once, and earns one more every 200 ms. |

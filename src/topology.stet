@@ -93,11 +93,19 @@ fn mix_address(hash: u64, address: Addr) -> u64 {
   }
 }
 
+// A route only covers its own family. `longest_match` would take ::ffff:10.0.0.2 for IPv4.
+fn Node.next_hops(self, destination: Addr) -> [Addr] {
+  host = Net.new(destination, if destination is :v4(_) { 32 } else { 128 })
+    else panic("that's the whole address")
+  covering = @routes.supernets(host)
+  @routes.all[covering.first() else return @default_route]
+}
+
 // The router's own address is in the hash, so that one fork's choice doesn't decide the next's.
 // Each part is scrambled before the next goes in, or a change in one could cancel a change in the
 // other.
 fn Node.next_hop(self, seed: u64, destination: Addr, flow: Flow) -> Addr? {
-  choices = @routes.longest_match(destination) else @default_route
+  choices = @next_hops(destination)
   if choices.is_empty() { return none }
   flow_hash = splitmix.mix(splitmix.mix(seed) ^ u64(flow))
   hash = mix_address(mix_address(flow_hash, destination), @address)
