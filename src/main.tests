@@ -1218,3 +1218,20 @@ test "an IPv4 address in IPv6 form takes the IPv6 routes" with scenarios {
 
   check_run(nodes, host, "1 2\n2 4", "", expected, exit_code: 0)
 }
+
+test "a huge row of the table takes no more than the limit on probes" with scenarios {
+  nodes = [node("1.1", "2.1"), node("2.1", "192.0.2.1"), node("192.0.2.1")]
+  expected = """
+    192.0.2.1: reached at hop 3, 100 probes (stopped early)
+       1  10.0.1.1  unfinished after 1 probe: out of probes
+          └─> 10.0.2.1  flow 0
+       2  10.0.2.1  unfinished after 1 probe: out of probes
+          └─> 192.0.2.1  flow 0
+       3  192.0.2.1  destination
+
+    """
+
+  huge = 72_057_594_037_927_936
+  options = "--max-flows {huge} --max-probes 100"
+  check_run(nodes, "192.0.2.1", "1 {huge}", options, expected, exit_code: 0)
+}
