@@ -39,6 +39,9 @@ pub fn next_scout_probe(trace: Trace, limits: Limits) -> Probe? {
 
 // Returns probes at `hop` for flows that haven't been used yet.
 pub fn new_flows(trace: Trace, hop: Hop, count: Size) -> List<Probe> {
+  // One more than there's room for is enough to stop the map.
+  claim result.size == min(count, trace.max_probes - trace.answers.size + 1)
+
   first = (trace.answers.map((probe, _) => probe.flow).max() else scout_flow) + 1
   List.filled_by(count, index => trace.probe(first + index, hop))
 }

@@ -484,6 +484,21 @@ test "however few probes a map may have, the run ends and agrees with the wire" 
   check_answers(done, topology)
 }
 
+test "however large the table's rows are, a map is planned within its limit on probes" (
+  seed: u32,
+  max_probes: FewProbes,
+) {
+  huge = Size.largest()
+  settings = Settings {
+    ..each(usual_settings(), with_reuse()),
+    stopping: parse_table(each("1 {huge}", "1 2\n2 {huge}", "1 2\n2 3\n3 {huge}")),
+    limits: Limits { ..usual_limits, max_flows: each(huge, Int.max_value()) },
+    max_probes,
+  }
+
+  audit(run(network(random_sketch(seed), seed), "xyzkh", settings))
+}
+
 test "a limit that no map needs more than changes nothing, and a lower one is noticed" (seed: u32) {
   sim.set_max_delay(0ms)
   topology = network(random_sketch(seed), seed, each("", "bdk"))
