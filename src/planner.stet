@@ -39,11 +39,10 @@ pub fn next_scout_probe(trace: Trace, limits: Limits) -> Probe? {
 
 // Returns probes at `hop` for flows that haven't been used yet.
 pub fn new_flows(trace: Trace, hop: Hop, count: Size) -> List<Probe> {
-  // One more than there's room for is enough to stop the map.
   claim result.size == min(count, trace.max_probes - trace.answers.size + 1)
 
   first = (trace.answers.map((probe, _) => probe.flow).max() else scout_flow) + 1
-  List.filled_by(count, index => trace.probe(first + index, hop))
+  List.filled_by(trace.worth_planning(count), index => trace.probe(first + index, hop))
 }
 
 fn points_past(point: Point, tallies: Map<Point, Tally>) -> List<Point> {
@@ -149,7 +148,7 @@ fn plan_need(
     onward.push(trace.probe(seen.flow, seen.hop + 1))
   }
 
-  missing = wanted - onward.size
+  missing = trace.worth_planning(wanted - onward.size)
   steering = if missing > 0 {
     plan_steering(sightings, missing, flows_at, limits, allowance_at)
   } else {

@@ -31,6 +31,13 @@ pub fn Trace.admit(edit self, probes: [Probe]) -> List<Probe> {
   by_flow[..room].sorted().map(at => probes[at])
 }
 
+// Returns how many of `count` probes are worth planning. One more than there's room for is enough
+// to stop the map.
+pub fn Trace.worth_planning(self, count: Size) -> Size {
+  room = @max_probes - @answers.size
+  if count <= room { count } else { room + 1 }
+}
+
 pub fn Trace.record(edit self, probe: Probe, answer: Answer) {
   require probe.destination == @destination and not @answers.has(probe)
   proved require @answers.size < @max_probes
