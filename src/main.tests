@@ -1235,3 +1235,61 @@ test "a huge row of the table takes no more than the limit on probes" with scena
   options = "--max-flows {huge} --max-probes 100"
   check_run(nodes, "192.0.2.1", "1 {huge}", options, expected, exit_code: 0)
 }
+
+test "hops aren't reused, or checked, if their owner has found a way around" with scenarios {
+  nodes = host_nodes("192.0.2.1 192.0.2.2") + [
+    node("1.1", "2.1 2.1 2.1 2.2"),
+    node("2.1", "3.1"),
+    node("2.2", "3.2"),
+    node("3.1", "4.1 4.2 4.3 4.4", routes_to("192.0.2.2")),
+    node("3.2", "", routes_to("192.0.2.1")),
+  ]
+
+  expected = """
+    192.0.2.1: reached at hop 4, 156 probes
+       1  10.0.1.1  FORK  fully explored with 11 probes
+          ├─> 10.0.2.1  flows 0, 1, 2 and 7 more
+          └─> 10.0.2.2  flow 14
+       2  10.0.2.1  fully explored with 6 probes
+          └─> 10.0.3.1  flows 0, 1, 2 and 3 more
+       2  10.0.2.2  fully explored with 6 probes
+          └─> 10.0.3.2  flows 14, 24, 25 and 3 more
+       3  10.0.3.1  FORK  fully explored with 21 probes
+          ├─> 10.0.4.1  flows 0, 1, 7 and 2 more
+          ├─> 10.0.4.2  flows 3, 4, 6 and 3 more
+          ├─> 10.0.4.3  flows 11, 47
+          └─> 10.0.4.4  flows 2, 5, 10 and 5 more
+       3  10.0.3.2  fully explored with 6 probes
+          └─> 192.0.2.1  flows 8, 14, 24 and 3 more
+       4  10.0.4.1  fully explored with 6 probes
+          └─> 192.0.2.1  flows 0, 1, 7 and 3 more
+       4  10.0.4.2  fully explored with 6 probes
+          └─> 192.0.2.1  flows 3, 4, 6 and 3 more
+       4  10.0.4.3  fully explored with 6 probes
+          └─> 192.0.2.1  flows 11, 47, 58 and 3 more
+       4  10.0.4.4  fully explored with 6 probes
+          └─> 192.0.2.1  flows 2, 5, 10 and 3 more
+       4  192.0.2.1  REJOIN  destination  (at hops 4, 5)
+
+    192.0.2.2: reached at hop 4, 24 probes
+       1  10.0.1.1  fully explored with 6 probes
+          └─> 10.0.2.1  flows 0, 1, 2 and 3 more
+       2  10.0.2.1  fully explored with 6 probes
+          └─> 10.0.3.1  flows 0, 1, 2 and 3 more
+       3  10.0.3.1  fully explored with 6 probes
+          └─> 192.0.2.2  flows 0, 1, 2 and 3 more
+       4  192.0.2.2  destination
+
+    """
+
+  branches = "4.1 4.2 4.3 4.4".words().map(branch => node(branch, "192.0.2.1"))
+  check_run(
+    nodes + branches,
+    "192.0.2.1 192.0.2.2",
+    example_table,
+    "",
+    expected,
+    exit_code: 0,
+    seed: 25,
+  )
+}
