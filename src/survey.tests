@@ -380,6 +380,20 @@ test "reused hops are mapped after all if their check outgrows the limit on flow
   expect runs.any(done => done.maps.all(map => map.reused is none))
 }
 
+// Only y's flows can take c, which leads around d. They often miss it until steering looks for the
+// branches of d's fork. z's longer way makes y the owner.
+fn way_around(through: Str) -> Text {
+  "a>b b:y>eeeeec b:z>e e>d c>{through} {through}>y d:y>fghi f>y g>y h>y i>y "
+    + "d:z>l l>m m:z>z m:x>x d:x>l"
+}
+
+test "no hops stay reused once their owner gets another answer where they end" {
+  sim.set_max_delay(0ms)
+  sketch = way_around(each("j", "J"))
+  settings = Settings { ..with_reuse(), parallel: each(1, 2, 3) }
+  for seed in 0..20 { audit(run(network(sketch, seed), "yzx", settings)) }
+}
+
 test "reused hops are mapped after all if a flow loops back into them" {
   var late_discoveries = 0
   for seed in 0..12 {

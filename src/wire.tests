@@ -168,17 +168,12 @@ fn known_at(hop: Int, map: RouteMap, done: Run) -> Set<Answer> {
 }
 
 // Returns the routers that a reader finds in the reused hops, by turning to the map that's named.
-// If that map's own flows went on to contradict the gate, it may have learned of some too late.
+// If that map's own flows went on to loop back past the gate, it may have learned of some too late.
 fn reused_routers(map: RouteMap, done: Run) -> Set<Addr> {
   gate = map.reused else return Set()
   owner = owner_of(gate, done)
   early = owner.routers.filter(router => router.hops[0] < gate.hop)
-  at_gate = seen_by(done, gate.owner).filter(((_, hop), _) => hop == gate.hop).values()
-  if at_gate.any(answer => answer != :reply(gate.router))
-      or early.any(router => router.hops.any(hop => hop >= gate.hop)) {
-    return Set()
-  }
-
+  if early.any(router => router.hops.any(hop => hop >= gate.hop)) { return Set() }
   reused_routers(owner, done).union(Set.of(early.map(router => router.address)))
 }
 
@@ -198,8 +193,10 @@ fn check_reuse(map: RouteMap, seen: Seen, done: Run) {
   }
 
   expect at_gate.all(answer => answer == :reply(gate.router))
-  expect gate.owner != map.destination and seen_by(done, gate.owner)
-    .any(((_, hop), answer) => { hop == gate.hop and answer == :reply(gate.router) })
+
+  // By the end of the run, the owner has met that router there, and nothing else.
+  owners_answers = seen_by(done, gate.owner).filter(((_, hop), _) => hop == gate.hop).values()
+  expect gate.owner != map.destination and Set.of(owners_answers).keys() == [:reply(gate.router)]
 }
 
 fn check_limits(seen: Seen, limits: Limits) {
