@@ -18,6 +18,7 @@ None.
 12. Diagnosing changes no map, and no map's count of probes.
 13. No destination is sent more than `--max-probes` probes for its map, apart from repeats.
 14. If no map of a run needs more than `--max-probes` probes, the option changes nothing.
+15. No printed map reuses hops whose owner got another answer where they end.
 
 ## Other rules
 - A router is one fork, at however many hops it's seen. A loop is a group of routers whose links or silent stretches lead to each other for one destination, on any flows.
@@ -40,6 +41,7 @@ None.
 - The width of reused hops is the most different routers known at any one of them, with silence as one more. It takes in the hops that their owner reused. The check is the table's row for that width, or its last row, in different flows where the hops end, counting the destination's first flow. If that's above `--max-flows`, those hops aren't reused, though fewer may be.
 - If an owner's early hops turn out to be wider after they've been reused, the check is made up to size before the maps are printed. If it then fails or is above `--max-flows`, they are mapped after all.
 - Reuse ends at a hop where all flows meet one router, so it stops short of a fork whose paths differ in length, and of hops where the destination itself was found. If a later answer shows another router at that hop, or a way back into the reused hops, they are mapped after all.
+- Hops aren't reused if their owner has met another router, or silence, at the hop where they end. If that's known beforehand, no check is sent for them, and fewer hops or another owner's may be reused. If it's found later, all of them are mapped after all.
 - A map has stopped early once `--max-probes` has held back any of its probes, even if the answers to the rest leave nothing to ask. In a round that only partly fits, the probes that go keep their order, and of two for one flow the earlier goes.
 - The check for reuse counts toward `--max-probes`. If it doesn't fit, at first or when it has to grow, as much of it as fits is sent, and no hops are reused. The map then shows all that its own probes found.
 - A map that stops early only offers for reuse the hops that it had finished, and nobody waits for the rest. An offer stands even if that map has to go back to those hops, and runs out of probes there.

@@ -167,8 +167,7 @@ These are proved of each map, however its probing ended:
   answers one hop past it. Silence counts as one answer.
 - Early hops are left out as reused only if all of the destination's own probes at the hop where
   they end met the same router. That enough probes were sent there is only tested. Nothing is proved
-  about the map that they come from, which may be unfinished at those hops, or show another router
-  where they end.
+  about the map that they come from, which may be unfinished at those hops.
 - A map's count of probes is at most `--max-probes`, and a probe is held back only if it wouldn't fit.
   It's only tested that the count covers all that was sent, apart from repeats, and that the lowest
   flow labels go first.
@@ -206,6 +205,7 @@ The rest is only tested, mostly on generated networks with a tap on the wire:
 - Dead hosts and silent hops aren't held to the pace of a rationing router beside them.
 - Early hops are reused only after a check as large as their width calls for, and not if they are
   known to hold the destination or a router that comes up again later.
+- No map reuses hops whose owner met another router, or silence, where they end, however late it did.
 - Diagnosing changes no map, and none of the probes that made it.
 - Each tested flow gets just the probes that its fate needs, and only their answers are recorded for
   it. The diagnoses agree with a plain model, also when routers ration.

@@ -91,7 +91,15 @@ pub type Atlas {
   answers: Map<Addr, Set<(Hop, Answer)>> = Map(),
 }
 
-pub shared port Sharing = Atlas { enroll, publish, is_ready, matching_approaches, width_of }
+pub shared port Sharing = Atlas {
+  enroll,
+  note_answers,
+  publish,
+  is_ready,
+  stands,
+  matching_approaches,
+  width_of,
+}
 
 const published = tasks.Notify.new()
 
@@ -126,10 +134,14 @@ fn different_answers(trace: Trace) -> Set<(Hop, Answer)> {
   answers
 }
 
+fn Atlas.note_answers(edit self, trace: Trace) {
+  @answers[trace.destination] = different_answers(trace)
+}
+
 // Announces that the trace is done with the hops before `frontier`, and found these gates.
 fn Atlas.publish(edit self, trace: Trace, frontier: Hop, approaches: [Approach]) {
   @frontiers[trace.destination] = frontier
-  @answers[trace.destination] = different_answers(trace)
+  @note_answers(trace)
   for approach in approaches {
     @approaches.get_or_insert((approach.gate.hop, approach.gate.router), []).push(approach)
   }
@@ -141,11 +153,18 @@ fn Atlas.is_ready(self, guide: Guide) -> Bool {
   @frontiers.get(guide.destination) is some(frontier) and frontier >= guide.hop
 }
 
-// Returns the gates that the scout reached by known steps alone, with the farthest first.
+// A gate falls once its owner meets another router, or silence, at its hop.
+fn Atlas.stands(self, gate: Gate) -> Bool {
+  @answers[gate.owner].all(((hop, answer)) => hop != gate.hop or answer == :reply(gate.router))
+}
+
+// Returns the standing gates that the scout reached by known steps alone, with the farthest first.
 fn Atlas.matching_approaches(self, scout: Trace) -> List<Approach> {
   waypoints(scout).filter_map(waypoint => {
     steps = steps_through(scout, waypoint.0)
-    (try @approaches.get(waypoint)).first_where(approach => approach.steps.has_all(steps))
+    (try @approaches.get(waypoint)).first_where(
+      approach => approach.steps.has_all(steps) and @stands(approach.gate)
+    )
   })
 }
 

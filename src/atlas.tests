@@ -27,6 +27,17 @@ test "a scout matches the gates that it reached by known steps" {
   expect gate_letters(atlas.matching_approaches(trace_of("ab*efy"))) == "b"
 }
 
+test "a gate falls when its owner gets another answer there, and another owner's takes its place" {
+  var atlas = Atlas()
+  atlas.publish_all(trace_of("abc", 'x'))
+  atlas.note_answers(trace_of("abc ..{each("d", "*")}", 'x'))
+  expect gate_letters(atlas.matching_approaches(trace_of("abc"))) == "b"
+
+  atlas.publish_all(trace_of("abc", 'y'))
+  expect atlas.matching_approaches(trace_of("abc")).map(approach => approach.gate.owner)
+    == [ip('y'), ip('x')]
+}
+
 test "a map that reused early hops passes their steps on" {
   var atlas = Atlas()
   reused = find_approaches(trace_of("abd acd"), none, 1, 255)[0]

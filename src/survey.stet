@@ -34,13 +34,18 @@ fn check_of(approach: Approach, trace: Trace, stopping: StoppingTable) -> Check 
   }
 }
 
+// Says that neither this destination's answers so far nor the owner's contradict the reused hops.
+fn holds(approach: Approach, trace: Trace) -> Bool {
+  approach.fits(trace) and Sharing.stands(approach.gate)
+}
+
 // Sends the flows that the check still needs, and says whether the hops may be reused.
 fn passes_check(edit trace: Trace, approach: Approach, settings: Settings) -> Bool {
   check = check_of(approach, trace, settings.stopping)
-  if check.needed > settings.limits.max_flows or not approach.fits(trace) { return false }
+  if check.needed > settings.limits.max_flows or not holds(approach, trace) { return false }
   probes = new_flows(trace, approach.gate.hop, check.needed - check.sent)
   extend(edit trace, probes, settings.timeout)
-  not trace.stopped_early and approach.fits(trace)
+  not trace.stopped_early and holds(approach, trace)
 }
 
 // Returns the farthest known gate that this destination's flows all go through too.
@@ -73,7 +78,7 @@ fn explore(
 
   loop {
     // If a later answer contradicts the reused hops, they are mapped after all.
-    if reused is some(approach) and not approach.fits(trace) { reused = none }
+    if reused is some(approach) and not holds(approach, trace) { reused = none }
     round = next_round(trace, settings.stopping, settings.limits, reused?.gate.hop else 1)
     frontier = round?.frontier else settings.limits.max_hops
     probes = if trace.stopped_early { none } else { round?.probes }
@@ -82,6 +87,8 @@ fn explore(
       done_before = if probes is none { settings.limits.max_hops } else { frontier }
       Sharing.publish(trace, done_before, find_approaches(trace, reused, published, frontier))
       published = frontier
+    } else if settings.reuses_hops {
+      Sharing.note_answers(trace)
     }
 
     extend(edit trace, probes else break, settings.timeout)
@@ -106,11 +113,12 @@ fn scout_and_explore(destination: Addr, settings: Settings) -> Explored {
   explore(trace, reused, reused?.gate.hop else 1, settings)
 }
 
-// Says whether the reused hops have turned out to be too wide for the check that they got.
-fn Explored.is_underchecked(self, stopping: StoppingTable) -> Bool {
+// Says whether the reused hops' gate has fallen, or they have turned out to be too wide for the
+// check that they got.
+fn Explored.is_in_doubt(self, stopping: StoppingTable) -> Bool {
   reuse = @reuse else return false
   check = check_of(reuse.approach, reuse.trace, stopping)
-  check.sent < check.needed
+  check.sent < check.needed or not Sharing.stands(reuse.approach.gate)
 }
 
 fn finish_check(reuse: Reuse, settings: Settings) -> Explored {
@@ -133,12 +141,13 @@ fn map_routes(destinations: Set<Addr>, settings: Settings) -> List<RouteMap> {
       scout_and_explore(destination, settings)
     })
 
-    // An owner can find another router in its early hops after they've been reused.
-    while routes.any(route => route.is_underchecked(settings.stopping)) {
+    // An owner can get other answers in its early hops, or at their gate, after they've been
+    // reused.
+    while routes.any(route => route.is_in_doubt(settings.stopping)) {
       invariant every route in routes { route.keeps_to(settings.max_probes) }
 
       tasks.each(edit routes, max_tasks: settings.parallel, (_, route) => {
-        if route.reuse is some(reuse) and route.is_underchecked(settings.stopping) {
+        if route.reuse is some(reuse) and route.is_in_doubt(settings.stopping) {
           route = finish_check(reuse, settings)
         }
       })

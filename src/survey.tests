@@ -352,28 +352,33 @@ test "hops that are reused at second hand get the same check" {
   expect done.maps[2].reused?.owner == ip('y') and done.maps[2].probes == 3 + 11 + 6
 }
 
-// Only y's flows can take c. If they miss it at first, steering for the fork at h can find it. The
-// longer way to z makes y the owner.
+// Only x's flows can take c. If they miss it at first, steering for the fork at h can find it. By
+// then y has reused x's hops, since f holds x up, and z has reused them with more of y's. Longer
+// ways make later owners.
 const late_branch =
-  "a:y>bbbbbbbc a:z>b b>d c>e e>g g>i i>y d:y>f f>h h>jk j>y k>y d:z>l l>m m>n n>o o>z"
+  "a:x>bbbbbbbc a>b b>d c>e e>g g>i i>x d:x>f f>h h>jk j>x k>x " + "d>l l>m m>n n>o o:y>y o:z>p p>z"
 
-test "a check grows if the owner finds another early router after its hops were reused" {
+fn run_late_branch(seed: Int, settings: Settings, sketch: Str = late_branch) -> Run {
+  run(network(sketch, seed, rationed: "f"), "xyz", settings)
+}
+
+// Says whether z's last probe was one more for the check of its reused hops.
+fn did_check_grow(done: Run) -> Bool {
+  last = done.wire.last_where(((probe, _)) => probe.destination == ip('z'))
+  last?.0.hop == done.maps[2].reused?.hop
+}
+
+test "a check grows if an owner finds another early router after its hops were reused" {
   sim.set_max_delay(0ms)
-  var grown = 0
-  for seed in 0..20 {
-    done = run(network(late_branch, seed), "yz", with_reuse())
-    audit(done)
-    last = done.wire[done.wire.size - 1].0
-    if last.destination == ip('z') and last.hop == done.maps[1].reused?.hop { grown += 1 }
-  }
-
-  expect grown > 0
+  runs = List.filled_by(40, seed => run_late_branch(seed, with_reuse()))
+  for done in runs { audit(done) }
+  expect runs.any(done => did_check_grow(done))
 }
 
 test "reused hops are mapped after all if their check outgrows the limit on flows" {
   sim.set_max_delay(0ms)
   settings = Settings { ..with_reuse(), limits: Limits { ..usual_limits, max_flows: 10 } }
-  runs = List.filled_by(20, seed => run(network(late_branch, seed), "yz", settings))
+  runs = List.filled_by(40, seed => run_late_branch(seed, settings))
   for done in runs { audit(done) }
 
   // Had the width been known in time, z would have reused the hop before b.
@@ -383,7 +388,7 @@ test "reused hops are mapped after all if their check outgrows the limit on flow
 // Only y's flows can take c, which leads around d. They often miss it until steering looks for the
 // branches of d's fork. z's longer way makes y the owner.
 fn way_around(through: Str) -> Text {
-  "a>b b:y>eeeeec b:z>e e>d c>{through} {through}>y d:y>fghi f>y g>y h>y i>y "
+  "a>b b:y>eeeeec b>e e>d c>{through} {through}>y d:y>fghi f>y g>y h>y i>y "
     + "d:z>l l>m m:z>z m:x>x d:x>l"
 }
 
@@ -392,6 +397,19 @@ test "no hops stay reused once their owner gets another answer where they end" {
   sketch = way_around(each("j", "J"))
   settings = Settings { ..with_reuse(), parallel: each(1, 2, 3) }
   for seed in 0..20 { audit(run(network(sketch, seed), "yzx", settings)) }
+}
+
+test "a fallen gate costs no check, and leaves the gates before it and other owners' to reuse" {
+  sketch = way_around(each("j", "J"))
+  settings = Settings { ..with_reuse(), parallel: 1 }
+  var runs = List.filled_by(20, seed => run(network(sketch, seed), "yzx", settings))
+  runs.retain(done => done.wire.any(((_, answer)) => answer == :reply(ip('c'))))
+  expect not runs.is_empty()
+  for done in runs {
+    // That's the scout at hop 1, and six flows at each of the other hops.
+    expect done.maps[1].reused?.router == ip('b') and done.maps[1].probes == 1 + 6 * 6
+    expect done.maps[2].reused?.owner == ip('z')
+  }
 }
 
 test "reused hops are mapped after all if a flow loops back into them" {
@@ -590,22 +608,17 @@ test "hops aren't reused if the probes run out during their check" {
 test "reuse is given up if its check has to grow, and the probes run out" {
   sim.set_max_delay(0ms)
 
-  // This fork makes z need more probes than y, and its scout no slower.
-  sketch = late_branch.replace("l>m m>n", "l>mpqrst m>n p>n q>n r>n s>n t>n")
+  // This fork makes z need more probes than the others.
+  sketch = late_branch.replace("p>z", "p>qrstuvw q>z r>z s>z t>z u>z v>z w>z")
   var given_up = 0
-  for seed in 0..20 {
-    topology = network(sketch, seed)
-    free = run(topology, "yz", with_reuse())
-    gate = free.maps[1].reused else continue
-    last = free.wire[free.wire.size - 1].0
-    max_probes = free.maps[1].probes - 1
-    if last.destination != ip('z') or last.hop != gate.hop or free.maps[0].probes > max_probes {
-      continue
-    }
+  for seed in 0..40 {
+    free = run_late_branch(seed, with_reuse(), sketch)
+    max_probes = free.maps[2].probes - 1
+    if not did_check_grow(free) or free.maps[..2].any(map => map.probes > max_probes) { continue }
 
-    done = run(topology, "yz", Settings { ..with_reuse(), max_probes })
+    done = run_late_branch(seed, Settings { ..with_reuse(), max_probes }, sketch)
     audit(done)
-    expect done.maps[1].stopped_early and done.maps[1].reused is none
+    expect done.maps[2].stopped_early and done.maps[2].reused is none
     given_up += 1
   }
 
