@@ -15,8 +15,8 @@ def run(network, destinations, *options, exit_code=0):
     return [json.loads(line) for line in done.stdout.splitlines()]
 
 
-def run_generated(nodes, destinations, *options, exit_code=0):
-    network = {"gateway": nodes[0]["address"], "hop_delay_ms": 0, "nodes": nodes}
+def run_generated(nodes, destinations, *options, exit_code=0, seed=0):
+    network = {"gateway": nodes[0]["address"], "seed": seed, "hop_delay_ms": 0, "nodes": nodes}
     Path("network.json").write_text(json.dumps(network))
     Path("destinations.txt").write_text("\n".join(destinations))
     return run("network.json", "destinations.txt", *options, exit_code=exit_code)
@@ -108,9 +108,29 @@ def the_most_flows_that_can_be_diagnosed():
     }]
 
 
+def a_fork_in_a_loop_keeps_the_odds_of_the_table():
+    hosts = ["192.0.2.1", "198.51.100.7"]
+    nodes = layered([1, 8, 1, 1, 1, 1])
+    before, fork, onward, last = nodes[-4:]
+    branches = [onward["address"], before["address"], hosts[1]]
+    fork["routes"] = [{"to": f"{hosts[1]}/32", "next": branches}]
+    last["routes"] = [{"to": f"{host}/32", "next": [host]} for host in hosts]
+    nodes += [{"address": host} for host in hosts]
+    misses = 0
+    for seed in range(1000):
+        _, route = run_generated(nodes, hosts, seed=seed)
+        found = {link["to"] for link in route["links"] if link["from"] == fork["address"]}
+        statuses = {router["status"] for router in route["routers"]}
+        assert statuses <= {"fully_explored", "destination"}, route
+        misses += found != set(branches)
+
+    assert misses <= 1000 / 20, misses
+
+
 the_example()
 the_longest_path()
 the_widest_mesh_that_the_table_covers()
 a_mesh_with_just_enough_probes_and_too_few()
 many_destinations()
 the_most_flows_that_can_be_diagnosed()
+a_fork_in_a_loop_keeps_the_odds_of_the_table()
