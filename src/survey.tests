@@ -460,6 +460,40 @@ test "reuse seldom hides an early branch that drops one destination's flows, at 
   expect misses <= 1
 }
 
+const fork_before_r = "a>bcde b>j c>j d>j e>j j>q q>r"
+
+// Each of these has new flows sent past r, before r is explored for z.
+fn probed_past_r() -> Text {
+  each(
+    // The check for reuse goes one, two or three hops past it.
+    "{fork_before_r} r:y>k k:y>y k>z",
+    "{fork_before_r} r:y>k k>l l:y>y l>z",
+    "{fork_before_r} r:y>k k>l l>m m:y>y m>z",
+
+    // Few flows take r, so steering for the fork at m may be the first to meet it.
+    "a>q q>{"j".repeat(30)}r j>l l>m m>bcde b>z c>z d>z e>z k>z",
+  )
+}
+
+test "a fork in a loop hides no branch from a demanding table, whatever was probed before it" {
+  set_time_limit(120s)
+  sim.set_max_delay(0ms)
+
+  // One of r's three equal branches leads back to it, in one to three hops.
+  sketch = "{probed_past_r()} r:z>{each("r", "s", "q", "t")}kz s>r t>q"
+  destinations = if sketch.contains(">y") { "yz" } else { "z" }
+
+  // Flows that are drawn fairly miss one of three branches 1 time in 60,000.
+  stopping = parse_table("1 20\n2 30\n3 40\n4 200")
+  for seed in 0..4 {
+    done =
+      run(network(sketch, seed), destinations, Settings { ..with_reuse(), stopping, parallel: 1 })
+    audit(done)
+    links = done.maps[destinations.size - 1].links.filter(link => link.from == ip('r'))
+    expect links.is_empty() or Set.of(links.map(link => link.to)).size == 3
+  }
+}
+
 test "whatever order the tasks run in, the maps agree with the wire" {
   topology = network(shared_diamond, rationed: "ad", burst: each(1, 3))
   simulate(only: [], () => {
