@@ -1,7 +1,7 @@
 # Notes
 
 ## Open questions about the spec
-None.
+- **May a fork get more probes than its row, if the extra ones don't count?** A flow that was started past a router's nearest hop may have come around a loop, or by a longer way, and the two look alike until the loop is found. Rule 3 allows no probes to be made up afterward, so the program decides beforehand, by the rule on first visits below. That has two costs, which a yes would remove. A few maps with paths of unequal length use other flows although they have no loop. And where a longer way and a loop that's still unknown are just as long, a looping flow can be counted, against rule 16.
 
 ## Rules that must always hold
 1. A link is drawn only between replies at consecutive hops, for the same flow and destination.
@@ -19,6 +19,7 @@ None.
 13. No destination is sent more than `--max-probes` probes for its map, apart from repeats.
 14. If no map of a run needs more than `--max-probes` probes, the option changes nothing.
 15. No printed map reuses hops whose owner got another answer where they end.
+16. A fully explored fork keeps the table's odds, in a loop too, whatever was probed before it.
 
 ## Other rules
 - A router is one fork, at however many hops it's seen. A loop is a group of routers whose links or silent stretches lead to each other for one destination, on any flows.
@@ -27,6 +28,7 @@ None.
 - The source gets no marks. If flows part in a silent gateway, each way is listed under `source`, and only their rejoin is marked.
 - A fork with a silent branch is never fully explored, since the silence may hide any number of routers.
 - The table counts the different flows that were seen at a router and then probed one hop further. Repeats don't count, and nor does steering, which finds out which flows reach the router.
+- The table wants flows on their first visit to a router. One that was started past the end of the shortest known way to it is only probed on if a known way has just that length, the router is in no known loop, and the flow wasn't started for a check of reused hops. Steering keeps to such hops too, or else to the end of the shortest way. If few flows take that way, a fork in a loop can stay unfinished.
 - Silence counts as one more branch when choosing the table's row. Flows in silence are probed on by the table too, to find what lies behind it.
 - The limit on the search for a silence is kept for each hop. Each router's silence, at each distance past it, has its own count. Every flow that was started at that hop counts, whatever it was started for, and even if the silence wasn't known yet. No other flow counts, or begins the count again. Flows that have met the silence are still followed.
 - A fork with more branches than the table has rows gets no more probes, and is reported as unfinished.

@@ -190,6 +190,7 @@ These are proved of each diagnosis:
 The rest is only tested, mostly on generated networks with a tap on the wire:
 - Answers are recorded as they came, over IPv4 and IPv6, and a reply after `--timeout` is silence.
 - The text and the JSON, when they're read back, say what's in the map.
+- A fork in a loop keeps the table's odds, also after steering or a check for reuse has gone around it.
 - Forks do get their probes, the links found are the network's own, and runs end.
 - Probes keep to the limits on hops, silence and flows, and an unfinished fork names a limit that was
   really reached.
@@ -214,3 +215,5 @@ The rest is only tested, mostly on generated networks with a tap on the wire:
 
 A stopping table gives confidence, and not certainty. With the example's, a fully explored fork can
 still hide an equally loaded branch up to one time in twenty, and a lightly loaded one more often.
+The odds can be a little worse if a loop that hasn't been found yet brings flows back to a fork at just
+the hop where a longer way reaches it, since the two can't be told apart.

@@ -5,7 +5,7 @@ import random
 import ./diagnosis { Diagnosis }
 import ./fate { Cause, Outcome }
 import ./planner { Limits, next_round, next_scout_probe }
-import ./probe { Answer, Probe }
+import ./probe { Answer, Flow, Probe }
 import ./stopping { StoppingTable, parse_table }
 import ./topology { Ration, Topology, parse_topology }
 import ./trace { Trace }
@@ -231,3 +231,35 @@ pub fn Layers.router(self, hop: Int, number: Int = 1) -> edit PlannedNode {
 }
 
 pub fn Layers.topology(self) -> Topology { parse_topology(json.encode(self)) }
+
+// Returns the lengths of the ways to a router that the answers show, up to `max_hops`. A way may be
+// made of several flows' steps from one reply to the next, or begin where a router that had none
+// replied.
+pub fn way_lengths(router: Addr, answers: Map<(Flow, Int), Answer>, max_hops: Int) -> Set<Int> {
+  source: Addr? = none
+  steps = Set.of(answers.filter_map(((flow, hop), answer) => {
+    :reply(to) = answer else return none
+    for earlier in reverse 1..hop {
+      :reply(from) = try answers.get((flow, earlier)) else continue
+      return (some(from), hop - earlier, to)
+    }
+
+    (source, hop, to)
+  }))
+
+  var reached = Set<(Addr?, Int)>()
+  reached.add((source, 0))
+  for hop in 1..=max_hops {
+    for (from, length, to) in steps {
+      if reached.has((from, hop - length)) { reached.add((to, hop)) }
+    }
+
+    for (_, at), answer in answers {
+      if at == hop and answer is :reply(to) and not reached.any(((known, _)) => known == to) {
+        reached.add((to, hop))
+      }
+    }
+  }
+
+  Set.of(reached.filter_map(((at, hop)) => if at == router { hop } else { none }))
+}

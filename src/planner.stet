@@ -55,6 +55,35 @@ fn points_past(point: Point, tallies: Map<Point, Tally>) -> List<Point> {
   points
 }
 
+fn nearest_hop(sightings: [Probe]) -> Hop {
+  sightings.map(seen => seen.hop).min() else panic("a point is only known once it's seen")
+}
+
+// Returns the hops at which the known ways from the source reach each point, with the nearest
+// first. If a point was seen before any of them reaches it, that shows a way too.
+fn ways_to_points(
+  sightings: Map<Point, List<Probe>>,
+  tallies: Map<Point, Tally>,
+  limits: Limits,
+) -> Map<Point, List<Hop>> {
+  first_seen = sightings.keys().group_by(point => nearest_hop(sightings[point]))
+  var ways = Map<Point, List<Hop>>(), reached = Set.of([Point { router: none }])
+  for hop in 1..=limits.max_hops {
+    reached = Set.of(reached.keys().flat_map(point => points_past(point, tallies)))
+    if first_seen.get(hop) is some(points) {
+      reached.extend(points.filter(point => not ways.has(point)))
+    }
+
+    for point in reached { ways.get_or_insert(point, []).push(hop) }
+  }
+
+  ways
+}
+
+fn is_in_loop(point: Point, tallies: Map<Point, Tally>) -> Bool {
+  graph.reachable(points_past(point, tallies), next => points_past(next, tallies)).has(point)
+}
+
 // Steering can run into silence, or into a router that its fork's probes missed. Such a flow is
 // followed backward until it joins the map.
 fn backward_probes(trace: Trace, tallies: Map<Point, Tally>) -> List<Probe> {
@@ -72,6 +101,35 @@ fn backward_probes(trace: Trace, tallies: Map<Point, Tally>) -> List<Probe> {
   // Only the latest stray is followed. A second one could add a probe to a finished fork without
   // adding a branch.
   if before_silence.is_empty() and before_stray is some(probe) { [probe] } else { before_silence }
+}
+
+// Where a point's next probes can come from.
+data Leads {
+  nearest_hop: Hop,        // where it has been seen
+  sightings: List<Probe>,  // These flows may be probed on.
+  counts: Map<Hop, Int>,   // the hops where it may be steered for, and how often it was seen there
+}
+
+fn Leads.new(sightings: [Probe]) -> Leads {
+  var counts = Map<Hop, Int>()
+  for seen in sightings { counts.increment(seen.hop) }
+  Leads { nearest_hop: nearest_hop(sightings), sightings, counts }
+}
+
+// A flow that's back at a router always takes the branch that led it back, so it would use up the
+// table's row without looking for others. Any flow that was started past the router's nearest way
+// could be one, if there's a loop. So it's only kept where a longer way explains it and no loop is
+// known. A check's flows never are: they come in bulk, before anything could have shown a loop.
+fn Leads.keep_first_visits(edit self, trace: Trace, ways: [Hop], has_loop: Bool) {
+  nearest = ways[0]
+  explained = if has_loop { ways[..1] } else { ways }
+  @sightings.retain(seen => {
+    trace.answer_at(seen.flow, nearest) is not none
+      or (explained.has(seen.hop) and not trace.check_flows.has(seen.flow))
+  })
+
+  @counts.retain((hop, _) => explained.has(hop))
+  if @counts.is_empty() { @counts[nearest] = 1 }
 }
 
 // What can be done for a point that needs more probes.
@@ -108,20 +166,16 @@ data Steering { hop: Hop, missing: Size, likely_cost: Size, allowance: Int }
 
 // Steers at the hop where the point was seen most often, of those where it's still searched for.
 fn plan_steering(
-  sightings: [Probe],
+  leads: Leads,
   missing: Size,
   flows_at: Map<Hop, Int>,
   limits: Limits,
   allowance_at: fn(Hop) -> Int,
 ) -> Steering? {
-  var counts = Map<Hop, Int>()
-  for seen in sightings {
-    if seen.hop < limits.max_hops and flows_at[seen.hop] < limits.max_flows {
-      counts.increment(seen.hop)
-    }
-  }
+  counts = leads.counts.filter((hop, _) => {
+    hop < limits.max_hops and flows_at[hop] < limits.max_flows and allowance_at(hop) > 0
+  })
 
-  counts.retain((hop, _) => allowance_at(hop) > 0)
   best = try counts.entry_list().min_by(entry => (-entry.value, entry.key))
   wanted = min(missing, limits.max_flows)
   Steering {
@@ -134,7 +188,7 @@ fn plan_steering(
 
 fn plan_need(
   trace: Trace,
-  sightings: [Probe],
+  leads: Leads,
   tally: Tally,
   wanted: Size,
   flows_at: Map<Hop, Int>,
@@ -142,7 +196,7 @@ fn plan_need(
   allowance_at: fn(Hop) -> Int,
 ) -> Need? {
   var onward = List<Probe>()
-  for seen in sightings {
+  for seen in leads.sightings {
     if onward.size == wanted { break }
     if seen.hop >= limits.max_hops or tally.flows.has(seen.flow) { continue }
     onward.push(trace.probe(seen.flow, seen.hop + 1))
@@ -150,13 +204,13 @@ fn plan_need(
 
   missing = trace.worth_planning(wanted - onward.size)
   steering = if missing > 0 {
-    plan_steering(sightings, missing, flows_at, limits, allowance_at)
+    plan_steering(leads, missing, flows_at, limits, allowance_at)
   } else {
     none
   }
 
   if onward.is_empty() and steering is none { return none }
-  Need { nearest_hop: try sightings.map(seen => seen.hop).min(), onward, steering }
+  Need { nearest_hop: leads.nearest_hop, onward, steering }
 }
 
 // The points at one hop share their new flows. Asking for half of what a rare point is likely to
@@ -197,6 +251,7 @@ pub fn next_round(trace: Trace, stopping: StoppingTable, limits: Limits, first_h
   if not backward.is_empty() { return Round { frontier: first_hop, probes: backward } }
 
   var sightings = Map<Point, List<Probe>>(), flows_at = Map<Hop, Int>()
+  for hop in 1..=limits.max_hops { flows_at[hop] = 0 }
   for probe, answer in trace.answers {
     if probe.hop < first_hop { continue }
     point = trace.point_at(probe, answer) else panic("all silence has been followed backward")
@@ -205,11 +260,20 @@ pub fn next_round(trace: Trace, stopping: StoppingTable, limits: Limits, first_h
   }
 
   starts = starts_by_hop(trace)
+  ways = ways_to_points(sightings, tallies, limits)
   unprobed = Tally {}
   var needs = sightings.filter_map((point, probes) => {
     if point.router == trace.destination or point.silent_hops >= limits.max_silent { return none }
     tally = tallies.get(point) else unprobed
-    plan_need(trace, probes, tally, stopping.probes_wanted(tally), flows_at, limits, hop => {
+    wanted = stopping.probes_wanted(tally)
+    if wanted == 0 { return none }
+    var leads = Leads(probes)
+    if point.silent_hops == 0 {
+      has_loop = ways[point].size > 1 and is_in_loop(point, tallies)
+      leads.keep_first_visits(trace, ways[point], has_loop)
+    }
+
+    plan_need(trace, leads, tally, wanted, flows_at, limits, hop => {
       if point.silent_hops == 0 { return limits.max_flows }
       misses_left(trace, point, starts.get(hop) else [], stopping)
     })

@@ -1,5 +1,6 @@
 import ./helpers {
   answer_of, explored, ip, network, random_sketch, trace_of, true_answer, usual_limits, usual_table,
+  way_lengths,
 }
 import ./probe { Answer }
 import ./stopping { parse_table }
@@ -73,6 +74,25 @@ test "steering leaves room for the flows that its own round takes to that hop" {
   stopping = parse_table("1 6\n2 7")
   round = next_round(trace, stopping, Limits { ..usual_limits, max_flows: 5 }, 2)
   expect round?.probes == [trace.probe(3, 3), trace.probe(4, 3)]
+}
+
+// Returns the flow and the hop of each probe in the next round.
+fn next_probes(flows: Str, check_flows: [Flow]) -> List<(Flow, Hop)> {
+  var trace = trace_of(flows)
+  trace.check_flows = Set.of(check_flows)
+  round = next_round(trace, parse_table("1 1\n2 3"), usual_limits, 1) else return []
+  round.probes.map(probe => (probe.flow, probe.hop))
+}
+
+// In each of these, r lacks one probe, which the first flow could give it.
+test next_probes {
+  "..r ar abr ab", []   => [(0, 4)]  // The way through b explains it.
+  "..r ar abr ab", [0]  => [(1, 3)]  // A check's flow is only used if it can't have met r before.
+  ".r ar abr ab", [0]   => [(0, 3)]
+  "...r ar abr ab", []  => [(1, 3)]  // No way is that long.
+  "..r arr abrz ab", [] => [(4, 2)]  // r is in a loop, so a new flow is steered to its nearest hop.
+  "...qr aq", []        => [(2, 3)]  // That's where its way ends, though it hasn't been seen there.
+  ".r abcr", []         => [(0, 3)]  // It has a shorter way, which a's probe missed.
 }
 
 // Returns how many flows the next round starts at hop 2. Each letter of `started` is the answer to
@@ -162,6 +182,19 @@ fn scarce_points(trace: Trace, hop: Hop, stopping: StoppingTable) -> List<Point>
   })
 }
 
+// Says that a router is short of its row, has a way to it of this length, and was seen past its
+// nearest way. So some of its flows may have been passed over, in case they had come around a loop.
+fn lacks_first_visits(trace: Trace, hop: Hop, stopping: StoppingTable) -> Bool {
+  answers =
+    Map.of_pairs(trace.answers.map((probe, answer) => ((probe.flow, Int(probe.hop)), answer)))
+  tallies = trace.tallies()
+  trace.routers_by_hop().any((seen_at, routers) => routers.any(router => {
+    if stopping.probes_wanted(tallies.get(Point { router }) else Tally {}) == 0 { return false }
+    lengths = way_lengths(router, answers, usual_limits.max_hops)
+    lengths.has(hop) and lengths.any(length => length < seen_at)
+  }))
+}
+
 // `starts` has each flow's first probe, in the order that they were sent.
 fn misses_of(silence: Point, hop: Hop, starts: [Probe], trace: Trace) -> Int {
   var misses = 0
@@ -190,7 +223,7 @@ test "a silence is searched for until the last row's number of flows miss it, an
       expect scarce_points(trace, first.hop, stopping).any(point => {
         point.silent_hops == 0
           or misses_of(point, first.hop, starts, trace) + started.size <= last_row
-      })
+      }) or lacks_first_visits(trace, first.hop, stopping)
     }
 
     starts.extend(started)

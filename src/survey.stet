@@ -44,6 +44,7 @@ fn passes_check(edit trace: Trace, approach: Approach, settings: Settings) -> Bo
   check = check_of(approach, trace, settings.stopping)
   if check.needed > settings.limits.max_flows or not holds(approach, trace) { return false }
   probes = new_flows(trace, approach.gate.hop, check.needed - check.sent)
+  for probe in probes { trace.check_flows.add(probe.flow) }
   extend(edit trace, probes, settings.timeout)
   not trace.stopped_early and holds(approach, trace)
 }

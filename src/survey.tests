@@ -494,6 +494,24 @@ test "a fork in a loop hides no branch from a demanding table, whatever was prob
   }
 }
 
+test "a failed check's flows aren't probed past a router that a shorter way leads to" {
+  // r is y's gate, at hop 4. Half of z's flows get there at hop 2.
+  sketch = "a>b a:z>br b>c c>r r:y>y r:z>z"
+  var failed_checks = 0
+  for seed in 0..12 {
+    done = run(network(sketch, seed), "yz", Settings { ..with_reuse(), parallel: 1 })
+    map = done.maps[1]
+    if map.reused is not none or not map.links.any(link => link.flow == 0 and link.hop == 4) {
+      continue
+    }
+
+    expect not map.links.any(link => link.from == ip('r') and 1 <= link.flow <= 5)
+    failed_checks += 1
+  }
+
+  expect failed_checks > 0
+}
+
 test "whatever order the tasks run in, the maps agree with the wire" {
   topology = network(shared_diamond, rationed: "ad", burst: each(1, 3))
   simulate(only: [], () => {

@@ -10,6 +10,7 @@ pub type Trace {
   pub readonly answers: Map<Probe, Answer>,
   pub readonly max_probes: Count,
   pub readonly stopped_early: Bool = false,  // A probe has been held back for lack of room.
+  pub check_flows: Set<Flow> = Set(),        // These were started to check hops for reuse.
 }
   claim every probe, _ in @answers { probe.destination == @destination }
   claim @answers.size <= @max_probes

@@ -4,7 +4,7 @@ import addr { Addr }
 import tasks
 import ./atlas { Gate }
 import ./diagnosis { Diagnosis }
-import ./helpers { Family, address_of, true_answer, usual_limits, usual_table }
+import ./helpers { Family, address_of, true_answer, usual_limits, usual_table, way_lengths }
 import ./planner { Limits }
 import ./probe { Answer, Flow, Network, Probe }
 import ./route_map { RouteMap, Router }
@@ -146,7 +146,17 @@ fn check_status(router: Router, seen: Seen, settings: Settings, stopped_early: B
     // forks.
     expect limits != usual_limits
     expect router.status == if router.hops.has(limits.max_hops) { :hop_limit } else { :flow_limit }
-    expect router.hops.all(hop => {
+
+    // It's only searched for where flows aren't likely to have come around a loop.
+    lengths = way_lengths(router.address, seen, limits.max_hops)
+    explained = router.hops.filter(hop => lengths.has(hop))
+    searched = if router.features.has(:in_loop) or explained.is_empty() {
+      lengths.keys().sorted()[..1]
+    } else {
+      explained.map(hop => Int(hop))
+    }
+
+    expect searched.all(hop => {
       hop == limits.max_hops or seen.count(((_, other), _) => other == hop) >= limits.max_flows
     })
   }
