@@ -1,10 +1,12 @@
 import sim
 import ./atlas { Gate }
-import ./helpers { Family, ip, network, random_sketch, true_answer, usual_limits }
+import ./helpers {
+  Family, Layers, ip, network, random_sketch, router_at, true_answer, usual_limits,
+}
 import ./probe { Probe }
 import ./stopping { parse_table }
 import ./topology { Topology }
-import ./wire { Run, audit, check_answers, run, usual_settings, with_reuse }
+import ./wire { Run, audit, check_answers, run, run_to, usual_settings, with_reuse }
 
 test "the maps of a tangled network agree with the wire" (seed: u32) {
   family = each(Family.all)
@@ -175,6 +177,26 @@ test "rationing costs time for the replies at its hops, and not for the silence 
 test "a silent hop costs three tries, and a hop that answers costs one" {
   done = run(network("a>B B>z"), "z")
   expect done.maps[0].probes == 18 and done.wire.size == 12 + 6 * 3
+}
+
+// Maps a host behind a gateway and layers of one width, where a router at one hop drops its flows.
+fn map_past_dead_branch(depth: Int, width: Int, dead_hop: Int, seed: Int) -> Run {
+  sim.set_max_delay(0ms)
+  var layers = Layers([1] + List.filled(depth, width), [ip('z')], seed)
+  layers.router(dead_hop).next = []
+  layers.router(dead_hop).routes = []
+  topology = layers.topology()
+  done = run_to(topology, [ip('z')], with_reuse())
+  audit(done)
+  check_answers(done, topology)
+  done
+}
+
+test "a dead branch before 12 more layers of four is mapped in under a minute" {
+  done = map_past_dead_branch(depth: 13, width: 4, dead_hop: 2, seed: each(0..3))
+  silences = done.maps[0].silences
+  expect silences.size >= 6 and silences.all(silence => silence.stretch.before == router_at(2))
+  expect done.time < 1m
 }
 
 test "a router that's slower than the patience looks silent, and isn't called explored" {
