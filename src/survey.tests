@@ -199,6 +199,18 @@ test "a dead branch before 12 more layers of four is mapped in under a minute" {
   expect done.time < 1m
 }
 
+type Depth = Int where 2 <= it <= 28
+
+test "a dead branch costs a few seconds for each hop, however deep it and the network are" (
+  depth: Depth,
+  seed: u32,
+) {
+  set_time_limit(120s)
+  dead_hop = 2 + Int(seed) % depth
+  done = map_past_dead_branch(depth, width: each(2, 3), dead_hop, seed)
+  expect done.time < 25s + 4s * (depth + 1 - dead_hop)
+}
+
 test "a router that's slower than the patience looks silent, and isn't called explored" {
   done = run(network("a>b b>z", rationed: "b", every_ms: 100_000_000), "z", Settings {
     ..usual_settings(),

@@ -55,13 +55,17 @@ pub fn run(
   run_to(topology, destinations.bytes.map(letter => address_of(letter, family)), settings, lag)
 }
 
-pub fn run_to(topology: Topology, destinations: [Addr], settings: Settings, lag: Duration = 0s) -> Run {
+pub fn run_to(
+  topology: Topology,
+  destinations: [Addr],
+  settings: Settings,
+  lag: Duration = 0s,
+) -> Run {
   start = Clock.monotonic()
   with Budgets = ReplyBudgets() {
     with Network = Lagging { simulator: Simulator { topology }, lag } {
       earlier = Network.exchange.calls.size
-      findings =
-        investigate(Set.of(destinations), settings)
+      findings = investigate(Set.of(destinations), settings)
       wire = Network.exchange.calls[earlier..].map(call => {
         some(:answered(answer)) = call.result else panic("nothing cancels these tests")
         (call.args.probe, answer)
