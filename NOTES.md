@@ -20,6 +20,7 @@
 14. If no map of a run needs more than `--max-probes` probes, the option changes nothing.
 15. No printed map reuses hops whose owner got another answer where they end.
 16. A fully explored fork keeps the table's odds, in a loop too, whatever was probed before it.
+17. No speed is gained by taking a rationing router for a silent one, or by probing a fork less than the table requires.
 
 ## Other rules
 - A router is one fork, at however many hops it's seen. A loop is a group of routers whose links or silent stretches lead to each other for one destination, on any flows.
@@ -33,6 +34,7 @@
 - The limit on the search for a silence is kept for each hop. Each router's silence, at each distance past it, has its own count. Every flow that was started at that hop counts, whatever it was started for, and even if the silence wasn't known yet. No other flow counts, or begins the count again. Flows that have met the silence are still followed.
 - A fork with more branches than the table has rows gets no more probes, and is reported as unfinished.
 - `--max-silent` stops a flow from being probed further on. A new flow that's steered into silence is followed backward to where the silence began, so its stretch can be longer.
+- A hop is in a silence's shadow if a silence of two hops or more is known there, or one was given up before it. Steering there starts three times the flows that it's likely to need, unless all flows so far have met what it looks for. Those that meet only silence are followed backward when the rest of the map is done, or sooner if they may be in a silence that's being searched for.
 - `--max-flows` stops new flows from being started at a hop. Flows that are already in use may still be probed there.
 - A probe meets silence only after at least three unanswered tries. For the last, nobody in the whole network may have replied for `--patience`, and nobody may reply for twice `--timeout` after it, so silent hops wait until the other destinations are done or waiting too.
 - A router is taken to ration once it answers a repeated probe. One that needs longer than `--patience` between replies looks partly silent, and a reply that comes after `--timeout` is lost.

@@ -118,6 +118,25 @@ The check is smaller if the first map overlooked a branch, as it often does a li
 a detour or a silent router that only this destination has, but that leads to the same router at the
 same hop, is missed unless the first flow takes it. `--no-reuse` maps every destination in full.
 
+## What silence costs
+Silence is only believed after three tries and a calm, so that a rationing router isn't taken for a
+silent one. With the default timing, each round of probes that meets it takes 1 to 1.5 seconds, where
+any other takes milliseconds. Up to `--parallel` destinations wait together.
+
+| The network, with the example's table | Its map takes |
+|-|-|
+| A gateway and 13 layers of four, which all reply | 1.5 s |
+| The same, with a dead branch in the last layer | 7 s |
+| The same, with one silent router halfway | 20 s |
+| The same, with a dead branch at hop 2 | 40 to 50 s |
+| 28 layers of four, with a dead branch at hop 2 | 90 s |
+| Six layers of four, each with a silent router | over 4 minutes |
+
+New flows keep running into a dead branch, so it costs about 3 seconds, and more probes, for each
+later hop that has forks. Silent routers at several hops in a row cost the most, since each silence
+that they make is rare, and is searched for by itself. A shorter `--timeout` and `--patience` shorten
+all of these, if the network's routers are quick enough for them.
+
 ## Rare silence
 New flows are started at a hop to find out more about a silence there, until as many in a row have
 missed it as the table's last row has probes: 96 in the example's. The silence then stays on the map,
@@ -203,6 +222,7 @@ The rest is only tested, mostly on generated networks with a tap on the wire:
 - Rationing wastes few probes. If a router can reply once in each `--patience`, it isn't taken for a
   silent one, whatever its burst, and with or without reuse. NOTES.md has what may still be missed when
   replies are also late.
+- A dead branch costs a few seconds for each hop past it, and its silence is all followed back.
 - Dead hosts and silent hops aren't held to the pace of a rationing router beside them.
 - Early hops are reused only after a check as large as their width calls for, and not if they are
   known to hold the destination or a router that comes up again later.

@@ -84,23 +84,54 @@ fn is_in_loop(point: Point, tallies: Map<Point, Tally>) -> Bool {
   graph.reachable(points_past(point, tallies), next => points_past(next, tallies)).has(point)
 }
 
+// Returns the hops at which new flows are expected to meet a long silence: those of any that's
+// known to last more than a hop, and all that are past one that was given up.
+fn shadowed_hops(sightings: Map<Point, List<Probe>>, limits: Limits) -> Set<Hop> {
+  var hops = Set<Hop>()
+  for point, probes in sightings {
+    if point.silent_hops > 1 {
+      for seen in probes { hops.extend([seen.hop - 1, seen.hop]) }
+    }
+
+    if point.silent_hops >= limits.max_silent {
+      for hop in nearest_hop(probes) + 1..=limits.max_hops { hops.add(hop) }
+    }
+  }
+
+  hops
+}
+
+// The next probe back along a flow that has met nothing but silence, at this many hops.
+data PutOff { probe: Probe, silent_hops: Int }
+data Backward { now: List<Probe>, later: List<PutOff> }
+
 // Steering can run into silence, or into a router that its fork's probes missed. Such a flow is
-// followed backward until it joins the map.
-fn backward_probes(trace: Trace, tallies: Map<Point, Tally>) -> List<Probe> {
+// followed backward until it joins the map. Each silent hop of that is a round that has to wait for
+// a calm, so flows that are likely to have far to go are put off, to go together.
+fn backward_probes(trace: Trace, tallies: Map<Point, Tally>, shadowed: Set<Hop>) -> Backward {
   connected = graph.reachable([Point { router: none }], point => points_past(point, tallies))
-  var before_silence = List<Probe>(), before_stray: Probe? = none
+  var now = List<Probe>(), later = List<PutOff>(), before_stray: Probe? = none
   for probe, answer in trace.answers {
     if probe.hop == 1 or trace.answer_at(probe.flow, probe.hop - 1) is not none { continue }
     earlier = trace.probe(probe.flow, probe.hop - 1)
-    match answer {
-      :silence => before_silence.push(earlier)
-      :reply(router) => if not connected.has(Point { router }) { before_stray = earlier }
+    if answer is :reply(router) {
+      if not connected.has(Point { router }) { before_stray = earlier }
+      continue
+    }
+
+    var last_hop = probe.hop
+    while trace.answer_at(probe.flow, last_hop + 1) is some(:silence) { last_hop += 1 }
+    if shadowed.has(last_hop) and trace.answer_at(probe.flow, last_hop + 1) is none {
+      later.push(PutOff { probe: earlier, silent_hops: last_hop - probe.hop + 1 })
+    } else {
+      now.push(earlier)
     }
   }
 
   // Only the latest stray is followed. A second one could add a probe to a finished fork without
   // adding a branch.
-  if before_silence.is_empty() and before_stray is some(probe) { [probe] } else { before_silence }
+  if now.is_empty() and before_stray is some(probe) { now.push(probe) }
+  Backward { now, later }
 }
 
 // Where a point's next probes can come from.
@@ -134,9 +165,16 @@ fn Leads.keep_first_visits(edit self, trace: Trace, ways: [Hop], has_loop: Bool)
 
 // What can be done for a point that needs more probes.
 data Need {
+  point: Point,
   nearest_hop: Hop,
   onward: List<Probe>,  // These take flows that were seen at the point one hop further.
   steering: Steering?,
+}
+
+// A flow that was put off waits for the end, unless it may be in a silence that's searched for.
+fn PutOff.is_due(self, needs: [Need]) -> Bool {
+  needs.is_empty()
+    or needs.any(need => need.steering is not none and need.point.silent_hops >= @silent_hops)
 }
 
 // Returns each flow's first probe, by its hop and in order. A new flow has the highest label so
@@ -188,6 +226,7 @@ fn plan_steering(
 
 fn plan_need(
   trace: Trace,
+  point: Point,
   leads: Leads,
   tally: Tally,
   wanted: Size,
@@ -210,18 +249,28 @@ fn plan_need(
   }
 
   if onward.is_empty() and steering is none { return none }
-  Need { nearest_hop: leads.nearest_hop, onward, steering }
+  Need { point, nearest_hop: leads.nearest_hop, onward, steering }
 }
 
 // The points at one hop share their new flows. Asking for half of what a rare point is likely to
-// cost finds it in a few rounds, and seldom overshoots.
-fn flows_wanted(plans: [Steering]) -> Int {
-  max(plans.map(plan => plan.likely_cost / 2).max() else 0, plans.sum(plan => plan.missing))
+// cost finds it in a few rounds, and seldom overshoots. But a round that meets silence is slow, so
+// in its shadow the first should be enough, for any point that flows can miss.
+fn flows_wanted(plans: [Steering], is_shadowed: Bool) -> Int {
+  asked = plans.map(plan => {
+    if is_shadowed and plan.likely_cost > plan.missing {
+      plan.likely_cost * 3
+    } else {
+      plan.likely_cost / 2
+    }
+  })
+
+  max(asked.max() else 0, plans.sum(plan => plan.missing))
 }
 
 fn steering_probes(
   trace: Trace,
   needs: [Need],
+  shadowed: Set<Hop>,
   flows_at: Map<Hop, Int>,
   limits: Limits,
 ) -> List<Probe> {
@@ -231,7 +280,8 @@ fn steering_probes(
 
   // Any of the flows can miss every point, so a point has no say in those past its allowance.
   count = Set.of(here.map(plan => plan.allowance)).map(allowance => {
-    min(allowance, flows_wanted(here.filter(plan => plan.allowance >= allowance)))
+    searching = here.filter(plan => plan.allowance >= allowance)
+    min(allowance, flows_wanted(searching, shadowed.has(hop)))
   })
 
   room = max(limits.max_flows - flows_at[hop], 0)  // The round's other probes may have filled it.
@@ -246,18 +296,20 @@ pub data Round { frontier: Hop, probes: List<Probe> }
 // is one fork, at however many hops it's seen, so a loop is only explored once around. Returns none
 // when the map is finished.
 pub fn next_round(trace: Trace, stopping: StoppingTable, limits: Limits, first_hop: Hop) -> Round? {
-  tallies = trace.tallies()
-  backward = backward_probes(trace, tallies)
-  if not backward.is_empty() { return Round { frontier: first_hop, probes: backward } }
-
   var sightings = Map<Point, List<Probe>>(), flows_at = Map<Hop, Int>()
   for hop in 1..=limits.max_hops { flows_at[hop] = 0 }
   for probe, answer in trace.answers {
     if probe.hop < first_hop { continue }
-    point = trace.point_at(probe, answer) else panic("all silence has been followed backward")
-    sightings.get_or_insert(point, []).push(probe)
     flows_at.increment(probe.hop)
+    if trace.point_at(probe, answer) is some(point) {
+      sightings.get_or_insert(point, []).push(probe)
+    }
   }
+
+  tallies = trace.tallies()
+  shadowed = shadowed_hops(sightings, limits)
+  backward = backward_probes(trace, tallies, shadowed)
+  if not backward.now.is_empty() { return Round { frontier: first_hop, probes: backward.now } }
 
   starts = starts_by_hop(trace)
   ways = ways_to_points(sightings, tallies, limits)
@@ -273,15 +325,19 @@ pub fn next_round(trace: Trace, stopping: StoppingTable, limits: Limits, first_h
       leads.keep_first_visits(trace, ways[point], has_loop)
     }
 
-    plan_need(trace, leads, tally, wanted, flows_at, limits, hop => {
+    plan_need(trace, point, leads, tally, wanted, flows_at, limits, hop => {
       if point.silent_hops == 0 { return limits.max_flows }
       misses_left(trace, point, starts.get(hop) else [], stopping)
     })
   })
 
-  frontier = try needs.map(need => need.nearest_hop).min()
-  needs.retain(need => need.nearest_hop == frontier)
+  nearest = needs.map(need => need.nearest_hop).min()
+  needs.retain(need => need.nearest_hop == nearest)
+  due = backward.later.filter_map(flow => if flow.is_due(needs) { flow.probe } else { none })
+  if not due.is_empty() { return Round { frontier: first_hop, probes: due } }
+
+  frontier = try nearest
   onward = needs.flat_map(need => need.onward)
   for probe in onward { flows_at.increment(probe.hop) }
-  Round { frontier, probes: onward + steering_probes(trace, needs, flows_at, limits) }
+  Round { frontier, probes: onward + steering_probes(trace, needs, shadowed, flows_at, limits) }
 }

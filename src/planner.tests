@@ -95,6 +95,28 @@ test next_probes {
   ".r abcr", []         => [(0, 3)]  // It has a shorter way, which a's probe missed.
 }
 
+// The first flow shows that b drops its flows, from hop 3 on.
+test "flows that fall silent past a dead branch are followed back together, once the rest is done" {
+  stopping = parse_table("1 1\n2 2")
+  unfinished = trace_of("ab**** acde ...* ....*")
+  expect next_round(unfinished, stopping, usual_limits, 1)?.probes == [unfinished.probe(1, 5)]
+
+  finished = trace_of("ab**** acdez ...* ....*")
+  expect next_round(finished, stopping, usual_limits, 1)?.probes
+    == [finished.probe(2, 3), finished.probe(3, 4)]
+}
+
+test "a flow is followed back at once if nothing explains its silence, or it came out again" {
+  trace = trace_of(each("abd acde ...*", "ab**** acde ...*x"))
+  expect next_round(trace, parse_table("1 1\n2 2"), usual_limits, 1)?.probes == [trace.probe(2, 3)]
+}
+
+test "a flow that was put off is followed back if it may be in a silence that lacks flows" {
+  // The silence after d has one flow of two.
+  trace = trace_of("ab**** ab**** acd*z acdz acdz ...*")
+  expect next_round(trace, parse_table("1 2\n2 3"), usual_limits, 3)?.probes == [trace.probe(5, 3)]
+}
+
 // Returns how many flows the next round starts at hop 2. Each letter of `started` is the answer to
 // a flow that has been started there, and those that met silence have been followed to their ends.
 fn flows_started(earlier: Str, started: Str) -> Int {
