@@ -5,7 +5,7 @@ import ./helpers {
 }
 import ./probe { Probe }
 import ./stopping { parse_table }
-import ./topology { Topology }
+import ./topology { Ration, Topology }
 import ./wire { Run, audit, check_answers, run, run_to, usual_settings, with_reuse }
 
 test "the maps of a tangled network agree with the wire" (seed: u32) {
@@ -116,6 +116,36 @@ test "a rationing router isn't flooded because its neighbor is silent" {
   at_b = done.wire.filter(((probe, _)) => true_answer(topology, probe) == :reply(ip('b')))
   wasted = at_b.count(((_, answer)) => answer is :silence)
   expect wasted < at_b.size - wasted
+}
+
+// Maps hosts behind layers of 1, 1 and `width` routers, of which the last layer's first rations.
+fn map_past_ration(
+  host_count: Int,
+  width: Int,
+  ration: Ration,
+  settings: Settings,
+  seed: Int = 0,
+) -> Run {
+  sim.set_max_delay(0ms)
+  hosts = List.filled_by(host_count, index => Addr.v4(u32(0x6440_0001 + index)))
+  var layers = Layers([1, 1, width], hosts, seed)
+  layers.router(3).ration = ration
+  topology = layers.topology()
+  done = run_to(topology, hosts, settings)
+  check_answers(done, topology)
+  done
+}
+
+test "one rationing router of four holds 64 hosts up for less than a minute" {
+  set_time_limit(120s)
+  done = map_past_ration(
+    64,
+    4,
+    Ration { burst: 5, every_ms: 10 },
+    Settings { ..with_reuse(), parallel: 64 },
+  )
+  audit(done)
+  expect done.time < 1m
 }
 
 test "dead hosts aren't probed at the pace of a live one that rations" {
