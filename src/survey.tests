@@ -148,6 +148,25 @@ test "one rationing router of four holds 64 hosts up for less than a minute" {
   expect done.time < 1m
 }
 
+type HostCount = Int where 8 <= it <= 24
+type QuickRefillTime = Int where 1 <= it <= 100
+
+test "however many hosts meet a rationing router at once, its hop goes at least at half its pace" (
+  host_count: HostCount,
+  every_ms: QuickRefillTime,
+  burst: Burst,
+  seed: u32,
+) {
+  set_time_limit(120s)
+  width = each(2, 4)
+  settings = Settings { ..each(usual_settings(), with_reuse()), parallel: each(4, 64) }
+  done = map_past_ration(host_count, width, Ration { burst, every_ms }, settings, seed)
+  at_its_hop = Set.of(done.wire.map(((probe, _)) => probe)).count(probe => probe.hop == 3)
+
+  // Its pace starts out slow, and only its own share of the probes can show that it's quicker.
+  expect done.time < 5s * (width + 1) + Duration.from_ms(every_ms) * 2 * at_its_hop
+}
+
 test "dead hosts aren't probed at the pace of a live one that rations" {
   sim.set_max_delay(0ms)
   topology = network("a>b b:c>c", rationed: "c", every_ms: 1000)
