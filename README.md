@@ -222,6 +222,8 @@ The rest is only tested, mostly on generated networks with a tap on the wire:
 - Rationing wastes few probes. If a router can reply once in each `--patience`, it isn't taken for a
   silent one, whatever its burst, and with or without reuse. NOTES.md has what may still be missed when
   replies are also late.
+- However many destinations meet a rationing router at once, its hop goes at least at half its pace,
+  after a slow start of some seconds.
 - A dead branch costs a few seconds for each hop past it, and its silence is all followed back.
 - Dead hosts and silent hops aren't held to the pace of a rationing router beside them.
 - Early hops are reused only after a check as large as their width calls for, and not if they are

@@ -9,7 +9,15 @@ data Pace {
   last_turn: MonotonicTime,
   slowed_at: MonotonicTime,
   last_reply: MonotonicTime,
-  spare_turns: Size = 0,  // how many probes may go without waiting for the gap
+  spare_turns: Size = 0,          // how many probes may go without waiting for the gap
+  answered: List<MonotonicTime>,  // when the probes that it replied to were sent, in order
+}
+
+// A miss only shows that the gap is too short if the router had had that long to earn a reply.
+// Otherwise a probe that didn't wait its turn took the reply, and no gap would have helped.
+fn Pace.is_to_blame(self, missed_at: MonotonicTime, patience: Duration) -> Bool {
+  previous = @answered.last_where(sent_at => sent_at <= missed_at) else return false
+  missed_at - previous >= min(@gap, patience)
 }
 
 // The gap may pass the patience, to leave the slowest routers some room too.
@@ -80,12 +88,14 @@ fn Pacer.take_turn(edit self, routers: [Addr], now: MonotonicTime) -> Duration? 
 }
 
 // A reply to a probe that had gone unanswered shows that the router rations. `missed_at` is when
-// the unanswered try was sent. Other replies slowly win the speed back.
+// the unanswered try was sent, and `sent_at` the answered one. Other replies slowly win the speed
+// back.
 fn Pacer.note_reply(
   edit self,
   hop: Hop,
   router: Addr,
   missed_at: MonotonicTime?,
+  sent_at: MonotonicTime,
   now: MonotonicTime,
 ) {
   claim @last_reply == now
@@ -96,15 +106,22 @@ fn Pacer.note_reply(
   if edit @paces.get(router) is some(pace) {
     pace.last_reply = now
     pace.spare_turns = 0
+    pace.answered.insert(pace.answered.partition_point(other => other <= sent_at), sent_at)
 
     // A miss from before the last slowdown says nothing about the new pace.
     if missed_at is some(missed) and missed >= pace.slowed_at {
-      pace.slow_down(@patience, now)
+      if pace.is_to_blame(missed, @patience) { pace.slow_down(@patience, now) }
     } else {
       pace.speed_up()
     }
   } else if missed_at is not none {
-    @paces[router] = Pace { gap: @patience / 8, last_turn: now, slowed_at: now, last_reply: now }
+    @paces[router] = Pace {
+      gap: @patience / 8,
+      last_turn: now,
+      slowed_at: now,
+      last_reply: now,
+      answered: [sent_at],
+    }
   }
 }
 

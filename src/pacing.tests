@@ -2,10 +2,15 @@ import ./helpers { ip }
 
 fn at(time: Duration) -> MonotonicTime { MonotonicTime.distant_past() + time }
 
+// The reply comes at once.
+fn Pacer.reply(edit self, router: Addr, missed_at: MonotonicTime?, now: MonotonicTime) {
+  @note_reply(1, router, missed_at, now, now)
+}
+
 // The router a has just answered a second try.
 fn slowed_pacer() -> Pacer {
   var pacer = Pacer(800ms)
-  pacer.note_reply(1, ip('a'), at(0s), at(1s))
+  pacer.reply(ip('a'), at(0s), at(1s))
   pacer
 }
 
@@ -20,18 +25,29 @@ test "only probes that may reach a rationing router wait, and they go one at a t
 test "each new miss doubles a router's gap, up to a limit, and a reply shrinks it" {
   var pacer = slowed_pacer()
   for step, gap in [200ms, 400ms, 800ms, 1600ms, 1600ms] {
-    pacer.note_reply(1, ip('a'), at(2s * (step + 1)), at(2s * (step + 1) + 1s))
+    pacer.reply(ip('a'), at(2s * (step + 1)), at(2s * (step + 1) + 1s))
     expect pacer.paces[ip('a')].gap == gap
   }
 
-  pacer.note_reply(1, ip('a'), none, at(1m))
+  pacer.reply(ip('a'), none, at(1m))
   expect pacer.paces[ip('a')].gap == 1575ms
 }
 
 test "misses from one burst slow a router once, and their replies win the speed back" {
   var pacer = slowed_pacer()
-  pacer.note_reply(1, ip('a'), at(0s), at(1100ms))
+  pacer.reply(ip('a'), at(0s), at(1100ms))
   expect pacer.paces[ip('a')].gap == 96_875us
+}
+
+test "a miss only slows a router that had had its whole gap to earn a reply" {
+  (missed_at, is_slowed) = each((2050ms, false), (2100ms, true))
+  var pacer = slowed_pacer()
+  pacer.reply(ip('a'), none, at(2s))
+
+  // A later reply makes no difference.
+  pacer.reply(ip('a'), none, at(2200ms))
+  pacer.reply(ip('a'), at(missed_at), at(3s))
+  expect (pacer.paces[ip('a')].gap > 100ms) == is_slowed
 }
 
 test "silence earns spare turns only once the router has a reply to give, and until it gives it" {
@@ -45,7 +61,7 @@ test "silence earns spare turns only once the router has a reply to give, and un
   expect pacer.take_turn([ip('a')], at(2s)) == 100ms
 
   pacer.note_silence([ip('a')], at(2s))
-  pacer.note_reply(1, ip('a'), none, at(2001ms))
+  pacer.reply(ip('a'), none, at(2001ms))
   expect pacer.take_turn([ip('a')], at(2001ms)) is not none
 }
 

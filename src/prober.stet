@@ -57,7 +57,7 @@ fn send(previous: Attempt, seen: [Addr], timeout: Duration) -> Attempt {
   :answered(answer) = Network.exchange(probe, timeout) else fail Interrupted {}
   if answer is :reply(router) {
     now = Clock.monotonic()
-    Pacing.note_reply(probe.hop, router, previous.sent_at, now)
+    Pacing.note_reply(probe.hop, router, previous.sent_at, sent_at, now)
 
     // The destination may be nearer than the hop limit.
     if router != probe.destination { Pacing.note_round_trip(probe.hop, now - sent_at) }

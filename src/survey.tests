@@ -118,6 +118,11 @@ test "a rationing router isn't flooded because its neighbor is silent" {
   expect wasted < at_b.size - wasted
 }
 
+// Returns the addresses from 100.64.0.1 on.
+fn subnet(size: Int) -> List<Addr> {
+  List.filled_by(size, index => Addr.v4(u32(0x6440_0001 + index)))
+}
+
 // Maps hosts behind layers of 1, 1 and `width` routers, of which the last layer's first rations.
 fn map_past_ration(
   host_count: Int,
@@ -127,7 +132,7 @@ fn map_past_ration(
   seed: Int = 0,
 ) -> Run {
   sim.set_max_delay(0ms)
-  hosts = List.filled_by(host_count, index => Addr.v4(u32(0x6440_0001 + index)))
+  hosts = subnet(host_count)
   var layers = Layers([1, 1, width], hosts, seed)
   layers.router(3).ration = ration
   topology = layers.topology()
@@ -146,6 +151,20 @@ test "one rationing router of four holds 64 hosts up for less than a minute" {
   )
   audit(done)
   expect done.time < 1m
+}
+
+test "a quick ration changes none of 64 hosts' maps, and doesn't hold them up" {
+  set_time_limit(120s)
+  sim.set_max_delay(0ms)
+  hosts = subnet(64)
+  settings = Settings { ..usual_settings(), parallel: 64, timeout: 30ms, patience: 200ms }
+  var layers = Layers { ..Layers([1, 1, 4], hosts), hop_delay_ms: 0 }
+  plain = run_to(layers.topology(), hosts, settings)
+  layers.router(3).ration = Ration { burst: 5, every_ms: 1 }
+  done = run_to(layers.topology(), hosts, settings)
+  expect done.maps == plain.maps and done.time < 10s
+  expect done.maps[..4].map(map => map.probes) == [87, 124, 88, 111]
+  expect done.maps.sum(map => map.probes) == 5540
 }
 
 type HostCount = Int where 8 <= it <= 24
