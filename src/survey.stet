@@ -36,6 +36,8 @@ fn check_of(approach: Approach, trace: Trace, stopping: StoppingTable) -> Check 
 
 // Says that neither this destination's answers so far nor the owner's contradict the reused hops.
 fn holds(approach: Approach, trace: Trace) -> Bool {
+  claim if result { approach.fits(trace) }
+
   approach.fits(trace) and Sharing.stands(approach.gate)
 }
 
