@@ -38,7 +38,7 @@
 - `--max-flows` stops new flows from being started at a hop. Flows that are already in use may still be probed there.
 - A probe meets silence only after at least three unanswered tries. For the last, nobody in the whole network may have replied for `--patience`, and nobody may reply for twice `--timeout` after it, so silent hops wait until the other destinations are done or waiting too.
 - A router is taken to ration once it answers a repeated probe. One that needs longer than `--patience` between replies looks partly silent, and a reply that comes after `--timeout` is lost.
-- A probe waits its turn at each rationing router that it may reach, judging by who has replied at that hop, so a hop goes at its slowest router's pace. Once a router has had `--patience` to earn a reply and such probes only meet silence, they go faster and faster until it replies again.
+- A probe waits its turn at each rationing router that it may reach, judging by who has replied at that hop, so a hop goes at its slowest router's pace. A repeat also waits for one that another destination has heard beside those. Once a router has had `--patience` to earn a reply and such probes only meet silence, they go faster and faster until it replies again.
 - A missed reply only slows a router's pace if it had had a whole gap, or `--patience`, to earn one. So probes that didn't know of it, and took its replies out of turn, can't slow the others below half of its real pace.
 - A late reply still uses up a router's ration. So probes at hops that aren't sure to be within `--timeout`, judging by the fastest router's reply so far, go last in their round, and any nearer silence is only believed after `--patience` without them.
 - Silence after the destination stays on the map. A rationing destination can leave it by missing a probe, if other flows reach it too late for `--timeout`. If that flow gets its reply one hop later, it counts as an arrival, as after any other silence.

@@ -38,6 +38,7 @@ pub type Pacer {
   patience: Duration,  // the longest that a rationing router is expected to need between replies
   paces: Map<Addr, Pace> = Map(),
   latest_at_hop: Map<Hop, Addr> = Map(),
+  rationing_beside: Map<Addr, Addr> = Map(),  // a rationing router that shares a fork with the key
   last_reply: MonotonicTime? = none,
   time_per_hop: Duration? = none,  // the least that a router's reply has taken for each of its hops
   last_sent: Map<Risk, MonotonicTime> = Map(),
@@ -45,6 +46,7 @@ pub type Pacer {
 
 pub shared port Pacing = Pacer {
   likely_routers,
+  note_neighbors,
   take_turn,
   note_reply,
   note_silence,
@@ -56,10 +58,22 @@ pub shared port Pacing = Pacer {
 
 pub fn Pacer.new(patience: Duration) -> Pacer { Pacer { patience } }
 
-// Guesses who will get a probe, given the routers that its destination has seen at that hop.
-fn Pacer.likely_routers(self, hop: Hop, seen: [Addr]) -> List<Addr> {
-  if seen.is_empty() and @latest_at_hop.get(hop) is some(router) { return [router] }
-  seen.filter(router => @paces.has(router))
+// Guesses who will get a probe, given the routers that its destination has seen at that hop. A
+// repeat may be for a rationing neighbor of theirs that it has yet to hear. If those didn't wait
+// their turn, they would all go together after each calm, and only a burst would get through.
+fn Pacer.likely_routers(self, hop: Hop, seen: [Addr], is_repeat: Bool) -> List<Addr> {
+  if seen.is_empty() and @latest_at_hop.get(hop) is some(router) {
+    return @likely_routers(hop, [router], is_repeat)
+  }
+
+  rationing = seen.filter(router => @paces.has(router))
+  if not is_repeat or not rationing.is_empty() { return rationing }
+  Set.of(seen.filter_map(router => @rationing_beside.get(router))).into_list()
+}
+
+// Notes that a destination has seen these routers at the hop where this one answered a repeat.
+fn Pacer.note_neighbors(edit self, rationing: Addr, seen: [Addr]) {
+  for router in seen { @rationing_beside[router] = rationing }
 }
 
 // Returns none if a probe that may reach these routers can go now, or else how long to wait before

@@ -66,8 +66,16 @@ test "silence earns spare turns only once the router has a reply to give, and un
 }
 
 test "a hop that's new to a destination is paced as the router that last replied there" {
-  expect slowed_pacer().likely_routers(1, []) == [ip('a')]
-  expect slowed_pacer().likely_routers(1, [ip('b')]).is_empty()
+  expect slowed_pacer().likely_routers(1, [], is_repeat: false) == [ip('a')]
+  expect slowed_pacer().likely_routers(1, [ip('b')], is_repeat: false).is_empty()
+}
+
+test "a repeat waits for a rationing router that another destination has heard beside its own" {
+  var pacer = slowed_pacer()
+  pacer.note_neighbors(ip('a'), [ip('b')])
+  expect pacer.likely_routers(1, [ip('b')], is_repeat: true) == [ip('a')]
+  expect pacer.likely_routers(1, [ip('b')], is_repeat: false).is_empty()
+  expect pacer.likely_routers(1, [ip('c')], is_repeat: true).is_empty()
 }
 
 test "any reply puts off the calm" {

@@ -33,9 +33,9 @@ fn sleep(time: Duration) {
 
 // Returns the routers whose turn was taken. Spare turns come as probes time out, so it asks again
 // at least that often.
-fn wait_for_turn(hop: Hop, seen: [Addr], timeout: Duration) -> List<Addr> {
+fn wait_for_turn(attempt: Attempt, seen: [Addr], timeout: Duration) -> List<Addr> {
   loop {
-    routers = Pacing.likely_routers(hop, seen)
+    routers = Pacing.likely_routers(attempt.probe.hop, seen, attempt.tries > 0)
     wait = Pacing.take_turn(routers, Clock.monotonic()) else return routers
     sleep(min(wait, timeout))
   }
@@ -51,13 +51,14 @@ fn was_calm(sent_at: MonotonicTime, risk: Risk, timeout: Duration) -> Bool {
 
 fn send(previous: Attempt, seen: [Addr], timeout: Duration) -> Attempt {
   probe = previous.probe
-  routers = wait_for_turn(probe.hop, seen, timeout)
+  routers = wait_for_turn(previous, seen, timeout)
   sent_at = Clock.monotonic()
   Pacing.note_sent(previous.risk, sent_at)
   :answered(answer) = Network.exchange(probe, timeout) else fail Interrupted {}
   if answer is :reply(router) {
     now = Clock.monotonic()
     Pacing.note_reply(probe.hop, router, previous.sent_at, sent_at, now)
+    if previous.tries > 0 { Pacing.note_neighbors(router, seen) }
 
     // The destination may be nearer than the hop limit.
     if router != probe.destination { Pacing.note_round_trip(probe.hop, now - sent_at) }

@@ -167,6 +167,11 @@ test "a quick ration changes none of 64 hosts' maps, and doesn't hold them up" {
   expect done.maps.sum(map => map.probes) == 5540
 }
 
+test "hosts that have yet to hear a router with no burst don't get a reply just once in each calm" {
+  settings = Settings { ..usual_settings(), parallel: 64 }
+  expect map_past_ration(24, 2, Ration { burst: 1, every_ms: 1 }, settings, each(0..4)).time < 15s
+}
+
 type HostCount = Int where 8 <= it <= 24
 type QuickRefillTime = Int where 1 <= it <= 100
 
