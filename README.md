@@ -129,6 +129,7 @@ any other takes milliseconds. Up to `--parallel` destinations wait together.
 | The same, with a dead branch in the last layer | 7 s |
 | The same, with one silent router halfway | 20 s |
 | The same, with a dead branch at hop 2 | 40 to 50 s |
+| The same, for 64 hosts at once | 100 s |
 | 28 layers of four, with a dead branch at hop 2 | 90 s |
 | Six layers of four, each with a silent router | over 4 minutes |
 

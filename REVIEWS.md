@@ -1,4 +1,6 @@
 # Reviews
+The five bugs of the two reviews below have been mended. Routers' choices changed with that, so the seeds
+that they name now give other paths.
 
 ## 2027-01-09, at 11127d3
 Three bugs, all seen in the built program with examples/table-95.txt, and the default options unless
