@@ -1,6 +1,6 @@
 // Decides what became of one tested flow, from its own answers alone.
 import addr { Addr }
-import ./planner { Limits }
+import ./limits { Limits }
 import ./probe { Answer }
 
 pub type Fate = lost | looping | cut_off

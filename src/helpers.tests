@@ -4,7 +4,8 @@ import json { Json }
 import random
 import ./diagnosis { Diagnosis }
 import ./fate { Cause, Outcome }
-import ./planner { Limits, next_round, next_scout_probe }
+import ./limits { Limits }
+import ./planner { next_round, next_scout_probe }
 import ./probe { Answer, Flow, Probe }
 import ./stopping { StoppingTable, parse_table }
 import ./topology { Ration, Topology, parse_topology }

@@ -6,7 +6,7 @@ import json { Json }
 import system
 import ./destinations { parse_destinations }
 import ./diagnosis { Diagnosis }
-import ./planner { Limits }
+import ./limits { Limits }
 import ./probe { Hop, Network }
 import ./report
 import ./route_map { RouteMap }

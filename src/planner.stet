@@ -5,15 +5,10 @@
 // probes that the table asks for.
 import addr { Addr }
 import graph
+import ./limits { Limits }
 import ./probe { Flow, Hop, Probe }
 import ./stopping { StoppingTable, Tally }
 import ./trace { Point, Trace }
-
-pub data Limits {
-  max_hops: Hop,
-  max_silent: Hop,  // A flow is given up after this many silent hops in a row.
-  max_flows: Int,   // Steering stops at a hop once this many flows have been probed there.
-}
 
 pub const scout_flow: Flow = 0
 

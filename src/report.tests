@@ -3,7 +3,7 @@ import ./helpers {
   Family, diagnoses_of, network, outcomes_of, random_sketch, stopped_trace_of, trace_of,
   usual_limits,
 }
-import ./planner { Limits }
+import ./limits { Limits }
 import ./probe { Hop }
 import ./route_map { Status, draw }
 import ./stopping { parse_table }

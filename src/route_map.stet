@@ -3,7 +3,7 @@ import addr { Addr }
 import graph
 import json { Json }
 import ./atlas { Gate }
-import ./planner { Limits }
+import ./limits { Limits }
 import ./probe { Hop }
 import ./stopping { StoppingTable, Tally }
 import ./trace { Link, Point, Stretch, Trace }

@@ -4,8 +4,9 @@ import addr { Addr }
 import tasks
 import ./atlas { Approach, Atlas, Sharing, find_approaches }
 import ./diagnosis { Diagnosis }
-import ./planner { Limits, new_flows, next_round, next_scout_probe }
+import ./limits { Limits }
 import ./pacing { Pacer, Pacing }
+import ./planner { new_flows, next_round, next_scout_probe }
 import ./probe { Hop, Network }
 import ./prober { Interrupted, extend }
 import ./route_map { RouteMap }

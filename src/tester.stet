@@ -2,7 +2,7 @@
 import addr { Addr }
 import ./diagnosis { Diagnosis }
 import ./fate { Journey }
-import ./planner { Limits }
+import ./limits { Limits }
 import ./probe { Flow, Probe }
 import ./prober { ask, max_in_flight }
 

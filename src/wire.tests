@@ -5,7 +5,7 @@ import tasks
 import ./atlas { Gate }
 import ./diagnosis { Diagnosis }
 import ./helpers { Family, address_of, true_answer, usual_limits, usual_table, way_lengths }
-import ./planner { Limits }
+import ./limits { Limits }
 import ./probe { Answer, Flow, Network, Probe }
 import ./route_map { RouteMap, Router }
 import ./simulator { Budgets, ReplyBudgets, Simulator }
