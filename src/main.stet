@@ -50,7 +50,7 @@ fn load<T: Owned, E: Shown>(file: cli.File, parse: fn(Str) -> T fails E) -> T {
   parse(text) catch e { fail BadInput { message: "{file.text()}: {e}" } }
 }
 
-fn investigate(options: Options) -> List<Finding> {
+fn run_survey(options: Options) -> List<Finding> {
   topology = load(options.network, text => parse_topology(text))
   destinations = load(options.destinations, text => parse_destinations(text))
   settings = Settings {
@@ -96,7 +96,7 @@ fn write_json(findings: [Finding], summary: Summary?, add: fn([u8]) fails io.Err
 
 fn main() -> u8 {
   options = cli.read<Options>("branchmap") catch e { return cli.report(e) }
-  findings = investigate(options) catch BadInput(bad) {
+  findings = run_survey(options) catch BadInput(bad) {
     return io.report(2, "branchmap: {system.unquoted_line(bad.message)}")
   }
 

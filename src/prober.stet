@@ -15,7 +15,7 @@ pub const max_in_flight = 256
 const min_tries = 3
 
 // The routers that a destination's probes are likely to reach at each hop.
-pub type Seen = Map<Hop, Set<Addr>>
+pub type RoutersByHop = Map<Hop, Set<Addr>>
 
 data Attempt {
   probe: Probe,
@@ -73,7 +73,7 @@ fn send(previous: Attempt, seen: [Addr], timeout: Duration) -> Attempt {
 }
 
 // Makes one try of each open attempt that has this risk.
-fn send_all(edit attempts: List<Attempt>, edit seen: Seen, timeout: Duration, risk: Risk) {
+fn send_all(edit attempts: List<Attempt>, edit seen: RoutersByHop, timeout: Duration, risk: Risk) {
   tasks.each(edit attempts, max_tasks: max_in_flight, (_, attempt) => {
     if attempt.is_open(risk) {
       attempt = send(attempt, seen.get(attempt.probe.hop)?.keys() else [], timeout)
@@ -89,7 +89,7 @@ fn send_all(edit attempts: List<Attempt>, edit seen: Seen, timeout: Duration, ri
 
 // Repeats probes that went unanswered, until each has a reply or met silence. They are tried again
 // at once for as long as that brings replies, and then in a calm.
-fn settle(edit attempts: List<Attempt>, edit seen: Seen, timeout: Duration, risk: Risk) {
+fn settle(edit attempts: List<Attempt>, edit seen: RoutersByHop, timeout: Duration, risk: Risk) {
   loop {
     replies_before = count_replies(attempts)
     send_all(edit attempts, edit seen, timeout, risk)
@@ -109,7 +109,7 @@ fn count_replies(attempts: [Attempt]) -> Int {
 // The unanswered ones are repeated `batch_size` at a time.
 pub fn ask(
   probes: [Probe],
-  take seen: Seen,
+  take seen: RoutersByHop,
   timeout: Duration,
   batch_size: Int = Int.max_value(),
 ) -> List<Answer> {

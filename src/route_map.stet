@@ -138,7 +138,7 @@ fn status_of(
   limits: Limits,
   stopped_early: Bool,
 ) -> Status {
-  match stopping.verdict(tally) {
+  match stopping.coverage(tally) {
     :fully_explored => :fully_explored
     :has_silence => :has_silence
     :wider_than_table => :wider_than_table

@@ -68,9 +68,10 @@ pub fn Tally.least_branches(self) -> Int {
   @branches.size + (if @has_silence { 1 } else { 0 })
 }
 
-pub type Verdict = fully_explored | has_silence | wider_than_table | unfinished
+// How far the table is satisfied with a tally.
+pub type Coverage = fully_explored | has_silence | wider_than_table | unfinished
 
-pub fn StoppingTable.verdict(self, tally: Tally) -> Verdict {
+pub fn StoppingTable.coverage(self, tally: Tally) -> Coverage {
   claim (result is :fully_explored)
     == (not tally.has_silence
       and 1 <= tally.branches.size <= @rows.size
@@ -96,7 +97,7 @@ pub fn StoppingTable.check_size(self, width: Int) -> Size {
 // Returns how many more flows to probe. Past the table's last row, nothing says how many are
 // enough, so probing stops.
 pub fn StoppingTable.probes_wanted(self, tally: Tally) -> Size {
-  claim if @verdict(tally) is :fully_explored | :wider_than_table { result == 0 }
+  claim if @coverage(tally) is :fully_explored | :wider_than_table { result == 0 }
   claim if not tally.has_silence and 1 <= tally.branches.size <= @rows.size {
     result == max(@rows[tally.branches.size - 1] - tally.flows.size, 0)
   }

@@ -12,15 +12,15 @@ test "a table that can't be followed is refused" {
   expect parse_table("1 6\n2 6") fails :bad_line(2, :not_rising)
 }
 
-// Returns the verdict and the probes wanted, after one flow for each letter. A `*` is silence.
-fn after_answers(letters: Str) -> (Verdict, Int) {
+// Returns the coverage and the probes wanted, after one flow for each letter. A `*` is silence.
+fn after_answers(letters: Str) -> (Coverage, Int) {
   var tally = Tally {}
   for flow, letter in letters.bytes {
     tally.add(flow, 2, if letter == '*' { :silence } else { :reply(:v4(letter)) })
   }
 
   stopping = parse_table("1 3\n2 5")
-  (stopping.verdict(tally), stopping.probes_wanted(tally))
+  (stopping.coverage(tally), stopping.probes_wanted(tally))
 }
 
 test after_answers {

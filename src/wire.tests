@@ -83,9 +83,9 @@ pub fn run_to(
 }
 
 // One destination's last answer for each flow and hop, in the order of their first tries.
-type Seen = Map<(Flow, Int), Answer>
+type LastAnswers = Map<(Flow, Int), Answer>
 
-fn seen_by(done: Run, destination: Addr) -> Seen {
+fn seen_by(done: Run, destination: Addr) -> LastAnswers {
   var seen = Map<(Flow, Int), Answer>()
   for (probe, answer) in done.wire {
     if probe.destination == destination { seen[(probe.flow, probe.hop)] = answer }
@@ -94,7 +94,7 @@ fn seen_by(done: Run, destination: Addr) -> Seen {
   seen
 }
 
-fn check_links(map: RouteMap, seen: Seen) {
+fn check_links(map: RouteMap, seen: LastAnswers) {
   links = seen.filter_map(((flow, hop), answer) => {
     :reply(from) = answer else return none
     :reply(to) = try seen.get((flow, hop + 1)) else return none
@@ -105,7 +105,7 @@ fn check_links(map: RouteMap, seen: Seen) {
   expect map.links.size == links.size and Set.of(map.links) == Set.of(links)
 }
 
-fn check_silences(map: RouteMap, seen: Seen, limits: Limits) {
+fn check_silences(map: RouteMap, seen: LastAnswers, limits: Limits) {
   // Each silent probe is one hop of one stretch, and so is each hop of each stretch.
   var silent = List<(Flow, Int)>()
   for silence in map.silences {
@@ -130,7 +130,7 @@ fn check_silences(map: RouteMap, seen: Seen, limits: Limits) {
     == seen.filter(((_, hop), answer) => hop >= first_hop and answer is :silence).keys().sorted()
 }
 
-fn check_status(router: Router, seen: Seen, settings: Settings, stopped_early: Bool) {
+fn check_status(router: Router, seen: LastAnswers, settings: Settings, stopped_early: Bool) {
   var flows = Set<Flow>(), next = Set<Answer>()
   for (flow, hop), answer in seen {
     if seen.get((flow, hop - 1)) != :reply(router.address) { continue }
@@ -195,7 +195,7 @@ fn reused_routers(map: RouteMap, done: Run) -> Set<Addr> {
   reused_routers(owner, done).union(Set.of(early.map(router => router.address)))
 }
 
-fn check_reuse(map: RouteMap, seen: Seen, done: Run) {
+fn check_reuse(map: RouteMap, seen: LastAnswers, done: Run) {
   gate = map.reused else return
 
   // Leaving the hops out hides neither the destination nor a part of a loop.
@@ -217,7 +217,7 @@ fn check_reuse(map: RouteMap, seen: Seen, done: Run) {
   expect gate.owner != map.destination and Set.of(owners_answers).keys() == [:reply(gate.router)]
 }
 
-fn check_limits(seen: Seen, limits: Limits) {
+fn check_limits(seen: LastAnswers, limits: Limits) {
   var sent = Set<(Flow, Int)>(), flows = Set<Flow>(), flows_at = Map<Int, Int>()
   for (flow, hop), _ in seen {
     expect hop <= limits.max_hops
