@@ -88,15 +88,13 @@ fn router_title(router: Router) -> Text {
   parts.join("  ")
 }
 
-// A map can stop early before it has found where a silence began, which needn't be the source.
 fn add_untraced_silences(edit text: Text, map: RouteMap) {
   first_hops = map.silences.filter_map(silence => {
-    stretch = silence.stretch
-    if stretch.before is none and stretch.first_hop > 1 { stretch.first_hop } else { none }
+    if silence.stretch.is_untraced() { silence.stretch.first_hop } else { none }
   })
 
   for hop in Set.of(first_hops).into_list().sorted() {
-    lines = silence_lines(map, stretch => stretch.before is none and stretch.first_hop == hop)
+    lines = silence_lines(map, stretch => stretch.is_untraced() and stretch.first_hop == hop)
     add_entry(edit text, hop - 1, "(not probed)", lines)
   }
 }

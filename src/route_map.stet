@@ -61,7 +61,7 @@ fn ways_of(entrances: [Addr], links: [Link], stretches: [Stretch], destination: 
   first = entrances.map(router => Way { from: none, to: router, silent_hops: 0 })
   direct = links.map(link => Way { from: link.from, to: link.to, silent_hops: 0 })
   across = stretches.filter_map(stretch => {
-    if stretch.before is none and stretch.first_hop > 1 { return none }
+    if stretch.is_untraced() { return none }
 
     // Silence after the destination is a reply that it missed, and leads nowhere.
     if stretch.before == destination { return none }

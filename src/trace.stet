@@ -149,6 +149,10 @@ pub data Stretch { flow: Flow, first_hop: Hop, last_hop: Hop, before: Addr?, aft
 
 pub fn Stretch.length(self) -> Int { @last_hop - @first_hop + 1 }
 
+// Says that the flow wasn't followed back to where its silence began, as can happen when a map
+// stops early. Such a stretch has no router before it, and yet doesn't come from the source.
+pub fn Stretch.is_untraced(self) -> Bool { @before is none and @first_hop > 1 }
+
 pub spec fn Stretch.covers(self, flow: Flow, hop: Int) -> Bool {
   @flow == flow and @first_hop <= hop <= @last_hop
 }
