@@ -231,28 +231,36 @@ pub fn draw(
     every probe, answer in trace.answers { probe.hop != gate.hop or answer == :reply(gate.router) }
   }
 
+  spec start = reused?.hop else 1  // the map's first hop
   claim result.destination == trace.destination and result.reused == reused
   claim result.probes == trace.answers.size and result.stopped_early == trace.stopped_early
+
+  // A router that lacks flows is out of probes if the map stopped early, and otherwise never.
   claim every router in result.routers {
     router.status != if trace.stopped_early { Status.flow_limit } else { :probe_limit }
   }
 
+  // A link is drawn only between replies at consecutive hops, for the same flow and destination.
   claim every link in result.links { trace.shows_link(link) }
+
+  // Every such pair is drawn, unless it's in the reused hops or starts at the destination.
   claim every link: Link {
-    if trace.shows_link(link)
-        and link.from != trace.destination
-        and link.hop >= (reused?.hop else 1) {
+    if trace.shows_link(link) and link.from != trace.destination and link.hop >= start {
       result.links.has(link)
     }
   }
 
+  // Silent hops are never merged: a stretch is one whole run of them, on one flow.
   claim every silence in result.silences { trace.shows_stretch(silence.stretch) }
+
+  // No silence is removed from the map.
   claim every probe, answer in trace.answers {
-    if answer is :silence and probe.hop >= (reused?.hop else 1) {
+    if answer is :silence and probe.hop >= start {
       any silence in result.silences { silence.stretch.covers(probe.flow, probe.hop) }
     }
   }
 
+  // No silent hop is in two stretches.
   claim every j in 0..result.silences.size {
     every i in 0..j {
       not result.silences[i].stretch.overlaps(result.silences[j].stretch)
@@ -261,13 +269,12 @@ pub fn draw(
 
   // Silence never becomes a router: the routers are those that replied, at the hops where they did.
   claim every router in result.routers {
-    router.hops.size > 0 and every hop in router.hops {
-      hop >= (reused?.hop else 1) and trace.heard(router.address, hop)
-    }
+    router.hops.size > 0
+      and every hop in router.hops { hop >= start and trace.heard(router.address, hop) }
   }
 
   claim every probe, answer in trace.answers {
-    if probe.hop >= (reused?.hop else 1)
+    if probe.hop >= start
         and answer is :reply(address)
         and (address != trace.destination
           or probe.hop == result.reached_at_hop
@@ -278,9 +285,9 @@ pub fn draw(
 
   // The destination is reached at the nearest hop where it replied.
   claim result.reached_at_hop is not some(hop)
-    or (hop >= (reused?.hop else 1) and trace.heard(trace.destination, hop))
+    or (hop >= start and trace.heard(trace.destination, hop))
   claim every probe, answer in trace.answers {
-    if probe.hop >= (reused?.hop else 1) and answer == :reply(trace.destination) {
+    if probe.hop >= start and answer == :reply(trace.destination) {
       result.reached_at_hop is some(nearest) and nearest <= probe.hop
     }
   }
@@ -291,11 +298,13 @@ pub fn draw(
       or every hop in router.hops { hop == result.reached_at_hop or trace.has_arrival_at(hop) }
   }
 
+  // A fork is called fully explored only after exactly the probes that the table requires.
   claim every router in result.routers {
     (router.status is :fully_explored)
       == (router.address != trace.destination and meets_table(router, trace.tallies(), stopping))
   }
 
+  // A router is marked as a fork just if its flows got different answers one hop past it.
   claim every router in result.routers {
     router.features.has(:fork)
       == (router.address != trace.destination and trace.forks_at(router.address))
