@@ -128,6 +128,9 @@ pub fn diagnoses_of(words: Str) -> List<(Addr, Diagnosis)> {
   words.words().map(word => (ip(word[0]), Diagnosis(outcomes_of(word[2..]))))
 }
 
+// Returns the moment that's this long after a test's clock began.
+pub fn time_at(time: Duration) -> MonotonicTime { MonotonicTime.distant_past() + time }
+
 pub const usual_limits = Limits { max_hops: 30, max_silent: 4, max_flows: 4096 }
 
 // The table for 95% confidence.

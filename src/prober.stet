@@ -2,8 +2,9 @@
 // and not a router that had run out of replies.
 import addr { Addr }
 import tasks
-import ./pacing { Pacing, Risk }
-import ./probe { Answer, Hop, Network, Probe }
+import ./calm { Calm, Risk }
+import ./pacing { Pacing }
+import ./probe { Answer, Hop, Network, Probe, Reply }
 import ./trace { Trace }
 
 pub data Interrupted {}
@@ -44,24 +45,28 @@ fn wait_for_turn(attempt: Attempt, seen: [Addr], timeout: Duration) -> List<Addr
 // Says whether a try that has timed out was made in a calm. Another that's still under way may have
 // taken the router's reply, so it's given time to end first.
 fn was_calm(sent_at: MonotonicTime, risk: Risk, timeout: Duration) -> Bool {
-  if Pacing.time_until_calm(sent_at, risk) is not none { return false }
+  if Calm.time_until_calm(sent_at, risk) is not none { return false }
   sleep(timeout)
-  Pacing.time_until_calm(sent_at, risk) is none
+  Calm.time_until_calm(sent_at, risk) is none
 }
 
 fn send(previous: Attempt, seen: [Addr], timeout: Duration) -> Attempt {
   probe = previous.probe
   routers = wait_for_turn(previous, seen, timeout)
   sent_at = Clock.monotonic()
-  Pacing.note_sent(previous.risk, sent_at)
+  Calm.note_sent(previous.risk, sent_at)
   :answered(answer) = Network.exchange(probe, timeout) else fail Interrupted {}
   if answer is :reply(router) {
-    now = Clock.monotonic()
-    Pacing.note_reply(probe.hop, router, previous.sent_at, sent_at, now)
-    if previous.tries > 0 { Pacing.note_neighbors(router, seen) }
+    reply = Reply {
+      probe,
+      router,
+      missed_at: previous.sent_at,
+      sent_at,
+      received_at: Clock.monotonic(),
+    }
 
-    // The destination may be nearer than the hop limit.
-    if router != probe.destination { Pacing.note_round_trip(probe.hop, now - sent_at) }
+    Pacing.note_reply(reply, seen)
+    Calm.note_reply(reply)
   } else {
     Pacing.note_silence(routers, sent_at)
   }
@@ -95,7 +100,7 @@ fn settle(edit attempts: List<Attempt>, edit seen: RoutersByHop, timeout: Durati
     send_all(edit attempts, edit seen, timeout, risk)
     if not attempts.any(attempt => attempt.is_open(risk)) { return }
     if count_replies(attempts) == replies_before {
-      while Pacing.time_until_calm(Clock.monotonic(), risk) is some(wait) { sleep(wait) }
+      while Calm.time_until_calm(Clock.monotonic(), risk) is some(wait) { sleep(wait) }
     }
   }
 }
@@ -113,7 +118,7 @@ pub fn ask(
   timeout: Duration,
   batch_size: Int = Int.max_value(),
 ) -> List<Answer> {
-  var attempts = probes.map(probe => Attempt { probe, risk: Pacing.risk_at(probe.hop, timeout) })
+  var attempts = probes.map(probe => Attempt { probe, risk: Calm.risk_at(probe.hop, timeout) })
   risks = Set.of(attempts.map(attempt => attempt.risk))
   for risk in risks.keys().sorted() {
     send_all(edit attempts, edit seen, timeout, risk)

@@ -1,4 +1,5 @@
 import sim
+import ./calm { CalmWatch }
 import ./helpers { ip, network }
 import ./pacing { Pacer }
 import ./simulator { Budgets, ReplyBudgets, Simulator }
@@ -6,12 +7,13 @@ import ./simulator { Budgets, ReplyBudgets, Simulator }
 // Only the first two hops can reply within the timeout.
 with Budgets = ReplyBudgets(),
   Network = Simulator { topology: network("a>z", hop_delay_ms: 50) },
-  Pacing = Pacer(1s)
+  Pacing = Pacer(1s),
+  Calm = CalmWatch(1s)
 
 test "a destination's quick reply to a large hop limit doesn't make that hop look near" {
   var trace = Trace(ip('z'))
   extend(edit trace, [trace.probe(0, 1), trace.probe(0, 30)], 250ms)
-  expect trace.answer_at(0, 30) == :reply(ip('z')) and Pacing.risk_at(3, 250ms) == 3
+  expect trace.answer_at(0, 30) == :reply(ip('z')) and Calm.risk_at(3, 250ms) == 3
 }
 
 test "probes that go too far are sent last, and recorded in their own order" {

@@ -3,6 +3,7 @@
 import addr { Addr }
 import tasks
 import ./atlas { Approach, Atlas, Sharing, find_approaches }
+import ./calm { Calm, CalmWatch }
 import ./diagnosis { Diagnosis }
 import ./limits { Limits }
 import ./pacing { Pacer, Pacing }
@@ -166,11 +167,12 @@ fn map_routes(destinations: Set<Addr>, settings: Settings) -> List<RouteMap> {
 pub data Finding { map: RouteMap, diagnosis: Diagnosis? = none }
 
 // Returns what was found for each destination, in their order. The tests wait for the last map, so
-// they can't take a reply that it needs. They keep the Pacer, which knows who has just replied.
+// they can't take a reply that it needs. They keep the Pacer and the CalmWatch, which know who
+// rations and when the last reply came.
 pub fn investigate(destinations: Set<Addr>, settings: Settings) -> List<Finding> {
   claim before test_flows(_, _, _, _) { map_routes returned _ }
 
-  with Pacing = Pacer(settings.patience) {
+  with Pacing = Pacer(settings.patience), Calm = CalmWatch(settings.patience) {
     var findings = List<Finding>()
     for map in take map_routes(destinations, settings) { findings.push(Finding { map }) }
     if settings.tested_flows is some(count) {
