@@ -3,6 +3,19 @@
 import addr { Addr }
 import ./probe { Hop, Reply }
 
+// A router's first gap is a guess, at this fraction of the patience. Three doublings then reach the
+// slowest pace that's expected, and a quick router isn't held to anything like it.
+const first_gap_divisor = 8
+
+// Each reply takes this fraction off the way down to the gap that last failed. So the way is halved
+// in about 22 replies, and speed soon comes back where nothing says that it's risky.
+const recovery_divisor = 32
+
+// Each reply takes at least this fraction off the gap, since the one that failed may be out of
+// date. A gap that was doubled then needs about 100 replies in all to come back, so few probes are
+// wasted on trying the failed one again.
+const creep_divisor = 256
+
 data Pace {
   gap: Duration,
   failed_gap: Duration = 0s,  // the gap that last proved too short
@@ -15,7 +28,7 @@ data Pace {
 
 fn Pace.new(first: Reply, patience: Duration) -> Pace {
   Pace {
-    gap: patience / 8,
+    gap: patience / first_gap_divisor,
     last_turn: first.received_at,
     slowed_at: first.received_at,
     last_reply: first.received_at,
@@ -38,7 +51,9 @@ fn Pace.slow_down(edit self, patience: Duration, now: MonotonicTime) {
 }
 
 // The gap shrinks quickly while it's far above the one that failed, and then only creeps.
-fn Pace.speed_up(edit self) { @gap -= max((@gap - @failed_gap) / 32, @gap / 256) }
+fn Pace.speed_up(edit self) {
+  @gap -= max((@gap - @failed_gap) / recovery_divisor, @gap / creep_divisor)
+}
 
 // A new miss may slow the pace, and other replies slowly win the speed back.
 fn Pace.adjust(edit self, reply: Reply, patience: Duration) {
