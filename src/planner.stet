@@ -4,8 +4,9 @@
 // takes new flows. So no flow is probed past a router by accident, and each fork gets exactly the
 // probes that the table asks for.
 import addr { Addr }
-import graph
+import ./backward { PutOff, backward_probes }
 import ./limits { Limits }
+import ./overview { Overview, nearest_hop }
 import ./probe { Flow, Hop, Probe }
 import ./stopping { StoppingTable, Tally }
 import ./trace { Point, Trace }
@@ -40,31 +41,13 @@ pub fn new_flows(trace: Trace, hop: Hop, count: Size) -> List<Probe> {
   List.filled_by(trace.worth_planning(count), index => trace.probe(first + index, hop))
 }
 
-fn points_past(point: Point, tallies: Map<Point, Tally>) -> List<Point> {
-  tally = tallies.get(point) else return []
-  var points = tally.branches.map(router => Point { router })
-  if tally.has_silence {
-    points.push(Point { ..point, silent_hops: point.silent_hops + 1 })
-  }
-
-  points
-}
-
-fn nearest_hop(sightings: [Probe]) -> Hop {
-  sightings.map(seen => seen.hop).min() else panic("a point is only known once it's seen")
-}
-
 // Returns the hops at which the known ways from the source reach each point, with the nearest
 // first. If a point was seen before any of them reaches it, that shows a way too.
-fn ways_to_points(
-  sightings: Map<Point, List<Probe>>,
-  tallies: Map<Point, Tally>,
-  limits: Limits,
-) -> Map<Point, List<Hop>> {
-  first_seen = sightings.keys().group_by(point => nearest_hop(sightings[point]))
+fn ways_to_points(overview: Overview) -> Map<Point, List<Hop>> {
+  first_seen = overview.sightings.keys().group_by(point => nearest_hop(overview.sightings[point]))
   var ways = Map<Point, List<Hop>>(), reached = Set.of([Point { router: none }])
-  for hop in 1..=limits.max_hops {
-    reached = Set.of(reached.keys().flat_map(point => points_past(point, tallies)))
+  for hop in 1..=overview.limits.max_hops {
+    reached = Set.of(reached.keys().flat_map(point => overview.points_past(point)))
     if first_seen.get(hop) is some(points) {
       reached.extend(points.filter(point => not ways.has(point)))
     }
@@ -75,58 +58,8 @@ fn ways_to_points(
   ways
 }
 
-fn is_in_loop(point: Point, tallies: Map<Point, Tally>) -> Bool {
-  graph.reachable(points_past(point, tallies), next => points_past(next, tallies)).has(point)
-}
-
-// Returns the hops at which new flows are expected to meet a long silence: those of any that's
-// known to last more than a hop, and all that are past one that was given up.
-fn shadowed_hops(sightings: Map<Point, List<Probe>>, limits: Limits) -> Set<Hop> {
-  var hops = Set<Hop>()
-  for point, probes in sightings {
-    if point.silent_hops > 1 {
-      for seen in probes { hops.extend([seen.hop - 1, seen.hop]) }
-    }
-
-    if point.silent_hops >= limits.max_silent {
-      for hop in nearest_hop(probes) + 1..=limits.max_hops { hops.add(hop) }
-    }
-  }
-
-  hops
-}
-
-// The next probe back along a flow that has met nothing but silence, at this many hops.
-data PutOff { probe: Probe, silent_hops: Int }
-data Backward { now: List<Probe>, later: List<PutOff> }
-
-// Steering can run into silence, or into a router that its fork's probes missed. Such a flow is
-// followed backward until it joins the map. Each silent hop of that is a round that has to wait for
-// a calm, so flows that are likely to have far to go are put off, to go together.
-fn backward_probes(trace: Trace, tallies: Map<Point, Tally>, shadowed: Set<Hop>) -> Backward {
-  connected = graph.reachable([Point { router: none }], point => points_past(point, tallies))
-  var now = List<Probe>(), later = List<PutOff>(), before_stray: Probe? = none
-  for probe, answer in trace.answers {
-    if probe.hop == 1 or trace.answer_at(probe.flow, probe.hop - 1) is not none { continue }
-    earlier = trace.probe(probe.flow, probe.hop - 1)
-    if answer is :reply(router) {
-      if not connected.has(Point { router }) { before_stray = earlier }
-      continue
-    }
-
-    var last_hop = probe.hop
-    while trace.answer_at(probe.flow, last_hop + 1) is some(:silence) { last_hop += 1 }
-    if shadowed.has(last_hop) and trace.answer_at(probe.flow, last_hop + 1) is none {
-      later.push(PutOff { probe: earlier, silent_hops: last_hop - probe.hop + 1 })
-    } else {
-      now.push(earlier)
-    }
-  }
-
-  // Only the latest stray is followed. A second one could add a probe to a finished fork without
-  // adding a branch.
-  if now.is_empty() and before_stray is some(probe) { now.push(probe) }
-  Backward { now, later }
+fn is_in_loop(overview: Overview, point: Point) -> Bool {
+  overview.reachable_from(overview.points_past(point)).has(point)
 }
 
 // Where a point's next probes can come from.
@@ -167,9 +100,9 @@ data Need {
 }
 
 // A flow that was put off waits for the end, unless it may be in a silence that's searched for.
-fn PutOff.is_due(self, needs: [Need]) -> Bool {
+fn is_due(flow: PutOff, needs: [Need]) -> Bool {
   needs.is_empty()
-    or needs.any(need => need.steering is not none and need.point.silent_hops >= @silent_hops)
+    or needs.any(need => need.steering is not none and need.point.silent_hops >= flow.silent_hops)
 }
 
 // Returns each flow's first probe, by its hop and in order. A new flow has the highest label so
@@ -199,14 +132,14 @@ data Steering { hop: Hop, missing: Size, likely_cost: Size, allowance: Int }
 
 // Steers at the hop where the point was seen most often, of those where it's still searched for.
 fn plan_steering(
+  overview: Overview,
   leads: Leads,
   missing: Size,
-  flows_at: Map<Hop, Int>,
-  limits: Limits,
   allowance_at: fn(Hop) -> Int,
 ) -> Steering? {
+  limits = overview.limits
   counts = leads.counts.filter((hop, _) => {
-    hop < limits.max_hops and flows_at[hop] < limits.max_flows and allowance_at(hop) > 0
+    hop < limits.max_hops and overview.flows_at[hop] < limits.max_flows and allowance_at(hop) > 0
   })
 
   best = try counts.entry_list().min_by(entry => (-entry.value, entry.key))
@@ -214,34 +147,28 @@ fn plan_steering(
   Steering {
     hop: best.key,
     missing: wanted,
-    likely_cost: wanted * flows_at[best.key] / best.value,
+    likely_cost: wanted * overview.flows_at[best.key] / best.value,
     allowance: allowance_at(best.key),
   }
 }
 
 fn plan_need(
-  trace: Trace,
+  overview: Overview,
   point: Point,
   leads: Leads,
-  tally: Tally,
   wanted: Size,
-  flows_at: Map<Hop, Int>,
-  limits: Limits,
   allowance_at: fn(Hop) -> Int,
 ) -> Need? {
+  tally = overview.tallies.get(point)
   var onward = List<Probe>()
   for seen in leads.sightings {
     if onward.size == wanted { break }
-    if seen.hop >= limits.max_hops or tally.flows.has(seen.flow) { continue }
-    onward.push(trace.probe(seen.flow, seen.hop + 1))
+    if seen.hop >= overview.limits.max_hops or tally?.flows.has(seen.flow) == true { continue }
+    onward.push(overview.trace.probe(seen.flow, seen.hop + 1))
   }
 
-  missing = trace.worth_planning(wanted - onward.size)
-  steering = if missing > 0 {
-    plan_steering(leads, missing, flows_at, limits, allowance_at)
-  } else {
-    none
-  }
+  missing = overview.trace.worth_planning(wanted - onward.size)
+  steering = if missing > 0 { plan_steering(overview, leads, missing, allowance_at) } else { none }
 
   if onward.is_empty() and steering is none { return none }
   Need { point, nearest_hop: leads.nearest_hop, onward, steering }
@@ -262,13 +189,8 @@ fn flows_wanted(plans: [Steering], is_shadowed: Bool) -> Int {
   max(asked.max() else 0, plans.sum(plan => plan.missing))
 }
 
-fn steering_probes(
-  trace: Trace,
-  needs: [Need],
-  shadowed: Set<Hop>,
-  flows_at: Map<Hop, Int>,
-  limits: Limits,
-) -> List<Probe> {
+// `onward` are the round's other probes, which count toward the limit on flows too.
+fn steering_probes(overview: Overview, needs: [Need], onward: [Probe]) -> List<Probe> {
   plans = needs.filter_map(need => need.steering)
   hop = plans.map(plan => plan.hop).min() else return []
   here = plans.filter(plan => plan.hop == hop)
@@ -276,11 +198,12 @@ fn steering_probes(
   // Any of the flows can miss every point, so a point has no say in those past its allowance.
   count = Set.of(here.map(plan => plan.allowance)).map(allowance => {
     searching = here.filter(plan => plan.allowance >= allowance)
-    min(allowance, flows_wanted(searching, shadowed.has(hop)))
+    min(allowance, flows_wanted(searching, overview.shadowed.has(hop)))
   })
 
-  room = max(limits.max_flows - flows_at[hop], 0)  // The round's other probes may have filled it.
-  new_flows(trace, hop, min(count.max() else 0, room))
+  flows = overview.flows_at[hop] + onward.count(probe => probe.hop == hop)
+  room = max(overview.limits.max_flows - flows, 0)
+  new_flows(overview.trace, hop, min(count.max() else 0, room))
 }
 
 // Probes that can be sent together. Nothing is left to do for the points before `frontier`, unless
@@ -291,36 +214,24 @@ pub data Round { frontier: Hop, probes: List<Probe> }
 // is one fork, at however many hops it's seen, so a loop is only explored once around. Returns none
 // when the map is finished.
 pub fn next_round(trace: Trace, stopping: StoppingTable, limits: Limits, first_hop: Hop) -> Round? {
-  var sightings = Map<Point, List<Probe>>(), flows_at = Map<Hop, Int>()
-  for hop in 1..=limits.max_hops { flows_at[hop] = 0 }
-  for probe, answer in trace.answers {
-    if probe.hop < first_hop { continue }
-    flows_at.increment(probe.hop)
-    if trace.point_at(probe, answer) is some(point) {
-      sightings.get_or_insert(point, []).push(probe)
-    }
-  }
-
-  tallies = trace.tallies()
-  shadowed = shadowed_hops(sightings, limits)
-  backward = backward_probes(trace, tallies, shadowed)
+  overview = Overview(trace, limits, first_hop)
+  backward = backward_probes(overview)
   if not backward.now.is_empty() { return Round { frontier: first_hop, probes: backward.now } }
 
   starts = starts_by_hop(trace)
-  ways = ways_to_points(sightings, tallies, limits)
+  ways = ways_to_points(overview)
   unprobed = Tally {}
-  var needs = sightings.filter_map((point, probes) => {
+  var needs = overview.sightings.filter_map((point, probes) => {
     if point.router == trace.destination or point.silent_hops >= limits.max_silent { return none }
-    tally = tallies.get(point) else unprobed
-    wanted = stopping.probes_wanted(tally)
+    wanted = stopping.probes_wanted(overview.tallies.get(point) else unprobed)
     if wanted == 0 { return none }
     var leads = Leads(probes)
     if point.silent_hops == 0 {
-      has_loop = ways[point].size > 1 and is_in_loop(point, tallies)
+      has_loop = ways[point].size > 1 and is_in_loop(overview, point)
       leads.keep_first_visits(trace, ways[point], has_loop)
     }
 
-    plan_need(trace, point, leads, tally, wanted, flows_at, limits, hop => {
+    plan_need(overview, point, leads, wanted, hop => {
       if point.silent_hops == 0 { return limits.max_flows }
       misses_left(trace, point, starts.get(hop) else [], stopping)
     })
@@ -328,11 +239,10 @@ pub fn next_round(trace: Trace, stopping: StoppingTable, limits: Limits, first_h
 
   nearest = needs.map(need => need.nearest_hop).min()
   needs.retain(need => need.nearest_hop == nearest)
-  due = backward.later.filter_map(flow => if flow.is_due(needs) { flow.probe } else { none })
+  due = backward.later.filter_map(flow => if is_due(flow, needs) { flow.probe } else { none })
   if not due.is_empty() { return Round { frontier: first_hop, probes: due } }
 
   frontier = try nearest
   onward = needs.flat_map(need => need.onward)
-  for probe in onward { flows_at.increment(probe.hop) }
-  Round { frontier, probes: onward + steering_probes(trace, needs, shadowed, flows_at, limits) }
+  Round { frontier, probes: onward + steering_probes(overview, needs, onward) }
 }
