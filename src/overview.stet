@@ -52,6 +52,15 @@ pub fn Overview.new(trace: Trace, limits: Limits, first_hop: Hop) -> Overview {
   Overview { trace, limits, tallies: trace.tallies(), sightings, flows_at, shadowed }
 }
 
+const unprobed = Tally {}
+
+pub fn Overview.tally_of(self, point: Point) -> read Tally { @tallies.get(point) else unprobed }
+
+// Says that nothing is probed past the point, since it's the destination or has been given up.
+pub fn Overview.is_end(self, point: Point) -> Bool {
+  point.router == @trace.destination or point.silent_hops >= @limits.max_silent
+}
+
 // Returns the points that flows have reached one hop past this one.
 pub fn Overview.points_past(self, point: Point) -> List<Point> {
   tally = @tallies.get(point) else return []

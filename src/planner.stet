@@ -5,10 +5,13 @@
 // probes that the table asks for.
 import addr { Addr }
 import ./backward { PutOff, backward_probes }
+import ./first_visits { FirstVisits }
+import ./leads { Leads }
 import ./limits { Limits }
 import ./overview { Overview, nearest_hop }
 import ./probe { Flow, Hop, Probe }
-import ./stopping { StoppingTable, Tally }
+import ./silence_search { SilenceSearch }
+import ./stopping { StoppingTable }
 import ./trace { Point, Trace }
 
 pub const scout_flow: Flow = 0
@@ -41,54 +44,23 @@ pub fn new_flows(trace: Trace, hop: Hop, count: Size) -> List<Probe> {
   List.filled_by(trace.worth_planning(count), index => trace.probe(first + index, hop))
 }
 
-// Returns the hops at which the known ways from the source reach each point, with the nearest
-// first. If a point was seen before any of them reaches it, that shows a way too.
-fn ways_to_points(overview: Overview) -> Map<Point, List<Hop>> {
-  first_seen = overview.sightings.keys().group_by(point => nearest_hop(overview.sightings[point]))
-  var ways = Map<Point, List<Hop>>(), reached = Set.of([Point { router: none }])
-  for hop in 1..=overview.limits.max_hops {
-    reached = Set.of(reached.keys().flat_map(point => overview.points_past(point)))
-    if first_seen.get(hop) is some(points) {
-      reached.extend(points.filter(point => not ways.has(point)))
-    }
+// New flows to try at a hop, in the hope that `missing` of them reach the point. At most
+// `allowance` may be started for its sake.
+data Steering { hop: Hop, missing: Size, likely_cost: Size, allowance: Int }
 
-    for point in reached { ways.get_or_insert(point, []).push(hop) }
-  }
-
-  ways
-}
-
-fn is_in_loop(overview: Overview, point: Point) -> Bool {
-  overview.reachable_from(overview.points_past(point)).has(point)
-}
-
-// Where a point's next probes can come from.
-data Leads {
-  nearest_hop: Hop,        // where it has been seen
-  sightings: List<Probe>,  // These flows may be probed on.
-  counts: Map<Hop, Int>,   // the hops where it may be steered for, and how often it was seen there
-}
-
-fn Leads.new(sightings: [Probe]) -> Leads {
-  var counts = Map<Hop, Int>()
-  for seen in sightings { counts.increment(seen.hop) }
-  Leads { nearest_hop: nearest_hop(sightings), sightings, counts }
-}
-
-// A flow that's back at a router always takes the branch that led it back, so it would use up the
-// table's row without looking for others. Any flow that was started past the router's nearest way
-// could be one, if there's a loop. So it's only kept where a longer way explains it and no loop is
-// known. A check's flows never are: they come in bulk, before anything could have shown a loop.
-fn Leads.keep_first_visits(edit self, trace: Trace, ways: [Hop], has_loop: Bool) {
-  nearest = ways[0]
-  explained = if has_loop { ways[..1] } else { ways }
-  @sightings.retain(seen => {
-    trace.answer_at(seen.flow, nearest) is not none
-      or (explained.has(seen.hop) and not trace.check_flows.has(seen.flow))
+// Steers at the hop where the point was seen most often, of those that the limits leave open.
+fn plan_steering(overview: Overview, leads: Leads, missing: Size) -> Steering? {
+  limits = overview.limits
+  open = leads.search_hops.filter(search => {
+    search.hop < limits.max_hops and overview.flows_at[search.hop] < limits.max_flows
   })
 
-  @counts.retain((hop, _) => explained.has(hop))
-  if @counts.is_empty() { @counts[nearest] = 1 }
+  best = try open.min_by(search => (-search.times_seen, search.hop))
+  wanted = min(missing, limits.max_flows)
+
+  // A point that has yet to be seen at the hop is taken to be as rare as one that was seen once.
+  likely_cost = wanted * overview.flows_at[best.hop] / max(best.times_seen, 1)
+  Steering { hop: best.hop, missing: wanted, likely_cost, allowance: best.allowance }
 }
 
 // What can be done for a point that needs more probes.
@@ -99,79 +71,42 @@ data Need {
   steering: Steering?,
 }
 
-// A flow that was put off waits for the end, unless it may be in a silence that's searched for.
-fn is_due(flow: PutOff, needs: [Need]) -> Bool {
-  needs.is_empty()
-    or needs.any(need => need.steering is not none and need.point.silent_hops >= flow.silent_hops)
-}
-
-// Returns each flow's first probe, by its hop and in order. A new flow has the highest label so
-// far.
-fn starts_by_hop(trace: Trace) -> Map<Hop, List<Probe>> {
-  var starts = Map<Hop, List<Probe>>(), unused = scout_flow
-  for probe, _ in trace.answers {
-    if probe.flow < unused { continue }
-    starts.get_or_insert(probe.hop, []).push(probe)
-    unused = probe.flow + 1
-  }
-
-  starts
-}
-
-// Returns how many more of the flows that are started at a hop may miss the silence, before its
-// search ends there. A slow router can leave a silence that no flow ever meets again.
-fn misses_left(trace: Trace, silence: Point, starts: [Probe], stopping: StoppingTable) -> Int {
-  met = starts.find_last_where(probe => trace.point_at(probe, trace.answers[probe]) == silence)
-  misses = if met is some(at) { starts.size - at - 1 } else { starts.size }
-  stopping.rows[stopping.rows.size - 1] - misses
-}
-
-// New flows to try at a hop, in the hope that `missing` of them reach the point. At most
-// `allowance` may be started for its sake.
-data Steering { hop: Hop, missing: Size, likely_cost: Size, allowance: Int }
-
-// Steers at the hop where the point was seen most often, of those where it's still searched for.
-fn plan_steering(
-  overview: Overview,
-  leads: Leads,
-  missing: Size,
-  allowance_at: fn(Hop) -> Int,
-) -> Steering? {
-  limits = overview.limits
-  counts = leads.counts.filter((hop, _) => {
-    hop < limits.max_hops and overview.flows_at[hop] < limits.max_flows and allowance_at(hop) > 0
-  })
-
-  best = try counts.entry_list().min_by(entry => (-entry.value, entry.key))
-  wanted = min(missing, limits.max_flows)
-  Steering {
-    hop: best.key,
-    missing: wanted,
-    likely_cost: wanted * overview.flows_at[best.key] / best.value,
-    allowance: allowance_at(best.key),
-  }
-}
-
-fn plan_need(
-  overview: Overview,
-  point: Point,
-  leads: Leads,
-  wanted: Size,
-  allowance_at: fn(Hop) -> Int,
-) -> Need? {
-  tally = overview.tallies.get(point)
+fn plan_need(overview: Overview, point: Point, leads: Leads, wanted: Size) -> Need? {
   var onward = List<Probe>()
+  tally = overview.tally_of(point)
   for seen in leads.sightings {
     if onward.size == wanted { break }
-    if seen.hop >= overview.limits.max_hops or tally?.flows.has(seen.flow) == true { continue }
+    if seen.hop >= overview.limits.max_hops or tally.flows.has(seen.flow) { continue }
     onward.push(overview.trace.probe(seen.flow, seen.hop + 1))
   }
 
   missing = overview.trace.worth_planning(wanted - onward.size)
-  steering = if missing > 0 { plan_steering(overview, leads, missing, allowance_at) } else { none }
-
+  steering = if missing > 0 { plan_steering(overview, leads, missing) } else { none }
   if onward.is_empty() and steering is none { return none }
-  Need { point, nearest_hop: leads.nearest_hop, onward, steering }
+  Need { point, nearest_hop: nearest_hop(overview.sightings[point]), onward, steering }
+}
+
+// Returns the needs of the nearest points that have any.
+fn nearest_needs(overview: Overview, stopping: StoppingTable) -> List<Need> {
+  routers = FirstVisits(overview)
+  silences = SilenceSearch(overview, stopping)
+  var needs = overview.sightings.filter_map((point, _) => {
+    if overview.is_end(point) { return none }
+    wanted = stopping.probes_wanted(overview.tally_of(point))
+    if wanted == 0 { return none }
+    leads = if point.silent_hops == 0 { routers.leads_to(point) } else { silences.leads_to(point) }
+    plan_need(overview, point, leads, wanted)
+  })
+
+  nearest = needs.map(need => need.nearest_hop).min()
+  needs.retain(need => need.nearest_hop == nearest)
+  needs
+}
+
+// A flow that was put off waits for the end, unless it may be in a silence that's searched for.
+fn is_due(flow: PutOff, needs: [Need]) -> Bool {
+  needs.is_empty()
+    or needs.any(need => need.steering is not none and need.point.silent_hops >= flow.silent_hops)
 }
 
 // The points at one hop share their new flows. Asking for half of what a rare point is likely to
@@ -218,31 +153,11 @@ pub fn next_round(trace: Trace, stopping: StoppingTable, limits: Limits, first_h
   backward = backward_probes(overview)
   if not backward.now.is_empty() { return Round { frontier: first_hop, probes: backward.now } }
 
-  starts = starts_by_hop(trace)
-  ways = ways_to_points(overview)
-  unprobed = Tally {}
-  var needs = overview.sightings.filter_map((point, probes) => {
-    if point.router == trace.destination or point.silent_hops >= limits.max_silent { return none }
-    wanted = stopping.probes_wanted(overview.tallies.get(point) else unprobed)
-    if wanted == 0 { return none }
-    var leads = Leads(probes)
-    if point.silent_hops == 0 {
-      has_loop = ways[point].size > 1 and is_in_loop(overview, point)
-      leads.keep_first_visits(trace, ways[point], has_loop)
-    }
-
-    plan_need(overview, point, leads, wanted, hop => {
-      if point.silent_hops == 0 { return limits.max_flows }
-      misses_left(trace, point, starts.get(hop) else [], stopping)
-    })
-  })
-
-  nearest = needs.map(need => need.nearest_hop).min()
-  needs.retain(need => need.nearest_hop == nearest)
+  needs = nearest_needs(overview, stopping)
   due = backward.later.filter_map(flow => if is_due(flow, needs) { flow.probe } else { none })
   if not due.is_empty() { return Round { frontier: first_hop, probes: due } }
 
-  frontier = try nearest
+  frontier = (try needs.first()).nearest_hop
   onward = needs.flat_map(need => need.onward)
   Round { frontier, probes: onward + steering_probes(overview, needs, onward) }
 }

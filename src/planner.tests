@@ -3,7 +3,7 @@ import ./helpers {
   way_lengths,
 }
 import ./probe { Answer }
-import ./stopping { parse_table }
+import ./stopping { Tally, parse_table }
 import ./topology { Topology }
 
 // Counts the flows that the router replied to and that were probed one hop on.
