@@ -23,10 +23,10 @@ fn steps_through(trace: Trace, last_hop: Hop) -> Set<Step> {
   }))
 }
 
-// A trace can be cut in two at a gate if all its flows were at the gate's router there, none had
+// A gate is a trace's bottleneck if all its flows were at the gate's router there, none had
 // arrived before, and none went back to an earlier router. `known_early` are the routers that other
 // destinations found before the gate.
-fn Gate.divides(self, trace: Trace, known_early: [Addr] = []) -> Bool {
+fn Gate.is_bottleneck_of(self, trace: Trace, known_early: [Addr] = []) -> Bool {
   claim if result {
     every probe, answer in trace.answers { probe.hop != @hop or answer == :reply(@router) }
   }
@@ -43,9 +43,10 @@ fn Gate.divides(self, trace: Trace, known_early: [Addr] = []) -> Bool {
   })
 }
 
-// Says whether the trace may reuse these hops. Its own flows have only met some of their routers.
-pub fn Approach.fits(self, trace: Trace) -> Bool {
-  claim if result {
+// Says that the gate isn't a bottleneck for a trace that would reuse these hops. Its own flows have
+// only met some of their routers, so the rest are taken from the steps.
+pub fn Approach.is_contradicted_by(self, trace: Trace) -> Bool {
+  claim if not result {
     every probe, answer in trace.answers {
       probe.hop != @gate.hop or answer == :reply(@gate.router)
     }
@@ -55,7 +56,7 @@ pub fn Approach.fits(self, trace: Trace) -> Bool {
     if step.answer is :reply(router) and router != @gate.router { router } else { none }
   })
 
-  @gate.divides(trace, on_the_way)
+  not @gate.is_bottleneck_of(trace, on_the_way)
 }
 
 // Returns the trace's gates at the hops after `after`, as far as `through`.
@@ -68,7 +69,7 @@ pub fn find_approaches(
   trace.routers_by_hop().filter_map((hop, routers) => {
     if hop <= after or hop > through { return none }
     gate = Gate { owner: trace.destination, hop, router: routers.key_at(0) }
-    if not gate.divides(trace) { return none }
+    if not gate.is_bottleneck_of(trace) { return none }
     var steps = steps_through(trace, hop), inherited = List<Gate>()
     if reused is some(earlier) {
       steps.add_all(earlier.steps)
@@ -96,7 +97,7 @@ pub shared port Sharing = Atlas {
   note_answers,
   publish,
   is_ready,
-  stands,
+  is_contradicted_by_owner,
   matching_approaches,
   width_of,
 }
@@ -153,17 +154,18 @@ fn Atlas.is_ready(self, guide: Guide) -> Bool {
   @frontiers.get(guide.destination) is some(frontier) and frontier >= guide.hop
 }
 
-// A gate falls once its owner meets another router, or silence, at its hop.
-fn Atlas.stands(self, gate: Gate) -> Bool {
-  @answers[gate.owner].all(((hop, answer)) => hop != gate.hop or answer == :reply(gate.router))
+// Says that the owner has met another router, or silence, at the gate's hop since it offered it.
+fn Atlas.is_contradicted_by_owner(self, gate: Gate) -> Bool {
+  @answers[gate.owner].any(((hop, answer)) => hop == gate.hop and answer != :reply(gate.router))
 }
 
-// Returns the standing gates that the scout reached by known steps alone, with the farthest first.
+// Returns the gates that the scout reached by known steps alone, with the farthest first. It leaves
+// out those that their owners have contradicted.
 fn Atlas.matching_approaches(self, scout: Trace) -> List<Approach> {
   waypoints(scout).filter_map(waypoint => {
     steps = steps_through(scout, waypoint.0)
     (try @approaches.get(waypoint)).first_where(
-      approach => approach.steps.has_all(steps) and @stands(approach.gate)
+      approach => approach.steps.has_all(steps) and not @is_contradicted_by_owner(approach.gate)
     )
   })
 }

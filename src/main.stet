@@ -10,10 +10,11 @@ import ./limits { Limits }
 import ./probe { Hop, Network }
 import ./report
 import ./route_map { RouteMap }
+import ./settings { Settings }
 import ./simulator { Budgets, ReplyBudgets, Simulator }
 import ./stopping { parse_table }
 import ./summary { Summary }
-import ./survey { Finding, Settings }
+import ./survey { Finding }
 import ./tester { FlowCount }
 import ./topology { parse_topology }
 import ./trace { Count }

@@ -6,8 +6,8 @@ import ./helpers {
 import ./limits { Limits }
 import ./probe { Hop }
 import ./route_map { Status, draw }
+import ./settings { Settings }
 import ./stopping { parse_table }
-import ./survey { Settings }
 import ./wire { run, with_reuse }
 
 fn text_of(flows: Str) -> Text {

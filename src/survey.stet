@@ -5,63 +5,15 @@ import tasks
 import ./atlas { Approach, Atlas, Sharing, find_approaches }
 import ./calm { Calm, CalmWatch }
 import ./diagnosis { Diagnosis }
-import ./limits { Limits }
 import ./pacing { Pacer, Pacing }
-import ./planner { new_flows, next_round, next_scout_probe }
+import ./planner { next_round, next_scout_probe }
 import ./probe { Hop, Network }
-import ./prober { Interrupted, extend }
+import ./prober { extend }
+import ./reuse { find_reusable, is_contradicted, run_check, standing_of }
 import ./route_map { RouteMap }
-import ./stopping { StoppingTable }
-import ./tester { FlowCount, test_flows }
-import ./trace { Count, Trace }
-
-pub data Settings {
-  stopping: StoppingTable,
-  limits: Limits,
-  timeout: Duration,
-  patience: Duration,
-  parallel: Count,
-  reuses_hops: Bool,
-  max_probes: Count = Int.max_value(),  // for each destination's map
-  tested_flows: FlowCount? = none,
-}
-
-// How many flows have to meet the gate's router before its hops are reused, and how many were sent.
-data Check { needed: Size, sent: Size }
-
-fn check_of(approach: Approach, trace: Trace, stopping: StoppingTable) -> Check {
-  Check {
-    needed: stopping.check_size(Sharing.width_of(approach, trace)),
-    sent: trace.answers.count((probe, _) => probe.hop == approach.gate.hop),
-  }
-}
-
-// Says that neither this destination's answers so far nor the owner's contradict the reused hops.
-fn holds(approach: Approach, trace: Trace) -> Bool {
-  claim if result { approach.fits(trace) }
-
-  approach.fits(trace) and Sharing.stands(approach.gate)
-}
-
-// Sends the flows that the check still needs, and says whether the hops may be reused.
-fn passes_check(edit trace: Trace, approach: Approach, settings: Settings) -> Bool {
-  check = check_of(approach, trace, settings.stopping)
-  if check.needed > settings.limits.max_flows or not holds(approach, trace) { return false }
-  probes = new_flows(trace, approach.gate.hop, check.needed - check.sent)
-  for probe in probes { trace.check_flows.add(probe.flow) }
-  extend(edit trace, probes, settings.timeout)
-  not trace.stopped_early and holds(approach, trace)
-}
-
-// Returns the farthest known gate that this destination's flows all go through too.
-fn confirm_approach(edit trace: Trace, settings: Settings) -> Approach? {
-  candidates = atlas.wait_for_approaches(trace) else fail Interrupted {}
-  for approach in take candidates {
-    if passes_check(edit trace, approach, settings) { return approach }
-  }
-
-  none
-}
+import ./settings { Settings }
+import ./tester { test_flows }
+import ./trace { Trace }
 
 // A map that reuses hops keeps its trace, since their check may have to grow.
 data Reuse { approach: Approach, trace: Trace }
@@ -83,7 +35,7 @@ fn explore(
 
   loop {
     // If a later answer contradicts the reused hops, they are mapped after all.
-    if reused is some(approach) and not holds(approach, trace) { reused = none }
+    if reused is some(approach) and is_contradicted(approach, trace) { reused = none }
     round = next_round(trace, settings.stopping, settings.limits, reused?.gate.hop else 1)
     frontier = round?.frontier else settings.limits.max_hops
     probes = if trace.stopped_early { none } else { round?.probes }
@@ -114,23 +66,22 @@ fn scout_and_explore(destination: Addr, settings: Settings) -> Explored {
     extend(edit trace, [probe], settings.timeout)
   }
 
-  reused = if settings.reuses_hops { confirm_approach(edit trace, settings) } else { none }
+  reused = if settings.reuses_hops { find_reusable(edit trace, settings) } else { none }
   explore(trace, reused, reused?.gate.hop else 1, settings)
 }
 
-// Says whether the reused hops' gate has fallen, or they have turned out to be too wide for the
-// check that they got.
-fn Explored.is_in_doubt(self, stopping: StoppingTable) -> Bool {
-  reuse = @reuse else return false
-  check = check_of(reuse.approach, reuse.trace, stopping)
-  check.sent < check.needed or not Sharing.stands(reuse.approach.gate)
+// Returns the map's reuse if the owners' later answers have left it unconfirmed.
+fn Explored.unconfirmed_reuse(self, settings: Settings) -> read Reuse? {
+  reuse = try @reuse
+  if standing_of(reuse.approach, reuse.trace, settings) is :confirmed { none } else { reuse }
 }
 
-fn finish_check(reuse: Reuse, settings: Settings) -> Explored {
+// Makes the check up to size, or else maps the reused hops after all.
+fn revisit(reuse: Reuse, settings: Settings) -> Explored {
   claim if succeeds { result.keeps_to(reuse.trace.max_probes) }
 
   var trace = reuse.trace
-  reused = if passes_check(edit trace, reuse.approach, settings) { reuse.approach } else { none }
+  reused = if run_check(edit trace, reuse.approach, settings) { reuse.approach } else { none }
   explore(trace, reused, settings.limits.max_hops, settings)
 }
 
@@ -148,13 +99,11 @@ fn map_routes(destinations: Set<Addr>, settings: Settings) -> List<RouteMap> {
 
     // An owner can get other answers in its early hops, or at their gate, after they've been
     // reused.
-    while routes.any(route => route.is_in_doubt(settings.stopping)) {
+    while routes.any(route => route.unconfirmed_reuse(settings) is not none) {
       invariant every route in routes { route.keeps_to(settings.max_probes) }
 
       tasks.each(edit routes, max_tasks: settings.parallel, (_, route) => {
-        if route.reuse is some(reuse) and route.is_in_doubt(settings.stopping) {
-          route = finish_check(reuse, settings)
-        }
+        if route.unconfirmed_reuse(settings) is some(reuse) { route = revisit(reuse, settings) }
       })
     }
 

@@ -3,6 +3,7 @@ import ./atlas { Gate }
 import ./helpers {
   Family, Layers, ip, network, random_sketch, router_at, true_answer, usual_limits,
 }
+import ./limits { Limits }
 import ./probe { Probe }
 import ./stopping { parse_table }
 import ./topology { Ration, Topology }

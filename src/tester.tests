@@ -5,7 +5,7 @@ import ./diagnosis { Group, Verdict }
 import ./fate { Cause }
 import ./helpers { Family, ip, network, random_sketch, true_answer }
 import ./probe { Answer }
-import ./survey { Settings }
+import ./settings { Settings }
 import ./topology { Topology }
 import ./wire { Run, audit, run, with_reuse }
 

@@ -8,8 +8,9 @@ import ./helpers { Family, address_of, true_answer, usual_limits, usual_table, w
 import ./limits { Limits }
 import ./probe { Answer, Flow, Network, Probe }
 import ./route_map { RouteMap, Router }
+import ./settings { Settings }
 import ./simulator { Budgets, ReplyBudgets, Simulator }
-import ./survey { Settings, investigate }
+import ./survey { investigate }
 import ./topology { Topology }
 import ./trace { Link }
 
