@@ -59,15 +59,15 @@ pub fn Approach.is_contradicted_by(self, trace: Trace) -> Bool {
   not @gate.is_bottleneck_of(trace, on_the_way)
 }
 
-// Returns the trace's gates at the hops after `after`, as far as `through`.
+// Returns the trace's gates at the hops after `after`, as far as `through` if that's given.
 pub fn find_approaches(
   trace: Trace,
   reused: Approach?,
   after: Hop,
-  through: Hop,
+  through: Hop?,
 ) -> List<Approach> {
   trace.routers_by_hop().filter_map((hop, routers) => {
-    if hop <= after or hop > through { return none }
+    if hop <= after or (through is some(last) and hop > last) { return none }
     gate = Gate { owner: trace.destination, hop, router: routers.key_at(0) }
     if not gate.is_bottleneck_of(trace) { return none }
     var steps = steps_through(trace, hop), inherited = List<Gate>()
@@ -83,9 +83,12 @@ pub fn find_approaches(
 // An earlier destination whose scout met the same router at `hop`.
 pub data Guide { destination: Addr, hop: Hop }
 
+// How far a destination's map has got.
+pub type Progress = done_before(Hop) | ended
+
 pub type Atlas {
   first_scouts: Map<(Hop, Addr), Addr> = Map(),
-  frontiers: Map<Addr, Hop> = Map(),
+  progress: Map<Addr, Progress> = Map(),
   approaches: Map<(Hop, Addr), List<Approach>> = Map(),
 
   // Each destination's different answers at each hop. They can grow after its gates are published.
@@ -139,9 +142,9 @@ fn Atlas.note_answers(edit self, trace: Trace) {
   @answers[trace.destination] = different_answers(trace)
 }
 
-// Announces that the trace is done with the hops before `frontier`, and found these gates.
-fn Atlas.publish(edit self, trace: Trace, frontier: Hop, approaches: [Approach]) {
-  @frontiers[trace.destination] = frontier
+// Announces how far the trace has got, and offers the gates that it has found since last time.
+fn Atlas.publish(edit self, trace: Trace, progress: Progress, approaches: [Approach]) {
+  @progress[trace.destination] = progress
   @note_answers(trace)
   for approach in approaches {
     @approaches.get_or_insert((approach.gate.hop, approach.gate.router), []).push(approach)
@@ -151,7 +154,10 @@ fn Atlas.publish(edit self, trace: Trace, frontier: Hop, approaches: [Approach])
 }
 
 fn Atlas.is_ready(self, guide: Guide) -> Bool {
-  @frontiers.get(guide.destination) is some(frontier) and frontier >= guide.hop
+  match @progress.get(guide.destination) else return false {
+    :done_before(frontier) => frontier >= guide.hop
+    :ended => true
+  }
 }
 
 // Says that the owner has met another router, or silence, at the gate's hop since it offered it.

@@ -5,10 +5,12 @@ fn gate_letters(approaches: [Approach]) -> Text {
 }
 
 fn Atlas.publish_all(edit self, trace: Trace, reused: Approach? = none) {
-  @publish(trace, 255, find_approaches(trace, reused, reused?.gate.hop else 1, 255))
+  @publish(trace, :ended, find_approaches(trace, reused, reused?.gate.hop else 1, none))
 }
 
-fn gates_in(flows: Str) -> Text { gate_letters(find_approaches(trace_of(flows), none, 1, 255)) }
+fn gates_in(flows: Str) -> Text {
+  gate_letters(find_approaches(trace_of(flows), none, 1, none))
+}
 
 test gates_in {
   "abcz"      => "bcz"
@@ -40,7 +42,7 @@ test "a gate falls when its owner gets another answer there, and another owner's
 
 test "a map that reused early hops passes their steps on" {
   var atlas = Atlas()
-  reused = find_approaches(trace_of("abd acd"), none, 1, 255)[0]
+  reused = find_approaches(trace_of("abd acd"), none, 1, none)[0]
   atlas.publish_all(trace_of("abde"), reused)
   expect gate_letters(atlas.matching_approaches(trace_of("acde"))) == "e"
 }
@@ -51,7 +53,7 @@ test "a scout waits for the first destination that went its way" {
   guide = Guide { destination: ip('z'), hop: 2 }
   expect atlas.enroll(trace_of("abc")) is none
   expect atlas.enroll(other) == guide and not atlas.is_ready(guide)
-  atlas.publish(trace_of("abc"), 2, [])
+  atlas.publish(trace_of("abc"), :done_before(2), [])
   expect atlas.is_ready(guide)
 }
 
@@ -85,6 +87,6 @@ test "the width takes in the hops that each owner reused, and all that's been fo
   }
 
   expect atlas.width_for("abejk") == 3
-  atlas.publish(trace_of("abe ace ade a*", 'x'), 255, [])
+  atlas.publish(trace_of("abe ace ade a*", 'x'), :ended, [])
   expect atlas.width_for("abejk") == 4
 }

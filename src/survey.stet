@@ -2,13 +2,14 @@
 // then tests their flows if that was asked for.
 import addr { Addr }
 import tasks
-import ./atlas { Approach, Atlas, Sharing, find_approaches }
+import ./atlas { Approach, Atlas, Sharing }
 import ./calm { Calm, CalmWatch }
 import ./diagnosis { Diagnosis }
 import ./pacing { Pacer, Pacing }
 import ./planner { next_round, next_scout_probe }
 import ./probe { Hop, Network }
 import ./prober { extend }
+import ./publisher { Publisher }
 import ./reuse { find_reusable, is_contradicted, run_check, standing_of }
 import ./route_map { RouteMap }
 import ./settings { Settings }
@@ -23,12 +24,13 @@ spec fn Explored.keeps_to(self, max_probes: Int) -> Bool {
   @map.probes <= max_probes and (@reuse is not some(reuse) or reuse.trace.max_probes == max_probes)
 }
 
-// Probes until nothing is left to do or the probes run out, and publishes the gates that are past
-// the hop `published`.
+fn first_own_hop(reused: Approach?) -> Hop { reused?.gate.hop else 1 }
+
+// Probes until nothing is left to do or the probes run out.
 fn explore(
   take trace: Trace,
   take reused: Approach?,
-  take published: Hop,
+  take publisher: Publisher,
   settings: Settings,
 ) -> Explored {
   claim if succeeds { result.keeps_to(old trace.max_probes) }
@@ -36,19 +38,14 @@ fn explore(
   loop {
     // If a later answer contradicts the reused hops, they are mapped after all.
     if reused is some(approach) and is_contradicted(approach, trace) { reused = none }
-    round = next_round(trace, settings.stopping, settings.limits, reused?.gate.hop else 1)
-    frontier = round?.frontier else settings.limits.max_hops
-    probes = if trace.stopped_early { none } else { round?.probes }
-    if settings.reuses_hops and (frontier > published or probes is none) {
-      // A map that stops early has no gates past its frontier, but mustn't be waited for there.
-      done_before = if probes is none { settings.limits.max_hops } else { frontier }
-      Sharing.publish(trace, done_before, find_approaches(trace, reused, published, frontier))
-      published = frontier
-    } else if settings.reuses_hops {
-      Sharing.note_answers(trace)
+    next = next_round(trace, settings.stopping, settings.limits, first_own_hop(reused))
+    if next is some(round) and not trace.stopped_early {
+      publisher.advance(trace, reused, round.frontier)
+      extend(edit trace, round.probes, settings.timeout)
+    } else {
+      publisher.end(trace, reused, next?.frontier)
+      break
     }
-
-    extend(edit trace, probes else break, settings.timeout)
   }
 
   map = route_map.draw(trace, settings.stopping, settings.limits, reused?.gate)
@@ -66,8 +63,9 @@ fn scout_and_explore(destination: Addr, settings: Settings) -> Explored {
     extend(edit trace, [probe], settings.timeout)
   }
 
-  reused = if settings.reuses_hops { find_reusable(edit trace, settings) } else { none }
-  explore(trace, reused, reused?.gate.hop else 1, settings)
+  if not settings.reuses_hops { return explore(trace, none, :nothing, settings) }
+  reused = find_reusable(edit trace, settings)
+  explore(trace, reused, :gates_past(first_own_hop(reused)), settings)
 }
 
 // Returns the map's reuse if the owners' later answers have left it unconfirmed.
@@ -82,7 +80,7 @@ fn revisit(reuse: Reuse, settings: Settings) -> Explored {
 
   var trace = reuse.trace
   reused = if run_check(edit trace, reuse.approach, settings) { reuse.approach } else { none }
-  explore(trace, reused, settings.limits.max_hops, settings)
+  explore(trace, reused, :answers, settings)
 }
 
 // Returns a map for each destination, in their order.
