@@ -2,7 +2,7 @@
 // router always takes the branch that led it back, so it would use up the table's row without
 // looking for others.
 import ./leads { Leads, SearchHop, count_by_hop }
-import ./overview { Overview, nearest_hop }
+import ./overview { Overview }
 import ./probe { Hop }
 import ./trace { Point }
 
@@ -11,11 +11,10 @@ pub type FirstVisits { overview: read Overview, ways: Map<Point, List<Hop>> }
 // Returns the hops at which the known ways from the source reach each point, with the nearest
 // first. If a point was seen before any of them reaches it, that shows a way too.
 fn ways_to_points(overview: Overview) -> Map<Point, List<Hop>> {
-  first_seen = overview.sightings.keys().group_by(point => nearest_hop(overview.sightings[point]))
   var ways = Map<Point, List<Hop>>(), reached = Set.of([Point { router: none }])
   for hop in 1..=overview.limits.max_hops {
     reached = Set.of(reached.keys().flat_map(point => overview.points_past(point)))
-    if first_seen.get(hop) is some(points) {
+    if overview.points_at.get(hop) is some(points) {
       reached.extend(points.filter(point => not ways.has(point)))
     }
 

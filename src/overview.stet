@@ -12,11 +12,12 @@ pub data Overview {
 
   // These leave out any reused hops.
   sightings: Map<Point, List<Probe>>,  // the probes that met each point
+  points_at: Map<Hop, List<Point>>,    // each point, under the nearest hop where it was seen
   flows_at: Map<Hop, Int>,             // how many flows have been probed at each hop
   shadowed: Set<Hop>,                  // where new flows are expected to meet a long silence
 }
 
-pub fn nearest_hop(sightings: [Probe]) -> Hop {
+fn nearest_hop(sightings: [Probe]) -> Hop {
   sightings.map(seen => seen.hop).min() else panic("a point is only known once it's seen")
 }
 
@@ -48,8 +49,9 @@ pub fn Overview.new(trace: Trace, limits: Limits, first_hop: Hop) -> Overview {
     }
   }
 
+  points_at = sightings.keys().group_by(point => nearest_hop(sightings[point]))
   shadowed = shadowed_hops(sightings, limits)
-  Overview { trace, limits, tallies: trace.tallies(), sightings, flows_at, shadowed }
+  Overview { trace, limits, tallies: trace.tallies(), sightings, points_at, flows_at, shadowed }
 }
 
 const unprobed = Tally {}

@@ -8,7 +8,7 @@ import ./backward { PutOff, backward_probes }
 import ./first_visits { FirstVisits }
 import ./leads { Leads }
 import ./limits { Limits }
-import ./overview { Overview, nearest_hop }
+import ./overview { Overview }
 import ./probe { Flow, Hop, Probe }
 import ./silence_search { SilenceSearch }
 import ./stopping { StoppingTable }
@@ -66,7 +66,6 @@ fn plan_steering(overview: Overview, leads: Leads, missing: Size) -> Steering? {
 // What can be done for a point that needs more probes.
 data Need {
   point: Point,
-  nearest_hop: Hop,
   onward: List<Probe>,  // These take flows that were seen at the point one hop further.
   steering: Steering?,
 }
@@ -83,24 +82,31 @@ fn plan_need(overview: Overview, point: Point, leads: Leads, wanted: Size) -> Ne
   missing = overview.trace.worth_planning(wanted - onward.size)
   steering = if missing > 0 { plan_steering(overview, leads, missing) } else { none }
   if onward.is_empty() and steering is none { return none }
-  Need { point, nearest_hop: nearest_hop(overview.sightings[point]), onward, steering }
+  Need { point, onward, steering }
 }
 
-// Returns the needs of the nearest points that have any.
-fn nearest_needs(overview: Overview, stopping: StoppingTable) -> List<Need> {
+// Returns the nearest hop whose points have any needs, and those needs.
+fn nearest_needs(overview: Overview, stopping: StoppingTable) -> (Hop?, List<Need>) {
   routers = FirstVisits(overview)
   silences = SilenceSearch(overview, stopping)
-  var needs = overview.sightings.filter_map((point, _) => {
-    if overview.is_end(point) { return none }
-    wanted = stopping.probes_wanted(overview.tally_of(point))
-    if wanted == 0 { return none }
-    leads = if point.silent_hops == 0 { routers.leads_to(point) } else { silences.leads_to(point) }
-    plan_need(overview, point, leads, wanted)
-  })
+  for hop in overview.points_at.keys().sorted() {
+    needs = overview.points_at[hop].filter_map(point => {
+      if overview.is_end(point) { return none }
+      wanted = stopping.probes_wanted(overview.tally_of(point))
+      if wanted == 0 { return none }
+      leads = if point.silent_hops == 0 {
+        routers.leads_to(point)
+      } else {
+        silences.leads_to(point)
+      }
 
-  nearest = needs.map(need => need.nearest_hop).min()
-  needs.retain(need => need.nearest_hop == nearest)
-  needs
+      plan_need(overview, point, leads, wanted)
+    })
+
+    if not needs.is_empty() { return (hop, needs) }
+  }
+
+  (none, [])
 }
 
 // A flow that was put off waits for the end, unless it may be in a silence that's searched for.
@@ -153,11 +159,11 @@ pub fn next_round(trace: Trace, stopping: StoppingTable, limits: Limits, first_h
   backward = backward_probes(overview)
   if not backward.now.is_empty() { return Round { frontier: first_hop, probes: backward.now } }
 
-  needs = nearest_needs(overview, stopping)
+  (nearest, needs) = nearest_needs(overview, stopping)
   due = backward.later.filter_map(flow => if is_due(flow, needs) { flow.probe } else { none })
   if not due.is_empty() { return Round { frontier: first_hop, probes: due } }
 
-  frontier = (try needs.first()).nearest_hop
+  frontier = try nearest
   onward = needs.flat_map(need => need.onward)
   Round { frontier, probes: onward + steering_probes(overview, needs, onward) }
 }
