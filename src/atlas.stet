@@ -7,6 +7,11 @@ import ./trace { Point, Trace }
 // Says that `owner`'s map has the hops before `hop`, and that all its flows met at `router` there.
 pub data Gate { owner: Addr, hop: Hop, router: Addr }
 
+// Says that all of the trace's probes at the gate's hop met its router.
+pub spec fn Gate.is_met_by(self, trace: Trace) -> Bool {
+  every probe, answer in trace.answers { probe.hop != @hop or answer == :reply(@router) }
+}
+
 data Step { from: Point, answer: Answer }
 
 // A gate, and every step that's known to lead up to it.
@@ -27,9 +32,7 @@ fn steps_through(trace: Trace, last_hop: Hop) -> Set<Step> {
 // arrived before, and none went back to an earlier router. `known_early` are the routers that other
 // destinations found before the gate.
 fn Gate.is_bottleneck_of(self, trace: Trace, known_early: [Addr] = []) -> Bool {
-  claim if result {
-    every probe, answer in trace.answers { probe.hop != @hop or answer == :reply(@router) }
-  }
+  claim if result { @is_met_by(trace) }
 
   var early = Set.of(trace.answers.filter_map((probe, answer) => {
     if probe.hop < @hop and answer is :reply(router) { router } else { none }
@@ -46,11 +49,7 @@ fn Gate.is_bottleneck_of(self, trace: Trace, known_early: [Addr] = []) -> Bool {
 // Says that the gate isn't a bottleneck for a trace that would reuse these hops. Its own flows have
 // only met some of their routers, so the rest are taken from the steps.
 pub fn Approach.is_contradicted_by(self, trace: Trace) -> Bool {
-  claim if not result {
-    every probe, answer in trace.answers {
-      probe.hop != @gate.hop or answer == :reply(@gate.router)
-    }
-  }
+  claim if not result { @gate.is_met_by(trace) }
 
   on_the_way = @steps.filter_map(step => {
     if step.answer is :reply(router) and router != @gate.router { router } else { none }

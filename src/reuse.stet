@@ -9,7 +9,7 @@ import ./trace { Trace }
 // Says that an answer so far, this destination's or the owner's, doesn't fit the hops. Such an
 // answer stays, so no check can make up for it.
 pub fn is_contradicted(approach: Approach, trace: Trace) -> Bool {
-  claim if not result { not approach.is_contradicted_by(trace) }
+  claim if not result { approach.gate.is_met_by(trace) }
 
   approach.is_contradicted_by(trace) or Sharing.is_contradicted_by_owner(approach.gate)
 }
@@ -22,6 +22,8 @@ pub type Standing =
 // Says whether the hops may be reused, on what's known now. Later answers can contradict them, or
 // show that they are wider and need a larger check.
 pub fn standing_of(approach: Approach, trace: Trace, settings: Settings) -> Standing {
+  claim result is :ruled_out or approach.gate.is_met_by(trace)
+
   if is_contradicted(approach, trace) { return :ruled_out }
   needed = settings.stopping.check_size(Sharing.width_of(approach, trace))
   sent = trace.answers.count((probe, _) => probe.hop == approach.gate.hop)
@@ -31,6 +33,8 @@ pub fn standing_of(approach: Approach, trace: Trace, settings: Settings) -> Stan
 
 // Sends the flows that the hops lack, and says whether all of them went and met the gate's router.
 pub fn run_check(edit trace: Trace, approach: Approach, settings: Settings) -> Bool {
+  claim if succeeds and result { approach.gate.is_met_by(trace) }
+
   match standing_of(approach, trace, settings) {
     :ruled_out => false
     :confirmed => not trace.stopped_early
@@ -45,6 +49,8 @@ pub fn run_check(edit trace: Trace, approach: Approach, settings: Settings) -> B
 
 // Returns the farthest known gate that this destination's flows all go through too.
 pub fn find_reusable(edit trace: Trace, settings: Settings) -> Approach? {
+  claim if succeeds and result is some(approach) { approach.gate.is_met_by(trace) }
+
   candidates = atlas.wait_for_approaches(trace) else fail Interrupted {}
   for approach in take candidates {
     if run_check(edit trace, approach, settings) { return approach }

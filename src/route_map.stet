@@ -227,9 +227,7 @@ pub fn draw(
   reused: Gate? = none,
 ) -> RouteMap {
   // Hops are only left out if all of the destination's own flows met the gate's router.
-  proved require if reused is some(gate) {
-    every probe, answer in trace.answers { probe.hop != gate.hop or answer == :reply(gate.router) }
-  }
+  proved require if reused is some(gate) { gate.is_met_by(trace) }
 
   spec start = reused?.hop else 1  // the map's first hop
   claim result.destination == trace.destination and result.reused == reused

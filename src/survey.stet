@@ -33,11 +33,12 @@ fn explore(
   take publisher: Publisher,
   settings: Settings,
 ) -> Explored {
+  proved require if reused is some(approach) { approach.gate.is_met_by(trace) }
   claim if succeeds { result.keeps_to(old trace.max_probes) }
 
   loop {
-    // If a later answer contradicts the reused hops, they are mapped after all.
-    if reused is some(approach) and is_contradicted(approach, trace) { reused = none }
+    invariant if reused is some(approach) { approach.gate.is_met_by(trace) }
+
     next = next_round(trace, settings.stopping, settings.limits, first_own_hop(reused))
     if next is some(round) and not trace.stopped_early {
       publisher.advance(trace, reused, round.frontier)
@@ -46,6 +47,9 @@ fn explore(
       publisher.end(trace, reused, next?.frontier)
       break
     }
+
+    // If a later answer contradicts the reused hops, they are mapped after all.
+    if reused is some(approach) and is_contradicted(approach, trace) { reused = none }
   }
 
   map = route_map.draw(trace, settings.stopping, settings.limits, reused?.gate)
