@@ -1,4 +1,5 @@
-import ./helpers { ip, letter_of, trace_of }
+import ./helpers { trace_of }
+import ./sketch { ip, letter_of }
 
 fn gate_letters(approaches: [Approach]) -> Text {
   approaches.map(approach => "{letter_of(approach.gate.router)}").join("")

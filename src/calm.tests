@@ -1,5 +1,6 @@
-import ./helpers { ip, time_at }
+import ./helpers { time_at }
 import ./probe { Probe }
+import ./sketch { ip }
 
 fn CalmWatch.hear(edit self, hop: Hop, sent: Duration, received: Duration) {
   @note_reply(Reply {

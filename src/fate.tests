@@ -1,4 +1,5 @@
-import ./helpers { answer_of, ip, letter_of }
+import ./helpers { answer_of }
+import ./sketch { ip, letter_of }
 
 // Says what became of a flow to z, with a limit of six hops and of two silent ones.
 fn outcome_of(first: u8, followed: Str) -> Text {

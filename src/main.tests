@@ -1,6 +1,6 @@
 // These tests run the real main on a simulated machine.
 import server/scenarios { CommandResult, run_command, write_file }
-import ./helpers { network_json }
+import ./sketch { network_json }
 
 fn with_tool(scene: fn()) {
   scenarios.run(main, autostart: false, () => {

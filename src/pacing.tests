@@ -1,5 +1,6 @@
-import ./helpers { ip, time_at }
+import ./helpers { time_at }
 import ./probe { Probe }
+import ./sketch { ip }
 
 // The reply comes at once, from the first hop.
 fn Pacer.reply(

@@ -1,8 +1,8 @@
 import ./helpers {
-  answer_of, explored, ip, network, random_sketch, trace_of, true_answer, usual_limits, usual_table,
-  way_lengths,
+  answer_of, explored, trace_of, true_answer, usual_limits, usual_table, way_lengths,
 }
 import ./probe { Answer }
+import ./sketch { ip, network, random_sketch }
 import ./stopping { Tally, parse_table }
 import ./topology { Topology }
 

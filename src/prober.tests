@@ -1,8 +1,8 @@
 import sim
 import ./calm { CalmWatch }
-import ./helpers { ip, network }
 import ./pacing { Pacer }
 import ./simulator { Budgets, ReplyBudgets, Simulator }
+import ./sketch { ip, network }
 
 // Only the first two hops can reply within the timeout.
 with Budgets = ReplyBudgets(),

@@ -1,12 +1,10 @@
 import json
-import ./helpers {
-  Family, diagnoses_of, network, outcomes_of, random_sketch, stopped_trace_of, trace_of,
-  usual_limits,
-}
+import ./helpers { diagnoses_of, outcomes_of, stopped_trace_of, trace_of, usual_limits }
 import ./limits { Limits }
 import ./probe { Hop }
 import ./route_map { Status, draw }
 import ./settings { Settings }
+import ./sketch { Family, network, random_sketch }
 import ./stopping { parse_table }
 import ./wire { run, with_reuse }
 

@@ -1,8 +1,6 @@
-import ./helpers {
-  explored, ip, letter_of, network, random_sketch, stopped_trace_of, trace_of, usual_limits,
-  usual_table,
-}
+import ./helpers { explored, stopped_trace_of, trace_of, usual_limits, usual_table }
 import ./probe { Answer }
+import ./sketch { ip, letter_of, network, random_sketch }
 import ./stopping { parse_table }
 
 fn features_in(flows: Str) -> Text {

@@ -1,6 +1,7 @@
 import sim
-import ./helpers { answer_of, ip, network }
+import ./helpers { answer_of }
 import ./probe { Answer, Hop }
+import ./sketch { ip, network }
 
 with Budgets = ReplyBudgets(),
   Network = Simulator { topology: network("a>B B>c c>z", rationed: "c", every_ms: 500) }

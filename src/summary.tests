@@ -1,4 +1,5 @@
-import ./helpers { cause_of, diagnoses_of, ip }
+import ./helpers { cause_of, diagnoses_of }
+import ./sketch { ip }
 
 fn total(verdict: Verdict, mark: u8, flows: Size, destinations: Str) -> CauseTotal {
   CauseTotal {

@@ -1,13 +1,12 @@
 import sim
 import ./atlas { Gate }
-import ./helpers {
-  Family, Layers, ip, network, random_sketch, router_at, true_answer, usual_limits,
-}
+import ./helpers { true_answer, usual_limits }
 import ./limits { Limits }
 import ./probe { Probe }
+import ./sketch { Family, addresses_of, ip, layers, network, random_sketch }
 import ./stopping { parse_table }
 import ./topology { Ration, Topology }
-import ./wire { Run, audit, check_answers, run, run_to, usual_settings, with_reuse }
+import ./wire { Run, audit, check_answers, run, usual_settings, with_reuse }
 
 test "the maps of a tangled network agree with the wire" (seed: u32) {
   family = each(Family.all)
@@ -119,9 +118,9 @@ test "a rationing router isn't flooded because its neighbor is silent" {
   expect wasted < at_b.size - wasted
 }
 
-// Returns the addresses from 100.64.0.1 on.
-fn subnet(size: Int) -> List<Addr> {
-  List.filled_by(size, index => Addr.v4(u32(0x6440_0001 + index)))
+// Names the hosts from 100.64.0.1 on.
+fn subnet(size: Int) -> Text {
+  List.filled_by(size, index => "100.64.0.{index + 1}").join(",")
 }
 
 // Maps hosts behind layers of 1, 1 and `width` routers, of which the last layer's first rations.
@@ -134,10 +133,8 @@ fn map_past_ration(
 ) -> Run {
   sim.set_max_delay(0ms)
   hosts = subnet(host_count)
-  var layers = Layers([1, 1, width], hosts, seed)
-  layers.router(3).ration = ration
-  topology = layers.topology()
-  done = run_to(topology, hosts, settings)
+  topology = network(layers([1, 1, width], hosts), seed, "3.1", ration.every_ms, ration.burst)
+  done = run(topology, hosts, settings)
   check_answers(done, topology)
   done
 }
@@ -159,10 +156,10 @@ test "a quick ration changes none of 64 hosts' maps, and doesn't hold them up" {
   sim.set_max_delay(0ms)
   hosts = subnet(64)
   settings = Settings { ..usual_settings(), parallel: 64, timeout: 30ms, patience: 200ms }
-  var layers = Layers { ..Layers([1, 1, 4], hosts), hop_delay_ms: 0 }
-  plain = run_to(layers.topology(), hosts, settings)
-  layers.router(3).ration = Ration { burst: 5, every_ms: 1 }
-  done = run_to(layers.topology(), hosts, settings)
+  sketch = layers([1, 1, 4], hosts)
+  plain = run(network(sketch, hop_delay_ms: 0), hosts, settings)
+  done =
+    run(network(sketch, rationed: "3.1", every_ms: 1, burst: 5, hop_delay_ms: 0), hosts, settings)
   expect done.maps == plain.maps and done.time < 10s
   expect done.maps[..4].map(map => map.probes) == [87, 124, 88, 111]
   expect done.maps.sum(map => map.probes) == 5540
@@ -256,11 +253,8 @@ test "a silent hop costs three tries, and a hop that answers costs one" {
 // Maps a host behind a gateway and layers of one width, where a router at one hop drops its flows.
 fn map_past_dead_branch(depth: Int, width: Int, dead_hop: Int, seed: Int) -> Run {
   sim.set_max_delay(0ms)
-  var layers = Layers([1] + List.filled(depth, width), [ip('z')], seed)
-  layers.router(dead_hop).next = []
-  layers.router(dead_hop).routes = []
-  topology = layers.topology()
-  done = run_to(topology, [ip('z')], with_reuse())
+  topology = network(layers([1] + List.filled(depth, width), "z") + " {dead_hop}.1:z>", seed)
+  done = run(topology, "z", with_reuse())
   audit(done)
   check_answers(done, topology)
   done
@@ -269,7 +263,8 @@ fn map_past_dead_branch(depth: Int, width: Int, dead_hop: Int, seed: Int) -> Run
 test "a dead branch before 12 more layers of four is mapped in under a minute" {
   done = map_past_dead_branch(depth: 13, width: 4, dead_hop: 2, seed: each(0..3))
   silences = done.maps[0].silences
-  expect silences.size >= 6 and silences.all(silence => silence.stretch.before == router_at(2))
+  dead = addresses_of("2.1")[0]
+  expect silences.size >= 6 and silences.all(silence => silence.stretch.before == dead)
   expect done.time < 1m
 }
 

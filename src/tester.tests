@@ -3,9 +3,10 @@ import format { Flat }
 import sim
 import ./diagnosis { Group, Verdict }
 import ./fate { Cause }
-import ./helpers { Family, ip, network, random_sketch, true_answer }
+import ./helpers { true_answer }
 import ./probe { Answer }
 import ./settings { Settings }
+import ./sketch { Family, ip, network, random_sketch }
 import ./topology { Topology }
 import ./wire { Run, audit, run, with_reuse }
 

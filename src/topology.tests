@@ -1,5 +1,6 @@
-import ./helpers { Family, Layers, address_of, ip, letter_of, network, true_answer }
+import ./helpers { true_answer }
 import ./probe { Answer }
+import ./sketch { Family, address_of, ip, layers, letter_of, network }
 
 // Returns the node at each of the first five hops, or a dash where the probe is dropped.
 fn path(topology: Topology, destination: u8, flow: Flow) -> Text {
@@ -84,9 +85,10 @@ test "no two flows share their luck, whatever their labels, destinations and see
   })
 
   // There are 2^48 paths, so two flows don't take the same one by chance.
+  sketch = layers([1] + List.filled(24, 4), hosts.map(host => "[{host}]").join(","))
   var paths = Set<List<Answer>>()
   for seed in Int(first_seed)..Int(first_seed) + 2 {
-    topology = Layers([1] + List.filled(24, 4), hosts, seed).topology()
+    topology = network(sketch, seed)
     for destination in hosts {
       for flow in 0..8 {
         paths.add(List.filled_by(25, at => {

@@ -1,4 +1,5 @@
-import ./helpers { ip, letter_of, trace_of }
+import ./helpers { trace_of }
+import ./sketch { ip, letter_of }
 
 fn links_of(flows: Str) -> Text {
   trace_of(flows).links().map(link => "{letter_of(link.from)}{letter_of(link.to)}").join(" ")

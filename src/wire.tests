@@ -4,12 +4,13 @@ import addr { Addr }
 import tasks
 import ./atlas { Gate }
 import ./diagnosis { Diagnosis }
-import ./helpers { Family, address_of, true_answer, usual_limits, usual_table, way_lengths }
+import ./helpers { true_answer, usual_limits, usual_table, way_lengths }
 import ./limits { Limits }
 import ./probe { Answer, Flow, Network, Probe }
 import ./route_map { RouteMap, Router }
 import ./settings { Settings }
 import ./simulator { Budgets, ReplyBudgets, Simulator }
+import ./sketch { Family, addresses_of }
 import ./survey { investigate }
 import ./topology { Topology }
 import ./trace { Link }
@@ -46,6 +47,7 @@ Lagging is Network {
   }
 }
 
+// The destinations are named as in a sketch.
 pub fn run(
   topology: Topology,
   destinations: Str,
@@ -53,20 +55,11 @@ pub fn run(
   family: Family = :v4,
   lag: Duration = 0s,
 ) -> Run {
-  run_to(topology, destinations.bytes.map(letter => address_of(letter, family)), settings, lag)
-}
-
-pub fn run_to(
-  topology: Topology,
-  destinations: [Addr],
-  settings: Settings,
-  lag: Duration = 0s,
-) -> Run {
   start = Clock.monotonic()
   with Budgets = ReplyBudgets() {
     with Network = Lagging { simulator: Simulator { topology }, lag } {
       earlier = Network.exchange.calls.size
-      findings = investigate(Set.of(destinations), settings)
+      findings = investigate(Set.of(addresses_of(destinations, family)), settings)
       wire = Network.exchange.calls[earlier..].map(call => {
         some(:answered(answer)) = call.result else panic("nothing cancels these tests")
         (call.args.probe, answer)
