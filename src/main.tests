@@ -238,53 +238,33 @@ test "an IPv6 network is mapped, however its addresses are spelled" with scenari
   })
 }
 
-// The rest of this file has networks that users reported. A router's choices depend on its address,
-// so they keep their own. Two numbers stand for a router in 10.0.0.0/16, and one for a host.
-// Other addresses are written in full.
-fn full_address(short: Str) -> Text {
-  if short.has(':') or short.count(".") == 3 { return "\"{short}\"" }
-  if short.has('.') { "\"10.0.{short}\"" } else { "\"203.0.113.{short}\"" }
-}
-
-fn node(address: Str, next: Str = "", other_fields: Str = "") -> Text {
-  hops = next.words().map(word => full_address(word)).join(",")
-  "\{\"address\":{full_address(address)},\"next\":[{hops}]{other_fields}}"
-}
-
-// A router that leads to both hosts, and the hosts.
-fn last_hops(address: Str) -> List<Text> {
-  [node(address, "", routes([("203.0.113.1", "1"), ("203.0.113.2", "2")])), node("1"), node("2")]
-}
-
 const example_table: Str = embed "../examples/table-95.txt"
 
-fn check_printed(
-  nodes: [Text],
+// Maps the hosts one at a time, and checks all that's printed. That has to be the same whether or
+// not a hop takes time. The nodes in `rationed` send four replies at once, and earn one every 3 ms.
+fn check_run(
+  sketch: Str,
+  hosts: Str,
   expected: Str,
-  hosts: Str = "1 2",
+  options: Str = "",
   stopping: Str = example_table,
   seed: Int = 0,
-  options: Str = "",
+  rationed: Str = "",
+  exit_code: u8 = 0,
 ) {
+  hop_delay_ms = each(0, 1)
   with_tool(() => {
-    write_file("net", "\{\"gateway\":\"10.0.1.1\",\"seed\":{seed},\"nodes\":[{nodes.join(",")}]}")
+    write_file("net", network_json(sketch, seed, rationed, 3, burst: 4, hop_delay_ms: hop_delay_ms))
     write_file("table", stopping)
-    write_file("list", hosts.words().map(host => "203.0.113.{host}\n").join(""))
+    write_file("list", hosts.replace(",", "\n"))
     timing = "--parallel 1 --timeout 20ms --patience 20ms"
     expect run_command("-n net -t table list {timing} {options}".trim())
-      == CommandResult { stdout: expected }
+      == CommandResult { exit_code, stdout: expected }
   })
 }
 
-fn fork_of_four(second_branch: Str = "") -> List<Text> {
-  last_hops("3.1") + [
-    node("1.1", "2.1 2.2 2.3 2.4"),
-    node("2.1", "3.1"),
-    node("2.2", "3.1", second_branch),
-    node("2.3", "3.1"),
-    node("2.4", "3.1"),
-  ]
-}
+const two_hosts = "203.0.113.1,203.0.113.2"
+const fork_of_four = "1.1>2.1,2.2,2.3,2.4 2.1,2.2,2.3,2.4>3.1 3.1:{two_hosts}"
 
 const fork_of_four_map = """
   203.0.113.1: reached at hop 4, 87 probes
@@ -308,139 +288,124 @@ const fork_of_four_map = """
   """
 
 test "an early branch that drops only the second destination's flows is shown" with scenarios {
-  nodes = fork_of_four(`,"routes":[{"to":"203.0.113.2/32","next":[]}]`)
-  check_printed(
-    nodes,
-    fork_of_four_map + """
+  expected = fork_of_four_map + """
 
-      203.0.113.2: reached at hop 4, 132 probes
-         1  10.0.1.1  FORK  fully explored with 21 probes
-            ├─> 10.0.2.1  flows 21, 26, 36
-            ├─> 10.0.2.2  flows 19, 22, 25 and 4 more
-            ├─> 10.0.2.3  flows 0, 23, 24 and 6 more
-            └─> 10.0.2.4  flows 28, 37
-         2  10.0.2.1  fully explored with 6 probes
-            └─> 10.0.3.1  flows 21, 26, 36 and 3 more
-         2  10.0.2.2  unsure after 6 probes: silence may hide more
-            └─┄ * * * * (given up)  6 separate silent stretches, flows 6, 17, 19 and 3 more
-         2  10.0.2.3  fully explored with 6 probes
-            └─> 10.0.3.1  flows 0, 23, 24 and 3 more
-         2  10.0.2.4  fully explored with 6 probes
-            └─> 10.0.3.1  flows 28, 37, 43 and 3 more
-         3  10.0.3.1  REJOIN  fully explored with 6 probes
-            └─> 203.0.113.2  flows 0, 1, 2 and 3 more
-         4  203.0.113.2  destination
+    203.0.113.2: reached at hop 4, 132 probes
+       1  10.0.1.1  FORK  fully explored with 21 probes
+          ├─> 10.0.2.1  flows 21, 26, 36
+          ├─> 10.0.2.2  flows 19, 22, 25 and 4 more
+          ├─> 10.0.2.3  flows 0, 23, 24 and 6 more
+          └─> 10.0.2.4  flows 28, 37
+       2  10.0.2.1  fully explored with 6 probes
+          └─> 10.0.3.1  flows 21, 26, 36 and 3 more
+       2  10.0.2.2  unsure after 6 probes: silence may hide more
+          └─┄ * * * * (given up)  6 separate silent stretches, flows 6, 17, 19 and 3 more
+       2  10.0.2.3  fully explored with 6 probes
+          └─> 10.0.3.1  flows 0, 23, 24 and 3 more
+       2  10.0.2.4  fully explored with 6 probes
+          └─> 10.0.3.1  flows 28, 37, 43 and 3 more
+       3  10.0.3.1  REJOIN  fully explored with 6 probes
+          └─> 203.0.113.2  flows 0, 1, 2 and 3 more
+       4  203.0.113.2  destination
 
-      """,
-  )
+    """
+  check_run("{fork_of_four} 2.2:203.0.113.2>", two_hosts, expected)
 }
 
 test "a fork of four is reused after the table's row for four" with scenarios {
-  check_printed(
-    fork_of_four(),
-    fork_of_four_map + """
+  expected = fork_of_four_map + """
 
-      203.0.113.2: reached at hop 4, 29 probes
-            hops before 3 are reused from 203.0.113.1, and only spot-checked
-         3  10.0.3.1  fully explored with 6 probes
-            └─> 203.0.113.2  flows 0, 1, 2 and 3 more
-         4  203.0.113.2  destination
+    203.0.113.2: reached at hop 4, 29 probes
+          hops before 3 are reused from 203.0.113.1, and only spot-checked
+       3  10.0.3.1  fully explored with 6 probes
+          └─> 203.0.113.2  flows 0, 1, 2 and 3 more
+       4  203.0.113.2  destination
 
-      """,
-  )
+    """
+  check_run(fork_of_four, two_hosts, expected)
 }
 
 test "a fork isn't reused if its row is above the limit on flows" with scenarios {
-  check_printed(
-    fork_of_four(),
+  expected = """
+    203.0.113.1: reached at hop 4, 66 probes
+       1  10.0.1.1  FORK  unfinished after 20 probes: too few flows reached it
+          ├─> 10.0.2.1  flows 1, 5, 6 and 2 more
+          ├─> 10.0.2.2  flows 4, 8, 9 and 3 more
+          ├─> 10.0.2.3  flows 2, 3, 14 and 2 more
+          └─> 10.0.2.4  flows 0, 7, 17 and 1 more
+       2  10.0.2.1  unfinished after 5 probes: too few flows reached it
+          └─> 10.0.3.1  flows 1, 5, 6 and 2 more
+       2  10.0.2.2  fully explored with 6 probes
+          └─> 10.0.3.1  flows 4, 8, 9 and 3 more
+       2  10.0.2.3  unfinished after 5 probes: too few flows reached it
+          └─> 10.0.3.1  flows 2, 3, 14 and 2 more
+       2  10.0.2.4  unfinished after 4 probes: too few flows reached it
+          └─> 10.0.3.1  flows 0, 7, 17 and 1 more
+       3  10.0.3.1  REJOIN  fully explored with 6 probes
+          └─> 203.0.113.1  flows 0, 1, 5 and 3 more
+       4  203.0.113.1  destination
+
+    203.0.113.2: reached at hop 4, 62 probes
+       1  10.0.1.1  FORK  unfinished after 20 probes: too few flows reached it
+          ├─> 10.0.2.1  flows 1, 9
+          ├─> 10.0.2.2  flows 6, 17, 19
+          ├─> 10.0.2.3  flows 0, 2, 3 and 7 more
+          └─> 10.0.2.4  flows 4, 8, 10 and 2 more
+       2  10.0.2.1  unfinished after 2 probes: too few flows reached it
+          └─> 10.0.3.1  flows 1, 9
+       2  10.0.2.2  unfinished after 3 probes: too few flows reached it
+          └─> 10.0.3.1  flows 6, 17, 19
+       2  10.0.2.3  fully explored with 6 probes
+          └─> 10.0.3.1  flows 0, 2, 3 and 3 more
+       2  10.0.2.4  unfinished after 5 probes: too few flows reached it
+          └─> 10.0.3.1  flows 4, 8, 10 and 2 more
+       3  10.0.3.1  REJOIN  fully explored with 6 probes
+          └─> 203.0.113.2  flows 0, 2, 3 and 3 more
+       4  203.0.113.2  destination
+
     """
-      203.0.113.1: reached at hop 4, 66 probes
-         1  10.0.1.1  FORK  unfinished after 20 probes: too few flows reached it
-            ├─> 10.0.2.1  flows 1, 5, 6 and 2 more
-            ├─> 10.0.2.2  flows 4, 8, 9 and 3 more
-            ├─> 10.0.2.3  flows 2, 3, 14 and 2 more
-            └─> 10.0.2.4  flows 0, 7, 17 and 1 more
-         2  10.0.2.1  unfinished after 5 probes: too few flows reached it
-            └─> 10.0.3.1  flows 1, 5, 6 and 2 more
-         2  10.0.2.2  fully explored with 6 probes
-            └─> 10.0.3.1  flows 4, 8, 9 and 3 more
-         2  10.0.2.3  unfinished after 5 probes: too few flows reached it
-            └─> 10.0.3.1  flows 2, 3, 14 and 2 more
-         2  10.0.2.4  unfinished after 4 probes: too few flows reached it
-            └─> 10.0.3.1  flows 0, 7, 17 and 1 more
-         3  10.0.3.1  REJOIN  fully explored with 6 probes
-            └─> 203.0.113.1  flows 0, 1, 5 and 3 more
-         4  203.0.113.1  destination
-
-      203.0.113.2: reached at hop 4, 62 probes
-         1  10.0.1.1  FORK  unfinished after 20 probes: too few flows reached it
-            ├─> 10.0.2.1  flows 1, 9
-            ├─> 10.0.2.2  flows 6, 17, 19
-            ├─> 10.0.2.3  flows 0, 2, 3 and 7 more
-            └─> 10.0.2.4  flows 4, 8, 10 and 2 more
-         2  10.0.2.1  unfinished after 2 probes: too few flows reached it
-            └─> 10.0.3.1  flows 1, 9
-         2  10.0.2.2  unfinished after 3 probes: too few flows reached it
-            └─> 10.0.3.1  flows 6, 17, 19
-         2  10.0.2.3  fully explored with 6 probes
-            └─> 10.0.3.1  flows 0, 2, 3 and 3 more
-         2  10.0.2.4  unfinished after 5 probes: too few flows reached it
-            └─> 10.0.3.1  flows 4, 8, 10 and 2 more
-         3  10.0.3.1  REJOIN  fully explored with 6 probes
-            └─> 203.0.113.2  flows 0, 2, 3 and 3 more
-         4  203.0.113.2  destination
-
-      """,
-    options: "--max-flows 20",
-  )
+  check_run(fork_of_four, two_hosts, expected, options: "--max-flows 20")
 }
 
 test "forks side by side are as wide as their hop, up to the table's last row" with scenarios {
   (stopping, probes) = each((example_table, 30), ("1 6\n2 11", 20))
-  forks = [node("1.1", "2.1 2.2"), node("2.1", "3.1 3.2"), node("2.2", "3.3 3.4")]
-  branches = "3.1 3.2 3.3 3.4".words().map(branch => node(branch, "4.1"))
-  check_printed(
-    last_hops("4.1") + forks + branches,
+  sketch = "1.1>2.1,2.2 2.1>3.1,3.2 2.2>3.3,3.4 3.1,3.2,3.3,3.4>4.1 4.1:{two_hosts}"
+  expected = """
+    203.0.113.1: reached at hop 5, 104 probes
+       1  10.0.1.1  FORK  fully explored with 11 probes
+          ├─> 10.0.2.1  flows 1, 2, 3 and 3 more
+          └─> 10.0.2.2  flows 0, 4, 7 and 2 more
+       2  10.0.2.1  FORK  fully explored with 11 probes
+          ├─> 10.0.3.1  flows 1, 5, 12
+          └─> 10.0.3.2  flows 2, 3, 6 and 5 more
+       2  10.0.2.2  FORK  fully explored with 11 probes
+          ├─> 10.0.3.3  flows 0, 7, 8 and 5 more
+          └─> 10.0.3.4  flows 4, 9, 20
+       3  10.0.3.1  fully explored with 6 probes
+          └─> 10.0.4.1  flows 1, 5, 12 and 3 more
+       3  10.0.3.2  fully explored with 6 probes
+          └─> 10.0.4.1  flows 2, 3, 6 and 3 more
+       3  10.0.3.3  fully explored with 6 probes
+          └─> 10.0.4.1  flows 0, 7, 8 and 3 more
+       3  10.0.3.4  fully explored with 6 probes
+          └─> 10.0.4.1  flows 4, 9, 20 and 3 more
+       4  10.0.4.1  REJOIN  fully explored with 6 probes
+          └─> 203.0.113.1  flows 0, 7, 8 and 3 more
+       5  203.0.113.1  destination
+
+    203.0.113.2: reached at hop 5, {probes} probes
+          hops before 4 are reused from 203.0.113.1, and only spot-checked
+       4  10.0.4.1  fully explored with 6 probes
+          └─> 203.0.113.2  flows 0, 1, 2 and 3 more
+       5  203.0.113.2  destination
+
     """
-      203.0.113.1: reached at hop 5, 104 probes
-         1  10.0.1.1  FORK  fully explored with 11 probes
-            ├─> 10.0.2.1  flows 1, 2, 3 and 3 more
-            └─> 10.0.2.2  flows 0, 4, 7 and 2 more
-         2  10.0.2.1  FORK  fully explored with 11 probes
-            ├─> 10.0.3.1  flows 1, 5, 12
-            └─> 10.0.3.2  flows 2, 3, 6 and 5 more
-         2  10.0.2.2  FORK  fully explored with 11 probes
-            ├─> 10.0.3.3  flows 0, 7, 8 and 5 more
-            └─> 10.0.3.4  flows 4, 9, 20
-         3  10.0.3.1  fully explored with 6 probes
-            └─> 10.0.4.1  flows 1, 5, 12 and 3 more
-         3  10.0.3.2  fully explored with 6 probes
-            └─> 10.0.4.1  flows 2, 3, 6 and 3 more
-         3  10.0.3.3  fully explored with 6 probes
-            └─> 10.0.4.1  flows 0, 7, 8 and 3 more
-         3  10.0.3.4  fully explored with 6 probes
-            └─> 10.0.4.1  flows 4, 9, 20 and 3 more
-         4  10.0.4.1  REJOIN  fully explored with 6 probes
-            └─> 203.0.113.1  flows 0, 7, 8 and 3 more
-         5  203.0.113.1  destination
-
-      203.0.113.2: reached at hop 5, {probes} probes
-            hops before 4 are reused from 203.0.113.1, and only spot-checked
-         4  10.0.4.1  fully explored with 6 probes
-            └─> 203.0.113.2  flows 0, 1, 2 and 3 more
-         5  203.0.113.2  destination
-
-      """,
-    stopping: stopping,
-  )
+  check_run(sketch, two_hosts, expected, stopping: stopping)
 }
 
-const silent = `,"silent":true`
-
 test "a silent branch adds one to the width of reused hops" with scenarios {
-  nodes =
-    last_hops("3.1") + [node("1.1", "2.1 2.2"), node("2.1", "3.1"), node("2.2", "3.1", silent)]
-  check_printed(nodes, """
+  sketch = "1.1>2.1,2.2 2.1,2.2>3.1 *2.2 3.1:{two_hosts}"
+  expected = """
     203.0.113.1: reached at hop 4, 42 probes
        1  10.0.1.1  FORK  unsure after 12 probes: silence may hide more
           ├─> 10.0.2.1  flows 1, 2, 3 and 3 more
@@ -457,12 +422,12 @@ test "a silent branch adds one to the width of reused hops" with scenarios {
           └─> 203.0.113.2  flows 0, 1, 2 and 3 more
        4  203.0.113.2  destination
 
-    """)
+    """
+  check_run(sketch, two_hosts, expected)
 }
 
 test "the search for a rare silence ends after the table's last row of misses" with scenarios {
-  gateway = node("1.1", "2.1 ".repeat(19) + "2.2")
-  nodes = [gateway, node("2.1", "1"), node("2.2", "1", silent), node("1")]
+  sketch = "1.1>{"2.1,".repeat(19)}2.2 2.1,2.2>203.0.113.1 *2.2"
   expected = """
     203.0.113.1: reached at hop 3, 22 probes
        1  10.0.1.1  FORK  unsure after 5 probes: silence may hide more
@@ -473,11 +438,11 @@ test "the search for a rare silence ends after the table's last row of misses" w
        3  203.0.113.1  REJOIN  destination
 
     """
-  check_printed(nodes, expected, hosts: "1", stopping: "1 3\n2 5\n3 8")
+  check_run(sketch, "203.0.113.1", expected, stopping: "1 3\n2 5\n3 8")
 }
 
 test "the destination is listed at the lengths of its paths, and not between them" with scenarios {
-  forks = [node("1.1", "1 2.1"), node("2.1", "3.1"), node("3.1", "4.1 4.2")]
+  sketch = "1.1>203.0.113.1,2.1 2.1>3.1 3.1>4.1,4.2 4.1,4.2>203.0.113.1"
   expected = """
     203.0.113.1: reached at hop 2, 70 probes
        1  10.0.1.1  FORK  fully explored with 11 probes
@@ -495,57 +460,12 @@ test "the destination is listed at the lengths of its paths, and not between the
           └─> 203.0.113.1  flows 7, 8, 20 and 3 more
 
     """
-  check_printed(forks + [node("4.1", "1"), node("4.2", "1"), node("1")], expected, hosts: "1")
-}
-
-// Each pair is a destination and its next hops.
-fn routes(pairs: [(Str, Str)]) -> Text {
-  listed = pairs.map(((to, next)) => {
-    hops = next.words().map(word => full_address(word)).join(",")
-    "\{\"to\":\"{to}/{if to.has(':') { 128 } else { 32 }}\",\"next\":[{hops}]}"
-  })
-
-  ",\"routes\":[{listed.join(",")}]"
-}
-
-fn check_run(
-  nodes: [Text],
-  hosts: Str,
-  stopping: Str,
-  options: Str,
-  expected: Str,
-  exit_code: u8 = 1,
-  seed: Int = 0,
-  gateway: Str = "10.0.1.1",
-) {
-  with_tool(() => {
-    settings = "\"gateway\":\"{gateway}\",\"seed\":{seed},\"hop_delay_ms\":0"
-    write_file("net", "\{{settings},\"nodes\":[{nodes.join(",")}]}")
-    write_file("table", stopping)
-    write_file("list", hosts.replace(" ", "\n"))
-    timing = "--parallel 1 --timeout 20ms --patience 20ms"
-    expect run_command("-n net -t table list {timing} {options}".trim())
-      == CommandResult { exit_code, stdout: expected }
-  })
+  check_run(sketch, "203.0.113.1", expected)
 }
 
 test "a dead branch is blamed for the flows that it drops, to every destination" with scenarios {
-  nodes = [
-    node("1.1", "2.1 2.2 2.3 2.4"),
-    node("2.1", "3.1"),
-    node("2.2", "3.1"),
-    node("2.3", "3.1", routes([("192.0.2.2", ""), ("192.0.2.3", "")])),
-    node("2.4", "3.1"),
-    node("3.1", "", routes([
-      ("192.0.2.1", "192.0.2.1"),
-      ("192.0.2.2", "192.0.2.2"),
-      ("192.0.2.3", "192.0.2.3"),
-    ])),
-    node("192.0.2.1"),
-    node("192.0.2.2"),
-    node("192.0.2.3"),
-  ]
-
+  hosts = "192.0.2.1,192.0.2.2,192.0.2.3"
+  sketch = "1.1>2.1,2.2,2.3,2.4 2.1,2.2,2.3,2.4>3.1 2.3:192.0.2.2,192.0.2.3> 3.1:{hosts}"
   expected = """
     192.0.2.1: reached at hop 4, 86 probes
        1  10.0.1.1  FORK  fully explored with 21 probes
@@ -611,24 +531,17 @@ test "a dead branch is blamed for the flows that it drops, to every destination"
 
     """
   check_run(
-    nodes,
-    "192.0.2.1 192.0.2.2 192.0.2.3",
-    "1 6\n2 11\n3 16\n4 21\n5 27\n6 33",
-    "--diagnose 40",
+    sketch,
+    hosts,
     expected,
+    options: "--diagnose 40",
+    stopping: "1 6\n2 11\n3 16\n4 21\n5 27\n6 33",
+    exit_code: 1,
   )
 }
 
 test "a host that rations, and one behind a long silence, are healthy" with scenarios {
-  nodes = [
-    node("1.1", "", routes([("192.0.2.1", "192.0.2.1"), ("192.0.2.2", "2.1")])),
-    node("2.1", "3.1", silent),
-    node("3.1", "4.1", silent),
-    node("4.1", "192.0.2.2", silent),
-    node("192.0.2.1", "", `,"ration":{"burst":4,"every_ms":3}`),
-    node("192.0.2.2"),
-  ]
-
+  sketch = "1.1:192.0.2.1 1.1:192.0.2.2>2.1 2.1>3.1 3.1>4.1 4.1>192.0.2.2 *2.1,3.1,4.1"
   expected = """
     192.0.2.1: reached at hop 2, 6 probes
        1  10.0.1.1  fully explored with 3 probes
@@ -645,25 +558,18 @@ test "a host that rations, and one behind a long silence, are healthy" with scen
 
     """
   check_run(
-    nodes,
-    "192.0.2.1 192.0.2.2",
-    "1 3\n2 6\n3 9\n4 12",
-    "--max-silent 2 --max-flows 10 --diagnose 30",
+    sketch,
+    "192.0.2.1,192.0.2.2",
     expected,
-    exit_code: 0,
+    options: "--max-silent 2 --max-flows 10 --diagnose 30",
+    stopping: "1 3\n2 6\n3 9\n4 12",
+    rationed: "192.0.2.1",
   )
 }
 
 test "a lightly loaded dead branch is found in hops that the map reused" with scenarios {
-  nodes = [
-    node("1.1", "2.1 ".repeat(19) + "2.2"),
-    node("2.1", "3.1"),
-    node("2.2", "3.1", routes([("192.0.2.2", "")])),
-    node("3.1", "", routes([("192.0.2.1", "192.0.2.1"), ("192.0.2.2", "192.0.2.2")])),
-    node("192.0.2.1"),
-    node("192.0.2.2"),
-  ]
-
+  hosts = "192.0.2.1,192.0.2.2"
+  sketch = "1.1>{"2.1,".repeat(19)}2.2 2.1,2.2>3.1 2.2:192.0.2.2> 3.1:{hosts}"
   expected = """
     192.0.2.1: reached at hop 4, 24 probes
        1  10.0.1.1  fully explored with 6 probes
@@ -687,20 +593,19 @@ test "a lightly loaded dead branch is found in hops that the map reused" with sc
       degraded: 47 flows lost after 10.0.2.2  to 192.0.2.2
 
     """
-  check_run(nodes, "192.0.2.1 192.0.2.2", "1 6\n2 11\n3 16", "--diagnose 1000", expected, seed: 1)
+  check_run(
+    sketch,
+    hosts,
+    expected,
+    options: "--diagnose 1000",
+    stopping: "1 6\n2 11\n3 16",
+    seed: 1,
+    exit_code: 1,
+  )
 }
 
 test "flows that enter a loop at different routers share a cause" with scenarios {
-  nodes = [
-    node("1.1", "2.1 2.10 2.9 2.4"),
-    node("2.1", "192.0.2.1"),
-    node("2.10", "2.9"),
-    node("2.9", "3.1"),
-    node("3.1", "2.10", silent),
-    node("2.4"),
-    node("192.0.2.1"),
-  ]
-
+  sketch = "1.1>2.1,2.10,2.9,2.4 2.1>192.0.2.1 2.10>2.9 2.9>3.1 3.1>2.10 *3.1"
   expected = """
     192.0.2.1: reached at hop 3, 48 probes
        1  10.0.1.1  FORK  fully explored with 12 probes
@@ -727,27 +632,21 @@ test "flows that enter a loop at different routers share a cause" with scenarios
       degraded: 3 flows lost after 10.0.2.4  to 192.0.2.1
 
     """
-  check_run(nodes, "192.0.2.1", "1 3\n2 6\n3 9\n4 12", "--diagnose 12", expected, seed: 116)
+  check_run(
+    sketch,
+    "192.0.2.1",
+    expected,
+    options: "--diagnose 12",
+    stopping: "1 3\n2 6\n3 9\n4 12",
+    seed: 116,
+    exit_code: 1,
+  )
 }
 
 test "hosts that are switched off come after a real fault" with scenarios {
-  nodes = [
-    node("1.1", "2.1", silent + routes([("192.0.2.1", "")])),
-    node("2.1", "", routes([
-      ("192.0.2.2", "192.0.2.2"),
-      ("192.0.2.3", "192.0.2.3"),
-      ("192.0.2.4", "192.0.2.4"),
-      ("192.0.2.5", "192.0.2.5"),
-      ("192.0.2.6", "192.0.2.6 192.0.2.6 3.1"),
-    ])),
-    node("3.1"),
-    node("192.0.2.2", "", silent),
-    node("192.0.2.3", "", silent),
-    node("192.0.2.4", "", silent),
-    node("192.0.2.5", "", silent),
-    node("192.0.2.6"),
-  ]
-
+  switched_off = "192.0.2.2,192.0.2.3,192.0.2.4,192.0.2.5"
+  sketch = "1.1>2.1 *1.1 1.1:192.0.2.1> "
+    + "2.1:{switched_off} *{switched_off} 2.1:192.0.2.6>192.0.2.6,192.0.2.6,3.1"
   expected = """
     192.0.2.1: not reached, 4 probes
        0  source
@@ -802,27 +701,19 @@ test "hosts that are switched off come after a real fault" with scenarios {
 
     """
   check_run(
-    nodes,
-    "192.0.2.1 192.0.2.2 192.0.2.3 192.0.2.4 192.0.2.5 192.0.2.6",
-    "1 2\n2 4",
-    "--max-silent 2 --diagnose 10",
+    sketch,
+    "192.0.2.1,{switched_off},192.0.2.6",
     expected,
+    options: "--max-silent 2 --diagnose 10",
+    stopping: "1 2\n2 4",
     seed: 1,
+    exit_code: 1,
   )
 }
 
 test "flows are cut off by the hop limit, unless their silence is long enough" with scenarios {
-  nodes = [
-    node("1.1", "", routes([("192.0.2.1", "2.1"), ("192.0.2.2", "5.1"), ("192.0.2.3", "6.1")])),
-    node("2.1", "3.1", silent),
-    node("3.1", "4.1", silent),
-    node("4.1", "192.0.2.1"),
-    node("5.1"),
-    node("6.1", "7.1"),
-    node("7.1"),
-    node("192.0.2.1"),
-  ]
-
+  sketch = "1.1:192.0.2.1>2.1 2.1>3.1 3.1>4.1 *2.1,3.1 4.1>192.0.2.1 "
+    + "1.1:192.0.2.2>5.1 1.1:192.0.2.3>6.1 6.1>7.1"
   expected = """
     192.0.2.1: not reached, 9 probes
        1  10.0.1.1  unsure after 3 probes: silence may hide more
@@ -854,26 +745,18 @@ test "flows are cut off by the hop limit, unless their silence is long enough" w
 
     """
   check_run(
-    nodes,
-    "192.0.2.1 192.0.2.2 192.0.2.3",
-    "1 3\n2 6\n3 9\n4 12",
-    "--max-silent 2 --max-hops 4 --diagnose 1",
+    sketch,
+    "192.0.2.1,192.0.2.2,192.0.2.3",
     expected,
+    options: "--max-silent 2 --max-hops 4 --diagnose 1",
+    stopping: "1 3\n2 6\n3 9\n4 12",
+    exit_code: 1,
   )
 }
 
 test "JSON lists every failed flow, and ends with the summary" with scenarios {
-  nodes = [
-    node("2001:db8::1", "", routes([
-      ("2001:db8::a1", "2001:db8::a1"),
-      ("2001:db8::a2", "2001:db8::a2 2001:db8::2 2001:db8::3"),
-    ])),
-    node("2001:db8::2"),
-    node("2001:db8::3", "2001:db8::1"),
-    node("2001:db8::a1"),
-    node("2001:db8::a2"),
-  ]
-
+  sketch = "[2001:db8::1]:[2001:db8::a1] [2001:db8::3]>[2001:db8::1] "
+    + "[2001:db8::1]:[2001:db8::a2]>[2001:db8::a2],[2001:db8::2],[2001:db8::3]"
   expected = [
     `{"destination":"2001:db8::a1","reached_at_hop":2,"probes":2,"reused":null,`,
     `"routers":[{"address":"2001:db8::1","hops":[1],"features":[],"status":"fully_explored",`,
@@ -897,26 +780,17 @@ test "JSON lists every failed flow, and ends with the summary" with scenarios {
     `"routers":["2001:db8::1","2001:db8::3"],"flows":1,"destinations":["2001:db8::a2"]}]}}`,
     "\n",
   ].join("")
-
   check_run(
-    nodes,
-    "2001:db8::a1 2001:db8::a2",
-    "1 1\n2 2\n3 3",
-    "--max-silent 1 --json --diagnose 8",
+    sketch,
+    "2001:db8::a1,2001:db8::a2",
     expected,
-    gateway: "2001:db8::1",
+    options: "--max-silent 1 --json --diagnose 8",
+    stopping: "1 1\n2 2\n3 3",
+    exit_code: 1,
   )
 }
 
-fn small_diamond() -> List<Text> {
-  [
-    node("1.1", "2.1 2.2"),
-    node("2.1", "3.1"),
-    node("2.2", "3.1"),
-    node("3.1", "192.0.2.1"),
-    node("192.0.2.1"),
-  ]
-}
+const small_diamond = "1.1>2.1,2.2 2.1,2.2>3.1 3.1>192.0.2.1"
 
 test "the lowest flows get the last probes" with scenarios {
   expected = """
@@ -933,16 +807,7 @@ test "the lowest flows get the last probes" with scenarios {
        4  192.0.2.1  destination
 
     """
-
-  check_run(
-    small_diamond(),
-    "192.0.2.1",
-    example_table,
-    "--max-probes 28",
-    expected,
-    exit_code: 0,
-    seed: 1,
-  )
+  check_run(small_diamond, "192.0.2.1", expected, options: "--max-probes 28", seed: 1)
 }
 
 test "a map that's finished by its last probe isn't marked" with scenarios {
@@ -960,16 +825,7 @@ test "a map that's finished by its last probe isn't marked" with scenarios {
        4  192.0.2.1  destination
 
     """
-
-  check_run(
-    small_diamond(),
-    "192.0.2.1",
-    example_table,
-    "--max-probes 42",
-    expected,
-    exit_code: 0,
-    seed: 1,
-  )
+  check_run(small_diamond, "192.0.2.1", expected, options: "--max-probes 42", seed: 1)
 }
 
 test "a map that's one probe short is marked" with scenarios {
@@ -987,16 +843,7 @@ test "a map that's one probe short is marked" with scenarios {
        4  192.0.2.1  destination
 
     """
-
-  check_run(
-    small_diamond(),
-    "192.0.2.1",
-    example_table,
-    "--max-probes 41",
-    expected,
-    exit_code: 0,
-    seed: 1,
-  )
+  check_run(small_diamond, "192.0.2.1", expected, options: "--max-probes 41", seed: 1)
 }
 
 test "one probe finds the gateway" with scenarios {
@@ -1005,19 +852,11 @@ test "one probe finds the gateway" with scenarios {
        1  10.0.1.1  unfinished after 0 probes: out of probes
 
     """
-
-  check_run(small_diamond(), "192.0.2.1", example_table, "--max-probes 1", expected, exit_code: 0)
+  check_run(small_diamond, "192.0.2.1", expected, options: "--max-probes 1")
 }
 
 test "each destination has its own probes" with scenarios {
-  nodes = [
-    node("1.1", "", routes([("192.0.2.1", "2.1 2.2"), ("192.0.2.2", "192.0.2.2")])),
-    node("2.1", "192.0.2.1"),
-    node("2.2", "192.0.2.1"),
-    node("192.0.2.1"),
-    node("192.0.2.2"),
-  ]
-
+  sketch = "1.1:192.0.2.1>2.1,2.2 2.1,2.2>192.0.2.1 1.1:192.0.2.2"
   expected = """
     192.0.2.1: reached at hop 3, 13 probes (stopped early)
        1  10.0.1.1  FORK  unfinished after 6 probes: out of probes
@@ -1034,20 +873,11 @@ test "each destination has its own probes" with scenarios {
        2  192.0.2.2  destination
 
     """
-
-  check_run(
-    nodes,
-    "192.0.2.1 192.0.2.2",
-    example_table,
-    "--no-reuse --max-probes 13",
-    expected,
-    exit_code: 0,
-    seed: 1,
-  )
+  check_run(sketch, "192.0.2.1,192.0.2.2", expected, options: "--no-reuse --max-probes 13", seed: 1)
 }
 
 test "JSON says that a map stopped early" with scenarios {
-  nodes = [node("1.1", "2.1"), node("2.1", "192.0.2.1"), node("192.0.2.1")]
+  sketch = "1.1>2.1 2.1>192.0.2.1"
   expected = [
     `{"destination":"192.0.2.1","reached_at_hop":3,"probes":6,"stopped_early":true,"reused":null,`,
     `"routers":[{"address":"10.0.1.1","hops":[1],"features":[],"status":"probe_limit","probes":2},`,
@@ -1058,12 +888,11 @@ test "JSON says that a map stopped early" with scenarios {
     `{"from":"10.0.1.1","to":"10.0.2.1","flow":1,"hop":1}],"silences":[],"loops":[]}`,
     "\n",
   ].join("")
-
-  check_run(nodes, "192.0.2.1", "1 3\n2 6", "--max-probes 6 --json", expected, exit_code: 0)
+  check_run(sketch, "192.0.2.1", expected, options: "--max-probes 6 --json", stopping: "1 3\n2 6")
 }
 
 test "a diagnosis isn't held to the map's probes" with scenarios {
-  nodes = [node("1.1", "2.1 2.2"), node("2.1", "192.0.2.1"), node("2.2"), node("192.0.2.1")]
+  sketch = "1.1>2.1,2.2 2.1>192.0.2.1"
   expected = """
     192.0.2.1: not reached, 4 probes (stopped early)
        1  10.0.1.1  unfinished after 1 probe: out of probes
@@ -1077,24 +906,12 @@ test "a diagnosis isn't held to the map's probes" with scenarios {
       degraded: 12 flows lost after 10.0.2.2  to 192.0.2.1
 
     """
-
-  check_run(nodes, "192.0.2.1", example_table, "--max-probes 4 --diagnose 20", expected)
+  check_run(sketch, "192.0.2.1", expected, options: "--max-probes 4 --diagnose 20", exit_code: 1)
 }
 
-// Returns routes that lead straight to each of the hosts.
-fn routes_to(hosts: Str) -> Text { routes(hosts.words().map(host => (host, host))) }
-
-fn host_nodes(hosts: Str) -> List<Text> { hosts.words().map(host => node(host)) }
-
 test "a dead branch that one host's flows missed is found for its neighbor" with scenarios {
-  hosts = "192.0.2.2 192.0.2.3"
-  nodes = host_nodes(hosts) + [
-    node("1.1", "2.1 2.2"),
-    node("2.1", "3.1", routes([("192.0.2.3", "")])),
-    node("2.2", "3.1"),
-    node("3.1", "", routes_to(hosts)),
-  ]
-
+  hosts = "192.0.2.2,192.0.2.3"
+  sketch = "1.1>2.1,2.2 2.1,2.2>3.1 2.1:192.0.2.3> 3.1:{hosts}"
   expected = """
     192.0.2.2: reached at hop 4, 24 probes
        1  10.0.1.1  fully explored with 6 probes
@@ -1118,15 +935,12 @@ test "a dead branch that one host's flows missed is found for its neighbor" with
        4  192.0.2.3  destination
 
     """
-
-  check_run(nodes, hosts, example_table, "", expected, exit_code: 0, seed: 2)
+  check_run(sketch, hosts, expected, seed: 2)
 }
 
 test "a rare fault hits different flows of each host in a subnet" with scenarios {
-  hosts = List.filled_by(8, index => "192.0.2.{index + 1}").join(" ")
-  nodes = host_nodes(hosts)
-    + [node("1.1", "2.1 ".repeat(19) + "2.2"), node("2.1", "", routes_to(hosts)), node("2.2")]
-
+  hosts = List.filled_by(8, index => "192.0.2.{index + 1}").join(",")
+  sketch = "1.1>{"2.1,".repeat(19)}2.2 2.1:{hosts}"
   expected = """
     192.0.2.1: not reached, 1 probe (stopped early)
        1  10.0.1.1  unfinished after 0 probes: out of probes
@@ -1169,19 +983,11 @@ test "a rare fault hits different flows of each host in a subnet" with scenarios
       degraded: 8 flows lost after 10.0.2.2  to 192.0.2.3, 192.0.2.4, 192.0.2.5 and 2 more
 
     """
-
-  check_run(nodes, hosts, example_table, "--max-probes 1 --diagnose 16", expected, seed: 1)
+  check_run(sketch, hosts, expected, options: "--max-probes 1 --diagnose 16", seed: 1, exit_code: 1)
 }
 
 test "a route for IPv4 addresses in IPv6 form doesn't catch an IPv4 destination" with scenarios {
-  nodes = [
-    node("1.1", "2.1", `,"routes":[{"to":"::ffff:10.0.0.0/120","next":["10.0.2.2"]}]`),
-    node("2.1", "0.2"),
-    node("2.2", "0.2"),
-    node("2.3", "0.2"),
-    node("0.2"),
-  ]
-
+  sketch = "1.1>2.1 1.1:[::ffff:10.0.0.0/120]>2.2 2.1,2.2,2.3>10.0.0.2"
   expected = """
     10.0.0.2: reached at hop 3, 6 probes
        1  10.0.1.1  fully explored with 2 probes
@@ -1191,21 +997,11 @@ test "a route for IPv4 addresses in IPv6 form doesn't catch an IPv4 destination"
        3  10.0.0.2  destination
 
     """
-
-  check_run(nodes, "10.0.0.2", "1 2\n2 4", "", expected, exit_code: 0)
+  check_run(sketch, "10.0.0.2", expected, stopping: "1 2\n2 4")
 }
 
 test "an IPv4 address in IPv6 form takes the IPv6 routes" with scenarios {
-  host = "::ffff:10.0.0.2"
-  both = `,"routes":[{"to":"10.0.0.0/24","next":["10.0.2.2"]},{"to":"::/0","next":["10.0.2.3"]}]`
-  nodes = [
-    node("1.1", "2.1", both),
-    node("2.1", host),
-    node("2.2", host),
-    node("2.3", host),
-    node(host),
-  ]
-
+  sketch = "1.1>2.1 1.1:10.0.0.0/24>2.2 1.1:[::/0]>2.3 2.1,2.2,2.3>[::ffff:10.0.0.2]"
   expected = """
     ::ffff:10.0.0.2: reached at hop 3, 6 probes
        1  10.0.1.1  fully explored with 2 probes
@@ -1215,12 +1011,12 @@ test "an IPv4 address in IPv6 form takes the IPv6 routes" with scenarios {
        3  ::ffff:10.0.0.2  destination
 
     """
-
-  check_run(nodes, host, "1 2\n2 4", "", expected, exit_code: 0)
+  check_run(sketch, "::ffff:10.0.0.2", expected, stopping: "1 2\n2 4")
 }
 
 test "a huge row of the table takes no more than the limit on probes" with scenarios {
-  nodes = [node("1.1", "2.1"), node("2.1", "192.0.2.1"), node("192.0.2.1")]
+  huge = 72_057_594_037_927_936
+  sketch = "1.1>2.1 2.1>192.0.2.1"
   expected = """
     192.0.2.1: reached at hop 3, 100 probes (stopped early)
        1  10.0.1.1  unfinished after 1 probe: out of probes
@@ -1230,21 +1026,18 @@ test "a huge row of the table takes no more than the limit on probes" with scena
        3  192.0.2.1  destination
 
     """
-
-  huge = 72_057_594_037_927_936
-  options = "--max-flows {huge} --max-probes 100"
-  check_run(nodes, "192.0.2.1", "1 {huge}", options, expected, exit_code: 0)
+  check_run(
+    sketch,
+    "192.0.2.1",
+    expected,
+    options: "--max-flows {huge} --max-probes 100",
+    stopping: "1 {huge}",
+  )
 }
 
 test "hops aren't reused, or checked, if their owner has found a way around" with scenarios {
-  nodes = host_nodes("192.0.2.1 192.0.2.2") + [
-    node("1.1", "2.1 2.1 2.1 2.2"),
-    node("2.1", "3.1"),
-    node("2.2", "3.2"),
-    node("3.1", "4.1 4.2 4.3 4.4", routes_to("192.0.2.2")),
-    node("3.2", "", routes_to("192.0.2.1")),
-  ]
-
+  sketch = "1.1>2.1,2.1,2.1,2.2 2.1>3.1 2.2>3.2 3.1:192.0.2.2 3.2:192.0.2.1 "
+    + "3.1>4.1,4.2,4.3,4.4 4.1,4.2,4.3,4.4>192.0.2.1"
   expected = """
     192.0.2.1: reached at hop 4, 156 probes
        1  10.0.1.1  FORK  fully explored with 11 probes
@@ -1281,15 +1074,5 @@ test "hops aren't reused, or checked, if their owner has found a way around" wit
        4  192.0.2.2  destination
 
     """
-
-  branches = "4.1 4.2 4.3 4.4".words().map(branch => node(branch, "192.0.2.1"))
-  check_run(
-    nodes + branches,
-    "192.0.2.1 192.0.2.2",
-    example_table,
-    "",
-    expected,
-    exit_code: 0,
-    seed: 25,
-  )
+  check_run(sketch, "192.0.2.1,192.0.2.2", expected, seed: 25)
 }
