@@ -32,6 +32,7 @@ pub const example_table: Str = embed "../examples/table-95.txt"
 
 // Maps the hosts one at a time, and checks all that's printed. That has to be the same whether or
 // not a hop takes time. The nodes in `rationed` send four replies at once, and earn one every 3 ms.
+// `hosts` is the list of destinations, where a comma stands for the end of a line.
 pub fn check_run(
   sketch: Str,
   hosts: Str,
@@ -75,6 +76,14 @@ test "a bad input is named, and nothing is mapped" with scenarios {
       == refusal("table: line 1: expected one IPv4 or IPv6 address")
     expect run_command("-n net -t list list")
       == refusal("list: line 1: expected a number of branches and a number of probes, such as 2 11")
+  })
+}
+
+test "a table whose rows don't rise is refused, and its comments count as lines" with scenarios {
+  with_tool(() => {
+    write_file("table", "# branches, probes\n1 6\n2 6\n")
+    mistake = "each row needs more probes than the one before, and the first at least 1"
+    expect run_command("-n net -t table list") == refusal("table: line 3: {mistake}")
   })
 }
 

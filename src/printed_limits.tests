@@ -4,6 +4,26 @@ import ./main { check_run, diamond_map, with_tool }
 
 const small_diamond = "1.1>2.1,2.2 2.1,2.2>3.1 3.1>192.0.2.1"
 
+test "forks that are wider than the table or at the hop limit are unfinished" with scenarios {
+  sketch = "1.1>2.1,2.2,2.3 2.1,2.2,2.3>3.1 3.1:192.0.2.1"
+  expected = """
+    192.0.2.1: not reached, 50 probes
+       1  10.0.1.1  FORK  unfinished after 6 probes: more branches than the table covers
+          ├─> 10.0.2.1  flows 2, 4
+          ├─> 10.0.2.2  flow 1
+          └─> 10.0.2.3  flows 0, 3, 5
+       2  10.0.2.1  fully explored with 6 probes
+          └─> 10.0.3.1  flows 2, 4, 10 and 3 more
+       2  10.0.2.2  fully explored with 6 probes
+          └─> 10.0.3.1  flows 1, 7, 9 and 3 more
+       2  10.0.2.3  fully explored with 6 probes
+          └─> 10.0.3.1  flows 0, 3, 5 and 3 more
+       3  10.0.3.1  REJOIN  unfinished after 0 probes: at the hop limit
+
+    """
+  check_run(sketch, "192.0.2.1", expected, options: "--max-hops 3", stopping: "1 6\n2 11", seed: 1)
+}
+
 test "the largest limit on flows changes nothing" with scenarios {
   with_tool(() => {
     expect run_command("-n net -t table list --max-flows {Int.max_value()}")
@@ -79,6 +99,38 @@ test "a map that's finished by its last probe isn't marked" with scenarios {
 
     """
   check_run(small_diamond, "192.0.2.1", expected, options: "--max-probes 42", seed: 1)
+}
+
+test "silence that wasn't followed back before the probes ran out is listed last" with scenarios {
+  sketch = "1.1>2.1,2.2 2.1,2.2>3.1,3.2 2.1:192.0.2.1> 3.1,3.2>4.1 4.1:192.0.2.1"
+  expected = """
+    192.0.2.1: reached at hop 5, 37 probes (stopped early)
+       1  10.0.1.1  FORK  fully explored with 6 probes
+          ├─> 10.0.2.1  flows 5, 6
+          └─> 10.0.2.2  flows 0, 1, 2 and 1 more
+       2  10.0.2.1  unsure after 3 probes: silence may hide more
+          └─┄ * * (not followed)  3 separate silent stretches, flows 4, 5, 6
+       2  10.0.2.2  FORK  fully explored with 6 probes
+          ├─> 10.0.3.1  flows 2, 9
+          └─> 10.0.3.2  flows 0, 1, 3 and 1 more
+       3  10.0.3.1  unfinished after 2 probes: out of probes
+          └─> 10.0.4.1  flows 2, 9
+       3  10.0.3.2  fully explored with 3 probes
+          └─> 10.0.4.1  flows 0, 1, 3
+       4  10.0.4.1  REJOIN  unfinished after 1 probe: out of probes
+          └─> 192.0.2.1  flow 0
+       5  192.0.2.1  destination
+       2  (not probed)
+          └─┄ * (not followed)  1 silent stretch, flow 12
+
+    """
+  check_run(
+    sketch,
+    "192.0.2.1",
+    expected,
+    options: "--max-probes 37",
+    stopping: "1 3\n2 6\n3 9\n4 12",
+  )
 }
 
 test "each destination has its own probes" with scenarios {

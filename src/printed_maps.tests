@@ -42,6 +42,54 @@ test "routers whose replies are late look silent, until the timeout is raised" w
   })
 }
 
+test "a fork behind a silent router is marked on the router before it" with scenarios {
+  sketch = "1.1>2.1 2.1>3.1,3.2 *2.1 3.1,3.2>192.0.2.1"
+  expected = """
+    192.0.2.1: reached at hop 4, 25 probes
+       1  10.0.1.1  FORK IN SILENCE  unsure after 6 probes: silence may hide more
+          ├─┄ * 10.0.3.2  2 separate silent stretches, flows 0, 2
+          └─┄ * 10.0.3.1  4 separate silent stretches, flows 1, 3, 4 and 1 more
+       3  10.0.3.1  fully explored with 3 probes
+          └─> 192.0.2.1  flows 1, 3, 4
+       3  10.0.3.2  fully explored with 3 probes
+          └─> 192.0.2.1  flows 0, 2, 6
+       4  192.0.2.1  REJOIN  destination
+
+    """
+  check_run(sketch, "192.0.2.1", expected, stopping: "1 3\n2 6\n3 9\n4 12", seed: 1)
+}
+
+test "flows that are steered into a dead branch are followed back, but not on" with scenarios {
+  sketch = "1.1>2.1,2.2 2.1,2.2>3.1,3.2 2.1:192.0.2.1> 3.1,3.2>4.1,4.2 4.1,4.2>5.1 5.1:192.0.2.1"
+  expected = """
+    192.0.2.1: reached at hop 6, 170 probes
+       1  10.0.1.1  FORK  fully explored with 11 probes
+          ├─> 10.0.2.1  flows 4, 5, 6 and 1 more
+          └─> 10.0.2.2  flows 0, 1, 2 and 4 more
+       2  10.0.2.1  unsure after 32 probes: silence may hide more
+          ├─┄ * (not followed)  26 separate silent stretches, flows 18, 20, 21 and 23 more
+          └─┄ * * * * (given up)  6 separate silent stretches, flows 4, 5, 6 and 3 more
+       2  10.0.2.2  FORK  fully explored with 11 probes
+          ├─> 10.0.3.1  flows 2, 9, 14 and 1 more
+          └─> 10.0.3.2  flows 0, 1, 3 and 4 more
+       3  10.0.3.1  FORK  fully explored with 11 probes
+          ├─> 10.0.4.1  flows 2, 9, 14 and 5 more
+          └─> 10.0.4.2  flows 30, 37, 40
+       3  10.0.3.2  FORK  fully explored with 11 probes
+          ├─> 10.0.4.1  flows 3, 10, 11 and 4 more
+          └─> 10.0.4.2  flows 0, 1, 7 and 1 more
+       4  10.0.4.1  REJOIN  fully explored with 6 probes
+          └─> 10.0.5.1  flows 2, 3, 9 and 3 more
+       4  10.0.4.2  REJOIN  fully explored with 6 probes
+          └─> 10.0.5.1  flows 0, 1, 7 and 3 more
+       5  10.0.5.1  REJOIN  fully explored with 6 probes
+          └─> 192.0.2.1  flows 0, 1, 7 and 3 more
+       6  192.0.2.1  destination
+
+    """
+  check_run(sketch, "192.0.2.1", expected, stopping: "1 6\n2 11\n3 16\n4 21")
+}
+
 test "the search for a rare silence ends after the table's last row of misses" with scenarios {
   sketch = "1.1>{"2.1,".repeat(19)}2.2 2.1,2.2>203.0.113.1 *2.2"
   expected = """

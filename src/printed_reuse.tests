@@ -55,6 +55,40 @@ test "a fork of four is reused after the table's row for four" with scenarios {
   check_run(fork_of_four, two_hosts, expected)
 }
 
+test "hops are reused at second hand, and a host listed twice is mapped once" with scenarios {
+  list = "# three hosts\n192.0.2.1\n\n192.0.2.2  # one hop further\n192.0.2.1\n192.0.2.3\n"
+  sketch = "1.1>2.1,2.2 2.1,2.2>3.1 3.1>4.1 3.1:192.0.2.1 4.1:192.0.2.2,192.0.2.3"
+  expected = """
+    192.0.2.1: reached at hop 4, 42 probes
+       1  10.0.1.1  FORK  fully explored with 11 probes
+          ├─> 10.0.2.1  flows 1, 4, 5 and 4 more
+          └─> 10.0.2.2  flows 0, 2, 3 and 1 more
+       2  10.0.2.1  fully explored with 6 probes
+          └─> 10.0.3.1  flows 1, 4, 5 and 3 more
+       2  10.0.2.2  fully explored with 6 probes
+          └─> 10.0.3.1  flows 0, 2, 3 and 3 more
+       3  10.0.3.1  REJOIN  fully explored with 6 probes
+          └─> 192.0.2.1  flows 0, 1, 2 and 3 more
+       4  192.0.2.1  destination
+
+    192.0.2.2: reached at hop 5, 25 probes
+          hops before 3 are reused from 192.0.2.1, and only spot-checked
+       3  10.0.3.1  fully explored with 6 probes
+          └─> 10.0.4.1  flows 0, 1, 2 and 3 more
+       4  10.0.4.1  fully explored with 6 probes
+          └─> 192.0.2.2  flows 0, 1, 2 and 3 more
+       5  192.0.2.2  destination
+
+    192.0.2.3: reached at hop 5, 20 probes
+          hops before 4 are reused from 192.0.2.2, and only spot-checked
+       4  10.0.4.1  fully explored with 6 probes
+          └─> 192.0.2.3  flows 0, 1, 2 and 3 more
+       5  192.0.2.3  destination
+
+    """
+  check_run(sketch, list, expected, stopping: "1 6\n2 11\n3 16\n4 21", seed: 1)
+}
+
 test "forks side by side are as wide as their hop, up to the table's last row" with scenarios {
   (stopping, probes) = each((example_table, 30), ("1 6\n2 11", 20))
   sketch = "1.1>2.1,2.2 2.1>3.1,3.2 2.2>3.3,3.4 3.1,3.2,3.3,3.4>4.1 4.1:{two_hosts}"
@@ -210,6 +244,38 @@ test "a dead branch that one host's flows missed is found for its neighbor" with
   check_run(sketch, hosts, expected, seed: 2)
 }
 
+test "only the hops before a fork in a loop are reused" with scenarios {
+  hosts = "192.0.2.1,192.0.2.2"
+  sketch = "1.1>2.1 2.1>3.1 2.1:192.0.2.2>3.1,2.1,192.0.2.2 3.1>4.1 4.1:{hosts}"
+  expected = """
+    192.0.2.1: reached at hop 5, 30 probes
+       1  10.0.1.1  fully explored with 6 probes
+          └─> 10.0.2.1  flows 0, 1, 2 and 3 more
+       2  10.0.2.1  fully explored with 6 probes
+          └─> 10.0.3.1  flows 0, 1, 2 and 3 more
+       3  10.0.3.1  fully explored with 6 probes
+          └─> 10.0.4.1  flows 0, 1, 2 and 3 more
+       4  10.0.4.1  fully explored with 6 probes
+          └─> 192.0.2.1  flows 0, 1, 2 and 3 more
+       5  192.0.2.1  destination
+
+    192.0.2.2: reached at hop 3, 50 probes
+          hops before 2 are reused from 192.0.2.1, and only spot-checked
+       2  10.0.2.1  FORK, LOOP  fully explored with 16 probes  (at hops 2, 3, 4)
+          ├─> 10.0.2.1  flows 6, 9, 10 and 3 more
+          ├─> 10.0.3.1  flows 0, 8, 11 and 3 more
+          └─> 192.0.2.2  flows 7, 13, 14 and 1 more
+       3  10.0.3.1  fully explored with 6 probes
+          └─> 10.0.4.1  flows 0, 8, 11 and 3 more
+       3  192.0.2.2  REJOIN  destination  (at hops 3, 5)
+       4  10.0.4.1  fully explored with 6 probes
+          └─> 192.0.2.2  flows 0, 1, 4 and 3 more
+      loop through 10.0.2.1
+
+    """
+  check_run(sketch, hosts, expected, stopping: "1 6\n2 11\n3 16\n4 21", seed: 3)
+}
+
 test "hops aren't reused, or checked, if their owner has found a way around" with scenarios {
   sketch = "1.1>2.1,2.1,2.1,2.2 2.1>3.1 2.2>3.2 3.1:192.0.2.2 3.2:192.0.2.1 "
     + "3.1>4.1,4.2,4.3,4.4 4.1,4.2,4.3,4.4>192.0.2.1"
@@ -250,4 +316,27 @@ test "hops aren't reused, or checked, if their owner has found a way around" wit
 
     """
   check_run(sketch, "192.0.2.1,192.0.2.2", expected, seed: 25)
+}
+
+test "JSON names the gate where reused hops end, and its owner" with scenarios {
+  hosts = "192.0.2.1,192.0.2.2"
+  sketch = "1.1>2.1 2.1:{hosts}"
+  expected = [
+    `{"destination":"192.0.2.1","reached_at_hop":3,"probes":3,"reused":null,`,
+    `"routers":[{"address":"10.0.1.1","hops":[1],"features":[],`,
+    `"status":"fully_explored","probes":1},{"address":"10.0.2.1","hops":[2],"features":[],`,
+    `"status":"fully_explored","probes":1},{"address":"192.0.2.1","hops":[3],"features":[],`,
+    `"status":"destination","probes":0}],`,
+    `"links":[{"from":"10.0.1.1","to":"10.0.2.1","flow":0,"hop":1},`,
+    `{"from":"10.0.2.1","to":"192.0.2.1","flow":0,"hop":2}],"silences":[],"loops":[]}`,
+    "\n",
+    `{"destination":"192.0.2.2","reached_at_hop":3,"probes":3,`,
+    `"reused":{"owner":"192.0.2.1","hop":2,"router":"10.0.2.1"},`,
+    `"routers":[{"address":"10.0.2.1","hops":[2],"features":[],`,
+    `"status":"fully_explored","probes":1},{"address":"192.0.2.2","hops":[3],"features":[],`,
+    `"status":"destination","probes":0}],`,
+    `"links":[{"from":"10.0.2.1","to":"192.0.2.2","flow":0,"hop":2}],"silences":[],"loops":[]}`,
+    "\n",
+  ].join("")
+  check_run(sketch, hosts, expected, options: "--json", stopping: "1 1\n2 2")
 }
