@@ -77,23 +77,34 @@ pub fn true_answer(topology: Topology, probe: Probe, timeout: Duration = 250ms) 
   }
 }
 
-// Follows the planner to z, with no clock and no tasks.
+// Follows the planner to z with true answers, and no clock or tasks. `before_round` sees the trace
+// and the probes that are about to be sent. Each of the scout's is a round by itself.
+pub fn follow_planner(
+  topology: Topology,
+  stopping: StoppingTable,
+  limits: Limits,
+  before_round: fn(Trace, [Probe]),
+) -> Trace {
+  var trace = Trace(ip('z'))
+  loop {
+    probes = if next_scout_probe(trace, limits) is some(probe) {
+      [probe]
+    } else {
+      next_round(trace, stopping, limits, 1)?.probes else return trace
+    }
+
+    expect not probes.is_empty()
+    before_round(trace, probes)
+    for probe in probes { trace.record(probe, true_answer(topology, probe)) }
+  }
+}
+
 pub fn explored(
   topology: Topology,
   stopping: StoppingTable = usual_table(),
   limits: Limits = usual_limits,
 ) -> Trace {
-  var trace = Trace(ip('z'))
-  while next_scout_probe(trace, limits) is some(probe) {
-    trace.record(probe, true_answer(topology, probe))
-  }
-
-  while next_round(trace, stopping, limits, 1) is some(round) {
-    expect not round.probes.is_empty()
-    for probe in round.probes { trace.record(probe, true_answer(topology, probe)) }
-  }
-
-  trace
+  follow_planner(topology, stopping, limits, (_, _) => {})
 }
 
 // Returns the lengths of the ways to a router that the answers show, up to `max_hops`. A way may be

@@ -1,5 +1,6 @@
 import ./helpers {
-  answer_of, explored, trace_of, true_answer, usual_limits, usual_table, way_lengths,
+  answer_of, explored, follow_planner, trace_of, true_answer, usual_limits, usual_table,
+  way_lengths,
 }
 import ./probe { Answer }
 import ./sketch { ip, network, random_sketch }
@@ -234,23 +235,18 @@ test "a silence is searched for until the last row's number of flows miss it, an
   stopping = parse_table(each("1 2\n2 3", "1 3\n2 5\n3 8", "1 6\n2 11\n3 16"))
   last_row = stopping.rows[stopping.rows.size - 1]
   topology = network(each(random_sketch(seed), "a>bbbbbbcD b>e c>Fee D>ee F>z e>zzzzG"), seed)
-  var trace = Trace(ip('z')), starts: List<Probe> = [trace.probe(scout_flow, 1)]
-  while next_scout_probe(trace, usual_limits) is some(probe) {
-    trace.record(probe, true_answer(topology, probe))
-  }
-
-  while next_round(trace, stopping, usual_limits, 1) is some(round) {
-    started = round.probes.filter(probe => not starts.any(start => start.flow == probe.flow))
+  var starts: List<Probe> = [Probe { destination: ip('z'), flow: scout_flow, hop: 1 }]
+  trace = follow_planner(topology, stopping, usual_limits, (so_far, probes) => {
+    started = probes.filter(probe => not starts.any(start => start.flow == probe.flow))
     if started.first() is some(first) {
-      expect scarce_points(trace, first.hop, stopping).any(point => {
+      expect scarce_points(so_far, first.hop, stopping).any(point => {
         point.silent_hops == 0
-          or misses_of(point, first.hop, starts, trace) + started.size <= last_row
-      }) or lacks_first_visits(trace, first.hop, stopping)
+          or misses_of(point, first.hop, starts, so_far) + started.size <= last_row
+      }) or lacks_first_visits(so_far, first.hop, stopping)
     }
 
     starts.extend(started)
-    for probe in round.probes { trace.record(probe, true_answer(topology, probe)) }
-  }
+  })
 
   for hop in Set.of(trace.answers.map((probe, _) => probe.hop)) {
     for point in scarce_points(trace, hop, stopping) {

@@ -1,6 +1,6 @@
 import sim
 import ./atlas { Gate }
-import ./helpers { true_answer, usual_limits }
+import ./helpers { follow_planner, true_answer, usual_limits }
 import ./limits { Limits }
 import ./probe { Probe }
 import ./sketch { Family, addresses_of, ip, layers, network, random_sketch }
@@ -702,17 +702,12 @@ test "a limit that no map needs more than changes nothing, and a lower one is no
 
 // Returns the probes that z's map has with no limit, a round at a time and each round by its flows.
 fn probes_in_turn(topology: Topology, settings: Settings) -> List<Probe> {
-  var trace = Trace(ip('z')), order = List<Probe>()
-  loop {
-    probes = if next_scout_probe(trace, settings.limits) is some(probe) {
-      [probe]
-    } else {
-      next_round(trace, settings.stopping, settings.limits, 1)?.probes else return order
-    }
-
-    for probe in probes { trace.record(probe, true_answer(topology, probe)) }
+  var order = List<Probe>()
+  _ = follow_planner(topology, settings.stopping, settings.limits, (_, probes) => {
     order.extend(probes.sorted_by(probe => probe.flow))
-  }
+  })
+
+  order
 }
 
 test "a map gets the first of its usual probes, and is marked if there were more" (
