@@ -152,6 +152,9 @@ pub fn layers(widths: [Int], hosts: Str) -> Text {
   "{words}{rows[rows.size - 1]}:{hosts}"
 }
 
+// The nodes of a random sketch, apart from those that are silent.
+pub const every_node = "abcdefghijkxyz"
+
 // Sketches a tangled network, with uneven forks, paths of different lengths, loops, silent routers
 // and dead ends. Its destinations are x, y and z.
 pub fn random_sketch(seed: Int) -> Text {

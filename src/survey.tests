@@ -3,7 +3,8 @@ import ./atlas { Gate }
 import ./helpers { follow_planner, true_answer, usual_limits }
 import ./limits { Limits }
 import ./probe { Probe }
-import ./sketch { Family, addresses_of, ip, layers, network, random_sketch }
+import ./ranges { Burst, LongHopDelay, RefillTime, SlowRefillTime, TightLimit }
+import ./sketch { Family, addresses_of, every_node, ip, layers, network, random_sketch }
 import ./stopping { parse_table }
 import ./topology { Ration, Topology }
 import ./wire { Run, audit, check_answers, run, usual_settings, with_reuse }
@@ -43,10 +44,7 @@ test "destinations are mapped at the same time, and listed in their order" {
 
 test "no destinations make no maps" { expect run(network("a"), "").maps.is_empty() }
 
-type RefillTime = Int where 1 <= it <= 1000
-type Burst = Int where 1 <= it <= 12
-
-fn rationing_routers() -> Str { each("a", "bdfhk", "abcdefghijkxyz") }
+fn rationing_routers() -> Str { each("a", "bdfhk", every_node) }
 
 test "rationing never changes a map, though destinations compete for the replies" (
   seed: u32,
@@ -77,8 +75,6 @@ test "rationing doesn't change what's reused, or pass for silence while hops are
   audit(together)
   check_answers(together, topology)
 }
-
-type SlowRefillTime = Int where 1000 < it <= 20_000
 
 test "the rules hold even if routers are slower than the patience" (
   seed: u32,
@@ -290,12 +286,9 @@ test "a router that's slower than the patience looks silent, and isn't called ex
     == [:has_silence, :flow_limit, :destination]
 }
 
-// With the usual timeout, these let replies in from the first 12 hops, and down to none at all.
-type HopDelay = Int where 10 <= it <= 130
-
 test "a reply that comes after the timeout is silence, and is never taken for another probe's" (
   seed: u32,
-  hop_delay_ms: HopDelay,
+  hop_delay_ms: LongHopDelay,
 ) {
   topology = network(random_sketch(seed), seed, hop_delay_ms: hop_delay_ms)
   done = run(topology, "xyz", each(usual_settings(), with_reuse()))
@@ -310,7 +303,7 @@ test "a reply that comes after the timeout is silence, and is never taken for an
 
 test "a rationing router isn't mistaken for a silent one when its late replies use up its ration" (
   seed: u32,
-  hop_delay_ms: HopDelay,
+  hop_delay_ms: LongHopDelay,
   every_ms: RefillTime,
   burst: Burst,
 ) {
@@ -343,7 +336,7 @@ test "a rationing router isn't mistaken for a silent one when its late replies u
 test "a rationing router is heard at the near end of a loop, while its far end is too late" {
   // Replies are in time as far as hop 4, where f is. Its loop brings other flows back at hop 5.
   sketch = "a>C b>d C>fe d>gge e>f f>ifh f:y>h g>i h>i i>k j>k k:x>x k:y>y k:z>z"
-  topology = network(sketch, 196_711, "abcdefghijkxyz", 3, hop_delay_ms: 26)
+  topology = network(sketch, 196_711, every_node, 3, hop_delay_ms: 26)
   done = run(topology, "xyz", Settings {
     ..with_reuse(),
     limits: Limits { ..usual_limits, max_flows: 100 },
@@ -386,7 +379,7 @@ test "within the timeout's reach every probe gets its true answer, whatever is s
     sketch = sketch.replace("{router}", "{router}".upper_ascii())
   }
 
-  topology = network(sketch, seed, "abcdefghijkxyz", every_ms, hop_delay_ms: 20)
+  topology = network(sketch, seed, every_node, every_ms, hop_delay_ms: 20)
   settings = Settings {
     ..with_reuse(),
     timeout: 40ms * reach,
@@ -633,13 +626,11 @@ test "whatever order the tasks run in, a reply that's only just in time is never
   })
 }
 
-type Small = Int where 1 <= it <= 9
-
 test "a run ends under any tight limits, and stays within them" (
   seed: u32,
-  max_hops: Small,
-  max_silent: Small,
-  max_flows: Small,
+  max_hops: TightLimit,
+  max_silent: TightLimit,
+  max_flows: TightLimit,
 ) {
   settings = Settings {
     ..each(usual_settings(), with_reuse()),

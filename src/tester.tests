@@ -5,8 +5,9 @@ import ./diagnosis { Group, Verdict }
 import ./fate { Cause }
 import ./helpers { true_answer }
 import ./probe { Answer }
+import ./ranges { Burst, HopDelay, RefillTime, SlowRefillTime, TightLimit }
 import ./settings { Settings }
-import ./sketch { Family, ip, network, random_sketch }
+import ./sketch { Family, every_node, ip, network, random_sketch }
 import ./topology { Topology }
 import ./wire { Run, audit, run, with_reuse }
 
@@ -110,8 +111,6 @@ fn testing(flows: FlowCount, settings: Settings = with_reuse()) -> Settings {
   Settings { ..settings, tested_flows: flows }
 }
 
-type Small = Int where 1 <= it <= 9
-
 test "the diagnoses of a tangled network agree with the wire and the network" (seed: u32) {
   family = each(Family.all)
   topology = network(random_sketch(seed), seed, family: family)
@@ -120,16 +119,16 @@ test "the diagnoses of a tangled network agree with the wire and the network" (s
 
 test "they agree under any tight limits, and the limit on flows doesn't apply" (
   seed: u32,
-  max_hops: Small,
-  max_silent: Small,
-  max_flows: Small,
+  max_hops: TightLimit,
+  max_silent: TightLimit,
+  max_flows: TightLimit,
 ) {
   topology = network(random_sketch(seed), seed)
   settings = Settings { ..testing(12), limits: Limits { max_hops, max_silent, max_flows } }
   check_truth(audited(topology, "xyzd", settings), topology)
 }
 
-test "the limit on a map's probes doesn't apply either" (seed: u32, max_probes: Small) {
+test "the limit on a map's probes doesn't apply either" (seed: u32, max_probes: TightLimit) {
   topology = network(random_sketch(seed), seed)
   check_truth(audited(topology, "xyzd", Settings { ..testing(12), max_probes }), topology)
 }
@@ -146,29 +145,21 @@ test "flows are tested many at once, and so are destinations" {
   expect done.diagnoses.all(diagnosis => diagnosis.verdict is :degraded) and done.time < 10s
 }
 
-type RefillTime = Int where 1 <= it <= 1000
-type Burst = Int where 1 <= it <= 12
-
-const every_router = "abcdefghijkxyz"
-
 test "rationing never changes a diagnosis, though destinations compete for the replies" (
   seed: u32,
   every_ms: RefillTime,
   burst: Burst,
 ) {
-  topology = network(random_sketch(seed), seed, each("bdfhx", every_router), every_ms, burst)
+  topology = network(random_sketch(seed), seed, each("bdfhx", every_node), every_ms, burst)
   check_truth(audited(topology, "xyz", testing(12)), topology)
 }
-
-type SlowRefillTime = Int where 1000 < it <= 20_000
-type HopDelay = Int where 1 <= it <= 130
 
 test "a diagnosis agrees with the wire even if routers are too slow, or their replies too late" (
   seed: u32,
   every_ms: SlowRefillTime,
   hop_delay_ms: HopDelay,
 ) {
-  topology = network(random_sketch(seed), seed, every_router, every_ms, hop_delay_ms: hop_delay_ms)
+  topology = network(random_sketch(seed), seed, every_node, every_ms, hop_delay_ms: hop_delay_ms)
   limits = Limits { max_hops: 12, max_silent: 3, max_flows: 10 }
   _ = audited(topology, "xyz", Settings { ..testing(8), limits })
 }
@@ -178,7 +169,7 @@ test "late replies that use up rations change no diagnosis, if flows are followe
   every_ms: RefillTime,
   hop_delay_ms: HopDelay,
 ) {
-  topology = network(random_sketch(seed), seed, every_router, every_ms, hop_delay_ms: hop_delay_ms)
+  topology = network(random_sketch(seed), seed, every_node, every_ms, hop_delay_ms: hop_delay_ms)
   limits = Limits { max_hops: 10, max_silent: 10, max_flows: 10 }
   check_truth(audited(topology, "xyzd", Settings { ..testing(8), limits }), topology)
 }
