@@ -152,6 +152,9 @@ pub fn layers(widths: [Int], hosts: Str) -> Text {
   "{words}{rows[rows.size - 1]}:{hosts}"
 }
 
+// The hosts x, y and z all come through one diamond, and part at e.
+pub const shared_diamond = "a>bc b>d c>d d>e e:x>x e:y>y e:z>z"
+
 // The nodes of a random sketch, apart from those that are silent.
 pub const every_node = "abcdefghijkxyz"
 
