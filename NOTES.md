@@ -41,7 +41,7 @@
 ### Reuse
 - Reuse ends at a hop where all flows, the owner's too, meet one router. So it stops short of a fork whose paths differ in length, and of hops where the destination itself was found. If the owner or the destination has got another answer where the hops end, or the destination has found a way back into them, no check is sent, and fewer hops or another owner's may be reused. If that's found later, all of them are mapped after all.
 - The width of reused hops is the most different routers known at any one of them, with silence as one more, and takes in the hops that their owner reused. The check is the table's row for that width, or its last row, and the destination's first flow counts toward it. If that's above `--max-flows`, those hops aren't reused, though fewer may be. If they turn out to be wider after they've been reused, the check is made up to size before the maps are printed, and if it then fails or is above `--max-flows`, they are mapped after all.
-- The check counts toward `--max-probes`. If it doesn't fit, at first or when it has to grow, as much of it as fits is sent, no hops are reused, and the map shows all that its own probes found. A map that stops early only offers the hops that it had finished, and an offer stands even if it has to go back to those hops, and runs out of probes there.
+- The check counts toward `--max-probes`. If it doesn't fit, at first or when it has to grow, as much of it as fits is sent, no hops are reused, and the map shows all that its own probes found.
 - Which destination maps the shared hops depends on timing, and so can the flows that are used. `--parallel 1` or `--no-reuse` gives the same maps each time, if no router is slower than `--patience`.
 
 ### Stopping early and printing
@@ -52,6 +52,5 @@
 - `--diagnose` takes no answers from the maps, but keeps what they showed of who rations. So a map and its verdict can disagree, as when a destination is "not reached" behind a long silence and yet healthy.
 - A flow's first probe stands for its hop `--max-hops`, which isn't probed again. A router that answered it only counts as replying there once the flow has been followed that far.
 - Each round's probes are all tried once, and the unanswered ones are then repeated 256 at a time. So a rationing router may miss one probe of every flow before it's slowed down for.
-- A rationing destination can miss a flow's first probe if other flows reach it too late for `--timeout`. That flow still arrives when it's followed, unless `--max-silent` silent hops come first.
 - A degraded destination's flows that were cut off are summed on a degraded line. A tie in the summary goes by where each cause first appears under that same verdict.
 - A flow whose silence reaches `--max-silent` hops just at `--max-hops` is lost, and one whose router replies a second time there is looping. Neither is cut off.
