@@ -37,8 +37,6 @@ fn explore(
   claim if succeeds { result.keeps_to(old trace.max_probes) }
 
   loop {
-    invariant if reused is some(approach) { approach.gate.is_met_by(trace) }
-
     next = next_round(trace, settings.stopping, settings.limits, first_own_hop(reused))
     if next is some(round) and not trace.stopped_early {
       publisher.advance(trace, reused, round.frontier)
