@@ -9,7 +9,9 @@ import ./trace { Trace }
 // Says that an answer so far, this destination's or the owner's, doesn't fit the hops. Such an
 // answer stays, so no check can make up for it.
 pub fn is_contradicted(approach: Approach, trace: Trace) -> Bool {
-  claim if not result { approach.gate.is_met_by(trace) }
+  claim if not result {
+    not approach.is_contradicted_by(trace) and approach.gate.is_met_by(trace)
+  }
 
   approach.is_contradicted_by(trace) or Sharing.is_contradicted_by_owner(approach.gate)
 }
