@@ -257,7 +257,7 @@ A destination is `healthy` if all its flows arrive, `unreachable` if all are los
 
 ### Some runs take minutes, or much memory
 - **One slow router in a wide fork costs minutes,** because a hop goes at its slowest router's pace. Behind
-  two layers of eight, where one router of the second gives a reply each second, a map takes about 8 minutes.
+  two layers of eight, where one router of the second gives a reply each second, a map takes over 6 minutes.
 - **Long lists behind wide shared hops take much memory.** 10,000 hosts, each with six routers of its own
   behind three shared layers of 16, take about 3.7 GB.
 - **Failed flows are slow to diagnose.** With the default timing, each 1,000 flows that a destination
